@@ -1,0 +1,21 @@
+# Notes
+
+## Open questions about the spec
+- **May an erased customer order again?** The spec doesn't say. A node can't tell a new order from a
+  late retry of an old one, so an erasure bars its customer number for good. A later order under
+  that number counts in the totals, but is stored blank. A returning customer needs a new number.
+- **May the customer number be kept?** A blanked order loses its number along with the details. The
+  erasure's own entries keep the number, and nothing else, since that's what nodes screen by.
+- **What if a member never comes back?** "Every member" is taken literally, and membership is fixed,
+  so its erasures stay incomplete for good. Its disk does still hold the details.
+- **Does "stale replica" include a disk restored from a backup?** It's taken to mean a member that
+  was down or cut off, and returns with the disk that it had. Backups are outside the cluster.
+
+## Rules that must always hold
+1. An erasure is called complete only after every member has confirmed it, and a member confirms
+   only when none of its files holds that customer's details.
+2. A node that has applied an erasure never stores those details again, and never sends them.
+3. Entry numbers, order totals and other customers' records stay exactly the same.
+4. Nobody's details are blanked unless their erasure was committed.
+5. The nodes agree on one log, and a committed entry is never lost.
+6. Once all members are up and can talk, every committed erasure completes, whatever was interrupted.
