@@ -1,0 +1,78 @@
+// The entries of the replicated log, and what an erasure does to one.
+
+pub type CustomerId = distinct Int
+
+pub type Money = Decimal(2)
+pub type Amount = Money where it >= 0
+
+// All that an order says about a person. An erasure removes the whole of it.
+pub data Buyer { customer: CustomerId, details: Text }
+
+pub type Command =
+  | order(Amount, Buyer?)  // An order with no buyer has been blanked.
+  | erase(CustomerId)
+  | begin_term  // A new leader adds this, so that it can commit earlier entries.
+
+// A place in the log. Entries are numbered from 1, so the default is the place before the first.
+pub data Position { number: Int = 0, term: Int = 0 }
+
+pub data Entry { position: Position, command: Command }
+
+// The customer whose details this entry holds, if it holds any.
+pub fn Entry.customer(self) -> CustomerId? {
+  if @command is :order(_, some(buyer)) { buyer.customer } else { none }
+}
+
+// Whether this entry holds the details of any of these customers.
+pub fn Entry.exposes(self, customers: Set<CustomerId>) -> Bool {
+  claim result == (@command is :order(_, some(buyer)) and customers.has(buyer.customer))
+
+  @customer() is some(customer) and customers.has(customer)
+}
+
+// Whether `after` is `before`, or is the same order of an erased customer with just its buyer gone.
+pub spec fn is_intact(before: Entry, after: Entry, erased: Set<CustomerId>) -> Bool {
+  if after == before { return true }
+  :order(amount, some(buyer)) = before.command else return false
+  erased.has(buyer.customer)
+    and after.position == before.position
+    and after.command is :order(kept, none)
+    and kept == amount
+}
+
+// Returns the entry as it may be stored or sent once these customers have been erased.
+pub fn Entry.screened(self, erased: Set<CustomerId>) -> Entry {
+  claim not result.exposes(erased)
+  claim is_intact(self, result, erased)
+
+  if @exposes(erased) and @command is :order(amount, _) {
+    return Entry { position: @position, command: :order(amount, none) }
+  }
+
+  self
+}
+
+pub fn screen(entries: [Entry], erased: Set<CustomerId>) -> List<Entry> {
+  claim result.size == entries.size
+  claim every entry in result { not entry.exposes(erased) }
+  claim every at in 0..entries.size { is_intact(entries[at], result[at], erased) }
+
+  entries.map(entry => entry.screened(erased))
+}
+
+// The anonymous totals. The sum is wider than an amount, so that it can't overflow.
+pub data Totals { orders: Int, cents: i128 }
+
+pub fn Totals.of(entries: [Entry]) -> Totals {
+  var totals = Totals { orders: 0, cents: 0 }
+  for entry in entries {
+    if entry.command is :order(amount, _) {
+      totals.orders += 1
+      totals.cents += amount.units
+    }
+  }
+
+  totals
+}
+
+pub fn Totals.amount_text(self) -> Text { "{@cents / 100}.{Int(@cents % 100).zero_pad(2)}" }
