@@ -1,0 +1,122 @@
+// The rules that each node follows, which are Raft's. A node uses no ports: it's given ticks and
+// messages, and returns the messages to send. It has saved what it needs to before it returns them.
+part follower, leader
+
+import random
+import ./entries { Command, Entry, Position }
+import ./members { MemberCount, NodeId, is_majority }
+import ./messages { Append, Body, Message, Progress, Update }
+import ./store { Store }
+
+pub type Count = Size where it >= 1
+
+pub data Settings {
+  members: MemberCount = 3,
+  batch: Count = 4,  // the most entries in one message
+}
+
+// The fewest ticks that a node waits to hear from a leader. A leader sends on every tick.
+const election_ticks = 15
+
+type Role = follower | candidate(votes: Set<NodeId>) | leader(Leadership)
+
+pub type Node {
+  settings: Settings,
+  pub readonly store: Store,
+  pub readonly commit: Int,  // The entries through this one are committed, and have been applied.
+  role: Role = :follower,
+  ticks_to_election: Int = 0,
+  jitter: random.Rng,
+}
+
+// Starts a node from its disk alone, as after a crash.
+pub fn Node.start(take store: Store, settings: Settings, seed: u64) -> Node {
+  var node = Node { settings, commit: store.base().number, store, jitter: random.new(seed) }
+  node.reset_timer()
+  node
+}
+
+pub fn Node.id(self) -> NodeId { @store.owner }
+
+pub fn Node.is_leader(self) -> Bool { @role is :leader(_) }
+
+pub fn Node.tick(edit self) -> List<Message> {
+  if @is_leader() { return @lead() }
+  @ticks_to_election -= 1
+  if @ticks_to_election > 0 { [] } else { @campaign() }
+}
+
+// Returns the reply, if there is one.
+pub fn Node.receive(edit self, message: Message) -> Message? {
+  if message.term > @store.term {
+    @store.save_term(message.term, none)
+    @role = :follower
+  }
+
+  if message.term < @store.term {
+    return if message.body is :update(_) { @message_to(message.from, :newer_term) } else { none }
+  }
+
+  match message.body {
+    :vote_request(last) => if @grant_vote(message.from, last) {
+      return @message_to(message.from, :vote)
+    }
+    :vote => @count_vote(message.from)
+    :update(update) => {
+      progress = @follow(update)
+      return @message_to(message.from, :progress(progress))
+    }
+    :progress(progress) => @note_progress(message.from, progress)
+    :newer_term => {}
+  }
+
+  none
+}
+
+// Starts an election, and returns the requests for votes.
+pub fn Node.campaign(edit self) -> List<Message> {
+  @store.save_term(@store.term + 1, @id())
+  @role = :candidate(Set())
+  @reset_timer()
+  @count_vote(@id())
+  @peers().map(peer => @message_to(peer, :vote_request(@store.last())))
+}
+
+// A candidate whose log is behind gets no vote. So a straggler can't lead until it has every
+// committed entry, and that includes the erasures.
+fn Node.grant_vote(edit self, candidate: NodeId, last: Position) -> Bool {
+  own = @store.last()
+  if (last.term, last.number) < (own.term, own.number) { return false }
+  if @store.vote is some(chosen) and chosen != candidate { return false }
+  @store.save_term(@store.term, candidate)
+  @reset_timer()
+  true
+}
+
+fn Node.count_vote(edit self, voter: NodeId) {
+  if edit @role is :candidate(votes) {
+    votes.add(voter)
+    if is_majority(votes.size, @settings.members) { @become_leader() }
+  }
+}
+
+// Applies the entries through this number, which are now known to be committed.
+fn Node.commit_through(edit self, number: Int) { @commit = max(@commit, number) }
+
+// A larger cluster spreads its timeouts wider, or its candidates would keep splitting the vote.
+fn Node.reset_timer(edit self) {
+  @ticks_to_election = election_ticks + @jitter.below(5 * @settings.members)
+}
+
+fn Node.peers(self) -> List<NodeId> {
+  var peers = List<NodeId>()
+  for member in 0..@settings.members {
+    if member != @id() { peers.push(member) }
+  }
+
+  peers
+}
+
+fn Node.message_to(self, to: NodeId, take body: Body) -> Message {
+  Message { from: @id(), to, term: @store.term, body }
+}
