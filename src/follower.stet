@@ -6,6 +6,7 @@ fn Node.follow(edit self, update: Update) -> Progress {
   @reset_timer()
   match update {
     :append(append) => @accept_entries(append)
+    :chunk(chunk) => @accept_chunk(chunk)
   }
 }
 
@@ -21,4 +22,17 @@ fn Node.accept_entries(edit self, append: Append) -> Progress {
   matched = append.previous.number + append.entries.size
   @commit_through(min(append.commit, matched))
   :matched(matched)
+}
+
+// Snapshots only ever add records at the end, so a download carries on where it was, even if the
+// leader has changed or has a newer snapshot by now.
+fn Node.accept_chunk(edit self, chunk: Chunk) -> Progress {
+  if @store.has(chunk.last) { return :matched(chunk.last.number) }
+  if chunk.offset > @store.download.size { return :downloaded(@store.download.size) }
+  @store.add_to_download(chunk.offset, chunk.records)
+  if not chunk.is_final { return :downloaded(@store.download.size) }
+
+  @store.install_download(chunk.last, chunk.offset + chunk.records.size)
+  @commit = chunk.last.number
+  :matched(chunk.last.number)
 }

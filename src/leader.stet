@@ -3,8 +3,9 @@ part of node
 
 // What the leader knows of one member.
 type Follower {
-  next: Int,         // the next entry to send
-  matched: Int = 0,  // the last entry that it's known to have
+  next: Int,             // the next entry to send
+  matched: Int = 0,      // the last entry that it's known to have
+  downloaded: Size = 0,  // how many of a snapshot's records it last said that it has
 }
 
 type Leadership { followers: Map<NodeId, Follower> }
@@ -34,9 +35,17 @@ fn Node.lead(edit self) -> List<Message> {
 }
 
 fn Node.update_for(self, follower: Follower) -> Update {
+  if follower.next <= @store.base().number { return :chunk(@chunk_after(follower.downloaded)) }
   previous = @store.position(follower.next - 1)
   entries = @store.entries_after(previous.number, @settings.batch)
   :append(Append { previous, entries, commit: @commit })
+}
+
+fn Node.chunk_after(self, downloaded: Size) -> Chunk {
+  size = @store.records().size
+  offset = min(downloaded, size)  // An earlier leader may have sent part of a longer snapshot.
+  records = @store.records_from(offset, @settings.batch)
+  Chunk { last: @store.base(), offset, records, is_final: offset + records.size == size }
 }
 
 // The last entry that can be committed. One from an earlier term could still be overwritten even
@@ -63,7 +72,9 @@ fn Follower.note(edit self, progress: Progress) {
     :matched(number) => {
       @matched = max(@matched, number)
       @next = max(@next, number + 1)
+      @downloaded = 0
     }
+    :downloaded(size) => @downloaded = size
     :resend_from(number) => @next = max(@matched + 1, min(@next, number))
   }
 }

@@ -4,13 +4,17 @@ import ./members { NodeId }
 
 pub data Append { previous: Position, entries: List<Entry>, commit: Int }
 
+// Some of the records of the leader's snapshot, which ends at `last`.
+pub data Chunk { last: Position, offset: Size, records: List<Entry>, is_final: Bool }
+
 // From a leader to a follower.
-pub type Update = append(Append)
+pub type Update = append(Append) | chunk(Chunk)
 
 // A follower's answer to an Update.
 pub type Progress =
   | matched(Int)      // Its log agrees with the leader's, through this entry.
   | resend_from(Int)  // It needs an earlier entry first.
+  | downloaded(Size)  // It has this many records of the snapshot.
 
 pub type Body =
   | vote_request(last: Position)

@@ -5,14 +5,15 @@ part follower, leader
 import random
 import ./entries { Command, Entry, Position }
 import ./members { MemberCount, NodeId, is_majority }
-import ./messages { Append, Body, Message, Progress, Update }
+import ./messages { Append, Body, Chunk, Message, Progress, Update }
 import ./store { Store }
 
 pub type Count = Size where it >= 1
 
 pub data Settings {
   members: MemberCount = 3,
-  batch: Count = 4,  // the most entries in one message
+  batch: Count = 4,            // the most entries in one message
+  snapshot_every: Count = 10,  // how many committed entries the log holds before a snapshot
 }
 
 // The fewest ticks that a node waits to hear from a leader. A leader sends on every tick.
@@ -101,7 +102,15 @@ fn Node.count_vote(edit self, voter: NodeId) {
 }
 
 // Applies the entries through this number, which are now known to be committed.
-fn Node.commit_through(edit self, number: Int) { @commit = max(@commit, number) }
+fn Node.commit_through(edit self, number: Int) {
+  @commit = max(@commit, number)
+  if @commit - @store.base().number >= @settings.snapshot_every { @take_snapshot() }
+}
+
+// Moves the log's committed entries, if it has any, to a new snapshot.
+pub fn Node.take_snapshot(edit self) {
+  if @commit > @store.base().number { @store.take_snapshot(@commit) }
+}
 
 // A larger cluster spreads its timeouts wider, or its candidates would keep splitting the vote.
 fn Node.reset_timer(edit self) {

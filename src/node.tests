@@ -83,3 +83,38 @@ test "an earlier term's entry isn't committed by counting its copies" {
   _ = nodes[0].tick()
   expect nodes[0].commit == 1
 }
+
+// A trio whose last node missed these commands, which the others now have only in a snapshot.
+fn trio_with_straggler(commands: [Command]) -> List<Node> {
+  var nodes = trio(Settings { batch: 1, snapshot_every: 100 })
+  for command in commands { _ = nodes[0].submit(command) }
+  run(edit nodes, commands.size + 2, without: 2)
+  nodes[0].take_snapshot()
+  nodes[1].take_snapshot()
+  nodes
+}
+
+test "a snapshot takes the place of committed entries, and the newest two are kept" {
+  var nodes = trio(Settings { batch: 1, snapshot_every: 2 })
+  for _ in 0..6 { _ = nodes[0].submit(order_by(ada)) }
+  run(edit nodes, 8)
+  store = nodes[0].store
+  expect store.snapshots.map(snapshot => snapshot.last.number) == [4, 6]
+  expect store.records().map(record => record.position.number) == [2, 3, 4, 5, 6]
+  expect store.log == [entry(7, order_by(ada))]
+}
+
+test "a download carries on through a crash, a new leader and a newer snapshot" {
+  var nodes = trio_with_straggler([order_by(ada), order_by(bo), order_by(ada)])
+  run(edit nodes, 2)
+  nodes[2] = Node.start(nodes[2].store, Settings {}, 0)
+  expect nodes[2].store.download == [entry(2, order_by(ada)), entry(3, order_by(bo))]
+
+  deliver(edit nodes, nodes[1].campaign())
+  _ = nodes[1].submit(order_by(bo))
+  run(edit nodes, 4, without: 2)
+  nodes[1].take_snapshot()
+  run(edit nodes, 3)
+  expect nodes[2].commit == 6 and nodes[2].store.download.is_empty()
+  expect nodes[2].store.records() == nodes[1].store.records()
+}

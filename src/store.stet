@@ -3,11 +3,20 @@
 import ./entries { Entry, Position }
 import ./members { NodeId }
 
+// The retailer's books as of one position: every entry so far, but for those that only begin a
+// term. So each snapshot's records begin with those of any earlier one, on any node.
+pub data Snapshot { last: Position, records: List<Entry> }
+
+// The newest snapshot, and the one before it as a spare.
+const snapshots_kept = 2
+
 pub type Store {
   pub readonly owner: NodeId,
   pub readonly term: Int = 0,
   pub readonly vote: NodeId? = none,
-  pub readonly log: List<Entry> = [],
+  pub readonly log: List<Entry> = [],           // the entries after the newest snapshot
+  pub readonly snapshots: List<Snapshot> = [],  // oldest first
+  pub readonly download: List<Entry> = [],      // the start of a snapshot that a leader is sending
 }
 
 pub fn Store.new(owner: NodeId) -> Store { Store { owner } }
@@ -18,7 +27,7 @@ pub fn Store.save_term(edit self, term: Int, vote: NodeId?) {
 }
 
 // The position just before the log's first entry.
-pub fn Store.base(self) -> Position { Position {} }
+pub fn Store.base(self) -> Position { @snapshots.last()?.last else Position {} }
 
 pub fn Store.last(self) -> Position { @log.last()?.position else @base() }
 
@@ -46,4 +55,50 @@ pub fn Store.write_entry(edit self, entry: Entry) {
 // Returns up to `limit` entries to send, from the one after `number`.
 pub fn Store.entries_after(self, number: Int, limit: Size) -> List<Entry> {
   copy @log[number - @base().number..].first_items(limit)
+}
+
+// The newest snapshot's records.
+pub fn Store.records(self) -> [Entry] {
+  if @snapshots.last() is some(newest) { newest.records[..] } else { [] }
+}
+
+// Returns up to `limit` of the newest snapshot's records to send.
+pub fn Store.records_from(self, offset: Size, limit: Size) -> List<Entry> {
+  copy @records()[offset..].first_items(limit)
+}
+
+// The records of a snapshot through this entry.
+pub fn Store.books(self, through: Int) -> List<Entry> {
+  @records() + @log[..through - @base().number].filter(entry => entry.command is not :begin_term)
+}
+
+// Moves the entries through this one, which must be committed, from the log to a new snapshot.
+pub fn Store.take_snapshot(edit self, through: Int) {
+  require @base().number < through <= @last().number
+
+  snapshot = Snapshot { last: @position(through), records: @books(through) }
+  @log.remove_range(0, through - @base().number)
+  @keep(snapshot)
+}
+
+// Adds whatever is new in records that begin at this offset of a snapshot.
+pub fn Store.add_to_download(edit self, offset: Size, records: [Entry]) {
+  require offset <= @download.size
+
+  known = @download.size - offset
+  if known < records.size { @download.extend(records[known..]) }
+}
+
+// Makes a snapshot of the first `size` downloaded records, in place of a log that doesn't reach it.
+pub fn Store.install_download(edit self, last: Position, size: Size) {
+  require size <= @download.size
+
+  @log.clear()
+  @keep(Snapshot { last, records: copy @download[..size] })
+}
+
+fn Store.keep(edit self, take snapshot: Snapshot) {
+  @download.clear()
+  if @snapshots.size >= snapshots_kept { _ = @snapshots.remove(0) }
+  @snapshots.push(snapshot)
 }
