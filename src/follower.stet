@@ -32,7 +32,10 @@ fn Node.accept_chunk(edit self, chunk: Chunk) -> Progress {
   @store.add_to_download(chunk.offset, chunk.records)
   if not chunk.is_final { return :downloaded(@store.download.size) }
 
-  @store.install_download(chunk.last, chunk.offset + chunk.records.size)
+  // The erasures come first, so that a crash can't leave a snapshot whose erasures aren't applied.
+  size = chunk.offset + chunk.records.size
+  for at in 0..size { @apply(@store.download[at].command) }
+  @store.install_download(chunk.last, size)
   @commit = chunk.last.number
   :matched(chunk.last.number)
 }

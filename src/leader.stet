@@ -31,7 +31,9 @@ fn Node.append(edit self, take command: Command) -> Position {
 fn Node.lead(edit self) -> List<Message> {
   @commit_through(@majority_number())
   :leader(leadership) = @role else panic("only a leader leads")
-  leadership.followers.map((peer, follower) => @message_to(peer, :update(@update_for(follower))))
+  leadership.followers.map((peer, follower) => {
+    @message_to(peer, :update(@update_for(follower), @store.erased.keys()))
+  })
 }
 
 fn Node.update_for(self, follower: Follower) -> Update {

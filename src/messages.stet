@@ -1,5 +1,5 @@
 // What nodes say to each other. A message may be lost, repeated or delayed for any time.
-import ./entries { Entry, Position }
+import ./entries { CustomerId, Entry, Position }
 import ./members { NodeId }
 
 pub data Append { previous: Position, entries: List<Entry>, commit: Int }
@@ -19,7 +19,9 @@ pub type Progress =
 pub type Body =
   | vote_request(last: Position)
   | vote
-  | update(Update)
+  // Committed erasures travel with every update, ahead of their entries. So a straggler applies one
+  // at its first contact, and screens the rest of a transfer that's already under way.
+  | update(Update, erasures: List<CustomerId>)
   | progress(Progress)
   | newer_term  // The answer to a leader whose term is over.
 

@@ -3,7 +3,7 @@
 part follower, leader
 
 import random
-import ./entries { Command, Entry, Position }
+import ./entries { Command, CustomerId, Entry, Position }
 import ./members { MemberCount, NodeId, is_majority }
 import ./messages { Append, Body, Chunk, Message, Progress, Update }
 import ./store { Store }
@@ -55,7 +55,7 @@ pub fn Node.receive(edit self, message: Message) -> Message? {
   }
 
   if message.term < @store.term {
-    return if message.body is :update(_) { @message_to(message.from, :newer_term) } else { none }
+    return if message.body is :update(_, _) { @message_to(message.from, :newer_term) } else { none }
   }
 
   match message.body {
@@ -63,7 +63,8 @@ pub fn Node.receive(edit self, message: Message) -> Message? {
       return @message_to(message.from, :vote)
     }
     :vote => @count_vote(message.from)
-    :update(update) => {
+    :update(update, erasures) => {
+      for customer in erasures { @store.apply_erasure(customer) }
       progress = @follow(update)
       return @message_to(message.from, :progress(progress))
     }
@@ -103,8 +104,21 @@ fn Node.count_vote(edit self, voter: NodeId) {
 
 // Applies the entries through this number, which are now known to be committed.
 fn Node.commit_through(edit self, number: Int) {
-  @commit = max(@commit, number)
+  while @commit < number {
+    @commit += 1
+    @apply(@store.entry(@commit).command)
+  }
+
   if @commit - @store.base().number >= @settings.snapshot_every { @take_snapshot() }
+}
+
+// An order needs no applying, since the committed entries are the books. After a crash, a command
+// may be applied again.
+fn Node.apply(edit self, command: Command) {
+  match command {
+    :erase(customer) => @store.apply_erasure(customer)
+    :order(_, _) | :begin_term => {}
+  }
 }
 
 // Moves the log's committed entries, if it has any, to a new snapshot.

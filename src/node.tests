@@ -1,5 +1,5 @@
 // These tests pass messages by hand, so that they can choose what's late or lost.
-import ./samples { ada, bo, entry, order_by }
+import ./samples { ada, blank_order, bo, entry, order_by }
 
 // Three nodes, of which the first leads, and all have its first entry.
 fn trio(settings: Settings = Settings {}) -> List<Node> {
@@ -117,4 +117,60 @@ test "a download carries on through a crash, a new leader and a newer snapshot" 
   run(edit nodes, 3)
   expect nodes[2].commit == 6 and nodes[2].store.download.is_empty()
   expect nodes[2].store.records() == nodes[1].store.records()
+}
+
+test "an erasure isn't applied until it's committed" {
+  var nodes = trio()
+  _ = nodes[0].submit(:erase(ada))
+  deliver(edit nodes, nodes[0].tick())
+  expect nodes.all(node => node.store.last().number == 2 and node.store.erased.is_empty())
+
+  run(edit nodes, 1)
+  expect nodes.all(node => node.store.erased.keys() == [ada])
+}
+
+test "an order that was sent before an erasure, and arrives after it, is stored blank" {
+  var nodes = trio(Settings { batch: 1 })
+  _ = nodes[0].submit(order_by(ada))
+  first = nodes[0].tick()
+  deliver(edit nodes, first)
+  _ = nodes[0].submit(order_by(ada, 7))
+  late = nodes[0].tick()[1]
+  _ = nodes[0].submit(:erase(ada))
+  run(edit nodes, 3, without: 2)
+
+  // The news of the erasure overtakes the order, on a repeat of the first message.
+  :update(repeated, _) = first[1].body else panic("a leader sends updates")
+  deliver(edit nodes, [Message { ..first[1], body: :update(repeated, [ada]) }, late])
+  expect nodes[2].store.entry(3) == entry(3, blank_order(7))
+}
+
+test "a later order by an erased customer is counted, and stored blank" {
+  var nodes = trio()
+  _ = nodes[0].submit(:erase(ada))
+  run(edit nodes, 2)
+  _ = nodes[0].submit(order_by(ada))
+  run(edit nodes, 2)
+  expect nodes.all(node => node.store.entry(3) == entry(3, blank_order()))
+}
+
+test "a transfer that's under way is screened at both ends" {
+  var nodes = trio_with_straggler([order_by(ada), order_by(ada), order_by(bo)])
+  run(edit nodes, 1)
+  late = nodes[0].tick()[1]
+  expect late.body is :update(:chunk(chunk), _) and chunk.records == [entry(3, order_by(ada))]
+
+  _ = nodes[0].submit(:erase(ada))
+  run(edit nodes, 2, without: 2)
+  :update(:chunk(fresh), erasures) = nodes[0].tick()[1].body else panic("the transfer goes on")
+  expect fresh.records == [entry(3, blank_order())] and erasures == [ada]
+
+  // A chunk that can't be used yet still brings the news.
+  early = Chunk { ..fresh, offset: 2, records: [entry(4, order_by(bo))], is_final: true }
+  deliver(edit nodes, [Message { ..late, body: :update(:chunk(early), erasures) }, late])
+  expect nodes[2].store.download[1] == entry(3, blank_order())
+
+  run(edit nodes, 1)
+  expect nodes[2].store.records()
+    == [entry(2, blank_order()), entry(3, blank_order()), entry(4, order_by(bo))]
 }

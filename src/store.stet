@@ -1,6 +1,7 @@
 // A node's disk, which is all that survives a crash. Each call of a method is one durable write, so
-// a crash falls between two calls.
-import ./entries { Entry, Position }
+// a crash falls between two calls. Every entry that's written or sent is screened here, so the
+// node's rules can't forget to.
+import ./entries { CustomerId, Entry, Position, screen }
 import ./members { NodeId }
 
 // The retailer's books as of one position: every entry so far, but for those that only begin a
@@ -14,9 +15,10 @@ pub type Store {
   pub readonly owner: NodeId,
   pub readonly term: Int = 0,
   pub readonly vote: NodeId? = none,
-  pub readonly log: List<Entry> = [],           // the entries after the newest snapshot
-  pub readonly snapshots: List<Snapshot> = [],  // oldest first
-  pub readonly download: List<Entry> = [],      // the start of a snapshot that a leader is sending
+  pub readonly log: List<Entry> = [],            // the entries after the newest snapshot
+  pub readonly snapshots: List<Snapshot> = [],   // oldest first
+  pub readonly download: List<Entry> = [],       // the start of a snapshot that a leader is sending
+  pub readonly erased: Set<CustomerId> = Set(),  // the erasures that this node has applied
 }
 
 pub fn Store.new(owner: NodeId) -> Store { Store { owner } }
@@ -25,6 +27,9 @@ pub fn Store.save_term(edit self, term: Int, vote: NodeId?) {
   @term = term
   @vote = vote
 }
+
+// Applies a committed erasure. From this write on, the customer's details are never stored or sent.
+pub fn Store.apply_erasure(edit self, customer: CustomerId) { @erased.add(customer) }
 
 // The position just before the log's first entry.
 pub fn Store.base(self) -> Position { @snapshots.last()?.last else Position {} }
@@ -49,12 +54,12 @@ pub fn Store.write_entry(edit self, entry: Entry) {
   require @base().number < entry.position.number <= @last().number + 1
 
   @log.truncate(entry.position.number - @base().number - 1)
-  @log.push(entry)
+  @log.push(entry.screened(@erased))
 }
 
 // Returns up to `limit` entries to send, from the one after `number`.
 pub fn Store.entries_after(self, number: Int, limit: Size) -> List<Entry> {
-  copy @log[number - @base().number..].first_items(limit)
+  screen(@log[number - @base().number..].first_items(limit), @erased)
 }
 
 // The newest snapshot's records.
@@ -64,7 +69,7 @@ pub fn Store.records(self) -> [Entry] {
 
 // Returns up to `limit` of the newest snapshot's records to send.
 pub fn Store.records_from(self, offset: Size, limit: Size) -> List<Entry> {
-  copy @records()[offset..].first_items(limit)
+  screen(@records()[offset..].first_items(limit), @erased)
 }
 
 // The records of a snapshot through this entry.
@@ -76,7 +81,7 @@ pub fn Store.books(self, through: Int) -> List<Entry> {
 pub fn Store.take_snapshot(edit self, through: Int) {
   require @base().number < through <= @last().number
 
-  snapshot = Snapshot { last: @position(through), records: @books(through) }
+  snapshot = Snapshot { last: @position(through), records: screen(@books(through), @erased) }
   @log.remove_range(0, through - @base().number)
   @keep(snapshot)
 }
@@ -86,7 +91,7 @@ pub fn Store.add_to_download(edit self, offset: Size, records: [Entry]) {
   require offset <= @download.size
 
   known = @download.size - offset
-  if known < records.size { @download.extend(records[known..]) }
+  if known < records.size { @download.extend(screen(records[known..], @erased)) }
 }
 
 // Makes a snapshot of the first `size` downloaded records, in place of a log that doesn't reach it.
@@ -94,7 +99,7 @@ pub fn Store.install_download(edit self, last: Position, size: Size) {
   require size <= @download.size
 
   @log.clear()
-  @keep(Snapshot { last, records: copy @download[..size] })
+  @keep(Snapshot { last, records: screen(@download[..size], @erased) })
 }
 
 fn Store.keep(edit self, take snapshot: Snapshot) {
