@@ -12,7 +12,7 @@ pub type Count = Size where it >= 1
 
 pub data Settings {
   members: MemberCount = 3,
-  batch: Count = 4,            // the most entries in one message
+  batch: Count = 4,            // the most entries in one message, or in one write of a rewrite
   snapshot_every: Count = 10,  // how many committed entries the log holds before a snapshot
 }
 
@@ -32,6 +32,7 @@ pub type Node {
 
 // Starts a node from its disk alone, as after a crash.
 pub fn Node.start(take store: Store, settings: Settings, seed: u64) -> Node {
+  store.discard_draft()
   var node = Node { settings, commit: store.base().number, store, jitter: random.new(seed) }
   node.reset_timer()
   node
@@ -42,6 +43,7 @@ pub fn Node.id(self) -> NodeId { @store.owner }
 pub fn Node.is_leader(self) -> Bool { @role is :leader(_) }
 
 pub fn Node.tick(edit self) -> List<Message> {
+  @store.continue_rewrite(@settings.batch)
   if @is_leader() { return @lead() }
   @ticks_to_election -= 1
   if @ticks_to_election > 0 { [] } else { @campaign() }

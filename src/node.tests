@@ -174,3 +174,17 @@ test "a transfer that's under way is screened at both ends" {
   expect nodes[2].store.records()
     == [entry(2, blank_order()), entry(3, blank_order()), entry(4, order_by(bo))]
 }
+
+test "a node rewrites its files by itself, and picks up again after a crash" {
+  var nodes = trio_with_straggler([order_by(ada), order_by(bo), order_by(ada)])
+  _ = nodes[0].submit(:erase(ada))
+  run(edit nodes, 3, without: 2)
+  expect nodes[1].store.draft is not none and nodes[1].store.holds(ada)
+
+  nodes[1] = Node.start(nodes[1].store, Settings {}, 0)
+  expect nodes[1].store.draft is none
+  for _ in 0..3 { _ = nodes[1].tick() }
+  expect nodes[1].store.cleared.has(ada)
+  expect nodes[1].store.records()
+    == [entry(2, blank_order()), entry(3, order_by(bo)), entry(4, blank_order())]
+}

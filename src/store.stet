@@ -1,6 +1,8 @@
 // A node's disk, which is all that survives a crash. Each call of a method is one durable write, so
 // a crash falls between two calls. Every entry that's written or sent is screened here, so the
 // node's rules can't forget to.
+part rewrite
+
 import ./entries { CustomerId, Entry, Position, screen }
 import ./members { NodeId }
 
@@ -15,10 +17,12 @@ pub type Store {
   pub readonly owner: NodeId,
   pub readonly term: Int = 0,
   pub readonly vote: NodeId? = none,
-  pub readonly log: List<Entry> = [],            // the entries after the newest snapshot
-  pub readonly snapshots: List<Snapshot> = [],   // oldest first
-  pub readonly download: List<Entry> = [],       // the start of a snapshot that a leader is sending
+  pub readonly log: List<Entry> = [],  // the entries after the newest snapshot
+  pub readonly snapshots: List<Snapshot> = [],  // oldest first
+  pub readonly download: List<Entry> = [],  // the start of a snapshot that a leader is sending
   pub readonly erased: Set<CustomerId> = Set(),  // the erasures that this node has applied
+  pub readonly cleared: Set<CustomerId> = Set(),  // those of them whose details are all gone
+  pub readonly draft: Draft? = none,
 }
 
 pub fn Store.new(owner: NodeId) -> Store { Store { owner } }
@@ -29,7 +33,10 @@ pub fn Store.save_term(edit self, term: Int, vote: NodeId?) {
 }
 
 // Applies a committed erasure. From this write on, the customer's details are never stored or sent.
-pub fn Store.apply_erasure(edit self, customer: CustomerId) { @erased.add(customer) }
+pub fn Store.apply_erasure(edit self, customer: CustomerId) {
+  // A draft was screened without this customer, so it has to start again.
+  if @erased.add(customer) { @draft = none }
+}
 
 // The position just before the log's first entry.
 pub fn Store.base(self) -> Position { @snapshots.last()?.last else Position {} }
@@ -104,6 +111,7 @@ pub fn Store.install_download(edit self, last: Position, size: Size) {
 
 fn Store.keep(edit self, take snapshot: Snapshot) {
   @download.clear()
+  @draft = none
   if @snapshots.size >= snapshots_kept { _ = @snapshots.remove(0) }
   @snapshots.push(snapshot)
 }

@@ -1,0 +1,66 @@
+// Removes the details that were already on disk when their erasure was applied. It takes many
+// writes. What's left to do is worked out from the disk each time, so a crash loses no work list.
+part of store
+
+// The start of a screened copy of one snapshot. Once it's whole, it takes that snapshot's place.
+pub data Draft { snapshot: Size, records: List<Entry> }
+
+// Whether any file holds this customer's details.
+pub fn Store.holds(self, customer: CustomerId) -> Bool {
+  names(@log, customer)
+    or names(@download, customer)
+    or @snapshots.any(snapshot => names(snapshot.records, customer))
+    or (@draft is some(draft) and names(draft.records, customer))
+}
+
+fn names(entries: [Entry], customer: CustomerId) -> Bool {
+  entries.any(entry => entry.customer() == customer)
+}
+
+pub fn Store.is_rewriting(self) -> Bool { not @cleared.has_all(@erased) }
+
+// A crash may have torn the draft, and the snapshot that it was to replace is still whole.
+pub fn Store.discard_draft(edit self) { @draft = none }
+
+// Makes the rewrite's next write, if it has one. A draft grows by at most `batch` records.
+pub fn Store.continue_rewrite(edit self, batch: Size) {
+  if not @is_rewriting() { return }
+  if @draft is none {
+    if @clear_first() { return }
+    if blank_first(edit @log, @erased) or blank_first(edit @download, @erased) { return }
+  }
+
+  @rewrite_snapshot(batch)
+}
+
+// Records that one more customer's details are all gone, and returns false if nobody's are.
+fn Store.clear_first(edit self) -> Bool {
+  customer = @erased.keys().first_where(each => not @cleared.has(each) and not @holds(each))
+    else return false
+  @cleared.add(customer)
+  true
+}
+
+// Blanks one entry in place, and returns false if there was none to blank.
+fn blank_first(edit entries: List<Entry>, erased: Set<CustomerId>) -> Bool {
+  at = entries.find_where(entry => entry.exposes(erased)) else return false
+  entries[at] = entries[at].screened(erased)
+  true
+}
+
+fn Store.rewrite_snapshot(edit self, batch: Size) {
+  var draft = @draft.take() else Draft { snapshot: @first_exposed_snapshot(), records: [] }
+  original = @snapshots[draft.snapshot].records
+  if draft.records.size == original.size {
+    @snapshots[draft.snapshot].records = draft.records
+    return
+  }
+
+  draft.records.append(screen(original[draft.records.size..].first_items(batch), @erased))
+  @draft = draft
+}
+
+fn Store.first_exposed_snapshot(self) -> Size {
+  @snapshots.find_where(snapshot => snapshot.records.any(record => record.exposes(@erased)))
+    else panic("an erasure that isn't cleared has details in some file")
+}

@@ -1,0 +1,59 @@
+import ./samples { ada, blank_order, bo, entry, order_by }
+
+// A store with both customers in its log, its download and each of its snapshots.
+fn full_store() -> Store {
+  var store = Store.new(0)
+  for number in 1..=6 {
+    store.write_entry(entry(number, order_by([bo, ada][number % 2])))
+  }
+
+  store.take_snapshot(2)
+  store.take_snapshot(4)
+  store.add_to_download(0, copy store.records()[..2])
+  store
+}
+
+fn Store.finish_rewrite(edit self) {
+  for _ in 0..50 { @continue_rewrite(1) }
+  expect not @is_rewriting()
+}
+
+test "a rewrite blanks one customer in every file, wherever a crash interrupts it" {
+  var store = full_store()
+  store.apply_erasure(ada)
+  for _ in 0..each(0..13) { store.continue_rewrite(1) }
+  expect not (store.cleared.has(ada) and store.holds(ada))
+
+  store.discard_draft()
+  store.finish_rewrite()
+  all = List.filled_by(6, at => entry(at + 1, [blank_order(), order_by(bo)][at % 2]))
+  expect store.snapshots.map(snapshot => snapshot.records) == [copy all[..2], copy all[..4]]
+  expect store.log == all[4..] and store.download == all[..2] and store.draft is none
+}
+
+test "a second erasure in the middle of a rewrite isn't undone by the draft" {
+  var store = full_store()
+  store.apply_erasure(ada)
+  for _ in 0..each(0..12) { store.continue_rewrite(1) }
+  store.apply_erasure(bo)
+  store.finish_rewrite()
+  expect not store.holds(ada) and not store.holds(bo)
+}
+
+test "a snapshot that's taken in the middle of a rewrite is clean, and loses no record" {
+  var store = full_store()
+  store.apply_erasure(ada)
+  for _ in 0..each(0..12) { store.continue_rewrite(1) }
+  store.take_snapshot(6)
+  expect not names(store.records(), ada)
+  store.finish_rewrite()
+  expect store.snapshots.map(snapshot => snapshot.records.size) == [4, 6]
+  expect not store.holds(ada)
+}
+
+test "a customer who never ordered is cleared at once" {
+  var store = full_store()
+  store.apply_erasure(CustomerId(99))
+  store.continue_rewrite(1)
+  expect store.cleared.keys() == [CustomerId(99)] and store.log == full_store().log
+}
