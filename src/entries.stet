@@ -1,4 +1,5 @@
 // The entries of the replicated log, and what an erasure does to one.
+import ./completion { Completion }
 
 pub type CustomerId = distinct Int
 
@@ -11,6 +12,7 @@ pub data Buyer { customer: CustomerId, details: Text }
 pub type Command =
   | order(Amount, Buyer?)  // An order with no buyer has been blanked.
   | erase(CustomerId)
+  | complete(Completion)
   | begin_term  // A new leader adds this, so that it can commit earlier entries.
 
 // A place in the log. Entries are numbered from 1, so the default is the place before the first.

@@ -6,8 +6,10 @@ type Follower {
   next: Int,             // the next entry to send
   matched: Int = 0,      // the last entry that it's known to have
   downloaded: Size = 0,  // how many of a snapshot's records it last said that it has
+  confirmations: Map<CustomerId, Confirmation> = Map(),
 }
 
+// None of this is saved. A new leader asks every member to confirm again.
 type Leadership { followers: Map<NodeId, Follower> }
 
 fn Node.become_leader(edit self) {
@@ -30,10 +32,34 @@ fn Node.append(edit self, take command: Command) -> Position {
 // A leader's work for one tick. It sends each member whatever that member hasn't acknowledged.
 fn Node.lead(edit self) -> List<Message> {
   @commit_through(@majority_number())
-  :leader(leadership) = @role else panic("only a leader leads")
-  leadership.followers.map((peer, follower) => {
-    @message_to(peer, :update(@update_for(follower), @store.erased.keys()))
+  for customer in @open_erasures() {
+    if @completion_of(customer) is some(completion) { _ = @append(:complete(completion)) }
+  }
+
+  open = @open_erasures()
+  @followers().map((peer, follower) => {
+    unconfirmed = open.filter(customer => not follower.confirmations.has(customer))
+    @message_to(peer, :update(@update_for(follower), unconfirmed))
   })
+}
+
+fn Node.followers(self) -> read Map<NodeId, Follower> {
+  :leader(leadership) = @role else panic("only a leader has followers")
+  leadership.followers
+}
+
+// The committed erasures whose completions aren't in the log yet.
+fn Node.open_erasures(self) -> List<CustomerId> {
+  @store.erased.difference(@store.completed).into_list().filter(customer => {
+    not @store.log.any(entry => entry.command is :complete(done) and done.customer == customer)
+  })
+}
+
+// Returns none until every member, including this one, has confirmed the erasure.
+fn Node.completion_of(self, customer: CustomerId) -> Completion? {
+  var confirmations = @followers().filter_map((_, each) => each.confirmations.get(customer))
+  confirmations.push(try @store.confirm(customer))
+  Completion.of(customer, @settings.members, confirmations)
 }
 
 fn Node.update_for(self, follower: Follower) -> Update {
@@ -53,18 +79,18 @@ fn Node.chunk_after(self, downloaded: Size) -> Chunk {
 // The last entry that can be committed. One from an earlier term could still be overwritten even
 // though a majority has it, so it's only committed along with one from this term.
 fn Node.majority_number(self) -> Int {
-  :leader(leadership) = @role else panic("only a leader commits by majority")
-  var matched = leadership.followers.map((_, follower) => follower.matched)
+  var matched = @followers().map((_, follower) => follower.matched)
   matched.push(@store.last().number)
   matched.sort()
   number = matched[(matched.size - 1) / 2]
   if number > @commit and @store.position(number).term == @store.term { number } else { @commit }
 }
 
-fn Node.note_progress(edit self, peer: NodeId, progress: Progress) {
+fn Node.note_progress(edit self, peer: NodeId, progress: Progress, confirmed: [Confirmation]) {
   if edit @role is :leader(leadership) {
     edit follower = leadership.followers.get(peer) else panic("only members send messages")
     follower.note(progress)
+    for confirmation in confirmed { follower.confirmations[confirmation.customer] = confirmation }
   }
 }
 

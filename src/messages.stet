@@ -1,6 +1,7 @@
 // What nodes say to each other. A message may be lost, repeated or delayed for any time.
 import ./entries { CustomerId, Entry, Position }
 import ./members { NodeId }
+import ./store { Confirmation }
 
 pub data Append { previous: Position, entries: List<Entry>, commit: Int }
 
@@ -19,10 +20,10 @@ pub type Progress =
 pub type Body =
   | vote_request(last: Position)
   | vote
-  // Committed erasures travel with every update, ahead of their entries. So a straggler applies one
-  // at its first contact, and screens the rest of a transfer that's already under way.
+  // Each update names the committed erasures that its receiver has yet to confirm. So a straggler
+  // applies one ahead of its entry, and screens the rest of a transfer that's already under way.
   | update(Update, erasures: List<CustomerId>)
-  | progress(Progress)
+  | progress(Progress, List<Confirmation>)
   | newer_term  // The answer to a leader whose term is over.
 
 pub data Message { from: NodeId, to: NodeId, term: Int, body: Body }

@@ -3,10 +3,11 @@
 part follower, leader
 
 import random
+import ./completion { Completion }
 import ./entries { Command, CustomerId, Entry, Position }
 import ./members { MemberCount, NodeId, is_majority }
 import ./messages { Append, Body, Chunk, Message, Progress, Update }
-import ./store { Store }
+import ./store { Confirmation, Store }
 
 pub type Count = Size where it >= 1
 
@@ -68,9 +69,10 @@ pub fn Node.receive(edit self, message: Message) -> Message? {
     :update(update, erasures) => {
       for customer in erasures { @store.apply_erasure(customer) }
       progress = @follow(update)
-      return @message_to(message.from, :progress(progress))
+      confirmations = erasures.filter_map(customer => @store.confirm(customer))
+      return @message_to(message.from, :progress(progress, confirmations))
     }
-    :progress(progress) => @note_progress(message.from, progress)
+    :progress(progress, confirmations) => @note_progress(message.from, progress, confirmations)
     :newer_term => {}
   }
 
@@ -119,6 +121,7 @@ fn Node.commit_through(edit self, number: Int) {
 fn Node.apply(edit self, command: Command) {
   match command {
     :erase(customer) => @store.apply_erasure(customer)
+    :complete(completion) => @store.apply_completion(completion)
     :order(_, _) | :begin_term => {}
   }
 }

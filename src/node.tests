@@ -188,3 +188,34 @@ test "a node rewrites its files by itself, and picks up again after a crash" {
   expect nodes[1].store.records()
     == [entry(2, blank_order()), entry(3, order_by(bo)), entry(4, blank_order())]
 }
+
+test "an erasure waits for the last member, even across a change of leader" {
+  var nodes = trio()
+  _ = nodes[0].submit(order_by(ada))
+  run(edit nodes, 2)
+  _ = nodes[0].submit(:erase(ada))
+  run(edit nodes, 100, without: 2)
+  expect nodes.map(node => node.store.cleared.has(ada)) == [true, true, false]
+  expect nodes.all(node => node.store.completed.is_empty())
+
+  deliver(edit nodes, nodes[1].campaign())
+  run(edit nodes, 10)
+  expect nodes.all(node => node.store.completed.has(ada) and not node.store.holds(ada))
+  expect nodes[1].store.log.count(each => each.command is :complete(_)) == 1
+}
+
+test "a member that has applied an erasure doesn't confirm it until its rewrite is done" {
+  var nodes = trio()
+  _ = nodes[0].submit(order_by(ada))
+  run(edit nodes, 2)
+  _ = nodes[0].submit(:erase(ada))
+
+  // The last node answers messages, but gets no ticks to rewrite in.
+  for _ in 0..10 {
+    for id in 0..2 { deliver(edit nodes, nodes[id].tick()) }
+  }
+
+  expect nodes[2].store.erased.has(ada) and nodes[0].store.completed.is_empty()
+  run(edit nodes, 6)
+  expect nodes[0].store.completed.has(ada)
+}

@@ -3,6 +3,7 @@
 // node's rules can't forget to.
 part rewrite
 
+import ./completion { Completion }
 import ./entries { CustomerId, Entry, Position, screen }
 import ./members { NodeId }
 
@@ -22,6 +23,7 @@ pub type Store {
   pub readonly download: List<Entry> = [],  // the start of a snapshot that a leader is sending
   pub readonly erased: Set<CustomerId> = Set(),  // the erasures that this node has applied
   pub readonly cleared: Set<CustomerId> = Set(),  // those of them whose details are all gone
+  pub readonly completed: Set<CustomerId> = Set(),  // those that every member has confirmed
   pub readonly draft: Draft? = none,
 }
 
@@ -36,6 +38,19 @@ pub fn Store.save_term(edit self, term: Int, vote: NodeId?) {
 pub fn Store.apply_erasure(edit self, customer: CustomerId) {
   // A draft was screened without this customer, so it has to start again.
   if @erased.add(customer) { @draft = none }
+}
+
+// A node's word that it holds none of a customer's details, and never will again. That stays true,
+// so a confirmation is good however late it arrives, and whatever its term.
+pub type Confirmation { pub readonly node: NodeId, pub readonly customer: CustomerId }
+
+// Returns none until the rewrite has removed all of this customer's details.
+pub fn Store.confirm(self, customer: CustomerId) -> Confirmation? {
+  if @cleared.has(customer) { Confirmation { node: @owner, customer } } else { none }
+}
+
+pub fn Store.apply_completion(edit self, completion: Completion) {
+  @completed.add(completion.customer)
 }
 
 // The position just before the log's first entry.
