@@ -27,3 +27,12 @@ pub type Body =
   | newer_term  // The answer to a leader whose term is over.
 
 pub data Message { from: NodeId, to: NodeId, term: Int, body: Body }
+
+// The entries or records that this message carries.
+pub fn Message.entries(self) -> [Entry] {
+  match @body {
+    :update(:append(append), _) => append.entries[..]
+    :update(:chunk(chunk), _) => chunk.records[..]
+    :vote_request(_) | :vote | :progress(_, _) | :newer_term => []
+  }
+}

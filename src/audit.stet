@@ -1,0 +1,211 @@
+// Checks the rules in NOTES.md from outside, each time that a node has acted. It keeps its own
+// record of what clients submitted and what was committed. It's the model that the nodes are
+// checked against, so it mustn't share their code for screening.
+import ./entries { Command, CustomerId, Entry, Position }
+import ./inventory { File, FileName, Inventory }
+import ./members { MemberCount, NodeId, name_of }
+import ./messages { Message }
+
+pub table Rule     | wording: Str {
+  confirmed_by_all | "an erasure is complete only when every member is rid of the details"
+  never_again      | "a node that has applied an erasure never stores or sends those details again"
+  records_intact   | "entry numbers, totals and other customers' records stay the same"
+  erasure_agreed   | "nobody's details are blanked unless their erasure was committed"
+  one_log          | "the nodes agree on one log"
+}
+
+pub data Violation { rule: Rule, node: NodeId, what: Text }
+
+pub fn Violation.describe(self) -> Text { "{name_of(@node)} {@what}, but {@rule.wording}" }
+
+// What a node held when it was last inspected.
+type Seen {
+  files: Map<FileName, List<Entry>> = Map(),
+  erased: Set<CustomerId> = Set(),
+  cleared: Set<CustomerId> = Set(),
+}
+
+pub type Audit {
+  seen: List<Seen>,
+  leaders: Map<Int, NodeId> = Map(),  // by term
+  originals: Map<Position, Command> = Map(),
+  pub readonly history: List<Position> = [],        // the committed entries
+  books: List<Position> = [],                       // those of them that belong in a snapshot
+  pub readonly erased: Set<CustomerId> = Set(),     // the committed erasures
+  pub readonly completed: Set<CustomerId> = Set(),  // the committed completions
+}
+
+pub fn Audit.new(members: MemberCount) -> Audit { Audit { seen: List.filled(members, Seen {}) } }
+
+pub fn Audit.note_submitted(edit self, position: Position, take command: Command) {
+  @originals[position] = command
+}
+
+pub fn Audit.is_committed(self, position: Position) -> Bool {
+  @history.get(position.number - 1) == position
+}
+
+// Fails with a Violation if the node's last action broke a rule.
+pub fn Audit.inspect(edit self, now: Inventory) {
+  @check_leader(now)
+  @extend_history(now)
+  @check_erasures(now)
+
+  was = @seen[now.node]
+  changed = now.files.filter(file => was.files.get(file.name) != file.entries)
+  for file in now.files {
+    if file.name is :log { @check_log(now, file.entries) }
+  }
+
+  for file in changed {
+    @check_records(now.node, file)
+    for entry in file.entries { @check_entry(now.node, entry) }
+    @check_nothing_restored(now.node, file)
+  }
+
+  has_new_cleared = now.cleared.size > @seen[now.node].cleared.size
+  for file in if has_new_cleared { now.files[..] } else { changed[..] } { check_cleared(now, file) }
+  @seen[now.node].update(now, changed)
+}
+
+// Call this after `inspect`, for each message that the node's action sent.
+pub fn Audit.inspect_sent(self, message: Message) {
+  for entry in message.entries() {
+    if has_details(entry, @seen[message.from].erased) {
+      what = "sent the details in entry {entry.position.number}"
+      fail Violation { rule: :never_again, node: message.from, what }
+    }
+  }
+}
+
+fn Seen.update(edit self, now: Inventory, changed: [File]) {
+  @files.retain((name, _) => now.files.any(file => file.name == name))
+  for file in changed { @files[file.name] = copy file.entries }
+  if now.erased.size > @erased.size { @erased = now.erased }
+  if now.cleared.size > @cleared.size { @cleared = now.cleared }
+}
+
+fn has_details(entry: Entry, customers: Set<CustomerId>) -> Bool {
+  entry.command is :order(_, some(buyer)) and customers.has(buyer.customer)
+}
+
+fn Audit.check_leader(edit self, now: Inventory) {
+  term = now.leads_term else return
+  if @leaders.get_or_insert(term, now.node) != now.node {
+    fail Violation { rule: :one_log, node: now.node, what: "is a second leader of term {term}" }
+  }
+}
+
+// The first node to commit an entry is a leader, which had it in its log before this action.
+fn Audit.extend_history(edit self, now: Inventory) {
+  while @history.size < now.commit {
+    number = @history.size + 1
+    position = @seen[now.node].files.get(:log)
+        ?.first_where(each => each.position.number == number)?.position
+      else fail Violation { rule: :one_log, node: now.node, what: "committed a missing entry" }
+    command = @originals.get(position) else panic("each entry that was seen has its original")
+    @history.push(position)
+    if command is not :begin_term { @books.push(position) }
+    match command {
+      :erase(customer) => @erased.add(customer)
+      :complete(completion) => @completed.add(completion.customer)
+      :order(_, _) | :begin_term => {}
+    }
+  }
+}
+
+fn Audit.check_erasures(self, now: Inventory) {
+  node = now.node
+  if not now.erased.has_all(@seen[node].erased) or not now.cleared.has_all(@seen[node].cleared) {
+    fail Violation { rule: :never_again, node, what: "forgot an erasure" }
+  }
+
+  if not @erased.has_all(now.erased) {
+    fail Violation { rule: :erasure_agreed, node, what: "applied an erasure that isn't committed" }
+  }
+
+  if not now.erased.has_all(now.cleared) {
+    fail Violation { rule: :confirmed_by_all, node, what: "confirmed an erasure it hasn't applied" }
+  }
+
+  if not @completed.has_all(now.completed) {
+    fail Violation { rule: :confirmed_by_all, node, what: "called an erasure complete by itself" }
+  }
+}
+
+fn Audit.check_log(self, now: Inventory, log: [Entry]) {
+  for at, entry in log {
+    number = now.base + 1 + at
+    if entry.position.number != number {
+      fail Violation { rule: :records_intact, node: now.node, what: "renumbered entry {number}" }
+    }
+
+    if number <= now.commit and not @is_committed(entry.position) {
+      fail Violation { rule: :one_log, node: now.node, what: "committed another entry {number}" }
+    }
+  }
+}
+
+// A snapshot has every committed record up to its end. A draft or a download has the first of them.
+fn Audit.check_records(self, node: NodeId, file: File) {
+  size = match file.name {
+    :snapshot(last) => @books.count(position => position.number <= last)
+    :draft | :download => file.entries.size
+    :log => return
+  }
+
+  if file.entries.map(entry => entry.position) != @books.first_items(size) {
+    what = "has the wrong records in its {file.name.label()}"
+    fail Violation { rule: :records_intact, node, what }
+  }
+}
+
+fn Audit.check_entry(edit self, node: NodeId, entry: Entry) {
+  number = entry.position.number
+  if not @originals.has(entry.position) { @note_leaders_own(node, entry) }
+  original = @originals.get(entry.position) else panic("it was there, or has just been added")
+  if entry.command == original { return }
+
+  if original is :order(amount, some(buyer)) and entry.command == :order(amount, none) {
+    if @erased.has(buyer.customer) { return }
+    fail Violation { rule: :erasure_agreed, node, what: "blanked entry {number}" }
+  }
+
+  fail Violation { rule: :records_intact, node, what: "changed entry {number}" }
+}
+
+// An entry that no client submitted. A completion is checked here, as soon as it's proposed.
+fn Audit.note_leaders_own(edit self, node: NodeId, entry: Entry) {
+  match entry.command {
+    :begin_term => {}
+    :complete(completion) => {
+      if @seen.find_where(each => not each.cleared.has(completion.customer)) is some(late) {
+        what = "called an erasure complete without {name_of(late)}"
+        fail Violation { rule: :confirmed_by_all, node, what }
+      }
+    }
+    :order(_, _) | :erase(_) => {
+      fail Violation { rule: :records_intact, node, what: "made up entry {entry.position.number}" }
+    }
+  }
+
+  @originals[entry.position] = entry.command
+}
+
+// Erased details may only be where they already were, waiting for the rewrite.
+fn Audit.check_nothing_restored(self, node: NodeId, file: File) {
+  was = @seen[node]
+  for entry in file.entries {
+    if has_details(entry, was.erased) and was.files.get(file.name)?.has(entry) != true {
+      what = "stored the details of entry {entry.position.number} in its {file.name.label()}"
+      fail Violation { rule: :never_again, node, what }
+    }
+  }
+}
+
+fn check_cleared(now: Inventory, file: File) {
+  if file.entries.any(entry => has_details(entry, now.cleared)) {
+    what = "confirmed an erasure whose details are in its {file.name.label()}"
+    fail Violation { rule: :confirmed_by_all, node: now.node, what }
+  }
+}

@@ -1,0 +1,113 @@
+// The real nodes don't break the rules, so these tests show the auditor forged inventories.
+import ./completion { Completion }
+import ./messages { Append }
+import ./samples { ada, blank_order, bo, entry, order_by }
+import ./store { Store }
+
+const history: List<Entry> = [
+  entry(1, order_by(ada)),
+  entry(2, order_by(bo)),
+  entry(3, :erase(ada)),
+]
+
+data Forged {
+  node: NodeId = 0,
+  leads_term: Int? = none,
+  commit: Int = 3,
+  log: List<Entry> = history,
+  other: (FileName, List<Entry>)? = none,
+  erased: Set<CustomerId> = Set.of([ada]),
+  cleared: Set<CustomerId> = Set(),
+  completed: Set<CustomerId> = Set(),
+}
+
+fn Audit.show(edit self, forged: Forged) {
+  var files: List<File> = [File { name: :log, entries: forged.log }]
+  if forged.other is some((name, entries)) { files.push(File { name, entries }) }
+  @inspect(Inventory {
+    node: forged.node,
+    leads_term: forged.leads_term,
+    base: 0,
+    commit: forged.commit,
+    files,
+    erased: forged.erased,
+    cleared: forged.cleared,
+    completed: forged.completed,
+  })
+}
+
+// An audit of two nodes. The first leads, and has applied the erasure but not yet rewritten its
+// log.
+fn audit_after_erasure() -> Audit {
+  var audit = Audit.new(2)
+  for each in history { audit.note_submitted(each.position, each.command) }
+  audit.show(Forged { leads_term: 1, commit: 0, erased: Set() })
+  audit.show(Forged {})
+  audit
+}
+
+// The first rule that these inventories break, if they're shown in turn.
+fn broken_by(steps: [Forged]) -> Rule? {
+  var audit = audit_after_erasure() catch _ { panic("the start is sound") }
+  for step in steps {
+    audit.show(step) catch violation { return violation.rule }
+  }
+
+  none
+}
+
+fn log_with(changed: Entry) -> List<Entry> {
+  history.map(each => if each.position.number == changed.position.number { changed } else { each })
+}
+
+const blanked = log_with(entry(1, blank_order()))
+
+test "a sound rewrite passes, and so does a straggler that still has the details" {
+  cleared = Forged { log: blanked, other: (:snapshot(3), blanked), cleared: Set.of([ada]) }
+  expect broken_by([cleared, Forged { node: 1, commit: 0, erased: Set() }]) is none
+}
+
+test "confirming or completing too soon is caught" {
+  expect broken_by([Forged { cleared: Set.of([ada]) }]) == :confirmed_by_all
+  expect broken_by([Forged { cleared: Set.of([CustomerId(9)]) }]) == :confirmed_by_all
+  expect broken_by([Forged { completed: Set.of([ada]) }]) == :confirmed_by_all
+
+  var store = Store.new(0)
+  store.apply_erasure(ada)
+  store.continue_rewrite(1)
+  alone =
+    Completion.of(ada, 1, [ada].filter_map(each => store.confirm(each))) else panic("it's 1 of 1")
+  cleared = Forged { log: blanked, cleared: Set.of([ada]) }
+  proposed = Forged { ..cleared, log: blanked + [entry(4, :complete(alone))] }
+  expect broken_by([cleared, proposed]) == :confirmed_by_all
+}
+
+test "restoring, copying or sending erased details is caught" {
+  expect broken_by([Forged { log: blanked }, Forged {}]) == :never_again
+  expect broken_by([Forged { other: (each(:snapshot(3), :draft, :download), history) }])
+    == :never_again
+  expect broken_by([Forged { erased: Set() }]) == :never_again
+
+  append = Append { previous: Position {}, entries: history, commit: 3 }
+  message = Message { from: 0, to: 1, term: 1, body: :update(:append(append), []) }
+  expect audit_after_erasure().inspect_sent(message) fails Violation { rule: :never_again, .. }
+}
+
+test "a changed total, number or record is caught" {
+  expect broken_by([Forged { log: log_with(entry(1, blank_order(0))) }]) == :records_intact
+  expect broken_by([Forged { log: log_with(entry(2, order_by(CustomerId(9)))) }]) == :records_intact
+  expect broken_by([Forged { log: copy history[1..] }]) == :records_intact
+  expect broken_by([Forged { log: history + [entry(4, order_by(bo))] }]) == :records_intact
+  expect broken_by([Forged { other: (:snapshot(3), copy blanked[..2]) }]) == :records_intact
+}
+
+test "erasing the wrong customer is caught" {
+  expect broken_by([Forged { log: log_with(entry(2, blank_order())) }]) == :erasure_agreed
+  expect broken_by([Forged { erased: Set.of([ada, bo]) }]) == :erasure_agreed
+}
+
+test "disagreement is caught" {
+  expect broken_by([Forged { node: 1, leads_term: 1 }]) == :one_log
+  expect broken_by([Forged { node: 1, log: log_with(entry(3, :begin_term, term: 2)) }]) == :one_log
+  expect broken_by([Forged { commit: 4 }]) == :one_log
+}

@@ -1,0 +1,54 @@
+// What one node holds, as the auditor and the reports see it from outside.
+import ./entries { CustomerId, Entry }
+import ./members { NodeId }
+import ./node { Node }
+
+pub type FileName = snapshot(last: Int) | draft | download | log
+
+pub fn FileName.label(self) -> Text {
+  match self {
+    :snapshot(last) => "snapshot {last}"
+    :draft => "draft"
+    :download => "download"
+    :log => "log"
+  }
+}
+
+pub data File { name: FileName, entries: [Entry] }
+
+pub data Inventory {
+  node: NodeId,
+  leads_term: Int?,
+  base: Int,  // the number of the entry before the log's first
+  commit: Int,
+  files: List<File>,
+  erased: read Set<CustomerId>,
+  cleared: read Set<CustomerId>,
+  completed: read Set<CustomerId>,
+}
+
+pub fn Inventory.of(node: Node) -> Inventory {
+  store = node.store
+  var files = List<File>()
+  for snapshot in store.snapshots {
+    files.push(File { name: :snapshot(snapshot.last.number), entries: snapshot.records })
+  }
+
+  if store.draft is some(draft) { files.push(File { name: :draft, entries: draft.records }) }
+  if not store.download.is_empty() {
+    files.push(File { name: :download, entries: store.download })
+  }
+
+  files.push(File { name: :log, entries: store.log })
+
+  Inventory {
+    node: node.id(),
+    leads_term: if node.is_leader() { store.term } else { none },
+    base: store.base().number,
+    commit: node.commit,
+    files,
+    erased: store.erased,
+    cleared: store.cleared,
+    completed: store.completed,
+  }
+}
