@@ -57,14 +57,17 @@ pub fn Audit.inspect(edit self, now: Inventory) {
     if file.name is :log { @check_log(now, file.entries) }
   }
 
+  // This comes first, since a leader can confirm an erasure and propose its completion in one tick.
+  has_new_cleared = now.cleared.size > @seen[now.node].cleared.size
+  for file in if has_new_cleared { now.files[..] } else { changed[..] } { check_cleared(now, file) }
+  if has_new_cleared { @seen[now.node].cleared = now.cleared }
+
   for file in changed {
     @check_records(now.node, file)
     for entry in file.entries { @check_entry(now.node, entry) }
     @check_nothing_restored(now.node, file)
   }
 
-  has_new_cleared = now.cleared.size > @seen[now.node].cleared.size
-  for file in if has_new_cleared { now.files[..] } else { changed[..] } { check_cleared(now, file) }
   @seen[now.node].update(now, changed)
 }
 
@@ -82,7 +85,6 @@ fn Seen.update(edit self, now: Inventory, changed: [File]) {
   @files.retain((name, _) => now.files.any(file => file.name == name))
   for file in changed { @files[file.name] = copy file.entries }
   if now.erased.size > @erased.size { @erased = now.erased }
-  if now.cleared.size > @cleared.size { @cleared = now.cleared }
 }
 
 fn has_details(entry: Entry, customers: Set<CustomerId>) -> Bool {

@@ -1,0 +1,175 @@
+// Runs the nodes on a simulated network, crashes and revives them, and has each action audited.
+// Whatever makes a node act fails with an audit.Violation if that breaks a rule.
+part journal
+
+import random
+import ./audit { Audit }
+import ./entries { Command, CustomerId, Position }
+import ./inventory { Inventory }
+import ./members { NodeId, name_of }
+import ./messages { Message }
+import ./network { Network }
+import ./node { Count, Node, Settings }
+import ./store { Store }
+
+pub type Machine {
+  pub readonly node: Node,  // While the machine is down, this stays as it was at the crash.
+  pub readonly is_up: Bool = true,
+  writes_to_crash: Count? = none,  // of a rewrite
+}
+
+pub type Cluster {
+  settings: Settings,
+  rng: random.Rng,
+  pub readonly machines: List<Machine>,
+  pub network: Network,
+  pub readonly audit: Audit,
+  pub readonly now: Int = 0,
+  pub readonly journal: Text = "",
+  pub readonly hazards: Hazards = Hazards {},
+}
+
+pub fn Cluster.new(settings: Settings, seed: u64) -> Cluster {
+  var rng = random.new(seed)
+  machines = List.filled_by(settings.members, id => {
+    Machine { node: Node.start(Store.new(id), settings, rng.next()) }
+  })
+
+  network = Network.new(rng.next())
+  Cluster { settings, rng, machines, network, audit: Audit.new(settings.members) }
+}
+
+pub fn Cluster.tick(edit self) {
+  @now += 1
+  for message in @network.tick() { @deliver(message) }
+  for id in 0..@machines.size { @tick_machine(id) }
+}
+
+fn Cluster.deliver(edit self, message: Message) {
+  if not @machines[message.to].is_up { return }
+  erased = @machines[message.to].node.store.erased
+  if message.entries().any(entry => entry.exposes(erased)) { @hazards.late_messages += 1 }
+  @act(message.to, (edit node) => if node.receive(message) is some(reply) { [reply] } else { [] })
+}
+
+fn Cluster.tick_machine(edit self, id: NodeId) {
+  if not @machines[id].is_up { return }
+  was_rewriting = @machines[id].node.store.is_rewriting()
+  @act(id, (edit node) => node.tick())
+  if was_rewriting and @machines[id].writes_to_crash is some(left) {
+    @machines[id].writes_to_crash = Count.of(left - 1)
+    if left == 1 { @crash(id) }
+  }
+}
+
+// Every change to a node goes through here.
+fn Cluster.act(edit self, id: NodeId, action: fn(edit Node) -> List<Message>) {
+  before = Glance.of(@machines[id].node)
+  sent = action(edit @machines[id].node)
+  @log_changes(id, before)
+  @audit.inspect(Inventory.of(@machines[id].node))
+  for message in sent {
+    @audit.inspect_sent(message)
+    @network.send(message)
+  }
+}
+
+// Of the nodes that are up and believe that they lead, the one with the latest term.
+pub fn Cluster.leader(self) -> NodeId? {
+  leaders = @machines.filter_map(machine => {
+    node = machine.node
+    if machine.is_up and node.is_leader() { (node.store.term, node.id()) } else { none }
+  })
+
+  (try leaders.max()).1
+}
+
+// Returns the command's position, or none if that node is down or isn't leading.
+pub fn Cluster.submit(edit self, id: NodeId, command: Command) -> Position? {
+  if not @machines[id].is_up { return none }
+  position = try @machines[id].node.submit(command)
+  @audit.note_submitted(position, command)
+  @audit.inspect(Inventory.of(@machines[id].node))
+  position
+}
+
+pub fn Cluster.campaign(edit self, id: NodeId) {
+  if @is_up_or_say(id) { @act(id, (edit node) => node.campaign()) }
+}
+
+pub fn Cluster.take_snapshot(edit self, id: NodeId) {
+  if not @is_up_or_say(id) { return }
+  @act(id, (edit node) => {
+    node.take_snapshot()
+    []
+  })
+}
+
+pub fn Cluster.crash(edit self, id: NodeId) {
+  if not @is_up_or_say(id) { return }
+  @machines[id].is_up = false
+  if @machines[id].node.store.is_rewriting() {
+    @hazards.interrupted_rewrites += 1
+    @log("{name_of(id)} crashes in the middle of a rewrite")
+  } else {
+    @log("{name_of(id)} crashes")
+  }
+}
+
+// Sets a node to crash once its rewrites have made this many more writes.
+pub fn Cluster.interrupt(edit self, id: NodeId, writes: Count?) {
+  @machines[id].writes_to_crash = writes
+}
+
+// Starts a crashed node again, from the disk that it had.
+pub fn Cluster.revive(edit self, id: NodeId) {
+  if @machines[id].is_up {
+    @log("{name_of(id)} is already up")
+    return
+  }
+
+  missed = @audit.erased.difference(@machines[id].node.store.erased).size
+  if missed > 0 {
+    @hazards.stale_revivals += 1
+    @log("{name_of(id)} comes back, having missed {missed.with_noun("erasure", "erasures")}")
+  } else {
+    @log("{name_of(id)} comes back")
+  }
+
+  @machines[id].is_up = true
+  @machines[id].node = Node.start(@machines[id].node.store, @settings, @rng.next())
+  @audit.inspect(Inventory.of(@machines[id].node))
+}
+
+fn Cluster.is_up_or_say(edit self, id: NodeId) -> Bool {
+  if not @machines[id].is_up { @log("{name_of(id)} is down") }
+  @machines[id].is_up
+}
+
+// Whether there's a leader, and all that can be done with the members that it reaches is done.
+pub fn Cluster.is_settled(self) -> Bool {
+  leader = @leader() else return false
+  store = @machines[leader].node.store
+  var reached = 0
+  for id, machine in @machines {
+    if not machine.is_up { continue }
+    if machine.node.store.is_rewriting() { return false }
+    if not @network.connects(leader, id) { continue }
+    if machine.node.commit != store.last().number { return false }
+    reached += 1
+  }
+
+  reached < @machines.size or store.completed.has_all(@audit.erased)
+}
+
+// Runs until something is true, and returns false if it never was. It allows time for elections,
+// and for the whole log to be sent several times over.
+pub fn Cluster.run_until(edit self, is_done: fn(Cluster) -> Bool) -> Bool {
+  longest = @machines.map(machine => machine.node.store.last().number).max() else 0
+  for _ in 0..500 + 20 * longest {
+    if is_done(self) { return true }
+    @tick()
+  }
+
+  is_done(self)
+}

@@ -1,0 +1,58 @@
+// The story of a run. It's told from how each node changes, and never quotes a customer's details.
+part of cluster
+
+// How often a run met the cases that make erasure hard. A run that met none has shown little.
+pub data Hazards {
+  stale_revivals: Int = 0,  // A node came back without an erasure that was committed.
+  interrupted_rewrites: Int = 0,
+  screened_transfers: Int = 0,  // A node applied an erasure while its download held the details.
+  late_messages: Int = 0,       // Details reached a node that had already erased them.
+}
+
+// Enough of a node to tell what an action changed. Its sets only grow, and keep their order.
+type Glance { is_leader: Bool, base: Int, erased: Size, cleared: Size, completed: Size }
+
+fn Glance.of(node: Node) -> Glance {
+  Glance {
+    is_leader: node.is_leader(),
+    base: node.store.base().number,
+    erased: node.store.erased.size,
+    cleared: node.store.cleared.size,
+    completed: node.store.completed.size,
+  }
+}
+
+pub fn Cluster.log(edit self, event: Str) { @print("{"{@now}".pad_start(5)}  {event}\n") }
+
+// Adds lines that aren't events, such as a report.
+pub fn Cluster.print(edit self, lines: Str) { @journal.add(lines) }
+
+fn Cluster.log_changes(edit self, id: NodeId, before: Glance) {
+  node = @machines[id].node
+  store = node.store
+  var events = List<Text>()
+  if node.is_leader() and not before.is_leader { events.push("leads term {store.term}") }
+  for customer in added(store.erased, before.erased) {
+    events.push("applies the erasure of customer {Int(customer)}")
+    if store.download.any(record => record.customer() == customer) {
+      @hazards.screened_transfers += 1
+    }
+  }
+
+  for customer in added(store.cleared, before.cleared) {
+    events.push("is rid of customer {Int(customer)}'s details")
+  }
+
+  for customer in added(store.completed, before.completed) {
+    if not @audit.completed.has(customer) {
+      events.push("calls the erasure of customer {Int(customer)} complete")
+    }
+  }
+
+  if store.base().number != before.base { events.push("saves snapshot {store.base().number}") }
+  for event in events { @log("{name_of(id)} {event}") }
+}
+
+fn added(customers: Set<CustomerId>, old_size: Size) -> List<CustomerId> {
+  List.filled_by(customers.size - old_size, at => customers.key_at(old_size + at))
+}
