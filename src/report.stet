@@ -1,0 +1,120 @@
+// Says which nodes still hold what. It reads each disk directly, even that of a node that's down.
+import unicode
+import ./cluster { Cluster, Machine }
+import ./entries { Command, CustomerId, Totals }
+import ./inventory { Inventory }
+import ./members { NodeId, name_of }
+import ./store { Store }
+
+// Each node's totals, and then where each customer's details are.
+pub fn report(cluster: Cluster) -> Text {
+  var text = "\nReport at tick {cluster.now}\n" + indented(node_table(cluster))
+  holdings = cluster.machines.map(machine => holdings_of(Inventory.of(machine.node)))
+  var customers = copy cluster.audit.erased
+  for held in holdings { customers.extend(held.keys()) }
+
+  for customer in customers.into_list().sorted_by(each => Int(each)) {
+    var rows = List<List<Text>>()
+    for id, machine in cluster.machines {
+      var row: List<Text> = [name_of(id)]
+      if cluster.audit.erased.has(customer) { row.push(stage_of(machine.node.store, customer)) }
+      row.push(holdings[id].get(customer)?.join("; ") else "nothing")
+      rows.push(row)
+    }
+
+    text.add("Customer {Int(customer)}: {status_of(cluster, customer)}\n{indented(rows)}")
+  }
+
+  text + "\n"
+}
+
+fn node_table(cluster: Cluster) -> List<List<Text>> {
+  var rows: List<List<Text>> = [["node", "state", "term", "committed", "orders", "total"]]
+  for id, machine in cluster.machines {
+    node = machine.node
+    totals = Totals.of(node.store.books(node.commit))
+    rows.push([
+      name_of(id),
+      state_of(machine),
+      "{node.store.term}",
+      "{node.commit}",
+      "{totals.orders}",
+      totals.amount_text(),
+    ])
+  }
+
+  rows
+}
+
+fn state_of(machine: Machine) -> Str {
+  if not machine.is_up { "down" } else if machine.node.is_leader() { "leader" } else { "up" }
+}
+
+// For each customer, the files that hold their details, each as in "log: 2, 5".
+fn holdings_of(inventory: Inventory) -> Map<CustomerId, List<Text>> {
+  var holdings = Map<CustomerId, List<Text>>()
+  for file in inventory.files {
+    var numbers = Map<CustomerId, List<Text>>()
+    for entry in file.entries {
+      customer = entry.customer() else continue
+      numbers.get_or_insert(customer, []).push("{entry.position.number}")
+    }
+
+    for customer, held in numbers {
+      holdings.get_or_insert(customer, []).push("{file.name.label()}: {held.join(", ")}")
+    }
+  }
+
+  holdings
+}
+
+fn status_of(cluster: Cluster, customer: CustomerId) -> Text {
+  if cluster.audit.completed.has(customer) { return "erasure complete" }
+  if not cluster.audit.erased.has(customer) { return "not erased" }
+  late = cluster.machines.filter_map(machine => {
+    if machine.node.store.cleared.has(customer) { none } else { name_of(machine.node.id()) }
+  })
+
+  if late.is_empty() {
+    return "erasure not complete, waiting for a leader to record it"
+  }
+
+  "erasure not complete, waiting for {late.join(", ")}"
+}
+
+fn stage_of(store: Store, customer: CustomerId) -> Str {
+  if store.cleared.has(customer) { return "cleared" }
+  if store.erased.has(customer) { "rewriting" } else { "unaware" }
+}
+
+// Every entry in each of one node's files, with any details.
+pub fn dump(cluster: Cluster, id: NodeId) -> Text {
+  var text = "\n"
+  for file in Inventory.of(cluster.machines[id].node).files {
+    var rows = List<List<Text>>()
+    for entry in file.entries {
+      rows.push(["{entry.position.number}", "term {entry.position.term}", describe(entry.command)])
+    }
+
+    text.add("{name_of(id)}'s {file.name.label()}\n")
+    text.add(if rows.is_empty() { "  empty\n" } else { indented(rows) })
+  }
+
+  text + "\n"
+}
+
+fn describe(command: Command) -> Text {
+  match command {
+    :order(amount, some(buyer)) =>
+      "order {amount} by customer {Int(buyer.customer)}, {buyer.details}"
+    :order(amount, none) => "order {amount}, blank"
+    :erase(customer) => "erase customer {Int(customer)}"
+    :complete(completion) => "erasure of customer {Int(completion.customer)} complete"
+    :begin_term => "new leader"
+  }
+}
+
+// A table, in which any control characters have been replaced.
+fn indented(rows: [List<Text>]) -> Text {
+  unicode.format_table(rows, []).lines().map(line => "  {line}\n").join("")
+}

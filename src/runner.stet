@@ -1,0 +1,115 @@
+// Carries out a script's steps on a cluster.
+import ./audit { Violation }
+import ./cluster { Cluster }
+import ./entries { Command, Position }
+import ./members { NodeId, name_of }
+import ./network { Conditions }
+import ./report
+import ./script { Request, Script, Step }
+
+// A run stops at its first violation.
+pub data Outcome { cluster: Cluster, violation: Violation? }
+
+pub fn run(script: Script) -> Outcome {
+  var cluster = Cluster.new(script.settings, script.seed)
+  for step in script.steps {
+    perform(edit cluster, step) catch violation { return Outcome { cluster, violation } }
+  }
+
+  Outcome { cluster, violation: none }
+}
+
+fn perform(edit cluster: Cluster, step: Step) {
+  match step {
+    :request(request) => request_and_wait(edit cluster, request)
+    :request_at(id, request) => _ = submit(edit cluster, id, request)
+    :elect(id) => elect(edit cluster, id)
+    :snapshot(id) => cluster.take_snapshot(id)
+    :crash(id) => cluster.crash(id)
+    :interrupt(id, writes) => cluster.interrupt(id, writes)
+    :revive(id) => cluster.revive(id)
+    :isolate(ids) => {
+      cluster.network.isolated = ids
+      cluster.log("the network cuts off {ids.map(name_of).join(", ")}")
+    }
+    :heal => {
+      cluster.network.isolated = []
+      cluster.log("the network heals")
+    }
+    :network(conditions) => cluster.network.conditions = conditions
+    :hold(id) => {
+      count = cluster.network.hold(id)
+      cluster.log("the network holds {count.with_noun("message", "messages")} for {name_of(id)}")
+    }
+    :release => {
+      count = cluster.network.release()
+      cluster.log("the network releases {count.with_noun("message", "messages")}")
+    }
+    :recover => recover(edit cluster)
+    :wait(ticks) => for _ in 0..ticks { cluster.tick() }
+    :settle => if not cluster.run_until(now => now.is_settled()) {
+      cluster.log("the cluster hasn't settled")
+    }
+    :report => cluster.print(report.report(cluster))
+    :dump(id) => cluster.print(report.dump(cluster, id))
+  }
+}
+
+// It doesn't try again, since an order that's only late would then be counted twice.
+fn request_and_wait(edit cluster: Cluster, request: Request) {
+  _ = cluster.run_until(now => now.leader() is not none)
+  leader = cluster.leader() else {
+    cluster.log("there's no leader to take {describe(request)}")
+    return
+  }
+
+  position = submit(edit cluster, leader, request) else panic("a leader takes requests")
+  if not cluster.run_until(now => now.audit.history.size >= position.number) {
+    cluster.log("entry {position.number} isn't committed yet")
+  } else if not cluster.audit.is_committed(position) {
+    cluster.log("{describe(request)} is lost, since a new leader replaced its entry")
+  }
+}
+
+fn submit(edit cluster: Cluster, id: NodeId, request: Request) -> Position? {
+  command: Command = match request {
+    :order(amount, buyer) => :order(amount, buyer)
+    :erase(customer) => :erase(customer)
+  }
+
+  position = cluster.submit(id, command)
+  cluster.log(match position {
+    some(taken) => "{name_of(id)} takes {describe(request)} as entry {taken.number}"
+    none => "{name_of(id)} isn't leading, so it can't take {describe(request)}"
+  })
+
+  position
+}
+
+fn describe(request: Request) -> Text {
+  match request {
+    :order(amount, buyer) => "an order of {amount} by customer {Int(buyer.customer)}"
+    :erase(customer) => "the erasure of customer {Int(customer)}"
+  }
+}
+
+// Starts an election, and waits as long as one round of messages can take.
+fn elect(edit cluster: Cluster, id: NodeId) {
+  cluster.campaign(id)
+  if not cluster.machines[id].is_up { return }
+  start = cluster.now
+  _ = cluster.run_until(now => (now.now - start) / 2 >= now.network.conditions.delay)
+  if not cluster.machines[id].node.is_leader() { cluster.log("{name_of(id)} isn't elected") }
+}
+
+// Ends every fault.
+fn recover(edit cluster: Cluster) {
+  cluster.log("all faults end")
+  cluster.network.isolated = []
+  cluster.network.conditions = Conditions {}
+  _ = cluster.network.release()
+  for id in 0..cluster.machines.size {
+    cluster.interrupt(id, none)
+    if not cluster.machines[id].is_up { cluster.revive(id) }
+  }
+}

@@ -1,0 +1,61 @@
+import ./script as scripts
+
+// Runs a script whose lines are separated by semicolons, and returns what it prints.
+fn output_of(lines: Str) -> Text {
+  outcome = run(scripts.parse(lines.replace(";", "\n")))
+  expect outcome.violation is none
+  outcome.cluster.journal
+}
+
+test "a report says which nodes still hold what" {
+  output = output_of(
+    "elect n1; order 7 19.99 Ada; order 8 5 Bo; settle; snapshot n2; snapshot n3;"
+      + "crash n3; interrupt n2 1; erase 7; wait 9; report"
+  )
+  expect output.cut_text("Report at tick").1?.cut('\n').1 == """
+      node  state   term  committed  orders  total
+      n1    leader  1     4          2       24.99
+      n2    down    1     4          2       24.99
+      n3    down    1     3          2       24.99
+    Customer 7: erasure not complete, waiting for n2, n3
+      n1  cleared    nothing
+      n2  rewriting  snapshot 3: 2
+      n3  unaware    snapshot 3: 2
+    Customer 8: not erased
+      n1  log: 3
+      n2  snapshot 3: 3; draft: 3
+      n3  snapshot 3: 3
+
+
+    """
+}
+
+test "a dump shows blanked orders in their places, and no control characters" {
+  output = output_of("set nodes 1; order 7 19.99 Ada; order 8 5 B\u{1b}o; erase 7; settle; dump n1")
+  expect output.cut_text("n1's log\n").1 == """
+      1  term 1  new leader
+      2  term 1  order 19.99, blank
+      3  term 1  order 5.00 by customer 8, B\u{fffd}o
+      4  term 1  erase customer 7
+      5  term 1  erasure of customer 7 complete
+
+
+    """
+}
+
+test "a step that can't be done says so" {
+  expect output_of("crash n1; crash n2; erase 7").contains("no leader to take the erasure")
+  expect output_of("elect n1; at n2 erase 7").contains("n2 isn't leading")
+  expect output_of("elect n1; crash n2; crash n3; erase 7").contains("entry 2 isn't committed yet")
+  expect output_of("elect n1; settle; isolate n1; erase 7").contains("customer 7 is lost")
+  expect output_of("isolate n1; elect n1").contains("n1 isn't elected")
+  expect output_of("crash n1; crash n2; settle").contains("hasn't settled")
+  expect output_of("crash n1; {each("crash", "elect", "snapshot")} n1").contains("n1 is down")
+  expect output_of("revive n1").contains("n1 is already up")
+}
+
+test "erasing a customer twice completes once, and the story never quotes the details" {
+  output = output_of("order 7 1 Ada; erase 7; erase 7; settle; erase 7; order 7 1 Ada; settle")
+  expect output.count("calls the erasure of customer 7 complete") == 1
+  expect not output.contains("Ada")
+}
