@@ -137,7 +137,7 @@ pub fn Cluster.revive(edit self, id: NodeId) {
   }
 
   @machines[id].is_up = true
-  @machines[id].node = Node.start(@machines[id].node.store, @settings, @rng.next())
+  @machines[id].node = Node.start(copy @machines[id].node.store, @settings, @rng.next())
   @audit.inspect(Inventory.of(@machines[id].node))
 }
 
