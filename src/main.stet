@@ -2,19 +2,25 @@
 import cli
 import io
 import system
+import ./generator
+import ./members { MemberCount }
 import ./runner
 import ./script
 
 // Simulates erasing customers from a replicated log.
 type Command =
-  | run(Run)  // carry out a script
+  | run(Run)            // carry out a script
+  | generate(Generate)  // print a made-up script of orders, erasures and faults
 
 data Run {
   file: cli.File?,  // the script, or standard input if there's none
   seed: u64?,       // use this seed in place of the script's
 }
 
+data Generate { seed: u64 = 1, nodes: MemberCount = 5, steps: Size = 300 }
+
 Command is cli.Cli
+Generate is cli.Cli
 Run is cli.Cli { file as "FILE" }
 
 type Failure = rule_broken(Text) | bad_input(Text) | output_lost(Text)
@@ -46,6 +52,7 @@ fn report_error(exit_code: u8, message: Str) -> u8 {
 fn perform(command: Command) {
   match command {
     :run(options) => run_script(options)
+    :generate(options) => print(generator.generate(options.seed, options.nodes, options.steps))
   }
 }
 

@@ -42,3 +42,14 @@ test "a bad script runs no step, and exits with 2" with scenarios {
       == CommandResult { exit_code: 2, stderr: "erasure: the script isn't UTF-8\n" }
   })
 }
+
+test "a generated script runs, and gives the same output each time" with scenarios {
+  with_tool(() => {
+    text = run_command("generate --seed 7 --nodes 3 --steps 60").stdout
+    result = run_command("run", input: text)
+    expect result.exit_code == 0 and result.stdout.count("Report at tick") == 2
+    expect run_command("run", input: text) == result
+    expect run_command("run --seed 8", input: text).stdout != result.stdout
+    expect run_command("generate --nodes 0").exit_code == 2
+  })
+}

@@ -23,6 +23,7 @@ fn perform(edit cluster: Cluster, step: Step) {
   match step {
     :request(request) => request_and_wait(edit cluster, request)
     :request_at(id, request) => _ = submit(edit cluster, id, request)
+    :request_at_leader(request) => _ = submit_to_leader(edit cluster, request)
     :elect(id) => elect(edit cluster, id)
     :snapshot(id) => cluster.take_snapshot(id)
     :crash(id) => cluster.crash(id)
@@ -58,17 +59,18 @@ fn perform(edit cluster: Cluster, step: Step) {
 // It doesn't try again, since an order that's only late would then be counted twice.
 fn request_and_wait(edit cluster: Cluster, request: Request) {
   _ = cluster.run_until(now => now.leader() is not none)
-  leader = cluster.leader() else {
-    cluster.log("there's no leader to take {describe(request)}")
-    return
-  }
-
-  position = submit(edit cluster, leader, request) else panic("a leader takes requests")
+  position = submit_to_leader(edit cluster, request) else return
   if not cluster.run_until(now => now.audit.history.size >= position.number) {
     cluster.log("entry {position.number} isn't committed yet")
   } else if not cluster.audit.is_committed(position) {
     cluster.log("{describe(request)} is lost, since a new leader replaced its entry")
   }
+}
+
+fn submit_to_leader(edit cluster: Cluster, request: Request) -> Position? {
+  if cluster.leader() is some(leader) { return submit(edit cluster, leader, request) }
+  cluster.log("there's no leader to take {describe(request)}")
+  none
 }
 
 fn submit(edit cluster: Cluster, id: NodeId, request: Request) -> Position? {

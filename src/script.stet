@@ -10,6 +10,7 @@ pub type Request = order(Amount, Buyer) | erase(CustomerId)
 pub type Step =
   | request(Request)
   | request_at(NodeId, Request)
+  | request_at_leader(Request)
   | elect(NodeId)
   | snapshot(NodeId)
   | crash(NodeId)
@@ -73,6 +74,7 @@ fn Script.add_line(edit self, words: [Str]) {
 fn parse_step(words: [Str], members: MemberCount) -> Step {
   match words {
     ["order" | "erase", ..] => :request(parse_request(words))
+    ["at", "leader", ..] => :request_at_leader(parse_request(words[2..]))
     ["at", node, ..] => :request_at(parse_node(node, members), parse_request(words[2..]))
     ["elect", node] => :elect(parse_node(node, members))
     ["snapshot", node] => :snapshot(parse_node(node, members))

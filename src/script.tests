@@ -7,6 +7,7 @@ const every_step = """
 
   order 7 19.99 Ada Quill,  #4 Elm Row
   at n2 erase 7
+  at leader erase 8
   elect n1
   snapshot n2
   crash n3
@@ -31,6 +32,7 @@ test "each kind of line is read" {
   expect script.steps == [
     :request(:order(19.99, Buyer { customer: CustomerId(7), details: "Ada Quill, #4 Elm Row" })),
     :request_at(1, :erase(CustomerId(7))),
+    :request_at_leader(:erase(CustomerId(8))),
     :elect(0),
     :snapshot(1),
     :crash(2),

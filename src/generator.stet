@@ -1,0 +1,103 @@
+// Makes up a script of orders, erasures and faults. It's text, so that a run which breaks a rule
+// can be saved, read, cut down and run again.
+import random
+import ./members { MemberCount, name_of }
+
+const first_names: List<Text> = ["Ada", "Bo", "Cleo", "Dev", "Edie", "Femi", "Gus", "Hana"]
+const last_names: List<Text> = ["Quill", "Marsh", "Okafor", "Lind", "Reyes", "Tanaka", "Voss"]
+const streets: List<Text> = ["Elm Row", "Mill Lane", "Kiln Street", "Ferry Road", "Tanner's Yard"]
+
+// Only the newest few customers are active, so that their orders and erasures overlap.
+const active_customers = 4
+
+table Move  | weight: F64 {
+  order     | 30.0
+  erase     | 6.0
+  stray     | 5.0
+  wait      | 30.0
+  crash     | 2.0
+  interrupt | 3.0
+  revive    | 4.0
+  isolate   | 2.0
+  heal      | 3.0
+  elect     | 2.0
+  snapshot  | 2.0
+  hold      | 3.0
+  release   | 2.0
+  network   | 2.0
+}
+
+type Generator {
+  rng: random.Rng,
+  members: MemberCount,
+  oldest_customer: Int = 1,
+  maybe_down: List<Text> = [],
+}
+
+// The script ends every fault after its last move, so all of its erasures should complete.
+pub fn generate(seed: u64, members: MemberCount, moves: Size) -> Text {
+  var generator = Generator { rng: random.new(seed), members }
+  var text = """
+    set nodes {members}
+    set seed {seed}
+    set batch {generator.rng.between(1, 4)}
+    set snapshot-every {generator.rng.between(2, 16)}
+    settle
+
+    """
+  for _ in 0..moves { text.add("{generator.next_line()}\n") }
+  text + "report\nrecover\nsettle\nreport\n"
+}
+
+fn Generator.next_line(edit self) -> Text {
+  choice = @rng.weighted(Move.all.map(move => move.weight)) else panic("the weights are positive")
+  match Move.all[choice] {
+    :order => "at leader {@order()}"
+    :erase => "at leader {@erasure()}"
+    :stray => "at {@node()} {if @rng.chance(0.8) { @order() } else { @erasure() }}"
+    :wait => "wait {if @rng.chance(0.1) { @rng.between(20, 60) } else { @rng.between(1, 4) }}"
+    :crash => @fault(node => "crash {node}")
+    :interrupt => {
+      writes = @rng.between(1, 6)
+      @fault(node => "interrupt {node} {writes}")
+    }
+    :revive => "revive {@maybe_down.pop() else @node()}"
+    :isolate => {
+      size = @rng.between(1, max(1, @members / 2))
+      "isolate {@rng.sample(List.filled_by(@members, name_of), size).join(" ")}"
+    }
+    :heal => "heal"
+    :elect => "elect {@node()}"
+    :snapshot => "snapshot {@node()}"
+    :hold => "hold {@node()}"
+    :release => "release"
+    :network => "network loss {@rng.below(30)} repeats {@rng.below(30)} delay {@rng.between(1, 8)}"
+  }
+}
+
+// Little happens without a majority, so this revives a node instead if half of them may be down.
+fn Generator.fault(edit self, line: fn(Text) -> Text) -> Text {
+  if 2 * @maybe_down.size >= @members { return "revive {@maybe_down.remove(0)}" }
+  node = @node()
+  @maybe_down.push_unique(node)
+  line(node)
+}
+
+fn Generator.node(edit self) -> Text { name_of(@rng.below(@members)) }
+
+fn Generator.customer(edit self) -> Int { @oldest_customer + @rng.below(active_customers) }
+
+fn Generator.order(edit self) -> Text {
+  customer = @customer()
+  amount = "{@rng.below(200)}.{@rng.below(100).zero_pad(2)}"
+  name = "{pick(first_names, customer)} {pick(last_names, customer)}"
+  "order {customer} {amount} {name}, {customer} {pick(streets, customer)}"
+}
+
+fn Generator.erasure(edit self) -> Text {
+  customer = @customer()
+  @oldest_customer += 1
+  "erase {customer}"
+}
+
+fn pick(words: [Text], customer: Int) -> Text { words[(customer - 1) % words.size] }
