@@ -12,6 +12,7 @@ pub table Rule     | wording: Str {
   records_intact   | "entry numbers, totals and other customers' records stay the same"
   erasure_agreed   | "nobody's details are blanked unless their erasure was committed"
   one_log          | "the nodes agree on one log"
+  finishes         | "every committed erasure completes once the faults end"
 }
 
 pub data Violation { rule: Rule, node: NodeId, what: Text }

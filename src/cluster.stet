@@ -155,6 +155,7 @@ pub fn Cluster.is_settled(self) -> Bool {
     if not machine.is_up { continue }
     if machine.node.store.is_rewriting() { return false }
     if not @network.connects(leader, id) { continue }
+    if machine.node.store.term != store.term { return false }
     if machine.node.commit != store.last().number { return false }
     reached += 1
   }

@@ -25,6 +25,7 @@ table Move  | weight: F64 {
   hold      | 3.0
   release   | 2.0
   network   | 2.0
+  straggle  | 1.0
 }
 
 type Generator {
@@ -32,6 +33,7 @@ type Generator {
   members: MemberCount,
   oldest_customer: Int = 1,
   maybe_down: List<Text> = [],
+  planned: List<Text> = [],  // lines that come before any other move
 }
 
 // The script ends every fault after its last move, so all of its erasures should complete.
@@ -50,6 +52,7 @@ pub fn generate(seed: u64, members: MemberCount, moves: Size) -> Text {
 }
 
 fn Generator.next_line(edit self) -> Text {
+  if not @planned.is_empty() { return @planned.remove(0) }
   choice = @rng.weighted(Move.all.map(move => move.weight)) else panic("the weights are positive")
   match Move.all[choice] {
     :order => "at leader {@order()}"
@@ -72,7 +75,20 @@ fn Generator.next_line(edit self) -> Text {
     :hold => "hold {@node()}"
     :release => "release"
     :network => "network loss {@rng.below(30)} repeats {@rng.below(30)} delay {@rng.between(1, 8)}"
+    :straggle => @straggle()
   }
+}
+
+// Single moves seldom erase a customer in the middle of a transfer. So this has a node fall behind
+// a snapshot and start to download it, and then erases one of the customers whose orders it missed.
+fn Generator.straggle(edit self) -> Text {
+  node = @node()
+  for _ in 0..6 { @planned.push("at leader {@order()}") }
+  @planned.push("wait 15")
+  for id in 0..@members { @planned.push("snapshot {name_of(id)}") }
+  @planned += ["heal", "wait {@rng.between(2, 12)}", "hold {node}", "isolate {node}"]
+  @planned += ["at leader {@erasure()}", "wait 15", "heal", "wait {@rng.between(1, 4)}", "release"]
+  "isolate {node}"
 }
 
 // Little happens without a majority, so this revives a node instead if half of them may be down.

@@ -9,6 +9,13 @@ pub data Hazards {
   late_messages: Int = 0,       // Details reached a node that had already erased them.
 }
 
+pub fn Hazards.add(edit self, other: Hazards) {
+  @stale_revivals += other.stale_revivals
+  @interrupted_rewrites += other.interrupted_rewrites
+  @screened_transfers += other.screened_transfers
+  @late_messages += other.late_messages
+}
+
 // Enough of a node to tell what an action changed. Its sets only grow, and keep their order.
 type Glance { is_leader: Bool, base: Int, erased: Size, cleared: Size, completed: Size }
 

@@ -6,11 +6,13 @@ import ./generator
 import ./members { MemberCount }
 import ./runner
 import ./script
+import ./stress
 
 // Simulates erasing customers from a replicated log.
 type Command =
   | run(Run)            // carry out a script
   | generate(Generate)  // print a made-up script of orders, erasures and faults
+  | stress(Stress)      // run many made-up scripts, and check every rule
 
 data Run {
   file: cli.File?,  // the script, or standard input if there's none
@@ -19,7 +21,15 @@ data Run {
 
 data Generate { seed: u64 = 1, nodes: MemberCount = 5, steps: Size = 300 }
 
+data Stress {
+  seed: u64 = 1,  // the first run's seed. Each run takes the next
+  runs: Size = 100,
+  nodes: MemberCount = 5,
+  steps: Size = 300,
+}
+
 Command is cli.Cli
+Stress is cli.Cli
 Generate is cli.Cli
 Run is cli.Cli { file as "FILE" }
 
@@ -41,6 +51,19 @@ fn run_script(options: Run) {
   if outcome.violation is some(violation) { fail Failure.rule_broken(violation.describe()) }
 }
 
+fn run_stress(options: Stress) {
+  var summary = stress.Summary {}
+  for run in 0..options.runs {
+    seed = options.seed +% u64(run)  // The seed after the largest is 0.
+    summary.add_run(seed, options.nodes, options.steps) catch violation {
+      replay = "generate --seed {seed} --nodes {options.nodes} --steps {options.steps}"
+      fail Failure.rule_broken("{violation.describe()}. For the script, run `erasure {replay}`")
+    }
+  }
+
+  print(summary.describe())
+}
+
 fn print(text: Str) {
   io.with_stdout(add => add(text)) catch e { fail Failure.output_lost("output was lost: {e}") }
 }
@@ -53,6 +76,7 @@ fn perform(command: Command) {
   match command {
     :run(options) => run_script(options)
     :generate(options) => print(generator.generate(options.seed, options.nodes, options.steps))
+    :stress(options) => run_stress(options)
   }
 }
 

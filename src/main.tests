@@ -53,3 +53,10 @@ test "a generated script runs, and gives the same output each time" with scenari
     expect run_command("generate --nodes 0").exit_code == 2
   })
 }
+
+test "stress sums up its runs" with scenarios {
+  with_tool(() => {
+    result = run_command("stress --seed 18446744073709551615 --runs 2 --steps 30")
+    expect result.exit_code == 0 and result.stdout.starts_with("No rule was broken in 2 runs.\n")
+  })
+}

@@ -1,0 +1,59 @@
+// Runs many made-up scripts, and adds up what they met.
+import ./audit { Violation }
+import ./cluster { Cluster, Hazards }
+import ./generator
+import ./members { MemberCount }
+import ./runner
+import ./script
+
+pub data Summary {
+  runs: Int = 0,
+  entries: Int = 0,
+  erasures: Int = 0,
+  hazards: Hazards = Hazards {},
+}
+
+// Runs the script that `generate` makes from these, and fails with a Violation if it breaks a rule.
+pub fn Summary.add_run(edit self, seed: u64, members: MemberCount, moves: Size) {
+  plan = script.parse(generator.generate(seed, members, moves)) catch _ {
+    panic("a made-up script can be read")
+  }
+
+  outcome = runner.run(plan)
+  if outcome.violation is some(violation) { fail violation }
+  check_finished(outcome.cluster)
+
+  @runs += 1
+  @entries += outcome.cluster.audit.history.size
+  @erasures += outcome.cluster.audit.completed.size
+  @hazards.add(outcome.cluster.hazards)
+}
+
+// What must be true of a cluster that has had time to settle with no faults.
+pub fn check_finished(cluster: Cluster) {
+  for id, machine in cluster.machines {
+    if machine.node.commit != cluster.audit.history.size {
+      fail Violation { rule: :finishes, node: id, what: "never caught up" }
+    }
+
+    for customer in cluster.audit.erased {
+      if not machine.node.store.completed.has(customer) {
+        what = "never completed the erasure of customer {Int(customer)}"
+        fail Violation { rule: :finishes, node: id, what }
+      }
+    }
+  }
+}
+
+pub fn Summary.describe(self) -> Text {
+  """
+    No rule was broken in {@runs.with_noun("run", "runs")}.
+      entries committed                             {@entries.with_commas()}
+      erasures completed                            {@erasures.with_commas()}
+      stale replicas revived                        {@hazards.stale_revivals.with_commas()}
+      rewrites interrupted                          {@hazards.interrupted_rewrites.with_commas()}
+      downloads screened partway                    {@hazards.screened_transfers.with_commas()}
+      late messages that carried erased details     {@hazards.late_messages.with_commas()}
+
+    """
+}
