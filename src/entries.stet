@@ -32,6 +32,13 @@ pub fn Entry.exposes(self, customers: Set<CustomerId>) -> Bool {
   @customer() is some(customer) and customers.has(customer)
 }
 
+// Whether none of these entries holds the details of any of these customers.
+pub spec fn is_free_of(entries: [Entry], customers: Set<CustomerId>) -> Bool {
+  every entry in entries {
+    not (entry.command is :order(_, some(buyer)) and customers.has(buyer.customer))
+  }
+}
+
 // Whether `after` is `before`, or is the same order of an erased customer with just its buyer gone.
 pub spec fn is_intact(before: Entry, after: Entry, erased: Set<CustomerId>) -> Bool {
   if after == before { return true }
@@ -56,7 +63,7 @@ pub fn Entry.screened(self, erased: Set<CustomerId>) -> Entry {
 
 pub fn screen(entries: [Entry], erased: Set<CustomerId>) -> List<Entry> {
   claim result.size == entries.size
-  claim every entry in result { not entry.exposes(erased) }
+  claim is_free_of(result, erased)
   claim every at in 0..entries.size { is_intact(entries[at], result[at], erased) }
 
   entries.map(entry => entry.screened(erased))

@@ -4,7 +4,7 @@
 part rewrite
 
 import ./completion { Completion }
-import ./entries { CustomerId, Entry, Position, screen }
+import ./entries { CustomerId, Entry, Position, is_free_of, screen }
 import ./members { NodeId }
 
 // The retailer's books as of one position: every entry so far, but for those that only begin a
@@ -26,6 +26,33 @@ pub type Store {
   pub readonly completed: Set<CustomerId> = Set(),  // those that every member has confirmed
   pub readonly draft: Draft? = none,
 }
+  // No file holds the details of a customer who has been cleared.
+  claim every customer in @cleared { @erased.has(customer) }
+  claim is_free_of(@log, @cleared) and is_free_of(@download, @cleared)
+  claim every snapshot in @snapshots { is_free_of(snapshot.records, @cleared) }
+  claim if @draft is some(draft) { is_free_of(draft.records, @erased) }
+
+  // No erasure is forgotten, so a confirmation stays true.
+  claim every method { @owner == old @owner }
+  claim every method {
+    every customer in old @erased { @erased.has(customer) }
+  }
+  claim every method {
+    every customer in old @cleared { @cleared.has(customer) }
+  }
+
+  // Once an erasure is applied, its details are only ever where they already were.
+  claim every method {
+    every entry in @log { not entry.exposes(old @erased) or (old @log).has(entry) }
+  }
+  claim every method {
+    every entry in @download { not entry.exposes(old @erased) or (old @download).has(entry) }
+  }
+  claim every method {
+    every snapshot in @snapshots {
+      is_free_of(snapshot.records, old @erased) or (old @snapshots).has(snapshot)
+    }
+  }
 
 pub fn Store.new(owner: NodeId) -> Store { Store { owner } }
 
@@ -36,6 +63,8 @@ pub fn Store.save_term(edit self, term: Int, vote: NodeId?) {
 
 // Applies a committed erasure. From this write on, the customer's details are never stored or sent.
 pub fn Store.apply_erasure(edit self, customer: CustomerId) {
+  claim @erased.has(customer)
+
   // A draft was screened without this customer, so it has to start again.
   if @erased.add(customer) { @draft = none }
 }
@@ -46,6 +75,10 @@ pub type Confirmation { pub readonly node: NodeId, pub readonly customer: Custom
 
 // Returns none until the rewrite has removed all of this customer's details.
 pub fn Store.confirm(self, customer: CustomerId) -> Confirmation? {
+  claim (result is not none) == @cleared.has(customer)
+  claim if result is some(word) { word.node == @owner and word.customer == customer }
+  claim if result is not none { not @holds(customer) }
+
   if @cleared.has(customer) { Confirmation { node: @owner, customer } } else { none }
 }
 
@@ -81,6 +114,8 @@ pub fn Store.write_entry(edit self, entry: Entry) {
 
 // Returns up to `limit` entries to send, from the one after `number`.
 pub fn Store.entries_after(self, number: Int, limit: Size) -> List<Entry> {
+  claim is_free_of(result, @erased)
+
   screen(@log[number - @base().number..].first_items(limit), @erased)
 }
 
@@ -91,6 +126,8 @@ pub fn Store.records(self) -> [Entry] {
 
 // Returns up to `limit` of the newest snapshot's records to send.
 pub fn Store.records_from(self, offset: Size, limit: Size) -> List<Entry> {
+  claim is_free_of(result, @erased)
+
   screen(@records()[offset..].first_items(limit), @erased)
 }
 
@@ -125,6 +162,8 @@ pub fn Store.install_download(edit self, last: Position, size: Size) {
 }
 
 fn Store.keep(edit self, take snapshot: Snapshot) {
+  proved require is_free_of(snapshot.records, @erased)
+
   @download.clear()
   @draft = none
   if @snapshots.size >= snapshots_kept { _ = @snapshots.remove(0) }
