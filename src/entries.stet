@@ -49,6 +49,12 @@ pub spec fn is_intact(before: Entry, after: Entry, erased: Set<CustomerId>) -> B
     and kept == amount
 }
 
+// The same for each entry of a file, with none added, dropped or moved.
+pub spec fn are_intact(before: [Entry], after: [Entry], erased: Set<CustomerId>) -> Bool {
+  after.size == before.size
+    and every at in 0..before.size { is_intact(before[at], after[at], erased) }
+}
+
 // Returns the entry as it may be stored or sent once these customers have been erased.
 pub fn Entry.screened(self, erased: Set<CustomerId>) -> Entry {
   claim not result.exposes(erased)
@@ -62,9 +68,8 @@ pub fn Entry.screened(self, erased: Set<CustomerId>) -> Entry {
 }
 
 pub fn screen(entries: [Entry], erased: Set<CustomerId>) -> List<Entry> {
-  claim result.size == entries.size
   claim is_free_of(result, erased)
-  claim every at in 0..entries.size { is_intact(entries[at], result[at], erased) }
+  claim are_intact(entries, result, erased)
 
   entries.map(entry => entry.screened(erased))
 }

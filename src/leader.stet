@@ -31,6 +31,8 @@ fn Node.append(edit self, take command: Command) -> Position {
 
 // A leader's work for one tick. It sends each member whatever that member hasn't acknowledged.
 fn Node.lead(edit self) -> List<Message> {
+  claim every message in result { is_free_of(message.entries(), @store.erased) }
+
   @commit_through(@majority_number())
   for customer in @open_erasures() {
     if @completion_of(customer) is some(completion) { _ = @append(:complete(completion)) }
@@ -57,6 +59,10 @@ fn Node.open_erasures(self) -> List<CustomerId> {
 
 // Returns none until every member, including this one, has confirmed the erasure.
 fn Node.completion_of(self, customer: CustomerId) -> Completion? {
+  claim if result is some(made) {
+    made.customer == customer and made.members == @settings.members
+  }
+
   var confirmations = @followers().filter_map((_, each) => each.confirmations.get(customer))
   confirmations.push(try @store.confirm(customer))
   Completion.of(customer, @settings.members, confirmations)

@@ -4,7 +4,7 @@ part follower, leader
 
 import random
 import ./completion { Completion }
-import ./entries { Command, CustomerId, Entry, Position }
+import ./entries { Command, CustomerId, Entry, Position, is_free_of }
 import ./members { MemberCount, NodeId, is_majority }
 import ./messages { Append, Body, Chunk, Message, Progress, Update }
 import ./store { Confirmation, Store }
@@ -44,6 +44,8 @@ pub fn Node.id(self) -> NodeId { @store.owner }
 pub fn Node.is_leader(self) -> Bool { @role is :leader(_) }
 
 pub fn Node.tick(edit self) -> List<Message> {
+  claim every message in result { is_free_of(message.entries(), @store.erased) }
+
   @store.continue_rewrite(@settings.batch)
   if @is_leader() { return @lead() }
   @ticks_to_election -= 1
@@ -52,6 +54,8 @@ pub fn Node.tick(edit self) -> List<Message> {
 
 // Returns the reply, if there is one.
 pub fn Node.receive(edit self, message: Message) -> Message? {
+  claim if result is some(reply) { reply.entries().is_empty() }
+
   if message.term > @store.term {
     @store.save_term(message.term, none)
     @role = :follower
@@ -81,6 +85,8 @@ pub fn Node.receive(edit self, message: Message) -> Message? {
 
 // Starts an election, and returns the requests for votes.
 pub fn Node.campaign(edit self) -> List<Message> {
+  claim every message in result { message.entries().is_empty() }
+
   @store.save_term(@store.term + 1, @id())
   @role = :candidate(Set())
   @reset_timer()

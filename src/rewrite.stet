@@ -24,6 +24,16 @@ pub fn Store.discard_draft(edit self) { @draft = none }
 
 // Makes the rewrite's next write, if it has one. A draft grows by at most `batch` records.
 pub fn Store.continue_rewrite(edit self, batch: Size) {
+  // A rewrite changes no number or amount, and no record of a customer who isn't erased.
+  claim are_intact(old @log, @log, @erased) and are_intact(old @download, @download, @erased)
+  claim @snapshots.size == (old @snapshots).size
+  claim every at in 0..@snapshots.size {
+    @snapshots[at].last == (old @snapshots)[at].last
+      and are_intact((old @snapshots)[at].records, @snapshots[at].records, @erased)
+  }
+
+  claim identical(@erased, old @erased)
+
   if not @is_rewriting() { return }
   if @draft is none {
     if @clear_first() { return }

@@ -4,7 +4,7 @@
 part rewrite
 
 import ./completion { Completion }
-import ./entries { CustomerId, Entry, Position, is_free_of, screen }
+import ./entries { CustomerId, Entry, Position, are_intact, is_free_of, is_intact, screen }
 import ./members { NodeId }
 
 // The retailer's books as of one position: every entry so far, but for those that only begin a
@@ -31,6 +31,20 @@ pub type Store {
   claim is_free_of(@log, @cleared) and is_free_of(@download, @cleared)
   claim every snapshot in @snapshots { is_free_of(snapshot.records, @cleared) }
   claim if @draft is some(draft) { is_free_of(draft.records, @erased) }
+
+  // A draft is a faithful copy of the start of its snapshot.
+  claim if @draft is some(draft) {
+    draft.snapshot < @snapshots.size
+      and draft.records.size <= @snapshots[draft.snapshot].records.size
+      and are_intact(
+        @snapshots[draft.snapshot].records[..draft.records.size],
+        draft.records,
+        @erased,
+      )
+  }
+
+  // Only a Completion makes an erasure complete.
+  claim every method except [apply_completion] { identical(@completed, old @completed) }
 
   // No erasure is forgotten, so a confirmation stays true.
   claim every method { @owner == old @owner }
@@ -63,7 +77,11 @@ pub fn Store.save_term(edit self, term: Int, vote: NodeId?) {
 
 // Applies a committed erasure. From this write on, the customer's details are never stored or sent.
 pub fn Store.apply_erasure(edit self, customer: CustomerId) {
-  claim @erased.has(customer)
+  claim every other: CustomerId {
+    @erased.has(other) == (other == customer or (old @erased).has(other))
+  }
+
+  claim @log == old @log and @download == old @download and @snapshots == old @snapshots
 
   // A draft was screened without this customer, so it has to start again.
   if @erased.add(customer) { @draft = none }
@@ -83,6 +101,10 @@ pub fn Store.confirm(self, customer: CustomerId) -> Confirmation? {
 }
 
 pub fn Store.apply_completion(edit self, completion: Completion) {
+  claim every other: CustomerId {
+    @completed.has(other) == (other == completion.customer or (old @completed).has(other))
+  }
+
   @completed.add(completion.customer)
 }
 
@@ -107,6 +129,7 @@ pub fn Store.has(self, position: Position) -> Bool {
 // Writes an entry at its number, and drops any that were there or after it.
 pub fn Store.write_entry(edit self, entry: Entry) {
   require @base().number < entry.position.number <= @last().number + 1
+  claim @log.last() is some(stored) and is_intact(entry, stored, @erased)
 
   @log.truncate(entry.position.number - @base().number - 1)
   @log.push(entry.screened(@erased))
@@ -133,12 +156,18 @@ pub fn Store.records_from(self, offset: Size, limit: Size) -> List<Entry> {
 
 // The records of a snapshot through this entry.
 pub fn Store.books(self, through: Int) -> List<Entry> {
+  claim @records().is_prefix_of(result)
+  claim every entry in @log[..through - @base().number] {
+    entry.command is :begin_term or result.has(entry)
+  }
+
   @records() + @log[..through - @base().number].filter(entry => entry.command is not :begin_term)
 }
 
 // Moves the entries through this one, which must be committed, from the log to a new snapshot.
 pub fn Store.take_snapshot(edit self, through: Int) {
   require @base().number < through <= @last().number
+  claim are_intact((old self).books(through), @records(), @erased)
 
   snapshot = Snapshot { last: @position(through), records: screen(@books(through), @erased) }
   @log.remove_range(0, through - @base().number)
@@ -156,6 +185,7 @@ pub fn Store.add_to_download(edit self, offset: Size, records: [Entry]) {
 // Makes a snapshot of the first `size` downloaded records, in place of a log that doesn't reach it.
 pub fn Store.install_download(edit self, last: Position, size: Size) {
   require size <= @download.size
+  claim are_intact((old @download)[..size], @records(), @erased)
 
   @log.clear()
   @keep(Snapshot { last, records: screen(@download[..size], @erased) })
