@@ -59,3 +59,12 @@ test "erasing a customer twice completes once, and the story never quotes the de
   expect output.count("calls the erasure of customer 7 complete") == 1
   expect not output.contains("Ada")
 }
+
+const transfer_example: [u8] = embed "../examples/transfer.txt"
+
+test "the transfer example meets the hazards that its comments describe" {
+  outcome = run(scripts.parse(transfer_example.utf8_lossy()))
+  expect outcome.violation is none
+  expect outcome.cluster.hazards.screened_transfers == 1
+  expect outcome.cluster.hazards.late_messages == 1
+}

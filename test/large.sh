@@ -1,0 +1,23 @@
+#!/bin/sh
+# Runs the built program, $PROGRAM, on many seeds, on the largest cluster and on a long history.
+set -eu
+
+for nodes in 2 3 5; do "$PROGRAM" stress --nodes "$nodes" --runs 500; done
+"$PROGRAM" stress --nodes 99 --runs 3
+"$PROGRAM" stress --steps 5000 --runs 1
+
+# A straggler misses half of 1,000 orders and the erasure, and crashes in its rewrite.
+awk 'BEGIN {
+  print "elect n1"
+  for (i = 0; i < 1000; i++) {
+    if (i == 500) print "crash n3"
+    print "order", i % 2, "1.25", (i % 2 ? "Ada Quill" : "Bo Marsh")
+  }
+  print "erase 1\nsettle\nrevive n3\ninterrupt n3 20\nsettle\nrevive n3\nsettle"
+  print "dump n1\ndump n2\ndump n3\nreport"
+}' | "$PROGRAM" run > out
+grep -q 'n3 crashes in the middle of a rewrite' out
+grep -q 'Customer 1: erasure complete' out
+grep -q 'Bo Marsh' out
+test "$(grep -c ' 1000  *1250.00$' out)" = 3
+if grep -q 'Ada Quill' out; then echo "erased details are still held"; exit 1; fi
