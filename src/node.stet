@@ -30,9 +30,19 @@ pub type Node {
   ticks_to_election: Int = 0,
   jitter: random.Rng,
 }
+  // A node never swaps its disk for one that has forgotten an erasure.
+  claim every method { remembers(old @store, @store) }
+
+spec fn remembers(before: Store, after: Store) -> Bool {
+  after.owner == before.owner
+    and (every customer in before.erased { after.erased.has(customer) })
+    and (every customer in before.cleared { after.cleared.has(customer) })
+}
 
 // Starts a node from its disk alone, as after a crash.
 pub fn Node.start(take store: Store, settings: Settings, seed: u64) -> Node {
+  claim remembers(old store, result.store)
+
   store.discard_draft()
   var node = Node { settings, commit: store.base().number, store, jitter: random.new(seed) }
   node.reset_timer()
