@@ -19,3 +19,15 @@
 4. Nobody's details are blanked unless their erasure was committed.
 5. The nodes agree on one log, and a committed entry is never lost.
 6. Once all members are up and can talk, every committed erasure completes, whatever was interrupted.
+
+## Other rules
+- An erasure goes by customer number. The same person's orders under another number aren't touched.
+- Erasing a customer who has never ordered still bars that number. Erasing one twice changes nothing.
+- A message in the network may still carry details after their erasure is complete. No node stores them.
+- A node keeps its two newest snapshots, and rewrites both.
+- A request is never retried. If a new leader replaces its entry, `order` and `erase` say that it's lost.
+- A step that waits gives up, and says so, after 500 ticks and 20 more for each entry in the longest log.
+- A step that can't be done, such as crashing a node that's down, says so, and the run goes on.
+- A script with a bad line runs no step.
+- Only `dump` prints a customer's details from a run, and only those that the node still holds.
+- A report shows a node that's down as it was when it crashed.
