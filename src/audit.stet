@@ -195,11 +195,15 @@ fn Audit.note_leaders_own(edit self, node: NodeId, entry: Entry) {
   @originals[entry.position] = entry.command
 }
 
-// Erased details may only be where they already were, waiting for the rewrite.
+// Erased details may only be where they already were, waiting for the rewrite. A snapshot is
+// written whole, and so is the draft that becomes one, so if either has changed it may hold none at
+// all.
 fn Audit.check_nothing_restored(self, node: NodeId, file: File) {
   was = @seen[node]
+  is_edited_in_place = file.name is :log | :download
   for entry in file.entries {
-    if has_details(entry, was.erased) and was.files.get(file.name)?.has(entry) != true {
+    if not has_details(entry, was.erased) { continue }
+    if not is_edited_in_place or was.files.get(file.name)?.has(entry) != true {
       what = "stored the details of entry {entry.position.number} in its {file.name.label()}"
       fail Violation { rule: :never_again, node, what }
     }

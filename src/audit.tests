@@ -93,6 +93,21 @@ test "restoring, copying or sending erased details is caught" {
   expect audit_after_erasure().inspect_sent(message) fails Violation { rule: :never_again, .. }
 }
 
+test "a snapshot's new copy that keeps erased details is caught, though the old one had them" {
+  name: FileName = each(:snapshot(3), :draft)
+  var audit = Audit.new(2)
+  log = history + [entry(4, :erase(bo))]
+  for each in log { audit.note_submitted(each.position, each.command) }
+  audit.show(Forged { log, commit: 0, erased: Set() })
+
+  stale = Forged { log, commit: 4, other: (name, history), erased: Set.of([ada, bo]) }
+  audit.show(stale)
+  expect audit.show(Forged { ..stale, other: (name, blanked) }) fails Violation {
+    rule: :never_again,
+    ..,
+  }
+}
+
 test "a changed total, number or record is caught" {
   expect broken_by([Forged { log: log_with(entry(1, blank_order(0))) }]) == :records_intact
   expect broken_by([Forged { log: log_with(entry(2, order_by(CustomerId(9)))) }]) == :records_intact

@@ -36,7 +36,16 @@ test "a second erasure in the middle of a rewrite isn't undone by the draft" {
   store.apply_erasure(ada)
   for _ in 0..each(0..12) { store.continue_rewrite(1) }
   store.apply_erasure(bo)
-  store.finish_rewrite()
+
+  // A later pass would blank what a stale draft wrote, so this looks at each write.
+  for _ in 0..50 {
+    before = store.snapshots
+    store.continue_rewrite(1)
+    expect not (store.draft is some(draft) and names(draft.records, bo))
+    expect store.snapshots.all(each => before.has(each) or not names(each.records, bo))
+  }
+
+  expect not store.is_rewriting()
   expect not store.holds(ada) and not store.holds(bo)
 }
 
