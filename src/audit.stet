@@ -21,6 +21,7 @@ pub fn Violation.describe(self) -> Text { "{name_of(@node)} {@what}, but {@rule.
 
 // What a node held when it was last inspected.
 type Seen {
+  last: Position = Position {},  // the end of its log
   files: Map<FileName, List<Entry>> = Map(),
   erased: Set<CustomerId> = Set(),
   cleared: Set<CustomerId> = Set(),
@@ -49,7 +50,9 @@ pub fn Audit.is_committed(self, position: Position) -> Bool {
 // Fails with a Violation if the node's last action broke a rule.
 pub fn Audit.inspect(edit self, now: Inventory) {
   @check_leader(now)
+  committed = @history.size
   @extend_history(now)
+  if @history.size > committed { @check_cannot_be_lost(now.node, @history[@history.size - 1]) }
   @check_erasures(now)
 
   was = @seen[now.node]
@@ -83,6 +86,7 @@ pub fn Audit.inspect_sent(self, message: Message) {
 }
 
 fn Seen.update(edit self, now: Inventory, changed: [File]) {
+  @last = now.last
   @files.retain((name, _) => now.files.any(file => file.name == name))
   for file in changed { @files[file.name] = copy file.entries }
   if now.erased.size > @erased.size { @erased = now.erased }
@@ -113,6 +117,20 @@ fn Audit.extend_history(edit self, now: Inventory) {
       :erase(customer) => @erased.add(customer)
       :complete(completion) => @completed.add(completion.customer)
       :order(_, _) | :begin_term => {}
+    }
+  }
+}
+
+// A run seldom goes on to lose an entry that was committed too soon. So this asks whether one
+// could: whether a majority would vote for a member that lacks it. No snapshot has such a new entry
+// yet.
+fn Audit.check_cannot_be_lost(self, node: NodeId, entry: Position) {
+  for rival, seen in @seen {
+    if seen.files.get(:log)?.any(each => each.position == entry) == true { continue }
+    end = (seen.last.term, seen.last.number)
+    if 2 * @seen.count(voter => (voter.last.term, voter.last.number) <= end) > @seen.size {
+      what = "committed entry {entry.number} while {name_of(rival)} could be elected without it"
+      fail Violation { rule: :one_log, node, what }
     }
   }
 }

@@ -28,6 +28,7 @@ fn Audit.show(edit self, forged: Forged) {
     node: forged.node,
     leads_term: forged.leads_term,
     base: 0,
+    last: forged.log.last()?.position else Position {},
     commit: forged.commit,
     files,
     erased: forged.erased,
@@ -125,4 +126,22 @@ test "disagreement is caught" {
   expect broken_by([Forged { node: 1, leads_term: 1 }]) == :one_log
   expect broken_by([Forged { node: 1, log: log_with(entry(3, :begin_term, term: 2)) }]) == :one_log
   expect broken_by([Forged { commit: 4 }]) == :one_log
+}
+
+// An audit of three nodes, which have these logs and have committed nothing.
+fn audit_of_logs(logs: [List<Entry>]) -> Audit {
+  var audit = Audit.new(3)
+  for node, log in logs { audit.show(Forged { node, log, commit: 0, erased: Set() }) }
+  audit
+}
+
+test "committing an entry that a later leader could replace is caught" {
+  log: List<Entry> = [entry(1, :begin_term)]
+  commit = Forged { log, commit: 1, erased: Set() }
+  var sound = audit_of_logs([log, log, []])
+  expect sound.show(commit) succeeds
+
+  // Either a majority lacks the entry, or it would vote for a member with one from a later term.
+  var unsound = audit_of_logs(each([log, [], []], [log, log, [entry(1, :begin_term, term: 2)]]))
+  expect unsound.show(commit) fails Violation { rule: :one_log, .. }
 }

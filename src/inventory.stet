@@ -1,5 +1,5 @@
 // What one node holds, as the auditor and the reports see it from outside.
-import ./entries { CustomerId, Entry }
+import ./entries { CustomerId, Entry, Position }
 import ./members { NodeId }
 import ./node { Node }
 
@@ -20,6 +20,7 @@ pub data Inventory {
   node: NodeId,
   leads_term: Int?,
   base: Int,  // the number of the entry before the log's first
+  last: Position,
   commit: Int,
   files: List<File>,
   erased: read Set<CustomerId>,
@@ -45,6 +46,7 @@ pub fn Inventory.of(node: Node) -> Inventory {
     node: node.id(),
     leads_term: if node.is_leader() { store.term } else { none },
     base: store.base().number,
+    last: store.last(),
     commit: node.commit,
     files,
     erased: store.erased,
