@@ -10,6 +10,7 @@ import ./members { NodeId, name_of }
 import ./messages { Message }
 import ./network { Network }
 import ./node { Count, Node, Settings }
+import ./power { Power, PowerCut }
 import ./store { Store }
 
 pub type Machine {
@@ -56,6 +57,7 @@ fn Cluster.tick_machine(edit self, id: NodeId) {
   if not @machines[id].is_up { return }
   was_rewriting = @machines[id].node.store.is_rewriting()
   @act(id, (edit node) => node.tick())
+  if not @machines[id].is_up { return }
   if was_rewriting and @machines[id].writes_to_crash is some(left) {
     @machines[id].writes_to_crash = Count.of(left - 1)
     if left == 1 { @crash(id) }
@@ -63,11 +65,17 @@ fn Cluster.tick_machine(edit self, id: NodeId) {
 }
 
 // Every change to a node goes through here.
-fn Cluster.act(edit self, id: NodeId, action: fn(edit Node) -> List<Message>) {
+fn Cluster.act(edit self, id: NodeId, action: fn(edit Node) -> List<Message> fails PowerCut) {
   before = Glance.of(@machines[id].node)
-  sent = action(edit @machines[id].node)
+  outcome: List<Message>? = action(edit @machines[id].node) catch _ { none }
   @log_changes(id, before)
   @audit.inspect(Inventory.of(@machines[id].node))
+  sent = outcome else {
+    if before.power != @machines[id].node.store.power { @hazards.split_actions += 1 }
+    @lose_power(id)
+    return
+  }
+
   for message in sent {
     @audit.inspect_sent(message)
     @network.send(message)
@@ -87,7 +95,12 @@ pub fn Cluster.leader(self) -> NodeId? {
 // Returns the command's position, or none if that node is down or isn't leading.
 pub fn Cluster.submit(edit self, id: NodeId, command: Command) -> Position? {
   if not @machines[id].is_up { return none }
-  position = try @machines[id].node.submit(command)
+  taken = @machines[id].node.submit(command) catch _ {
+    @lose_power(id)
+    return none
+  }
+
+  position = try taken
   @audit.note_submitted(position, command)
   @audit.inspect(Inventory.of(@machines[id].node))
   position
@@ -119,6 +132,16 @@ pub fn Cluster.crash(edit self, id: NodeId) {
 // Sets a node to crash once its rewrites have made this many more writes.
 pub fn Cluster.interrupt(edit self, id: NodeId, writes: Count?) {
   @machines[id].writes_to_crash = writes
+}
+
+// Sets a node to crash when its power runs out, even between two writes of one action.
+pub fn Cluster.set_power(edit self, id: NodeId, power: Power) {
+  @machines[id].node.set_power(power)
+}
+
+fn Cluster.lose_power(edit self, id: NodeId) {
+  @set_power(id, Power {})
+  @crash(id)
 }
 
 // Starts a crashed node again, from the disk that it had.

@@ -62,3 +62,19 @@ test "a leader in a minority commits no erasure, and blanks nothing" {
   cluster.settle()
   expect cluster.audit.erased.is_empty() and cluster.holders(ada) == [0, 1, 2]
 }
+
+test "a node whose power runs out is down, and sends nothing that it didn't save" {
+  var cluster = Cluster.new(Settings { members: 2 }, 1)
+  cluster.set_power(1, Power { writes_left: 1 })
+  cluster.campaign(0)
+  for _ in 0..3 { cluster.tick() }
+  voter = cluster.machines[1]
+  expect not voter.is_up and voter.node.store.term == 1 and voter.node.store.vote is none
+  expect cluster.leader() is none and cluster.hazards.split_actions == 1
+
+  cluster.revive(1)
+  cluster.settle()
+  leader = cluster.leader() else panic("a settled cluster has a leader")
+  cluster.set_power(leader, Power { writes_left: 0 })
+  expect cluster.submit(leader, :erase(ada)) is none and not cluster.machines[leader].is_up
+}

@@ -7,6 +7,7 @@ pub data Hazards {
   interrupted_rewrites: Int = 0,
   screened_transfers: Int = 0,  // A node applied an erasure while its download held the details.
   late_messages: Int = 0,       // Details reached a node that had already erased them.
+  split_actions: Int = 0,       // A node crashed between two writes of one action.
 }
 
 pub fn Hazards.add(edit self, other: Hazards) {
@@ -14,10 +15,18 @@ pub fn Hazards.add(edit self, other: Hazards) {
   @interrupted_rewrites += other.interrupted_rewrites
   @screened_transfers += other.screened_transfers
   @late_messages += other.late_messages
+  @split_actions += other.split_actions
 }
 
 // Enough of a node to tell what an action changed. Its sets only grow, and keep their order.
-type Glance { is_leader: Bool, base: Int, erased: Size, cleared: Size, completed: Size }
+type Glance {
+  is_leader: Bool,
+  base: Int,
+  erased: Size,
+  cleared: Size,
+  completed: Size,
+  power: Power,
+}
 
 fn Glance.of(node: Node) -> Glance {
   Glance {
@@ -26,6 +35,7 @@ fn Glance.of(node: Node) -> Glance {
     erased: node.store.erased.size,
     cleared: node.store.cleared.size,
     completed: node.store.completed.size,
+    power: node.store.power,
   }
 }
 

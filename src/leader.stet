@@ -31,7 +31,9 @@ fn Node.append(edit self, take command: Command) -> Position {
 
 // A leader's work for one tick. It sends each member whatever that member hasn't acknowledged.
 fn Node.lead(edit self) -> List<Message> {
-  claim every message in result { is_free_of(message.entries(), @store.erased) }
+  claim if succeeds {
+    every message in result { is_free_of(message.entries(), @store.erased) }
+  }
 
   @commit_through(@majority_number())
   for customer in @open_erasures() {

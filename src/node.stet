@@ -1,5 +1,6 @@
 // The rules that each node follows, which are Raft's. A node uses no ports: it's given ticks and
 // messages, and returns the messages to send. It has saved what it needs to before it returns them.
+// Whatever writes can fail with a PowerCut, and the node must then be started again.
 part follower, leader
 
 import random
@@ -7,6 +8,7 @@ import ./completion { Completion }
 import ./entries { Command, CustomerId, Entry, Position, is_free_of }
 import ./members { MemberCount, NodeId, is_majority }
 import ./messages { Append, Body, Chunk, Message, Progress, Update }
+import ./power { Power }
 import ./store { Confirmation, Store }
 
 pub type Count = Size where it >= 1
@@ -49,12 +51,16 @@ pub fn Node.start(take store: Store, settings: Settings, seed: u64) -> Node {
   node
 }
 
+pub fn Node.set_power(edit self, power: Power) { @store.set_power(power) }
+
 pub fn Node.id(self) -> NodeId { @store.owner }
 
 pub fn Node.is_leader(self) -> Bool { @role is :leader(_) }
 
 pub fn Node.tick(edit self) -> List<Message> {
-  claim every message in result { is_free_of(message.entries(), @store.erased) }
+  claim if succeeds {
+    every message in result { is_free_of(message.entries(), @store.erased) }
+  }
 
   @store.continue_rewrite(@settings.batch)
   if @is_leader() { return @lead() }
@@ -64,7 +70,7 @@ pub fn Node.tick(edit self) -> List<Message> {
 
 // Returns the reply, if there is one.
 pub fn Node.receive(edit self, message: Message) -> Message? {
-  claim if result is some(reply) { reply.entries().is_empty() }
+  claim if succeeds and result is some(reply) { reply.entries().is_empty() }
 
   if message.term > @store.term {
     @store.save_term(message.term, none)
@@ -95,7 +101,9 @@ pub fn Node.receive(edit self, message: Message) -> Message? {
 
 // Starts an election, and returns the requests for votes.
 pub fn Node.campaign(edit self) -> List<Message> {
-  claim every message in result { message.entries().is_empty() }
+  claim if succeeds {
+    every message in result { message.entries().is_empty() }
+  }
 
   @store.save_term(@store.term + 1, @id())
   @role = :candidate(Set())
@@ -125,8 +133,8 @@ fn Node.count_vote(edit self, voter: NodeId) {
 // Applies the entries through this number, which are now known to be committed.
 fn Node.commit_through(edit self, number: Int) {
   while @commit < number {
+    @apply(@store.entry(@commit + 1).command)
     @commit += 1
-    @apply(@store.entry(@commit).command)
   }
 
   if @commit - @store.base().number >= @settings.snapshot_every { @take_snapshot() }

@@ -219,3 +219,18 @@ test "a member that has applied an erasure doesn't confirm it until its rewrite 
   run(edit nodes, 6)
   expect nodes[0].store.completed.has(ada)
 }
+
+test "wherever the power goes, a downloaded snapshot isn't saved before its erasures" {
+  var node = Node.start(Store.new(1), Settings {}, 0)
+  records = [entry(2, order_by(ada)), entry(3, :erase(ada))]
+  chunk = Chunk { last: records[1].position, offset: 0, records, is_final: true }
+
+  // The writes are of the term, the download, the erasure and the snapshot.
+  writes = each(0..=4)
+  node.set_power(Power { writes_left: writes })
+  message = Message { from: 0, to: 1, term: 1, body: :update(:chunk(chunk), []) }
+  reply = node.receive(message) catch _ { none }
+  expect (node.store.term == 1) == (writes >= 1)
+  expect node.store.erased.has(ada) == (writes >= 3)
+  expect (node.store.base().number == 3) == (writes == 4) and (reply is not none) == (writes == 4)
+}

@@ -35,6 +35,7 @@ pub fn Store.continue_rewrite(edit self, batch: Size) {
   claim identical(@erased, old @erased)
 
   if not @is_rewriting() { return }
+  @power.spend()
   if @draft is none {
     if @clear_first() { return }
     if blank_first(edit @log, @erased) or blank_first(edit @download, @erased) { return }

@@ -1,11 +1,12 @@
-// A node's disk, which is all that survives a crash. Each call of a method is one durable write, so
-// a crash falls between two calls. Every entry that's written or sent is screened here, so the
-// node's rules can't forget to.
+// A node's disk, which is all that survives a crash. Each call of a method is at most one durable
+// write, and fails with a PowerCut if the power goes just before it. Every entry that's written or
+// sent is screened here, so the node's rules can't forget to.
 part rewrite
 
 import ./completion { Completion }
 import ./entries { CustomerId, Entry, Position, are_intact, is_free_of, is_intact, screen }
 import ./members { NodeId }
+import ./power { Power }
 
 // The retailer's books as of one position: every entry so far, but for those that only begin a
 // term. So each snapshot's records begin with those of any earlier one, on any node.
@@ -25,6 +26,7 @@ pub type Store {
   pub readonly cleared: Set<CustomerId> = Set(),  // those of them whose details are all gone
   pub readonly completed: Set<CustomerId> = Set(),  // those that every member has confirmed
   pub readonly draft: Draft? = none,
+  pub readonly power: Power = Power {},
 }
   // No file holds the details of a customer who has been cleared.
   claim every customer in @cleared { @erased.has(customer) }
@@ -41,6 +43,12 @@ pub type Store {
         draft.records,
         @erased,
       )
+  }
+
+  // Nothing is written once the power is out, so no write is hidden from the simulator. A draft is
+  // discarded on a restart, and the last three are private parts of other writes.
+  claim every method except [set_power, discard_draft, keep, clear_first, rewrite_snapshot] {
+    if (old @power).is_out() { identical(self, old self) }
   }
 
   // Only a Completion makes an erasure complete.
@@ -70,7 +78,10 @@ pub type Store {
 
 pub fn Store.new(owner: NodeId) -> Store { Store { owner } }
 
+pub fn Store.set_power(edit self, power: Power) { @power = power }
+
 pub fn Store.save_term(edit self, term: Int, vote: NodeId?) {
+  @power.spend()
   @term = term
   @vote = vote
 }
@@ -78,13 +89,15 @@ pub fn Store.save_term(edit self, term: Int, vote: NodeId?) {
 // Applies a committed erasure. From this write on, the customer's details are never stored or sent.
 pub fn Store.apply_erasure(edit self, customer: CustomerId) {
   claim every other: CustomerId {
-    @erased.has(other) == (other == customer or (old @erased).has(other))
+    @erased.has(other) == ((other == customer and succeeds) or (old @erased).has(other))
   }
 
   claim @log == old @log and @download == old @download and @snapshots == old @snapshots
 
-  // A draft was screened without this customer, so it has to start again.
-  if @erased.add(customer) { @draft = none }
+  if @erased.has(customer) { return }
+  @power.spend()
+  @erased.add(customer)
+  @draft = none  // It was screened without this customer, so it has to start again.
 }
 
 // A node's word that it holds none of a customer's details, and never will again. That stays true,
@@ -102,9 +115,12 @@ pub fn Store.confirm(self, customer: CustomerId) -> Confirmation? {
 
 pub fn Store.apply_completion(edit self, completion: Completion) {
   claim every other: CustomerId {
-    @completed.has(other) == (other == completion.customer or (old @completed).has(other))
+    @completed.has(other)
+      == ((other == completion.customer and succeeds) or (old @completed).has(other))
   }
 
+  if @completed.has(completion.customer) { return }
+  @power.spend()
   @completed.add(completion.customer)
 }
 
@@ -129,8 +145,11 @@ pub fn Store.has(self, position: Position) -> Bool {
 // Writes an entry at its number, and drops any that were there or after it.
 pub fn Store.write_entry(edit self, entry: Entry) {
   require @base().number < entry.position.number <= @last().number + 1
-  claim @log.last() is some(stored) and is_intact(entry, stored, @erased)
+  claim if succeeds {
+    @log.last() is some(stored) and is_intact(entry, stored, @erased)
+  }
 
+  @power.spend()
   @log.truncate(entry.position.number - @base().number - 1)
   @log.push(entry.screened(@erased))
 }
@@ -167,8 +186,9 @@ pub fn Store.books(self, through: Int) -> List<Entry> {
 // Moves the entries through this one, which must be committed, from the log to a new snapshot.
 pub fn Store.take_snapshot(edit self, through: Int) {
   require @base().number < through <= @last().number
-  claim are_intact((old self).books(through), @records(), @erased)
+  claim if succeeds { are_intact((old self).books(through), @records(), @erased) }
 
+  @power.spend()
   snapshot = Snapshot { last: @position(through), records: screen(@books(through), @erased) }
   @log.remove_range(0, through - @base().number)
   @keep(snapshot)
@@ -179,14 +199,17 @@ pub fn Store.add_to_download(edit self, offset: Size, records: [Entry]) {
   require offset <= @download.size
 
   known = @download.size - offset
-  if known < records.size { @download.extend(screen(records[known..], @erased)) }
+  if known >= records.size { return }
+  @power.spend()
+  @download.extend(screen(records[known..], @erased))
 }
 
 // Makes a snapshot of the first `size` downloaded records, in place of a log that doesn't reach it.
 pub fn Store.install_download(edit self, last: Position, size: Size) {
   require size <= @download.size
-  claim are_intact((old @download)[..size], @records(), @erased)
+  claim if succeeds { are_intact((old @download)[..size], @records(), @erased) }
 
+  @power.spend()
   @log.clear()
   @keep(Snapshot { last, records: screen(@download[..size], @erased) })
 }
