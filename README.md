@@ -54,6 +54,7 @@ A script has one step on each line. A line that begins with `#` is a comment.
 | `at n2 erase 1`, `at leader order …` | Gives a request to that node, and doesn't wait |
 | `elect n1`, `snapshot n1` | Has a node stand for election, or take a snapshot |
 | `crash n3`, `revive n3` | Stops a node, or starts it again from its disk |
+| `crash n3 at write 2` | Sets a node to lose power just before its second write from now, even in the middle of handling a message |
 | `interrupt n3 2` | Sets a node to crash after 2 more writes of a rewrite |
 | `isolate n1 n2`, `heal` | Cuts these nodes off from the rest, in place of any earlier cut, or ends the cut |
 | `network loss 10 repeats 5 delay 3` | Loses 10% of messages, repeats 5%, and delivers each in 1 to 3 ticks |

@@ -35,6 +35,7 @@ pub type Audit {
   books: List<Position> = [],                       // those of them that belong in a snapshot
   pub readonly erased: Set<CustomerId> = Set(),     // the committed erasures
   pub readonly completed: Set<CustomerId> = Set(),  // the committed completions
+  to_apply: List<(Int, Command)> = [],              // both of those, with their entries' numbers
 }
 
 pub fn Audit.new(members: MemberCount) -> Audit { Audit { seen: List.filled(members, Seen {}) } }
@@ -54,6 +55,7 @@ pub fn Audit.inspect(edit self, now: Inventory) {
   @extend_history(now)
   if @history.size > committed { @check_cannot_be_lost(now.node, @history[@history.size - 1]) }
   @check_erasures(now)
+  @check_applied(now)
 
   was = @seen[now.node]
   changed = now.files.filter(file => was.files.get(file.name) != file.entries)
@@ -113,6 +115,7 @@ fn Audit.extend_history(edit self, now: Inventory) {
     command = @originals.get(position) else panic("each entry that was seen has its original")
     @history.push(position)
     if command is not :begin_term { @books.push(position) }
+    if command is :erase(_) | :complete(_) { @to_apply.push((number, command)) }
     match command {
       :erase(customer) => @erased.add(customer)
       :complete(completion) => @completed.add(completion.customer)
@@ -151,6 +154,18 @@ fn Audit.check_erasures(self, now: Inventory) {
 
   if not @completed.has_all(now.completed) {
     fail Violation { rule: :confirmed_by_all, node, what: "called an erasure complete by itself" }
+  }
+}
+
+// A node never goes back over an entry that's in its snapshot, so one that it skipped is lost to
+// it.
+fn Audit.check_applied(self, now: Inventory) {
+  for (number, command) in @to_apply {
+    if number > max(now.base, now.commit) { break }
+    if (command is :erase(customer) and not now.erased.has(customer))
+        or (command is :complete(done) and not now.completed.has(done.customer)) {
+      fail Violation { rule: :finishes, node: now.node, what: "skipped entry {number}" }
+    }
   }
 }
 

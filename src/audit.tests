@@ -122,6 +122,11 @@ test "erasing the wrong customer is caught" {
   expect broken_by([Forged { erased: Set.of([ada, bo]) }]) == :erasure_agreed
 }
 
+test "getting past an erasure without applying it is caught" {
+  expect broken_by([Forged { node: 1, commit: 2, erased: Set() }]) is none
+  expect broken_by([Forged { node: 1, erased: Set() }]) == :finishes
+}
+
 test "disagreement is caught" {
   expect broken_by([Forged { node: 1, leads_term: 1 }]) == :one_log
   expect broken_by([Forged { node: 1, log: log_with(entry(3, :begin_term, term: 2)) }]) == :one_log

@@ -16,6 +16,7 @@ table Move  | weight: F64 {
   stray     | 5.0
   wait      | 30.0
   crash     | 2.0
+  cut_power | 2.0
   interrupt | 3.0
   revive    | 4.0
   isolate   | 2.0
@@ -60,6 +61,7 @@ fn Generator.next_line(edit self) -> Text {
     :stray => "at {@node()} {if @rng.chance(0.8) { @order() } else { @erasure() }}"
     :wait => "wait {if @rng.chance(0.1) { @rng.between(20, 60) } else { @rng.between(1, 4) }}"
     :crash => @fault(node => "crash {node}")
+    :cut_power => @cut_power()
     :interrupt => {
       writes = @rng.between(1, 6)
       @fault(node => "interrupt {node} {writes}")
@@ -89,6 +91,16 @@ fn Generator.straggle(edit self) -> Text {
   @planned += ["heal", "wait {@rng.between(2, 12)}", "hold {node}", "isolate {node}"]
   @planned += ["at leader {@erasure()}", "wait 15", "heal", "wait {@rng.between(1, 4)}", "release"]
   "isolate {node}"
+}
+
+// The crash comes at some later write, and a `revive` that came first would leave the node down. So
+// this gives the node enough to write, and then brings it back.
+fn Generator.cut_power(edit self) -> Text {
+  node = @node()
+  write = @rng.between(1, 4)
+  for _ in 0..write { @planned.push("at leader {@order()}") }
+  @planned += ["wait {@rng.between(8, 16)}", "revive {node}"]
+  "crash {node} at write {write}"
 }
 
 // Little happens without a majority, so this revives a node instead if half of them may be down.

@@ -4,6 +4,7 @@ import ./cluster { Cluster }
 import ./entries { Command, Position }
 import ./members { NodeId, name_of }
 import ./network { Conditions }
+import ./power { Power }
 import ./report
 import ./script { Request, Script, Step }
 
@@ -27,6 +28,7 @@ fn perform(edit cluster: Cluster, step: Step) {
     :elect(id) => elect(edit cluster, id)
     :snapshot(id) => cluster.take_snapshot(id)
     :crash(id) => cluster.crash(id)
+    :crash_at_write(id, write) => cluster.set_power(id, Power { writes_left: write - 1 })
     :interrupt(id, writes) => cluster.interrupt(id, writes)
     :revive(id) => cluster.revive(id)
     :isolate(ids) => {
@@ -112,6 +114,7 @@ fn recover(edit cluster: Cluster) {
   _ = cluster.network.release()
   for id in 0..cluster.machines.size {
     cluster.interrupt(id, none)
+    cluster.set_power(id, Power {})
     if not cluster.machines[id].is_up { cluster.revive(id) }
   }
 }

@@ -68,3 +68,10 @@ test "the transfer example meets the hazards that its comments describe" {
   expect outcome.cluster.hazards.screened_transfers == 1
   expect outcome.cluster.hazards.late_messages == 1
 }
+
+test "a crash that's set for a write waits for it, unless the faults end first" {
+  start = "elect n1; settle; crash n2 at write 2; order 7 1 Ada; settle"
+  expect not output_of(start).contains("n2 crashes")
+  expect output_of("{start}; order 8 1 Bo; settle").contains("n2 crashes")
+  expect not output_of("{start}; recover; order 8 1 Bo; settle").contains("n2 crashes")
+}

@@ -14,6 +14,7 @@ pub type Step =
   | elect(NodeId)
   | snapshot(NodeId)
   | crash(NodeId)
+  | crash_at_write(NodeId, write: Count)
   | interrupt(NodeId, writes: Count)
   | revive(NodeId)
   | isolate(List<NodeId>)
@@ -79,6 +80,8 @@ fn parse_step(words: [Str], members: MemberCount) -> Step {
     ["elect", node] => :elect(parse_node(node, members))
     ["snapshot", node] => :snapshot(parse_node(node, members))
     ["crash", node] => :crash(parse_node(node, members))
+    ["crash", node, "at", "write", write] =>
+      :crash_at_write(parse_node(node, members), parse_count(write))
     ["interrupt", node, writes] => :interrupt(parse_node(node, members), parse_count(writes))
     ["revive", node] => :revive(parse_node(node, members))
     ["isolate", _, ..] => :isolate(words[1..].map(node => parse_node(node, members)))

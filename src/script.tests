@@ -11,6 +11,7 @@ const every_step = """
   elect n1
   snapshot n2
   crash n3
+  crash n3 at write 4
   interrupt n4 2
   revive n5
   isolate n1 n2
@@ -36,6 +37,7 @@ test "each kind of line is read" {
     :elect(0),
     :snapshot(1),
     :crash(2),
+    :crash_at_write(2, 4),
     :interrupt(3, 2),
     :revive(4),
     :isolate([0, 1]),
@@ -70,6 +72,7 @@ test problem_in {
   "set nodes 100"                      => :bad_members
   "set seed -1"                        => :bad_seed
   "set batch 0"                        => :bad_count
+  "crash n1 at write 0"                => :bad_count
   "wait 99999999999999999999"          => :bad_count
   "network loss 101 repeats 0 delay 1" => :bad_percent
   "crash n4"                           => :bad_node

@@ -52,6 +52,7 @@ pub fn Summary.describe(self) -> Text {
       erasures completed                            {@erasures.with_commas()}
       stale replicas revived                        {@hazards.stale_revivals.with_commas()}
       rewrites interrupted                          {@hazards.interrupted_rewrites.with_commas()}
+      crashes between two writes of one action      {@hazards.split_actions.with_commas()}
       downloads screened partway                    {@hazards.screened_transfers.with_commas()}
       late messages that carried erased details     {@hazards.late_messages.with_commas()}
 
