@@ -34,6 +34,28 @@ pub type Store {
   claim every snapshot in @snapshots { is_free_of(snapshot.records, @cleared) }
   claim if @draft is some(draft) { is_free_of(draft.records, @erased) }
 
+  // The log's entries are numbered in order, from just after the newest snapshot.
+  claim is_numbered_after(@log, base_number(@snapshots))
+
+  // Only these writes add, drop or move an entry. Any other can at most blank an erased customer.
+  claim every method except [write_entry, take_snapshot, install_download] {
+    are_intact(old @log, @log, @erased)
+  }
+  claim every method except [add_to_download, take_snapshot, install_download] {
+    are_intact(old @download, @download, @erased)
+  }
+  claim every method except [take_snapshot, install_download] {
+    @snapshots.size == (old @snapshots).size and every at in 0..@snapshots.size {
+      @snapshots[at].last == (old @snapshots)[at].last
+        and are_intact((old @snapshots)[at].records, @snapshots[at].records, @erased)
+    }
+  }
+
+  // A write that fails changes nothing.
+  claim every method {
+    if fails { identical(self, old self) }
+  }
+
   // A draft is a faithful copy of the start of its snapshot.
   claim if @draft is some(draft) {
     draft.snapshot < @snapshots.size
@@ -46,8 +68,8 @@ pub type Store {
   }
 
   // Nothing is written once the power is out, so no write is hidden from the simulator. A draft is
-  // discarded on a restart, and the last three are private parts of other writes.
-  claim every method except [set_power, discard_draft, keep, clear_first, rewrite_snapshot] {
+  // discarded on a restart, and the last two are private parts of other writes.
+  claim every method except [set_power, discard_draft, clear_first, rewrite_snapshot] {
     if (old @power).is_out() { identical(self, old self) }
   }
 
@@ -75,6 +97,12 @@ pub type Store {
       is_free_of(snapshot.records, old @erased) or (old @snapshots).has(snapshot)
     }
   }
+
+spec fn base_number(snapshots: [Snapshot]) -> Int { snapshots.last()?.last.number else 0 }
+
+spec fn is_numbered_after(log: [Entry], base: Int) -> Bool {
+  every at in 0..log.size { log[at].position.number == base + 1 + at }
+}
 
 pub fn Store.new(owner: NodeId) -> Store { Store { owner } }
 
@@ -149,6 +177,10 @@ pub fn Store.write_entry(edit self, entry: Entry) {
     @log.last() is some(stored) and is_intact(entry, stored, @erased)
   }
 
+  claim if succeeds {
+    @log[..@log.size - 1] == (old @log)[..entry.position.number - @base().number - 1]
+  }
+
   @power.spend()
   @log.truncate(entry.position.number - @base().number - 1)
   @log.push(entry.screened(@erased))
@@ -157,6 +189,8 @@ pub fn Store.write_entry(edit self, entry: Entry) {
 // Returns up to `limit` entries to send, from the one after `number`.
 pub fn Store.entries_after(self, number: Int, limit: Size) -> List<Entry> {
   claim is_free_of(result, @erased)
+  claim are_intact(@log[number - @base().number..].first_items(limit), result, @erased)
+  claim is_numbered_after(result, number)
 
   screen(@log[number - @base().number..].first_items(limit), @erased)
 }
@@ -169,6 +203,7 @@ pub fn Store.records(self) -> [Entry] {
 // Returns up to `limit` of the newest snapshot's records to send.
 pub fn Store.records_from(self, offset: Size, limit: Size) -> List<Entry> {
   claim is_free_of(result, @erased)
+  claim are_intact(@records()[offset..].first_items(limit), result, @erased)
 
   screen(@records()[offset..].first_items(limit), @erased)
 }
@@ -180,6 +215,13 @@ pub fn Store.books(self, through: Int) -> List<Entry> {
     entry.command is :begin_term or result.has(entry)
   }
 
+  // The rest are those entries and no others, each once and in order.
+  claim every entry in result[@records().size..] {
+    @log.has(entry) and entry.position.number <= through and entry.command is not :begin_term
+  }
+
+  claim is_in_order(result[@records().size..])
+
   @records() + @log[..through - @base().number].filter(entry => entry.command is not :begin_term)
 }
 
@@ -187,16 +229,29 @@ pub fn Store.books(self, through: Int) -> List<Entry> {
 pub fn Store.take_snapshot(edit self, through: Int) {
   require @base().number < through <= @last().number
   claim if succeeds { are_intact((old self).books(through), @records(), @erased) }
+  claim if succeeds { @base() == (old self).position(through) }
+  claim if succeeds { @log == (old @log)[through - (old self).base().number..] }
+  claim if succeeds { keeps_spare(old @snapshots, @snapshots) }
 
   @power.spend()
   snapshot = Snapshot { last: @position(through), records: screen(@books(through), @erased) }
   @log.remove_range(0, through - @base().number)
-  @keep(snapshot)
+  @download.clear()
+  @draft = none
+  add_snapshot(edit @snapshots, snapshot)
 }
 
 // Adds whatever is new in records that begin at this offset of a snapshot.
 pub fn Store.add_to_download(edit self, offset: Size, records: [Entry]) {
   require offset <= @download.size
+  claim (old @download).is_prefix_of(@download)
+  claim if succeeds {
+    @download.size == max((old @download).size, offset + records.size)
+  }
+
+  claim every at in (old @download).size..@download.size {
+    is_intact(records[at - offset], @download[at], @erased)
+  }
 
   known = @download.size - offset
   if known >= records.size { return }
@@ -208,17 +263,29 @@ pub fn Store.add_to_download(edit self, offset: Size, records: [Entry]) {
 pub fn Store.install_download(edit self, last: Position, size: Size) {
   require size <= @download.size
   claim if succeeds { are_intact((old @download)[..size], @records(), @erased) }
+  claim if succeeds { @base() == last and @log.is_empty() }
+  claim if succeeds { keeps_spare(old @snapshots, @snapshots) }
 
   @power.spend()
+  snapshot = Snapshot { last, records: screen(@download[..size], @erased) }
   @log.clear()
-  @keep(Snapshot { last, records: screen(@download[..size], @erased) })
-}
-
-fn Store.keep(edit self, take snapshot: Snapshot) {
-  proved require is_free_of(snapshot.records, @erased)
-
   @download.clear()
   @draft = none
-  if @snapshots.size >= snapshots_kept { _ = @snapshots.remove(0) }
-  @snapshots.push(snapshot)
+  add_snapshot(edit @snapshots, snapshot)
+}
+
+fn add_snapshot(edit snapshots: List<Snapshot>, take snapshot: Snapshot) {
+  if snapshots.size >= snapshots_kept { _ = snapshots.remove(0) }
+  snapshots.push(snapshot)
+}
+
+// Whether the snapshot that was the newest is still there as it was, just before the new one.
+spec fn keeps_spare(before: [Snapshot], after: [Snapshot]) -> Bool {
+  before.is_empty() or after.get(after.size - 2) == before.last()
+}
+
+spec fn is_in_order(entries: [Entry]) -> Bool {
+  every at in 1..entries.size {
+    entries[at - 1].position.number < entries[at].position.number
+  }
 }
