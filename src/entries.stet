@@ -77,7 +77,23 @@ pub fn screen(entries: [Entry], erased: Set<CustomerId>) -> List<Entry> {
 // The anonymous totals. The sum is wider than an amount, so that it can't overflow.
 pub data Totals { orders: Int, cents: i128 }
 
+pub spec fn orders_in(entries: [Entry]) -> Int {
+  entries.sum(entry => if entry.command is :order(_, _) { 1 } else { 0 })
+}
+
+pub spec fn cents_in(entries: [Entry]) -> Int {
+  entries.sum(entry => if entry.command is :order(amount, _) { amount.units } else { 0 })
+}
+
+// No blanking changes the totals.
+pub proof fn blanking_keeps_totals(before: [Entry], after: [Entry], erased: Set<CustomerId>) {
+  require are_intact(before, after, erased)
+  claim orders_in(after) == orders_in(before) and cents_in(after) == cents_in(before)
+}
+
 pub fn Totals.of(entries: [Entry]) -> Totals {
+  claim result.orders == orders_in(entries) and result.cents == cents_in(entries)
+
   var totals = Totals { orders: 0, cents: 0 }
   for entry in entries {
     if entry.command is :order(amount, _) {

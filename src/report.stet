@@ -1,7 +1,7 @@
 // Says which nodes still hold what. It reads each disk directly, even that of a node that's down.
 import unicode
 import ./cluster { Cluster, Machine }
-import ./entries { Command, CustomerId, Totals }
+import ./entries { Command, CustomerId }
 import ./inventory { Inventory }
 import ./members { NodeId, name_of }
 import ./store { Store }
@@ -32,7 +32,7 @@ fn node_table(cluster: Cluster) -> List<List<Text>> {
   var rows: List<List<Text>> = [["node", "state", "term", "committed", "orders", "total"]]
   for id, machine in cluster.machines {
     node = machine.node
-    totals = Totals.of(node.store.books(node.commit))
+    totals = node.store.totals(node.commit)
     rows.push([
       name_of(id),
       state_of(machine),

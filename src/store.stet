@@ -4,7 +4,10 @@
 part rewrite
 
 import ./completion { Completion }
-import ./entries { CustomerId, Entry, Position, are_intact, is_free_of, is_intact, screen }
+import ./entries {
+  CustomerId, Entry, Position, Totals, are_intact, blanking_keeps_totals, cents_in, is_free_of,
+  is_intact, orders_in, screen,
+}
 import ./members { NodeId }
 import ./power { Power }
 
@@ -48,6 +51,14 @@ pub type Store {
     @snapshots.size == (old @snapshots).size and every at in 0..@snapshots.size {
       @snapshots[at].last == (old @snapshots)[at].last
         and are_intact((old @snapshots)[at].records, @snapshots[at].records, @erased)
+    }
+  }
+
+  // Nor do snapshots and rewrites change the totals, as of any entry that's still in the log.
+  claim every method except [write_entry, install_download] {
+    @last().number == (old self).last().number and every number in @base().number..=@last().number {
+      @orders_through(number) == (old self).orders_through(number)
+        and @cents_through(number) == (old self).cents_through(number)
     }
   }
 
@@ -102,6 +113,14 @@ spec fn base_number(snapshots: [Snapshot]) -> Int { snapshots.last()?.last.numbe
 
 spec fn is_numbered_after(log: [Entry], base: Int) -> Bool {
   every at in 0..log.size { log[at].position.number == base + 1 + at }
+}
+
+spec fn Store.orders_through(self, number: Int) -> Int {
+  orders_in(@records()) + orders_in(@log[..number - @base().number])
+}
+
+spec fn Store.cents_through(self, number: Int) -> Int {
+  cents_in(@records()) + cents_in(@log[..number - @base().number])
 }
 
 pub fn Store.new(owner: NodeId) -> Store { Store { owner } }
@@ -221,8 +240,17 @@ pub fn Store.books(self, through: Int) -> List<Entry> {
   }
 
   claim is_in_order(result[@records().size..])
+  claim orders_in(result) == @orders_through(through)
+    and cents_in(result) == @cents_through(through)
 
   @records() + @log[..through - @base().number].filter(entry => entry.command is not :begin_term)
+}
+
+// The totals of the orders through this entry.
+pub fn Store.totals(self, through: Int) -> Totals {
+  claim result.orders == @orders_through(through) and result.cents == @cents_through(through)
+
+  Totals.of(@books(through))
 }
 
 // Moves the entries through this one, which must be committed, from the log to a new snapshot.
