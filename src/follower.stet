@@ -16,7 +16,9 @@ fn Node.accept_entries(edit self, append: Append) -> Progress {
 
   // An entry that's already here is left alone, since a late message mustn't drop those after it.
   for entry in append.entries {
-    if not @store.has(entry.position) { @store.write_entry(entry) }
+    if @store.has(entry.position) { continue }
+    @check_replaceable(entry.position)
+    @store.write_entry(entry)
   }
 
   matched = append.previous.number + append.entries.size
@@ -28,14 +30,25 @@ fn Node.accept_entries(edit self, append: Append) -> Progress {
 // leader has changed or has a newer snapshot by now.
 fn Node.accept_chunk(edit self, chunk: Chunk) -> Progress {
   if @store.has(chunk.last) { return :matched(chunk.last.number) }
+  @check_replaceable(chunk.last)
   if chunk.offset > @store.download.size { return :downloaded(@store.download.size) }
   @store.add_to_download(chunk.offset, chunk.records)
   if not chunk.is_final { return :downloaded(@store.download.size) }
 
   // The erasures come first, so that a crash can't leave a snapshot whose erasures aren't applied.
   size = chunk.offset + chunk.records.size
-  for at in 0..size { @apply(@store.download[at].command) }
+  for at in 0..size {
+    invariant @store.has_applied_all(@store.download[..at])
+
+    @apply(@store.download[at].command)
+  }
+
   @store.install_download(chunk.last, size)
   @commit = chunk.last.number
   :matched(chunk.last.number)
+}
+
+// Raft rules this out, but if it were wrong, stopping would be better than losing an order.
+fn Node.check_replaceable(self, position: Position) {
+  if position.number <= @commit { panic("a leader has every committed entry") }
 }

@@ -5,7 +5,7 @@ part follower, leader
 
 import random
 import ./completion { Completion }
-import ./entries { Command, CustomerId, Entry, Position, is_free_of }
+import ./entries { Command, CustomerId, Entry, Position, is_free_of, is_intact }
 import ./members { MemberCount, NodeId, is_majority }
 import ./messages { Append, Body, Chunk, Message, Progress, Update }
 import ./power { Power }
@@ -32,6 +32,16 @@ pub type Node {
   ticks_to_election: Int = 0,
   jitter: random.Rng,
 }
+  // A committed entry is in the log or a snapshot, and has been applied. It stays committed.
+  claim @store.base().number <= @commit <= @store.last().number
+  claim @store.has_applied_all(@store.log[..@commit - @store.base().number])
+  claim every method { @commit >= old @commit }
+  claim every method {
+    every number in @store.base().number + 1..=old @commit {
+      is_intact((old @store).entry(number), @store.entry(number), @store.erased)
+    }
+  }
+
   // A node never swaps its disk for one that has forgotten an erasure.
   claim every method { remembers(old @store, @store) }
 
@@ -143,6 +153,8 @@ fn Node.commit_through(edit self, number: Int) {
 // An order needs no applying, since the committed entries are the books. After a crash, a command
 // may be applied again.
 fn Node.apply(edit self, command: Command) {
+  claim if succeeds { @store.has_applied(command) }
+
   match command {
     :erase(customer) => @store.apply_erasure(customer)
     :complete(completion) => @store.apply_completion(completion)

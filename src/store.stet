@@ -5,8 +5,8 @@ part rewrite
 
 import ./completion { Completion }
 import ./entries {
-  CustomerId, Entry, Position, Totals, are_intact, blanking_keeps_totals, cents_in, is_free_of,
-  is_intact, orders_in, screen,
+  Command, CustomerId, Entry, Position, Totals, are_intact, blanking_keeps_totals, cents_in,
+  is_free_of, is_intact, orders_in, screen,
 }
 import ./members { NodeId }
 import ./power { Power }
@@ -39,6 +39,9 @@ pub type Store {
 
   // The log's entries are numbered in order, from just after the newest snapshot.
   claim is_numbered_after(@log, base_number(@snapshots))
+
+  // A node starts again from just after its snapshot, so no erasure in that can be left to apply.
+  claim @has_applied_all(@records())
 
   // Only these writes add, drop or move an entry. Any other can at most blank an erased customer.
   claim every method except [write_entry, take_snapshot, install_download] {
@@ -113,6 +116,19 @@ spec fn base_number(snapshots: [Snapshot]) -> Int { snapshots.last()?.last.numbe
 
 spec fn is_numbered_after(log: [Entry], base: Int) -> Bool {
   every at in 0..log.size { log[at].position.number == base + 1 + at }
+}
+
+// Whether this command has had its effect, if it's an erasure or a completion.
+pub spec fn Store.has_applied(self, command: Command) -> Bool {
+  match command {
+    :erase(customer) => @erased.has(customer)
+    :complete(completion) => @completed.has(completion.customer)
+    :order(_, _) | :begin_term => true
+  }
+}
+
+pub spec fn Store.has_applied_all(self, entries: [Entry]) -> Bool {
+  every entry in entries { @has_applied(entry.command) }
 }
 
 spec fn Store.orders_through(self, number: Int) -> Int {
@@ -256,6 +272,7 @@ pub fn Store.totals(self, through: Int) -> Totals {
 // Moves the entries through this one, which must be committed, from the log to a new snapshot.
 pub fn Store.take_snapshot(edit self, through: Int) {
   require @base().number < through <= @last().number
+  proved require @has_applied_all(@log[..through - @base().number])
   claim if succeeds { are_intact((old self).books(through), @records(), @erased) }
   claim if succeeds { @base() == (old self).position(through) }
   claim if succeeds { @log == (old @log)[through - (old self).base().number..] }
@@ -263,6 +280,7 @@ pub fn Store.take_snapshot(edit self, through: Int) {
 
   @power.spend()
   snapshot = Snapshot { last: @position(through), records: screen(@books(through), @erased) }
+  proof blanking_keeps_totals(@books(through), snapshot.records, @erased)
   @log.remove_range(0, through - @base().number)
   @download.clear()
   @draft = none
@@ -290,6 +308,7 @@ pub fn Store.add_to_download(edit self, offset: Size, records: [Entry]) {
 // Makes a snapshot of the first `size` downloaded records, in place of a log that doesn't reach it.
 pub fn Store.install_download(edit self, last: Position, size: Size) {
   require size <= @download.size
+  proved require @has_applied_all(@download[..size])
   claim if succeeds { are_intact((old @download)[..size], @records(), @erased) }
   claim if succeeds { @base() == last and @log.is_empty() }
   claim if succeeds { keeps_spare(old @snapshots, @snapshots) }
