@@ -11,11 +11,30 @@ fn Node.follow(edit self, update: Update) -> Progress {
 }
 
 fn Node.accept_entries(edit self, append: Append) -> Progress {
+  claim if @commit > old @commit {
+    @commit <= min(append.commit, append.previous.number + append.entries.size)
+      and (old @store).has(append.previous)
+  }
+
+  // It acknowledges only entries that it has saved.
+  claim if succeeds
+      and result is :matched(number)
+      and is_numbered_after(append.entries, append.previous.number) {
+    number == append.previous.number + append.entries.size
+      and @store.has(append.previous)
+      and every entry in append.entries { @store.has(entry.position) }
+  }
+
   if append.previous.number > @store.last().number { return :resend_from(@store.last().number + 1) }
   if not @store.has(append.previous) { return :resend_from(@commit + 1) }
 
   // An entry that's already here is left alone, since a late message mustn't drop those after it.
-  for entry in append.entries {
+  for at, entry in append.entries {
+    invariant if is_numbered_after(append.entries, append.previous.number) {
+      @store.has(append.previous)
+        and every done in append.entries[..at] { @store.has(done.position) }
+    }
+
     if @store.has(entry.position) { continue }
     @check_replaceable(entry.position)
     @store.write_entry(entry)

@@ -31,6 +31,7 @@ fn Node.append(edit self, take command: Command) -> Position {
 
 // A leader's work for one tick. It sends each member whatever that member hasn't acknowledged.
 fn Node.lead(edit self) -> List<Message> {
+  claim if @commit > old @commit { (old self).may_commit(@commit) }
   claim if succeeds {
     every message in result { is_free_of(message.entries(), @store.erased) }
   }
@@ -87,11 +88,28 @@ fn Node.chunk_after(self, downloaded: Size) -> Chunk {
 // The last entry that can be committed. One from an earlier term could still be overwritten even
 // though a majority has it, so it's only committed along with one from this term.
 fn Node.majority_number(self) -> Int {
+  claim result == @commit or @may_commit(result)
+
   var matched = @followers().map((_, follower) => follower.matched)
   matched.push(@store.last().number)
-  matched.sort()
-  number = matched[(matched.size - 1) / 2]
+  number = reached_by_majority(matched)
   if number > @commit and @store.position(number).term == @store.term { number } else { @commit }
+}
+
+// Whether this node leads, and a majority has told it that they have an entry from its own term, at
+// this number or after it.
+spec fn Node.may_commit(self, number: Int) -> Bool {
+  :leader(leadership) = @role else return false
+  any entry in @store.log {
+    entry.position.number >= number
+      and entry.position.term == @store.term
+      and 2 * leadership.holders_of(entry.position.number) > @settings.members
+  }
+}
+
+// This counts the leader too.
+spec fn Leadership.holders_of(self, number: Int) -> Int {
+  1 + @followers.values().count(follower => follower.matched >= number)
 }
 
 fn Node.note_progress(edit self, peer: NodeId, progress: Progress, confirmed: [Confirmation]) {

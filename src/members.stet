@@ -10,3 +10,16 @@ pub fn is_majority(count: Int, members: MemberCount) -> Bool {
 
   count > members / 2
 }
+
+// The highest number that more than half of these have reached.
+pub fn reached_by_majority(numbers: [Int]) -> Int {
+  require not numbers.is_empty()
+  claim 2 * numbers.count(each => each >= result) > numbers.size
+  claim 2 * numbers.count(each => each > result) <= numbers.size
+
+  sorted = numbers.sorted()
+  middle = (sorted.size - 1) / 2
+  prove sorted[middle..].count(each => each >= sorted[middle]) == sorted.size - middle
+  prove sorted[..middle + 1].count(each => each > sorted[middle]) == 0
+  sorted[middle]
+}

@@ -36,3 +36,12 @@ pub fn Message.entries(self) -> [Entry] {
     :vote_request(_) | :vote | :progress(_, _) | :newer_term => []
   }
 }
+
+// The last entry that this message both brings a follower's log up to, and calls committed.
+pub spec fn Message.commits(self) -> Int {
+  match @body {
+    :update(:append(append), _) => min(append.commit, append.previous.number + append.entries.size)
+    :update(:chunk(chunk), _) => if chunk.is_final { chunk.last.number } else { 0 }
+    :vote_request(_) | :vote | :progress(_, _) | :newer_term => 0
+  }
+}

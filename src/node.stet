@@ -6,10 +6,10 @@ part follower, leader
 import random
 import ./completion { Completion }
 import ./entries { Command, CustomerId, Entry, Position, is_free_of, is_intact }
-import ./members { MemberCount, NodeId, is_majority }
+import ./members { MemberCount, NodeId, is_majority, reached_by_majority }
 import ./messages { Append, Body, Chunk, Message, Progress, Update }
 import ./power { Power }
-import ./store { Confirmation, Store }
+import ./store { Confirmation, Store, is_numbered_after }
 
 pub type Count = Size where it >= 1
 
@@ -42,6 +42,22 @@ pub type Node {
     }
   }
 
+  // A leader keeps track of every other member.
+  claim @store.owner < @settings.members
+  claim if @role is :leader(leadership) { leadership.followers.size == @settings.members - 1 }
+  claim every method { @settings == old @settings }
+
+  // Only a leader's tick or a leader's update commits anything. Their claims say when.
+  claim every method except [
+    tick,
+    lead,
+    receive,
+    follow,
+    accept_entries,
+    accept_chunk,
+    commit_through,
+  ] { @commit == old @commit }
+
   // A node never swaps its disk for one that has forgotten an erasure.
   claim every method { remembers(old @store, @store) }
 
@@ -51,8 +67,13 @@ spec fn remembers(before: Store, after: Store) -> Bool {
     and (every customer in before.cleared { after.cleared.has(customer) })
 }
 
+spec fn is_behind(a: Position, b: Position) -> Bool {
+  a.term < b.term or (a.term == b.term and a.number < b.number)
+}
+
 // Starts a node from its disk alone, as after a crash.
 pub fn Node.start(take store: Store, settings: Settings, seed: u64) -> Node {
+  require store.owner < settings.members
   claim remembers(old store, result.store)
 
   store.discard_draft()
@@ -68,6 +89,8 @@ pub fn Node.id(self) -> NodeId { @store.owner }
 pub fn Node.is_leader(self) -> Bool { @role is :leader(_) }
 
 pub fn Node.tick(edit self) -> List<Message> {
+  claim if @commit > old @commit { (old self).may_commit(@commit) }
+
   claim if succeeds {
     every message in result { is_free_of(message.entries(), @store.erased) }
   }
@@ -80,6 +103,19 @@ pub fn Node.tick(edit self) -> List<Message> {
 
 // Returns the reply, if there is one.
 pub fn Node.receive(edit self, message: Message) -> Message? {
+  // A follower commits only what the leader of its term says is committed, and has sent to it.
+  claim if @commit > old @commit { message.term == @store.term and @commit <= message.commits() }
+
+  // A vote is saved before it's sent, and never goes to a candidate whose log is behind.
+  claim if succeeds and result is some(reply) and reply.body is :vote {
+    reply.to == message.from
+      and reply.term == @store.term
+      and @store.vote == reply.to
+      and message.term == @store.term
+      and message.body is :vote_request(last)
+      and not is_behind(last, @store.last())
+  }
+
   claim if succeeds and result is some(reply) { reply.entries().is_empty() }
 
   if message.term > @store.term {
@@ -134,6 +170,11 @@ fn Node.grant_vote(edit self, candidate: NodeId, last: Position) -> Bool {
 }
 
 fn Node.count_vote(edit self, voter: NodeId) {
+  claim if @is_leader() and not (old self).is_leader() {
+    old @role is :candidate(votes)
+      and 2 * (votes.size + if votes.has(voter) { 0 } else { 1 }) > @settings.members
+  }
+
   if edit @role is :candidate(votes) {
     votes.add(voter)
     if is_majority(votes.size, @settings.members) { @become_leader() }
@@ -142,6 +183,9 @@ fn Node.count_vote(edit self, voter: NodeId) {
 
 // Applies the entries through this number, which are now known to be committed.
 fn Node.commit_through(edit self, number: Int) {
+  claim @commit <= max(old @commit, number)
+  claim if succeeds { @commit >= number }
+
   while @commit < number {
     @apply(@store.entry(@commit + 1).command)
     @commit += 1
@@ -173,8 +217,18 @@ fn Node.reset_timer(edit self) {
 }
 
 fn Node.peers(self) -> List<NodeId> {
+  claim result.size == @settings.members - 1
+  claim every at, peer in result {
+    peer == if at < @id() { at } else { at + 1 }
+  }
+
   var peers = List<NodeId>()
   for member in 0..@settings.members {
+    invariant peers.size == member - (if @id() < member { 1 } else { 0 })
+    invariant every at, peer in peers {
+      peer == if at < @id() { at } else { at + 1 }
+    }
+
     if member != @id() { peers.push(member) }
   }
 

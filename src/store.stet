@@ -87,6 +87,12 @@ pub type Store {
     if (old @power).is_out() { identical(self, old self) }
   }
 
+  // Terms only go up, and a vote stands for the rest of its term.
+  claim every method { @term >= old @term }
+  claim every method {
+    if @term == old @term and old @vote is not none { @vote == old @vote }
+  }
+
   // Only a Completion makes an erasure complete.
   claim every method except [apply_completion] { identical(@completed, old @completed) }
 
@@ -114,7 +120,7 @@ pub type Store {
 
 spec fn base_number(snapshots: [Snapshot]) -> Int { snapshots.last()?.last.number else 0 }
 
-spec fn is_numbered_after(log: [Entry], base: Int) -> Bool {
+pub spec fn is_numbered_after(log: [Entry], base: Int) -> Bool {
   every at in 0..log.size { log[at].position.number == base + 1 + at }
 }
 
@@ -144,6 +150,8 @@ pub fn Store.new(owner: NodeId) -> Store { Store { owner } }
 pub fn Store.set_power(edit self, power: Power) { @power = power }
 
 pub fn Store.save_term(edit self, term: Int, vote: NodeId?) {
+  proved require term > @term or (term == @term and (@vote is none or @vote == vote))
+
   @power.spend()
   @term = term
   @vote = vote
