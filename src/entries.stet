@@ -55,6 +55,18 @@ pub spec fn are_intact(before: [Entry], after: [Entry], erased: Set<CustomerId>)
     and every at in 0..before.size { is_intact(before[at], after[at], erased) }
 }
 
+// Whether one of these entries is this customer's erasure.
+pub spec fn has_erasure(entries: [Entry], customer: CustomerId) -> Bool {
+  any entry in entries { entry.command is :erase(named) and named == customer }
+}
+
+pub proof fn blanking_keeps_erasures(before: [Entry], after: [Entry], erased: Set<CustomerId>) {
+  require are_intact(before, after, erased)
+  claim every customer: CustomerId {
+    has_erasure(after, customer) == has_erasure(before, customer)
+  }
+}
+
 // Returns the entry as it may be stored or sent once these customers have been erased.
 pub fn Entry.screened(self, erased: Set<CustomerId>) -> Entry {
   claim not result.exposes(erased)

@@ -58,6 +58,9 @@ fn Node.accept_chunk(edit self, chunk: Chunk) -> Progress {
   size = chunk.offset + chunk.records.size
   for at in 0..size {
     invariant @store.has_applied_all(@store.download[..at])
+    invariant every customer in @store.erased {
+      (old @store).erased.has(customer) or has_erasure(@store.download[..at], customer)
+    }
 
     @apply(@store.download[at].command)
   }

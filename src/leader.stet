@@ -33,6 +33,10 @@ fn Node.append(edit self, take command: Command) -> Position {
 fn Node.lead(edit self) -> List<Message> {
   claim if @commit > old @commit { (old self).may_commit(@commit) }
   claim if succeeds {
+    every message in result { @is_truthful(message) }
+  }
+
+  claim if succeeds {
     every message in result { is_free_of(message.entries(), @store.erased) }
   }
 
@@ -48,6 +52,36 @@ fn Node.lead(edit self) -> List<Message> {
   })
 }
 
+// Whether an update has this node's own entries, and calls committed only what this node does.
+spec fn Node.is_truthful(self, message: Message) -> Bool {
+  :update(update, erasures) = message.body else return true
+  @is_leader()
+    and message.term == @store.term
+    and (every customer in erasures { @store.erased.has(customer) })
+    and @is_own(update)
+}
+
+spec fn Node.is_own(self, update: Update) -> Bool {
+  match update {
+    :append(append) => append.commit == @commit
+      and append.previous == @store.position(append.previous.number)
+      and is_copied_from(
+        @store.log,
+        append.previous.number - @store.base().number,
+        append.entries,
+        @store.erased,
+      )
+    :chunk(chunk) => chunk.last == @store.base()
+      and chunk.is_final == (chunk.offset + chunk.records.size == @store.records().size)
+      and is_copied_from(@store.records(), chunk.offset, chunk.records, @store.erased)
+  }
+}
+
+spec fn is_copied_from(file: [Entry], offset: Int, part: [Entry], erased: Set<CustomerId>) -> Bool {
+  0 <= offset <= file.size - part.size
+    and are_intact(file[offset..offset + part.size], part, erased)
+}
+
 fn Node.followers(self) -> read Map<NodeId, Follower> {
   :leader(leadership) = @role else panic("only a leader has followers")
   leadership.followers
@@ -55,6 +89,8 @@ fn Node.followers(self) -> read Map<NodeId, Follower> {
 
 // The committed erasures whose completions aren't in the log yet.
 fn Node.open_erasures(self) -> List<CustomerId> {
+  claim every customer in result { @store.erased.has(customer) }
+
   @store.erased.difference(@store.completed).into_list().filter(customer => {
     not @store.log.any(entry => entry.command is :complete(done) and done.customer == customer)
   })
@@ -72,6 +108,9 @@ fn Node.completion_of(self, customer: CustomerId) -> Completion? {
 }
 
 fn Node.update_for(self, follower: Follower) -> Update {
+  claim @is_own(result)
+  claim is_free_of(result.entries(), @store.erased)
+
   if follower.next <= @store.base().number { return :chunk(@chunk_after(follower.downloaded)) }
   previous = @store.position(follower.next - 1)
   entries = @store.entries_after(previous.number, @settings.batch)

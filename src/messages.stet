@@ -11,6 +11,13 @@ pub data Chunk { last: Position, offset: Size, records: List<Entry>, is_final: B
 // From a leader to a follower.
 pub type Update = append(Append) | chunk(Chunk)
 
+pub fn Update.entries(self) -> [Entry] {
+  match self {
+    :append(append) => append.entries[..]
+    :chunk(chunk) => chunk.records[..]
+  }
+}
+
 // A follower's answer to an Update.
 pub type Progress =
   | matched(Int)      // Its log agrees with the leader's, through this entry.
@@ -31,8 +38,7 @@ pub data Message { from: NodeId, to: NodeId, term: Int, body: Body }
 // The entries or records that this message carries.
 pub fn Message.entries(self) -> [Entry] {
   match @body {
-    :update(:append(append), _) => append.entries[..]
-    :update(:chunk(chunk), _) => chunk.records[..]
+    :update(update, _) => update.entries()
     :vote_request(_) | :vote | :progress(_, _) | :newer_term => []
   }
 }
@@ -44,4 +50,9 @@ pub spec fn Message.commits(self) -> Int {
     :update(:chunk(chunk), _) => if chunk.is_final { chunk.last.number } else { 0 }
     :vote_request(_) | :vote | :progress(_, _) | :newer_term => 0
   }
+}
+
+// Whether this is an update that calls this customer's erasure committed.
+pub spec fn Message.announces(self, customer: CustomerId) -> Bool {
+  @body is :update(_, erasures) and erasures.has(customer)
 }

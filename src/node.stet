@@ -5,7 +5,9 @@ part follower, leader
 
 import random
 import ./completion { Completion }
-import ./entries { Command, CustomerId, Entry, Position, is_free_of, is_intact }
+import ./entries {
+  Command, CustomerId, Entry, Position, are_intact, has_erasure, is_free_of, is_intact,
+}
 import ./members { MemberCount, NodeId, is_majority, reached_by_majority }
 import ./messages { Append, Body, Chunk, Message, Progress, Update }
 import ./power { Power }
@@ -58,6 +60,13 @@ pub type Node {
     commit_through,
   ] { @commit == old @commit }
 
+  // It applies an erasure only if it has committed it, or on a leader's word (see `receive`).
+  claim every method except [receive, apply] {
+    every customer in @store.erased {
+      (old @store).erased.has(customer) or @has_committed(customer)
+    }
+  }
+
   // A node never swaps its disk for one that has forgotten an erasure.
   claim every method { remembers(old @store, @store) }
 
@@ -65,6 +74,13 @@ spec fn remembers(before: Store, after: Store) -> Bool {
   after.owner == before.owner
     and (every customer in before.erased { after.erased.has(customer) })
     and (every customer in before.cleared { after.cleared.has(customer) })
+}
+
+// Whether this customer's erasure is among the committed entries, or in a snapshot from a leader.
+spec fn Node.has_committed(self, customer: CustomerId) -> Bool {
+  has_erasure(@store.log[..@commit - @store.base().number], customer)
+    or has_erasure(@store.records(), customer)
+    or has_erasure(@store.download, customer)
 }
 
 spec fn is_behind(a: Position, b: Position) -> Bool {
@@ -75,6 +91,9 @@ spec fn is_behind(a: Position, b: Position) -> Bool {
 pub fn Node.start(take store: Store, settings: Settings, seed: u64) -> Node {
   require store.owner < settings.members
   claim remembers(old store, result.store)
+  claim identical(result.store, (old store).without_draft())
+  claim result.settings == settings and result.commit == result.store.base().number
+  claim result.role is :follower
 
   store.discard_draft()
   var node = Node { settings, commit: store.base().number, store, jitter: random.new(seed) }
@@ -95,6 +114,10 @@ pub fn Node.tick(edit self) -> List<Message> {
     every message in result { is_free_of(message.entries(), @store.erased) }
   }
 
+  claim if succeeds {
+    every message in result { @is_truthful(message) }
+  }
+
   @store.continue_rewrite(@settings.batch)
   if @is_leader() { return @lead() }
   @ticks_to_election -= 1
@@ -105,6 +128,12 @@ pub fn Node.tick(edit self) -> List<Message> {
 pub fn Node.receive(edit self, message: Message) -> Message? {
   // A follower commits only what the leader of its term says is committed, and has sent to it.
   claim if @commit > old @commit { message.term == @store.term and @commit <= message.commits() }
+
+  claim every customer in @store.erased {
+    (old @store).erased.has(customer)
+      or @has_committed(customer)
+      or (message.announces(customer) and message.term == @store.term)
+  }
 
   // A vote is saved before it's sent, and never goes to a candidate whose log is behind.
   claim if succeeds and result is some(reply) and reply.body is :vote {
@@ -187,6 +216,11 @@ fn Node.commit_through(edit self, number: Int) {
   claim if succeeds { @commit >= number }
 
   while @commit < number {
+    invariant every customer in @store.erased {
+      (old @store).erased.has(customer)
+        or has_erasure(@store.log[..@commit - @store.base().number], customer)
+    }
+
     @apply(@store.entry(@commit + 1).command)
     @commit += 1
   }

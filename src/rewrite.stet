@@ -22,6 +22,8 @@ pub fn Store.is_rewriting(self) -> Bool { not @cleared.has_all(@erased) }
 // A crash may have torn the draft, and the snapshot that it was to replace is still whole.
 pub fn Store.discard_draft(edit self) { @draft = none }
 
+pub spec fn Store.without_draft(self) -> Store { Store { ..self, draft: none } }
+
 // Makes the rewrite's next write, if it has one. A draft grows by at most `batch` records.
 pub fn Store.continue_rewrite(edit self, batch: Size) {
   // A rewrite changes no number or amount, and no record of a customer who isn't erased.

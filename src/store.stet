@@ -5,8 +5,8 @@ part rewrite
 
 import ./completion { Completion }
 import ./entries {
-  Command, CustomerId, Entry, Position, Totals, are_intact, blanking_keeps_totals, cents_in,
-  is_free_of, is_intact, orders_in, screen,
+  Command, CustomerId, Entry, Position, Totals, are_intact, blanking_keeps_erasures, has_erasure,
+  blanking_keeps_totals, cents_in, is_free_of, is_intact, orders_in, screen,
 }
 import ./members { NodeId }
 import ./power { Power }
@@ -92,6 +92,9 @@ pub type Store {
   claim every method {
     if @term == old @term and old @vote is not none { @vote == old @vote }
   }
+
+  // Nothing else bars a customer.
+  claim every method except [apply_erasure] { identical(@erased, old @erased) }
 
   // Only a Completion makes an erasure complete.
   claim every method except [apply_completion] { identical(@completed, old @completed) }
@@ -283,11 +286,18 @@ pub fn Store.take_snapshot(edit self, through: Int) {
   proved require @has_applied_all(@log[..through - @base().number])
   claim if succeeds { are_intact((old self).books(through), @records(), @erased) }
   claim if succeeds { @base() == (old self).position(through) }
+  claim every customer: CustomerId {
+    if succeeds and has_erasure((old @log)[..through - (old self).base().number], customer) {
+      has_erasure(@records(), customer)
+    }
+  }
+
   claim if succeeds { @log == (old @log)[through - (old self).base().number..] }
   claim if succeeds { keeps_spare(old @snapshots, @snapshots) }
 
   @power.spend()
   snapshot = Snapshot { last: @position(through), records: screen(@books(through), @erased) }
+  proof blanking_keeps_erasures(@books(through), snapshot.records, @erased)
   proof blanking_keeps_totals(@books(through), snapshot.records, @erased)
   @log.remove_range(0, through - @base().number)
   @download.clear()
@@ -318,11 +328,18 @@ pub fn Store.install_download(edit self, last: Position, size: Size) {
   require size <= @download.size
   proved require @has_applied_all(@download[..size])
   claim if succeeds { are_intact((old @download)[..size], @records(), @erased) }
+  claim every customer: CustomerId {
+    if succeeds and has_erasure((old @download)[..size], customer) {
+      has_erasure(@records(), customer)
+    }
+  }
+
   claim if succeeds { @base() == last and @log.is_empty() }
   claim if succeeds { keeps_spare(old @snapshots, @snapshots) }
 
   @power.spend()
   snapshot = Snapshot { last, records: screen(@download[..size], @erased) }
+  proof blanking_keeps_erasures(@download[..size], snapshot.records, @erased)
   @log.clear()
   @download.clear()
   @draft = none
