@@ -94,6 +94,8 @@ pub fn Cluster.leader(self) -> NodeId? {
 
 // Returns the command's position, or none if that node is down or isn't leading.
 pub fn Cluster.submit(edit self, id: NodeId, command: Command) -> Position? {
+  proved require command.is_request()
+
   if not @machines[id].is_up { return none }
   taken = @machines[id].node.submit(command) catch _ {
     @lose_power(id)

@@ -15,6 +15,9 @@ pub type Command =
   | complete(Completion)
   | begin_term  // A new leader adds this, so that it can commit earlier entries.
 
+// Whether a client may ask for this. It can't call an erasure complete, or hand in a blank order.
+pub spec fn Command.is_request(self) -> Bool { self is :order(_, some(_)) | :erase(_) }
+
 // A place in the log. Entries are numbered from 1, so the default is the place before the first.
 pub data Position { number: Int = 0, term: Int = 0 }
 

@@ -20,6 +20,8 @@ fn Node.become_leader(edit self) {
 
 // Adds a client's command to the log, and returns its position, or none if this node isn't leading.
 pub fn Node.submit(edit self, take command: Command) -> Position? {
+  proved require command.is_request()
+
   if @is_leader() { @append(command) } else { none }
 }
 

@@ -2,11 +2,19 @@
 import cli
 import io
 import system
+import ./completion
 import ./generator
 import ./members { MemberCount }
+import ./node
 import ./runner
 import ./script
+import ./store
 import ./stress
+
+// A completion is made only by a leader, for the cluster's own size, and takes effect only as an
+// entry.
+claim never uses completion.Completion.of except [node.Node.completion_of]
+claim never uses store.Store.apply_completion except [node.Node.apply]
 
 // Simulates erasing customers from a replicated log.
 type Command =

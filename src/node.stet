@@ -235,7 +235,7 @@ fn Node.apply(edit self, command: Command) {
 
   match command {
     :erase(customer) => @store.apply_erasure(customer)
-    :complete(completion) => @store.apply_completion(completion)
+    :complete(completion) => @store.apply_completion(completion, @settings.members)
     :order(_, _) | :begin_term => {}
   }
 }

@@ -8,7 +8,7 @@ import ./entries {
   Command, CustomerId, Entry, Position, Totals, are_intact, blanking_keeps_erasures, has_erasure,
   blanking_keeps_totals, cents_in, is_free_of, is_intact, orders_in, screen,
 }
-import ./members { NodeId }
+import ./members { MemberCount, NodeId }
 import ./power { Power }
 
 // The retailer's books as of one position: every entry so far, but for those that only begin a
@@ -187,7 +187,9 @@ pub fn Store.confirm(self, customer: CustomerId) -> Confirmation? {
   if @cleared.has(customer) { Confirmation { node: @owner, customer } } else { none }
 }
 
-pub fn Store.apply_completion(edit self, completion: Completion) {
+pub fn Store.apply_completion(edit self, completion: Completion, members: MemberCount) {
+  // A Completion only speaks for as many members as it counts.
+  require completion.members == members
   claim every other: CustomerId {
     @completed.has(other)
       == ((other == completion.customer and succeeds) or (old @completed).has(other))
