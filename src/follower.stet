@@ -2,6 +2,12 @@
 part of node
 
 fn Node.follow(edit self, update: Update) -> Progress {
+  claim every fact: Fact {
+    if @asserts(fact) {
+      (old self).asserts(fact) or @knows(fact) or any_asserts(update.entries(), fact)
+    }
+  }
+
   @role = :follower
   @reset_timer()
   match update {
@@ -11,6 +17,12 @@ fn Node.follow(edit self, update: Update) -> Progress {
 }
 
 fn Node.accept_entries(edit self, append: Append) -> Progress {
+  claim every fact: Fact {
+    if @asserts(fact) {
+      (old self).asserts(fact) or @knows(fact) or any_asserts(append.entries, fact)
+    }
+  }
+
   claim if @commit > old @commit {
     @commit <= min(append.commit, append.previous.number + append.entries.size)
       and (old @store).has(append.previous)
@@ -48,6 +60,12 @@ fn Node.accept_entries(edit self, append: Append) -> Progress {
 // Snapshots only ever add records at the end, so a download carries on where it was, even if the
 // leader has changed or has a newer snapshot by now.
 fn Node.accept_chunk(edit self, chunk: Chunk) -> Progress {
+  claim every fact: Fact {
+    if @asserts(fact) {
+      (old self).asserts(fact) or @knows(fact) or any_asserts(chunk.records, fact)
+    }
+  }
+
   if @store.has(chunk.last) { return :matched(chunk.last.number) }
   @check_replaceable(chunk.last)
   if chunk.offset > @store.download.size { return :downloaded(@store.download.size) }

@@ -12,6 +12,12 @@ type Follower {
 // None of this is saved. A new leader asks every member to confirm again.
 type Leadership { followers: Map<NodeId, Follower> }
 
+spec fn Leadership.asserts(self, fact: Fact) -> Bool {
+  any _, follower in @followers {
+    any _, word in follower.confirmations { word.asserts(fact) }
+  }
+}
+
 fn Node.become_leader(edit self) {
   next = @store.last().number + 1
   @role = :leader(Leadership { followers: Map.of(@peers(), peer => (peer, Follower { next })) })
@@ -21,11 +27,22 @@ fn Node.become_leader(edit self) {
 // Adds a client's command to the log, and returns its position, or none if this node isn't leading.
 pub fn Node.submit(edit self, take command: Command) -> Position? {
   proved require command.is_request()
+  claim every fact: Fact {
+    if @asserts(fact) {
+      (old self).asserts(fact) or @knows(fact) or asserts(command, fact)
+    }
+  }
 
   if @is_leader() { @append(command) } else { none }
 }
 
 fn Node.append(edit self, take command: Command) -> Position {
+  claim every fact: Fact {
+    if @asserts(fact) {
+      (old self).asserts(fact) or @knows(fact) or asserts(command, fact)
+    }
+  }
+
   position = Position { number: @store.last().number + 1, term: @store.term }
   @store.write_entry(Entry { position, command })
   position
@@ -34,6 +51,10 @@ fn Node.append(edit self, take command: Command) -> Position {
 // A leader's work for one tick. It sends each member whatever that member hasn't acknowledged.
 fn Node.lead(edit self) -> List<Message> {
   claim if @commit > old @commit { (old self).may_commit(@commit) }
+  claim every fact: Fact {
+    if succeeds and any message in result { message.asserts(fact) } { @asserts(fact) }
+  }
+
   claim if succeeds {
     every message in result { @is_truthful(message) }
   }
@@ -104,6 +125,10 @@ fn Node.completion_of(self, customer: CustomerId) -> Completion? {
     made.customer == customer and made.members == @settings.members
   }
 
+  claim every fact: Fact {
+    if result is some(made) and asserts(:complete(made), fact) { @asserts(fact) or @knows(fact) }
+  }
+
   var confirmations = @followers().filter_map((_, each) => each.confirmations.get(customer))
   confirmations.push(try @store.confirm(customer))
   Completion.of(customer, @settings.members, confirmations)
@@ -154,6 +179,12 @@ spec fn Leadership.holders_of(self, number: Int) -> Int {
 }
 
 fn Node.note_progress(edit self, peer: NodeId, progress: Progress, confirmed: [Confirmation]) {
+  claim every fact: Fact {
+    if @asserts(fact) {
+      (old self).asserts(fact) or @knows(fact) or any word in confirmed { word.asserts(fact) }
+    }
+  }
+
   if edit @role is :leader(leadership) {
     edit follower = leadership.followers.get(peer) else panic("only members send messages")
     follower.note(progress)

@@ -1,5 +1,6 @@
 // What nodes say to each other. A message may be lost, repeated or delayed for any time.
 import ./entries { CustomerId, Entry, Position }
+import ./facts { Fact, any_asserts }
 import ./members { NodeId }
 import ./store { Confirmation }
 
@@ -55,4 +56,13 @@ pub spec fn Message.commits(self) -> Int {
 // Whether this is an update that calls this customer's erasure committed.
 pub spec fn Message.announces(self, customer: CustomerId) -> Bool {
   @body is :update(_, erasures) and erasures.has(customer)
+}
+
+pub spec fn Message.asserts(self, fact: Fact) -> Bool {
+  match @body {
+    :update(update, erasures) => any_asserts(update.entries(), fact)
+      or (fact is :requested(customer) and erasures.has(customer))
+    :progress(_, confirmations) => any word in confirmations { word.asserts(fact) }
+    :vote_request(_) | :vote | :newer_term => false
+  }
 }

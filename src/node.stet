@@ -8,6 +8,7 @@ import ./completion { Completion }
 import ./entries {
   Command, CustomerId, Entry, Position, are_intact, has_erasure, is_free_of, is_intact,
 }
+import ./facts { Fact, any_asserts, asserts }
 import ./members { MemberCount, NodeId, is_majority, reached_by_majority }
 import ./messages { Append, Body, Chunk, Message, Progress, Update }
 import ./power { Power }
@@ -27,7 +28,7 @@ const election_ticks = 15
 type Role = follower | candidate(votes: Set<NodeId>) | leader(Leadership)
 
 pub type Node {
-  settings: Settings,
+  pub readonly settings: Settings,
   pub readonly store: Store,
   pub readonly commit: Int,  // The entries through this one are committed, and have been applied.
   role: Role = :follower,
@@ -67,6 +68,22 @@ pub type Node {
     }
   }
 
+  // It makes up no fact. The methods that are left out each claim to add only what they're given.
+  claim every method except [
+    receive,
+    submit,
+    append,
+    apply,
+    follow,
+    accept_entries,
+    accept_chunk,
+    note_progress,
+  ] {
+    every fact: Fact {
+      if @asserts(fact) { (old self).asserts(fact) or @knows(fact) }
+    }
+  }
+
   // A node never swaps its disk for one that has forgotten an erasure.
   claim every method { remembers(old @store, @store) }
 
@@ -83,6 +100,16 @@ spec fn Node.has_committed(self, customer: CustomerId) -> Bool {
     or has_erasure(@store.download, customer)
 }
 
+pub spec fn Node.asserts(self, fact: Fact) -> Bool {
+  @store.asserts(fact) or (@role is :leader(leadership) and leadership.asserts(fact))
+}
+
+// What a node knows at first hand: what it's rid of, and which numbers aren't members.
+pub spec fn Node.knows(self, fact: Fact) -> Bool {
+  :cleared(member, customer) = fact else return false
+  member >= @settings.members or (member == @id() and @store.cleared.has(customer))
+}
+
 spec fn is_behind(a: Position, b: Position) -> Bool {
   a.term < b.term or (a.term == b.term and a.number < b.number)
 }
@@ -94,6 +121,7 @@ pub fn Node.start(take store: Store, settings: Settings, seed: u64) -> Node {
   claim identical(result.store, (old store).without_draft())
   claim result.settings == settings and result.commit == result.store.base().number
   claim result.role is :follower
+  claim every fact: Fact { result.asserts(fact) == (old store).asserts(fact) }
 
   store.discard_draft()
   var node = Node { settings, commit: store.base().number, store, jitter: random.new(seed) }
@@ -118,6 +146,10 @@ pub fn Node.tick(edit self) -> List<Message> {
     every message in result { @is_truthful(message) }
   }
 
+  claim every fact: Fact {
+    if succeeds and any message in result { message.asserts(fact) } { @asserts(fact) }
+  }
+
   @store.continue_rewrite(@settings.batch)
   if @is_leader() { return @lead() }
   @ticks_to_election -= 1
@@ -133,6 +165,16 @@ pub fn Node.receive(edit self, message: Message) -> Message? {
     (old @store).erased.has(customer)
       or @has_committed(customer)
       or (message.announces(customer) and message.term == @store.term)
+  }
+
+  claim every fact: Fact {
+    if @asserts(fact) {
+      (old self).asserts(fact) or @knows(fact) or message.asserts(fact)
+    }
+  }
+
+  claim every fact: Fact {
+    if succeeds and result is some(reply) and reply.asserts(fact) { @knows(fact) }
   }
 
   // A vote is saved before it's sent, and never goes to a candidate whose log is behind.
@@ -177,7 +219,7 @@ pub fn Node.receive(edit self, message: Message) -> Message? {
 // Starts an election, and returns the requests for votes.
 pub fn Node.campaign(edit self) -> List<Message> {
   claim if succeeds {
-    every message in result { message.entries().is_empty() }
+    every message in result { message.body is :vote_request(_) }
   }
 
   @store.save_term(@store.term + 1, @id())
@@ -232,6 +274,9 @@ fn Node.commit_through(edit self, number: Int) {
 // may be applied again.
 fn Node.apply(edit self, command: Command) {
   claim if succeeds { @store.has_applied(command) }
+  claim every fact: Fact {
+    if @asserts(fact) { (old self).asserts(fact) or asserts(command, fact) }
+  }
 
   match command {
     :erase(customer) => @store.apply_erasure(customer)

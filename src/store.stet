@@ -8,6 +8,7 @@ import ./entries {
   Command, CustomerId, Entry, Position, Totals, are_intact, blanking_keeps_erasures, has_erasure,
   blanking_keeps_totals, cents_in, is_free_of, is_intact, orders_in, screen,
 }
+import ./facts { Fact, any_asserts, asserts, blanking_keeps_facts }
 import ./members { MemberCount, NodeId }
 import ./power { Power }
 
@@ -96,6 +97,13 @@ pub type Store {
   // Nothing else bars a customer.
   claim every method except [apply_erasure] { identical(@erased, old @erased) }
 
+  // Only these writes bring in a new fact, and it's one that they were given.
+  claim every method except [apply_erasure, apply_completion, write_entry, add_to_download] {
+    every fact: Fact {
+      if @asserts(fact) { (old self).asserts(fact) }
+    }
+  }
+
   // Only a Completion makes an erasure complete.
   claim every method except [apply_completion] { identical(@completed, old @completed) }
 
@@ -140,6 +148,19 @@ pub spec fn Store.has_applied_all(self, entries: [Entry]) -> Bool {
   every entry in entries { @has_applied(entry.command) }
 }
 
+// This leaves out the spare snapshot and the draft, which nothing is ever taken from.
+pub spec fn Store.asserts(self, fact: Fact) -> Bool {
+  is_recorded = match fact {
+    :requested(customer) => @erased.has(customer)
+    :cleared(_, customer) => @completed.has(customer)
+  }
+
+  is_recorded
+    or any_asserts(@log, fact)
+    or any_asserts(@download, fact)
+    or any_asserts(@records(), fact)
+}
+
 spec fn Store.orders_through(self, number: Int) -> Int {
   orders_in(@records()) + orders_in(@log[..number - @base().number])
 }
@@ -177,6 +198,10 @@ pub fn Store.apply_erasure(edit self, customer: CustomerId) {
 // A node's word that it holds none of a customer's details, and never will again. That stays true,
 // so a confirmation is good however late it arrives, and whatever its term.
 pub type Confirmation { pub readonly node: NodeId, pub readonly customer: CustomerId }
+
+pub spec fn Confirmation.asserts(self, fact: Fact) -> Bool {
+  fact is :cleared(member, customer) and member == @node and customer == @customer
+}
 
 // Returns none until the rewrite has removed all of this customer's details.
 pub fn Store.confirm(self, customer: CustomerId) -> Confirmation? {
@@ -221,6 +246,10 @@ pub fn Store.has(self, position: Position) -> Bool {
 // Writes an entry at its number, and drops any that were there or after it.
 pub fn Store.write_entry(edit self, entry: Entry) {
   require @base().number < entry.position.number <= @last().number + 1
+  claim every fact: Fact {
+    if @asserts(fact) { (old self).asserts(fact) or asserts(entry.command, fact) }
+  }
+
   claim if succeeds {
     @log.last() is some(stored) and is_intact(entry, stored, @erased)
   }
@@ -310,6 +339,10 @@ pub fn Store.take_snapshot(edit self, through: Int) {
 // Adds whatever is new in records that begin at this offset of a snapshot.
 pub fn Store.add_to_download(edit self, offset: Size, records: [Entry]) {
   require offset <= @download.size
+  claim every fact: Fact {
+    if @asserts(fact) { (old self).asserts(fact) or any_asserts(records, fact) }
+  }
+
   claim (old @download).is_prefix_of(@download)
   claim if succeeds {
     @download.size == max((old @download).size, offset + records.size)
