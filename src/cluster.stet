@@ -8,9 +8,9 @@ import ./entries { Command, CustomerId, Position }
 import ./inventory { Inventory }
 import ./members { NodeId, name_of }
 import ./messages { Message }
-import ./network { Network }
+import ./network { Conditions, Network }
 import ./node { Count, Node, Settings }
-import ./power { Power, PowerCut }
+import ./power { Power }
 import ./store { Store }
 
 pub type Machine {
@@ -23,12 +23,14 @@ pub type Cluster {
   settings: Settings,
   rng: random.Rng,
   pub readonly machines: List<Machine>,
-  pub network: Network,
+  pub readonly network: Network,
   pub readonly audit: Audit,
   pub readonly now: Int = 0,
   pub readonly journal: Text = "",
   pub readonly hazards: Hazards = Hazards {},
 }
+
+type Action = tick | receive(Message) | campaign | take_snapshot
 
 pub fn Cluster.new(settings: Settings, seed: u64) -> Cluster {
   var rng = random.new(seed)
@@ -50,13 +52,13 @@ fn Cluster.deliver(edit self, message: Message) {
   if not @machines[message.to].is_up { return }
   erased = @machines[message.to].node.store.erased
   if message.entries().any(entry => entry.exposes(erased)) { @hazards.late_messages += 1 }
-  @act(message.to, (edit node) => if node.receive(message) is some(reply) { [reply] } else { [] })
+  @act(message.to, :receive(message))
 }
 
 fn Cluster.tick_machine(edit self, id: NodeId) {
   if not @machines[id].is_up { return }
   was_rewriting = @machines[id].node.store.is_rewriting()
-  @act(id, (edit node) => node.tick())
+  @act(id, :tick)
   if not @machines[id].is_up { return }
   if was_rewriting and @machines[id].writes_to_crash is some(left) {
     @machines[id].writes_to_crash = Count.of(left - 1)
@@ -65,9 +67,9 @@ fn Cluster.tick_machine(edit self, id: NodeId) {
 }
 
 // Every change to a node goes through here.
-fn Cluster.act(edit self, id: NodeId, action: fn(edit Node) -> List<Message> fails PowerCut) {
+fn Cluster.act(edit self, id: NodeId, action: Action) {
   before = Glance.of(@machines[id].node)
-  outcome: List<Message>? = action(edit @machines[id].node) catch _ { none }
+  outcome: List<Message>? = perform(edit @machines[id].node, action) catch _ { none }
   @log_changes(id, before)
   @audit.inspect(Inventory.of(@machines[id].node))
   sent = outcome else {
@@ -81,6 +83,30 @@ fn Cluster.act(edit self, id: NodeId, action: fn(edit Node) -> List<Message> fai
     @network.send(message)
   }
 }
+
+// Returns the messages that the node sends.
+fn perform(edit node: Node, action: Action) -> List<Message> {
+  match action {
+    :tick => node.tick()
+    :receive(message) => if node.receive(message) is some(reply) { [reply] } else { [] }
+    :campaign => node.campaign()
+    :take_snapshot => {
+      node.take_snapshot()
+      []
+    }
+  }
+}
+
+// The network's faults. Only a node's own action can put a message into it.
+pub fn Cluster.isolate(edit self, ids: [NodeId]) { @network.isolated = copy ids }
+
+pub fn Cluster.set_conditions(edit self, conditions: Conditions) {
+  @network.conditions = conditions
+}
+
+pub fn Cluster.hold(edit self, to: NodeId) -> Size { @network.hold(to) }
+
+pub fn Cluster.release(edit self) -> Size { @network.release() }
 
 // Of the nodes that are up and believe that they lead, the one with the latest term.
 pub fn Cluster.leader(self) -> NodeId? {
@@ -109,15 +135,11 @@ pub fn Cluster.submit(edit self, id: NodeId, command: Command) -> Position? {
 }
 
 pub fn Cluster.campaign(edit self, id: NodeId) {
-  if @is_up_or_say(id) { @act(id, (edit node) => node.campaign()) }
+  if @is_up_or_say(id) { @act(id, :campaign) }
 }
 
 pub fn Cluster.take_snapshot(edit self, id: NodeId) {
-  if not @is_up_or_say(id) { return }
-  @act(id, (edit node) => {
-    node.take_snapshot()
-    []
-  })
+  if @is_up_or_say(id) { @act(id, :take_snapshot) }
 }
 
 pub fn Cluster.crash(edit self, id: NodeId) {

@@ -1,4 +1,3 @@
-import ./network { Conditions }
 import ./samples { ada, bo, order_by }
 
 // Submits a command until it's committed, as a client that retries would.
@@ -21,7 +20,7 @@ fn Cluster.holders(self, customer: CustomerId) -> List<NodeId> {
 
 test "on a bad network, an erasure waits for a stale replica and then completes" {
   var cluster = Cluster.new(Settings { members: 5, batch: 2, snapshot_every: 3 }, u64(each(0..10)))
-  cluster.network.conditions = Conditions { loss: 20, repeats: 20, delay: 6 }
+  cluster.set_conditions(Conditions { loss: 20, repeats: 20, delay: 6 })
   for customer in [ada, bo, ada, bo] { cluster.commit(order_by(customer)) }
   cluster.settle()
   cluster.crash(4)
@@ -54,11 +53,11 @@ test "a leader in a minority commits no erasure, and blanks nothing" {
   cluster.commit(order_by(ada))
   cluster.settle()
   stale = cluster.leader() else panic("a settled cluster has a leader")
-  cluster.network.isolated = [stale]
+  cluster.isolate([stale])
   expect cluster.submit(stale, :erase(ada)) is not none
   expect cluster.run_until(now => now.leader() is some(leader) and leader != stale)
 
-  cluster.network.isolated = []
+  cluster.isolate([])
   cluster.settle()
   expect cluster.audit.erased.is_empty() and cluster.holders(ada) == [0, 1, 2]
 }

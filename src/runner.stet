@@ -32,20 +32,20 @@ fn perform(edit cluster: Cluster, step: Step) {
     :interrupt(id, writes) => cluster.interrupt(id, writes)
     :revive(id) => cluster.revive(id)
     :isolate(ids) => {
-      cluster.network.isolated = ids
+      cluster.isolate(ids)
       cluster.log("the network cuts off {ids.map(name_of).join(", ")}")
     }
     :heal => {
-      cluster.network.isolated = []
+      cluster.isolate([])
       cluster.log("the network heals")
     }
-    :network(conditions) => cluster.network.conditions = conditions
+    :network(conditions) => cluster.set_conditions(conditions)
     :hold(id) => {
-      count = cluster.network.hold(id)
+      count = cluster.hold(id)
       cluster.log("the network holds {count.with_noun("message", "messages")} for {name_of(id)}")
     }
     :release => {
-      count = cluster.network.release()
+      count = cluster.release()
       cluster.log("the network releases {count.with_noun("message", "messages")}")
     }
     :recover => recover(edit cluster)
@@ -109,9 +109,9 @@ fn elect(edit cluster: Cluster, id: NodeId) {
 // Ends every fault.
 fn recover(edit cluster: Cluster) {
   cluster.log("all faults end")
-  cluster.network.isolated = []
-  cluster.network.conditions = Conditions {}
-  _ = cluster.network.release()
+  cluster.isolate([])
+  cluster.set_conditions(Conditions {})
+  _ = cluster.release()
   for id in 0..cluster.machines.size {
     cluster.interrupt(id, none)
     cluster.set_power(id, Power {})
