@@ -5,11 +5,12 @@ part journal
 import random
 import ./audit { Audit }
 import ./entries { Command, CustomerId, Position }
+import ./facts { Fact }
 import ./inventory { Inventory }
 import ./members { NodeId, name_of }
 import ./messages { Message }
 import ./network { Conditions, Network }
-import ./node { Count, Node, Settings }
+import ./node { Count, Node, Settings, remembers }
 import ./power { Power }
 import ./store { Store }
 
@@ -28,15 +29,80 @@ pub type Cluster {
   pub readonly now: Int = 0,
   pub readonly journal: Text = "",
   pub readonly hazards: Hazards = Hazards {},
+  requested: ProofOnly<List<CustomerId>> = proof_only([]),  // the erasures that clients asked for
+}
+  // Each node has a number of its own, and is given the cluster's true size.
+  claim @machines.size == @settings.members
+  claim every id, machine in @machines {
+    machine.node.id() == id and machine.node.settings == @settings
+  }
+
+  // Whatever a node or a message asserts is true, and stays true.
+  claim every machine in @machines {
+    every fact: Fact {
+      if machine.node.asserts(fact) { is_true(fact, @machines, @requested) }
+    }
+  }
+  claim every message: Message {
+    if @network.carries(message) { is_honest(message, @machines, @requested) }
+  }
+  claim every method {
+    every fact: Fact {
+      if is_true(fact, old @machines, old @requested) { is_true(fact, @machines, @requested) }
+    }
+  }
+  claim every method except [submit] { @requested == old @requested }
+
+spec fn is_true(fact: Fact, machines: [Machine], requested: [CustomerId]) -> Bool {
+  match fact {
+    :requested(customer) => requested.has(customer)
+    :cleared(id, customer) => id >= machines.size or machines[id].node.store.cleared.has(customer)
+  }
+}
+
+// If any node calls an erasure complete, no member has the details in any file, even if it's down.
+pub proof fn complete_means_gone(cluster: Cluster, customer: CustomerId) {
+  require any machine in cluster.machines { machine.node.store.completed.has(customer) }
+  claim every member in cluster.machines {
+    member.node.store.cleared.has(customer) and not member.node.store.holds(customer)
+  }
+
+  prove every id in 0..cluster.machines.size {
+    is_true(:cleared(id, customer), cluster.machines, cluster.requested)
+  }
+}
+
+// A store blanks only those whom it has erased, and none erases a customer whom no client named.
+pub proof fn erased_only_on_request(cluster: Cluster, customer: CustomerId) {
+  require any machine in cluster.machines { machine.node.store.erased.has(customer) }
+  claim cluster.requested.has(customer)
+
+  prove is_true(:requested(customer), cluster.machines, cluster.requested)
+}
+
+spec fn is_honest(message: Message, machines: [Machine], requested: [CustomerId]) -> Bool {
+  every fact: Fact {
+    if message.asserts(fact) { is_true(fact, machines, requested) }
+  }
 }
 
 type Action = tick | receive(Message) | campaign | take_snapshot
 
 pub fn Cluster.new(settings: Settings, seed: u64) -> Cluster {
   var rng = random.new(seed)
-  machines = List.filled_by(settings.members, id => {
-    Machine { node: Node.start(Store.new(id), settings, rng.next()) }
-  })
+  var machines = List<Machine>()
+  for id in 0..settings.members {
+    invariant machines.size == id
+    invariant every at, machine in machines {
+      machine.node.id() == at and machine.node.settings == settings
+    }
+
+    invariant every machine in machines {
+      every fact: Fact { not machine.node.asserts(fact) }
+    }
+
+    machines.push(Machine { node: Node.start(Store.new(id), settings, rng.next()) })
+  }
 
   network = Network.new(rng.next())
   Cluster { settings, rng, machines, network, audit: Audit.new(settings.members) }
@@ -49,6 +115,8 @@ pub fn Cluster.tick(edit self) {
 }
 
 fn Cluster.deliver(edit self, message: Message) {
+  proved require is_honest(message, @machines, @requested)
+
   if not @machines[message.to].is_up { return }
   erased = @machines[message.to].node.store.erased
   if message.entries().any(entry => entry.exposes(erased)) { @hazards.late_messages += 1 }
@@ -68,6 +136,8 @@ fn Cluster.tick_machine(edit self, id: NodeId) {
 
 // Every change to a node goes through here.
 fn Cluster.act(edit self, id: NodeId, action: Action) {
+  proved require if action is :receive(message) { is_honest(message, @machines, @requested) }
+
   before = Glance.of(@machines[id].node)
   outcome: List<Message>? = perform(edit @machines[id].node, action) catch _ { none }
   @log_changes(id, before)
@@ -86,6 +156,21 @@ fn Cluster.act(edit self, id: NodeId, action: Action) {
 
 // Returns the messages that the node sends.
 fn perform(edit node: Node, action: Action) -> List<Message> {
+  claim node.settings == (old node).settings and remembers((old node).store, node.store)
+  claim every fact: Fact {
+    if node.asserts(fact) {
+      (old node).asserts(fact)
+        or node.knows(fact)
+        or (action is :receive(message) and message.asserts(fact))
+    }
+  }
+
+  claim every fact: Fact {
+    if succeeds and any message in result { message.asserts(fact) } {
+      node.asserts(fact) or node.knows(fact)
+    }
+  }
+
   match action {
     :tick => node.tick()
     :receive(message) => if node.receive(message) is some(reply) { [reply] } else { [] }
@@ -121,8 +206,12 @@ pub fn Cluster.leader(self) -> NodeId? {
 // Returns the command's position, or none if that node is down or isn't leading.
 pub fn Cluster.submit(edit self, id: NodeId, command: Command) -> Position? {
   proved require command.is_request()
+  claim every customer in @requested {
+    (old @requested).has(customer) or command == :erase(customer)
+  }
 
   if not @machines[id].is_up { return none }
+  if command is :erase(customer) { @requested = proof_only(@requested + [customer]) }
   taken = @machines[id].node.submit(command) catch _ {
     @lose_power(id)
     return none

@@ -19,6 +19,17 @@ pub type Network {
   held: List<Message> = [],
 }
 
+pub spec fn Network.carries(self, message: Message) -> Bool {
+  @held.has(message) or any packet in @in_flight { packet.message == message }
+}
+
+// The network makes up no message, and changes none.
+pub spec fn Network.carries_only_from(self, before: Network) -> Bool {
+  every message: Message {
+    if @carries(message) { before.carries(message) }
+  }
+}
+
 pub fn Network.new(seed: u64) -> Network { Network { rng: random.new(seed) } }
 
 pub fn Network.connects(self, from: NodeId, to: NodeId) -> Bool {
@@ -26,6 +37,10 @@ pub fn Network.connects(self, from: NodeId, to: NodeId) -> Bool {
 }
 
 pub fn Network.send(edit self, message: Message) {
+  claim every other: Message {
+    if @carries(other) { (old self).carries(other) or other == message }
+  }
+
   if @rng.below(100) < @conditions.loss { return }
   @launch(message)
   if @rng.below(100) < @conditions.repeats { @launch(message) }
@@ -37,6 +52,9 @@ fn Network.launch(edit self, take message: Message) {
 
 // Lets one tick pass, and returns the messages that arrive. Those that meet a partition are lost.
 pub fn Network.tick(edit self) -> List<Message> {
+  claim @carries_only_from(old self)
+  claim every message in result { (old self).carries(message) }
+
   for edit packet in @in_flight { packet.ticks_left -= 1 }
   due = @take_packets(packet => packet.ticks_left == 0)
   due.filter(message => @connects(message.from, message.to))
@@ -44,6 +62,8 @@ pub fn Network.tick(edit self) -> List<Message> {
 
 // Keeps back the messages that are now on their way to this node, and returns how many.
 pub fn Network.hold(edit self, to: NodeId) -> Size {
+  claim @carries_only_from(old self)
+
   caught = @take_packets(packet => packet.message.to == to)
   @held.extend(caught)
   caught.size
@@ -51,12 +71,17 @@ pub fn Network.hold(edit self, to: NodeId) -> Size {
 
 // Sends on all the messages that were held, and returns how many.
 pub fn Network.release(edit self) -> Size {
+  claim @carries_only_from(old self)
+
   released = replace(edit @held, [])
   for message in released { @launch(message) }
   released.size
 }
 
 fn Network.take_packets(edit self, is_wanted: fn(Packet) -> Bool) -> List<Message> {
+  claim @carries_only_from(old self)
+  claim every message in result { (old self).carries(message) }
+
   var taken = List<Message>()
   for packet in replace(edit @in_flight, []) {
     if is_wanted(packet) { taken.push(packet.message) } else { @in_flight.push(packet) }

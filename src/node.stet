@@ -87,7 +87,7 @@ pub type Node {
   // A node never swaps its disk for one that has forgotten an erasure.
   claim every method { remembers(old @store, @store) }
 
-spec fn remembers(before: Store, after: Store) -> Bool {
+pub spec fn remembers(before: Store, after: Store) -> Bool {
   after.owner == before.owner
     and (every customer in before.erased { after.erased.has(customer) })
     and (every customer in before.cleared { after.cleared.has(customer) })
