@@ -28,6 +28,12 @@ fn Node.accept_entries(edit self, append: Append) -> Progress {
       and (old @store).has(append.previous)
   }
 
+  // Whatever it adds to its log is as the leader sent it.
+  claim every entry in @store.log {
+    (old @store).log.has(entry)
+      or any sent in append.entries { is_intact(sent, entry, @store.erased) }
+  }
+
   // It acknowledges only entries that it has saved.
   claim if succeeds
       and result is :matched(number)
@@ -66,6 +72,16 @@ fn Node.accept_chunk(edit self, chunk: Chunk) -> Progress {
     }
   }
 
+  // Each new record takes the place that it had in the leader's snapshot, and none is left out.
+  claim if @commit == old @commit {
+    adds_chunk((old @store).download, chunk, @store.download, @store.erased)
+  } else {
+    chunk.is_final
+      and @store.base() == chunk.last
+      and @store.records().size == chunk.offset + chunk.records.size
+      and adds_chunk((old @store).download, chunk, @store.records(), @store.erased)
+  }
+
   if @store.has(chunk.last) { return :matched(chunk.last.number) }
   @check_replaceable(chunk.last)
   if chunk.offset > @store.download.size { return :downloaded(@store.download.size) }
@@ -86,6 +102,24 @@ fn Node.accept_chunk(edit self, chunk: Chunk) -> Progress {
   @store.install_download(chunk.last, size)
   @commit = chunk.last.number
   :matched(chunk.last.number)
+}
+
+// Whether each of these records is the one that was already downloaded there, or else the chunk's.
+spec fn adds_chunk(
+  download: [Entry],
+  chunk: Chunk,
+  records: [Entry],
+  erased: Set<CustomerId>,
+) -> Bool {
+  every at, record in records {
+    source = if at < download.size {
+      download.get(at)
+    } else {
+      chunk.records.get(at - chunk.offset)
+    }
+
+    source is some(original) and is_intact(original, record, erased)
+  }
 }
 
 // Raft rules this out, but if it were wrong, stopping would be better than losing an order.

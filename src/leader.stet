@@ -27,6 +27,14 @@ fn Node.become_leader(edit self) {
 // Adds a client's command to the log, and returns its position, or none if this node isn't leading.
 pub fn Node.submit(edit self, take command: Command) -> Position? {
   proved require command.is_request()
+  claim if succeeds { (result is not none) == @is_leader() }
+  claim if succeeds and result is some(position) {
+    position == Position { number: (old @store).last().number + 1, term: @store.term }
+      and @store.log.last() is some(stored)
+      and is_intact(Entry { position, command: old command }, stored, @store.erased)
+      and @store.log[..@store.log.size - 1] == (old @store).log
+  }
+
   claim every fact: Fact {
     if @asserts(fact) {
       (old self).asserts(fact) or @knows(fact) or asserts(command, fact)
