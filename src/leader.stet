@@ -202,6 +202,9 @@ fn Node.note_progress(edit self, peer: NodeId, progress: Progress, confirmed: [C
 
 // Answers can arrive in any order, so an old one never takes back what has matched.
 fn Follower.note(edit self, progress: Progress) {
+  claim @matched
+    == if progress is :matched(number) { max(old @matched, number) } else { old @matched }
+
   match progress {
     :matched(number) => {
       @matched = max(@matched, number)

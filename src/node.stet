@@ -158,6 +158,22 @@ pub fn Node.tick(edit self) -> List<Message> {
 
 // Returns the reply, if there is one.
 pub fn Node.receive(edit self, message: Message) -> Message? {
+  // A message from an earlier term changes nothing.
+  claim if message.term < (old @store).term { identical(self, old self) }
+
+  // An erasure that's announced takes effect before anything in that same message is stored.
+  claim every customer: CustomerId {
+    if succeeds and message.announces(customer) and message.term == @store.term {
+      @store.erased.has(customer)
+    }
+  }
+
+  claim before Node.follow(follower, _) {
+    every customer: CustomerId {
+      if message.announces(customer) { follower.store.erased.has(customer) }
+    }
+  }
+
   // A follower commits only what the leader of its term says is committed, and has sent to it.
   claim if @commit > old @commit { message.term == @store.term and @commit <= message.commits() }
 
@@ -204,7 +220,14 @@ pub fn Node.receive(edit self, message: Message) -> Message? {
     }
     :vote => @count_vote(message.from)
     :update(update, erasures) => {
-      for customer in erasures { @store.apply_erasure(customer) }
+      for customer in erasures {
+        invariant every each in @store.erased {
+          (old @store).erased.has(each) or erasures.has(each)
+        }
+
+        @store.apply_erasure(customer)
+      }
+
       progress = @follow(update)
       confirmations = erasures.filter_map(customer => @store.confirm(customer))
       return @message_to(message.from, :progress(progress, confirmations))

@@ -234,3 +234,16 @@ test "wherever the power goes, a downloaded snapshot isn't saved before its eras
   expect node.store.erased.has(ada) == (writes >= 3)
   expect (node.store.base().number == 3) == (writes == 4) and (reply is not none) == (writes == 4)
 }
+
+test "a vote or an acknowledgement from an earlier term counts for nothing" {
+  var nodes = trio()
+  vote = nodes[1].receive(nodes[0].campaign()[0]) else panic("its log is as good as the voter's")
+  requests = nodes[0].campaign()
+  _ = nodes[0].receive(vote)
+  expect not nodes[0].is_leader()
+
+  deliver(edit nodes, requests)
+  _ = nodes[0].receive(Message { ..vote, body: :progress(:matched(2), []) })
+  _ = nodes[0].tick()
+  expect nodes[0].is_leader() and nodes[0].store.last().number == 2 and nodes[0].commit == 1
+}

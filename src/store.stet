@@ -239,6 +239,9 @@ pub fn Store.position(self, number: Int) -> Position {
 // Whether this node has the leader's entry at this position, and so all of those before it. It goes
 // by number and term alone, so a blanked entry matches its original.
 pub fn Store.has(self, position: Position) -> Bool {
+  claim result
+    == (position.number <= @base().number or any entry in @log { entry.position == position })
+
   position.number <= @base().number
     or (position.number <= @last().number and @position(position.number) == position)
 }

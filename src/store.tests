@@ -66,3 +66,12 @@ test "a customer who never ordered is cleared at once" {
   store.continue_rewrite(1)
   expect store.cleared.keys() == [CustomerId(99)] and store.log == full_store().log
 }
+
+test "a chunk that overlaps the download adds only what's new" {
+  var store = Store.new(0)
+  records = List.filled_by(4, at => entry(at + 1, order_by(bo)))
+  store.add_to_download(0, records[..2])
+  store.add_to_download(1, records[1..])
+  store.add_to_download(0, records[..3])
+  expect store.download == records
+}
