@@ -28,7 +28,16 @@ pub data Inventory {
   completed: read Set<CustomerId>,
 }
 
+spec fn Inventory.shows(self, entries: [Entry]) -> Bool {
+  entries.is_empty() or any file in @files { file.entries == entries }
+}
+
 pub fn Inventory.of(node: Node) -> Inventory {
+  // A file that was left out would be hidden from the audit and from the reports.
+  claim result.shows(node.store.log) and result.shows(node.store.download)
+  claim every snapshot in node.store.snapshots { result.shows(snapshot.records) }
+  claim if node.store.draft is some(draft) { result.shows(draft.records) }
+
   store = node.store
   var files = List<File>()
   for snapshot in store.snapshots {

@@ -1,3 +1,4 @@
+import ./generator
 import ./script as scripts
 
 // Runs a script whose lines are separated by semicolons, and returns what it prints.
@@ -25,6 +26,25 @@ test "a report says which nodes still hold what" {
       n1  log: 3
       n2  snapshot 3: 3; draft: 3
       n3  snapshot 3: 3
+
+
+    """
+}
+
+test "a report shows a download and a spare snapshot, and counts only committed orders" {
+  output = output_of(
+    "set batch 1; elect n1; crash n3; order 7 1 Ada; snapshot n1; order 7 2 Ada; snapshot n1;"
+      + "wait 2; revive n3; wait 1; crash n2; at n1 order 7 4 Ada; report"
+  )
+  expect output.cut_text("Report at tick").1?.cut('\n').1 == """
+      node  state   term  committed  orders  total
+      n1    leader  1     3          2       3.00
+      n2    down    1     3          2       3.00
+      n3    up      1     0          0       0.00
+    Customer 7: not erased
+      n1  snapshot 2: 2; snapshot 3: 2, 3; log: 4
+      n2  log: 2, 3
+      n3  download: 2
 
 
     """
@@ -74,4 +94,80 @@ test "a crash that's set for a write waits for it, unless the faults end first" 
   expect not output_of(start).contains("n2 crashes")
   expect output_of("{start}; order 8 1 Bo; settle").contains("n2 crashes")
   expect not output_of("{start}; recover; order 8 1 Bo; settle").contains("n2 crashes")
+}
+
+test "no step but a dump prints details, whatever goes wrong" (seed: u64) {
+  lines = generator.generate(seed, 3, 120).lines().map(line => {
+    if line.contains(",") { "{line.cut(',').0} SECRET" } else { "{line}" }
+  })
+
+  output = output_of(lines.join(";") + ";at n1 order 1 1 SECRET;at n2 order 1 1 SECRET")
+  expect output.contains("can't take an order") and not output.contains("SECRET")
+  expect output_of("order 1 1 SECRET; settle; dump n1").contains("SECRET")
+}
+
+type Customer = Int where 1 <= it <= 6
+type Write = Int where 1 <= it <= 5
+
+// Only n3 has faults, so n1 keeps the lead and no request is lost.
+type Move =
+  | order(Customer, cents: u16)
+  | erase(Customer)
+  | crash
+  | cut_power(Write)
+  | revive
+  | snapshot
+
+type Moves = List<Move> where it.size <= 30
+
+data ModelOrder { customer: Customer, amount: Text, details: Text }
+
+// The audit trusts what the runner says was submitted. This goes from a script's text to a dump's.
+test "in the end each node has every order, and only the erased customers' are blank" (
+  moves: Moves,
+) {
+  var lines: List<Text> = ["set batch 2", "set snapshot-every 1000", "elect n1"]
+  var orders = List<ModelOrder>(), erased = Set<Int>(), total = 0
+  for at, move in moves {
+    match move {
+      :order(customer, cents) => {
+        order = ModelOrder { customer, amount: as_amount(cents), details: "Person {at}" }
+        lines.push("order {customer} {order.amount} {order.details}")
+        orders.push(order)
+        total += cents
+      }
+      :erase(customer) => {
+        lines.push("erase {customer}")
+        erased.add(customer)
+      }
+      :crash => lines.push("crash n3")
+      :cut_power(write) => lines.push("crash n3 at write {write}")
+      :revive => lines.push("revive n3")
+      :snapshot => lines += ["snapshot n1", "snapshot n3"]
+    }
+  }
+
+  expected = orders.map(order => {
+    if erased.has(order.customer) { return "{order.amount}, blank" }
+    "{order.amount} by customer {order.customer}, {order.details}"
+  })
+
+  for node in ["n1", "n2", "n3"] {
+    output = output_of("{lines.join(";")}; recover; settle; report; dump {node}")
+    expect orders_in_books(output, node) == expected
+    row = output.lines().first_where(line => line.starts_with("  {node}  "))
+      else panic("it has a row")
+    expect row.words().list().last_items(2).join(" ") == "{orders.size} {as_amount(total)}"
+    expect output.count(": erasure complete\n") == erased.size
+  }
+}
+
+fn as_amount(cents: Int) -> Text { "{cents / 100}.{(cents % 100).zero_pad(2)}" }
+
+// The orders that a dump shows in the node's newest snapshot and its log.
+fn orders_in_books(output: Str, node: Str) -> List<Text> {
+  files = output.split_text("\n{node}'s ").list()
+  newest = files.last_where(file => file.starts_with("snapshot")) else ""
+  log = files[files.size - 1]
+  "{newest}\n{log}".lines().filter_map(line => line.cut_text("  order ").1.map(rest => "{rest}"))
 }
