@@ -138,6 +138,9 @@ fn Cluster.tick_machine(edit self, id: NodeId) {
 fn Cluster.act(edit self, id: NodeId, action: Action) {
   proved require if action is :receive(message) { is_honest(message, @machines, @requested) }
 
+  // No message gets past the audit.
+  claim before Network.send(_, outgoing) { Audit.inspect_sent(message: outgoing) returned _ }
+
   before = Glance.of(@machines[id].node)
   outcome: List<Message>? = perform(edit @machines[id].node, action) catch _ { none }
   @log_changes(id, before)
