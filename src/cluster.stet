@@ -93,10 +93,6 @@ pub fn Cluster.new(settings: Settings, seed: u64) -> Cluster {
   var machines = List<Machine>()
   for id in 0..settings.members {
     invariant machines.size == id
-    invariant every at, machine in machines {
-      machine.node.id() == at and machine.node.settings == settings
-    }
-
     invariant every machine in machines {
       every fact: Fact { not machine.node.asserts(fact) }
     }

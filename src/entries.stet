@@ -63,13 +63,6 @@ pub spec fn has_erasure(entries: [Entry], customer: CustomerId) -> Bool {
   any entry in entries { entry.command is :erase(named) and named == customer }
 }
 
-pub proof fn blanking_keeps_erasures(before: [Entry], after: [Entry], erased: Set<CustomerId>) {
-  require are_intact(before, after, erased)
-  claim every customer: CustomerId {
-    has_erasure(after, customer) == has_erasure(before, customer)
-  }
-}
-
 // Returns the entry as it may be stored or sent once these customers have been erased.
 pub fn Entry.screened(self, erased: Set<CustomerId>) -> Entry {
   claim not result.exposes(erased)

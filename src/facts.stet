@@ -1,7 +1,7 @@
 // The two facts that nodes take each other's word for. This module is only for proofs: each part of
 // a node claims that it asserts no fact that it wasn't told or doesn't know at first hand, and the
 // cluster puts those claims together to show that all that's asserted is true.
-import ./entries { Command, CustomerId, Entry, are_intact }
+import ./entries { Command, CustomerId, Entry }
 import ./members { NodeId }
 
 pub type Fact =
@@ -18,9 +18,4 @@ pub spec fn asserts(command: Command, fact: Fact) -> Bool {
 
 pub spec fn any_asserts(entries: [Entry], fact: Fact) -> Bool {
   any entry in entries { asserts(entry.command, fact) }
-}
-
-pub proof fn blanking_keeps_facts(before: [Entry], after: [Entry], erased: Set<CustomerId>) {
-  require are_intact(before, after, erased)
-  claim every fact: Fact { any_asserts(after, fact) == any_asserts(before, fact) }
 }

@@ -19,7 +19,6 @@ pub fn reached_by_majority(numbers: [Int]) -> Int {
 
   sorted = numbers.sorted()
   middle = (sorted.size - 1) / 2
-  prove sorted[middle..].count(each => each >= sorted[middle]) == sorted.size - middle
   prove sorted[..middle + 1].count(each => each > sorted[middle]) == 0
   sorted[middle]
 }

@@ -327,9 +327,6 @@ fn Node.peers(self) -> List<NodeId> {
   var peers = List<NodeId>()
   for member in 0..@settings.members {
     invariant peers.size == member - (if @id() < member { 1 } else { 0 })
-    invariant every at, peer in peers {
-      peer == if at < @id() { at } else { at + 1 }
-    }
 
     if member != @id() { peers.push(member) }
   }

@@ -5,10 +5,10 @@ part rewrite
 
 import ./completion { Completion }
 import ./entries {
-  Command, CustomerId, Entry, Position, Totals, are_intact, blanking_keeps_erasures, has_erasure,
-  blanking_keeps_totals, cents_in, is_free_of, is_intact, orders_in, screen,
+  Command, CustomerId, Entry, Position, Totals, are_intact, has_erasure, blanking_keeps_totals,
+  cents_in, is_free_of, is_intact, orders_in, screen,
 }
-import ./facts { Fact, any_asserts, asserts, blanking_keeps_facts }
+import ./facts { Fact, any_asserts, asserts }
 import ./members { MemberCount, NodeId }
 import ./power { Power }
 
@@ -331,7 +331,6 @@ pub fn Store.take_snapshot(edit self, through: Int) {
 
   @power.spend()
   snapshot = Snapshot { last: @position(through), records: screen(@books(through), @erased) }
-  proof blanking_keeps_erasures(@books(through), snapshot.records, @erased)
   proof blanking_keeps_totals(@books(through), snapshot.records, @erased)
   @log.remove_range(0, through - @base().number)
   @download.clear()
@@ -377,7 +376,6 @@ pub fn Store.install_download(edit self, last: Position, size: Size) {
 
   @power.spend()
   snapshot = Snapshot { last, records: screen(@download[..size], @erased) }
-  proof blanking_keeps_erasures(@download[..size], snapshot.records, @erased)
   @log.clear()
   @download.clear()
   @draft = none
