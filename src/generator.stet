@@ -97,6 +97,7 @@ fn Generator.straggle(edit self) -> Text {
 // this gives the node enough to write, and then brings it back.
 fn Generator.cut_power(edit self) -> Text {
   node = @node()
+  @maybe_down.push_unique(node)  // The write may still come too late, if there's no leader.
   write = @rng.between(1, 4)
   for _ in 0..write { @planned.push("at leader {@order()}") }
   @planned += ["wait {@rng.between(8, 16)}", "revive {node}"]

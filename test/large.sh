@@ -2,9 +2,9 @@
 # Runs the built program, $PROGRAM, on many seeds, on the largest cluster and on a long history.
 set -eu
 
-for nodes in 2 3 5; do "$PROGRAM" stress --nodes "$nodes" --runs 500; done
+for nodes in 2 3 5; do "$PROGRAM" stress --nodes "$nodes" --runs 1000; done
 "$PROGRAM" stress --nodes 99 --runs 3
-"$PROGRAM" stress --steps 5000 --runs 1
+"$PROGRAM" stress --steps 5000 --runs 3
 
 # A straggler misses half of 1,000 orders and the erasure, and crashes in its rewrite.
 awk 'BEGIN {
