@@ -181,6 +181,15 @@ spec fn Node.may_commit(self, number: Int) -> Bool {
   }
 }
 
+spec fn Node.acknowledged_by(self, peer: NodeId) -> Int {
+  :leader(leadership) = @role else return 0
+  leadership.followers.get(peer)?.matched else 0
+}
+
+spec fn Node.still_counts(self, before: Node, peer: NodeId) -> Bool {
+  @store.term == before.store.term and @acknowledged_by(peer) == before.acknowledged_by(peer)
+}
+
 // This counts the leader too.
 spec fn Leadership.holders_of(self, number: Int) -> Int {
   1 + @followers.values().count(follower => follower.matched >= number)

@@ -61,6 +61,11 @@ pub type Node {
     commit_through,
   ] { @commit == old @commit }
 
+  // A leader counts no acknowledgement but those that it has received in its own term.
+  claim every method except [receive, note_progress] {
+    every peer: NodeId { @acknowledged_by(peer) == 0 or @still_counts(old self, peer) }
+  }
+
   // It applies an erasure only if it has committed it, or on a leader's word (see `receive`).
   claim every method except [receive, apply] {
     every customer in @store.erased {
@@ -193,6 +198,16 @@ pub fn Node.receive(edit self, message: Message) -> Message? {
     if succeeds and result is some(reply) and reply.asserts(fact) { @knows(fact) }
   }
 
+  // A vote or an acknowledgement counts only for the member that sent it.
+  claim before Node.count_vote(_, voter) { message.body is :vote and voter == message.from }
+  claim every peer: NodeId {
+    @acknowledged_by(peer) == 0
+      or @still_counts(old self, peer)
+      or (peer == message.from
+        and message.body is :progress(:matched(number), _)
+        and number == @acknowledged_by(peer))
+  }
+
   // A vote is saved before it's sent, and never goes to a candidate whose log is behind.
   claim if succeeds and result is some(reply) and reply.body is :vote {
     reply.to == message.from
@@ -244,6 +259,17 @@ pub fn Node.campaign(edit self) -> List<Message> {
   claim if succeeds {
     every message in result { message.body is :vote_request(_) }
   }
+
+  // It starts a new term, with its own vote and no other.
+  claim if succeeds {
+    @store.term == (old @store).term + 1 and @store.vote == @id()
+  }
+
+  claim if succeeds and @role is :candidate(votes) {
+    every voter in votes { voter == @id() }
+  }
+
+  claim if succeeds and @is_leader() { @settings.members == 1 }
 
   @store.save_term(@store.term + 1, @id())
   @role = :candidate(Set())
