@@ -28,6 +28,8 @@
 - A request is never retried. If a new leader replaces its entry, `order` and `erase` say that it's lost.
 - A step that waits gives up, and says so, after 500 ticks and 20 more for each entry in the longest log.
 - A step that can't be done, such as crashing a node that's down, says so, and the run goes on.
+- `crash n3 at write 2` counts only the writes that change a file, and waits until that write comes or
+  the faults end, even across another crash. A request that the leader had no power to write isn't taken.
 - A script with a bad line runs no step.
 - Only `dump` prints a customer's details from a run, and only those that the node still holds.
 - A report shows a node that's down as it was when it crashed.

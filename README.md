@@ -65,31 +65,60 @@ A script has one step on each line. A line that begins with `#` is a comment.
 
 ## What's proved, and what's only tested
 
-Proved, for any messages in any order, and a crash between any two writes:
-- A completion can only be made from a confirmation of that erasure by every member. A node can only
-  confirm when none of its files holds the customer's details, and none of them ever will again.
-- A node never forgets an erasure that it has applied. After that it never writes those details to a
-  file, and never sends them. They only stay where they were, until the rewrite reaches them.
-- A rewrite changes no entry number, no amount, and no record of a customer whom that node hasn't
-  erased. Nor does screening an entry on its way into the log or a new snapshot.
+The numbers are those of the rules in NOTES.md. Each proof covers a crash between any two writes, and
+messages that are lost, repeated or late. None says that a call can't panic.
 
-Only tested, by hand-made cases and by thousands of made-up runs:
-- The nodes agree on one log, lose no committed entry, and apply only committed erasures.
-- A snapshot that's sent in chunks arrives with every record.
-- A node is given the cluster's true size, and each has a number of its own.
-- Rewrites finish, and every erasure completes once the faults end.
-- Scripts are read correctly, and reports say what's on the disks.
+**Proved of the whole cluster:**
+- (1) If any node calls an erasure complete, every member has confirmed it, and no member has that
+  customer's details in any file, even one that's down. None of them ever will again.
+- (4) No node erases a customer unless a client asked for that customer's erasure.
+- Each node has a number of its own, and is given the cluster's true size.
 
-Every run is also audited. Each time that a node acts, src/audit.stet compares its files and messages
-with what clients submitted and what was committed, and stops the run if one of the first five rules in
-NOTES.md is broken. `stress` checks the sixth at the end of each run. The audit reads all of the node's
-files each time, so a run's time grows with the square of its length: 300 steps take 5 ms, and 40,000
-take 40 s.
+**Proved of each node, whatever it's sent:**
+- (2) It never forgets an erasure that it has applied. After that it never writes those details to a
+  file, and never sends them. They only stay where they were, until the rewrite reaches them. It
+  applies the erasures that a message announces before it stores any of that message's entries.
+- (3) Its log is numbered without gaps. Storing a request, an entry or a chunk, sending one, taking a
+  snapshot and rewriting a file change no number, no amount, and no record of a customer whom that
+  node hasn't erased. A snapshot that it takes adds each new record once, in order.
+- (3) Its totals are the count and the sum of its orders, and no rewrite or snapshot that it takes
+  changes them.
+- (4) It erases a customer only if it has committed the erasure, or has it from a leader, in a
+  snapshot or announced. As a leader, it announces only erasures that it has applied itself.
+- (5) As a leader, it commits only up to an entry of its own term that a majority has acknowledged.
+  As a follower, it commits no further than the leader says. It votes at most once in a term, and
+  never for a candidate whose log is behind. Counting votes makes it leader only with a majority. A
+  message from an earlier term changes nothing.
+- (6) It has applied each erasure and completion that it has committed, or that's in its newest
+  snapshot, so no crash can make it skip one.
 
-The disks are simulated. Each write is whole and durable, and what it replaces is gone.
+**Checked at run time,** with a panic: that a follower never replaces an entry that it knows to be
+committed, and that a completion counts as many members as the node that applies it does.
+
+**Only tested,** by hand-made cases and by thousands of made-up runs:
+- (5) That those rules for one node add up to Raft's agreement: one log, and no committed entry lost.
+- (4) So also that a follower's committed entries are the leader's. An erasure that a client asked for
+  but that was lost is only tested never to be applied.
+- (3) So also that chunks from different leaders or snapshots fit together, and that all nodes reach
+  the same totals.
+- (6) That rewrites finish, and that every erasure completes once the faults end.
+- That scripts are read and carried out correctly, that reports say what's on the disks, and that only
+  `dump` prints details. The list of files that reports and the audit read is proved to leave none out.
+
+Every run is also audited. Each time that a node acts or loses power, src/audit.stet compares its files
+and messages with what clients submitted and what was committed. It stops the run if one of the first
+five rules is broken, if a committed entry could still be replaced, or if a node skips an erasure.
+`stress` checks the sixth rule at the end of each run, and a test cuts the power at each write of each
+node in the examples. The audit reads all of the node's files each time, so a run's time grows with the
+square of its length: 300 steps take about 3 ms, and 40,000 take about 11 s.
+
+The disks are simulated. Each write is whole and durable, and what it replaces is gone. Saving a
+snapshot and dropping the entries that it covers count as one write.
 
 ## The code
 
 A node's rules are in src/node.stet, with its parts follower and leader. Its disk is src/store.stet,
 with the part rewrite, and src/completion.stet says when an erasure is complete. The simulator is
 src/network.stet and src/cluster.stet, and src/runner.stet carries out a script on them.
+src/power.stet cuts a disk's power between two writes, and src/facts.stet is only for the proofs about
+the whole cluster.
