@@ -74,6 +74,11 @@ test "a step that can't be done says so" {
   expect output_of("revive n1").contains("n1 is already up")
 }
 
+test "a request is called lost even if the new leader's log is too short to reach its number" {
+  output = output_of("elect n1; settle; isolate n1; at n1 order 8 1 Bo; erase 7")
+  expect output.ends_with("erasure of customer 7 is lost, since a new leader replaced its entry\n")
+}
+
 test "erasing a customer twice completes once, and the story never quotes the details" {
   output = output_of("order 7 1 Ada; erase 7; erase 7; settle; erase 7; order 7 1 Ada; settle")
   expect output.count("calls the erasure of customer 7 complete") == 1
