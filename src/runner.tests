@@ -1,3 +1,4 @@
+import ./entries { CustomerId }
 import ./generator
 import ./script as scripts
 
@@ -77,6 +78,27 @@ test "a step that can't be done says so" {
 test "a request is called lost even if the new leader's log is too short to reach its number" {
   output = output_of("elect n1; settle; isolate n1; at n1 order 8 1 Bo; erase 7")
   expect output.ends_with("erasure of customer 7 is lost, since a new leader replaced its entry\n")
+}
+
+// Any run leads up to the request. Then the faults end, but for a cut that leaves a majority.
+test "while a majority can talk, a request that waits is told truly whether it was lost" (
+  seed: u64,
+  moves: u8,
+) {
+  var cluster = run(scripts.parse(generator.generate(seed, 5, moves % 60))).cluster
+  leader = cluster.leader() else panic("a made-up run ends settled")
+  cluster.isolate(each([], [leader], [leader, (leader + 1) % 5]))
+  for _ in 0..each(0, 1, 3) {
+    perform(edit cluster, :request_at_leader(:erase(CustomerId(98))))
+  }
+
+  start = cluster.journal.size
+  perform(edit cluster, :request(:erase(CustomerId(99))))
+  answer = copy cluster.journal[start..]
+  for step in [Step.recover, :wait(5), :settle] { perform(edit cluster, step) }
+  expect not answer.contains("isn't committed yet")
+  expect answer.contains("is lost")
+    == cluster.machines.all(machine => not machine.node.store.erased.has(CustomerId(99)))
 }
 
 test "erasing a customer twice completes once, and the story never quotes the details" {
