@@ -48,6 +48,13 @@ pub fn Audit.is_committed(self, position: Position) -> Bool {
   @history.get(position.number - 1) == position
 }
 
+// Whether the entry is committed, or never can be. Terms never go down along a log, so nothing can
+// follow a committed entry from a later term.
+pub fn Audit.is_decided(self, position: Position) -> Bool {
+  last = @history.last() else return false
+  last.number >= position.number or last.term > position.term
+}
+
 // Fails with a Violation if the node's last action broke a rule.
 pub fn Audit.inspect(edit self, now: Inventory) {
   @check_leader(now)
