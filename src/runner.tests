@@ -101,6 +101,13 @@ test "while a majority can talk, a request that waits is told truly whether it w
     == cluster.machines.all(machine => not machine.node.store.erased.has(CustomerId(99)))
 }
 
+test "settle waits for the last confirmation, though a member that has confirmed is down" {
+  output = output_of(
+    "elect n1; order 7 1 Ada; crash n2; erase 7; wait 6; crash n3; revive n2; settle; report"
+  )
+  expect output.contains("Customer 7: erasure complete\n")
+}
+
 test "erasing a customer twice completes once, and the story never quotes the details" {
   output = output_of("order 7 1 Ada; erase 7; erase 7; settle; erase 7; order 7 1 Ada; settle")
   expect output.count("calls the erasure of customer 7 complete") == 1
