@@ -205,3 +205,38 @@ fn orders_in_books(output: Str, node: Str) -> List<Text> {
   log = files[files.size - 1]
   "{newest}\n{log}".lines().filter_map(line => line.cut_text("  order ").1.map(rest => "{rest}"))
 }
+
+type Ticks = Int where 1 <= it <= 8
+
+// Of five nodes, only n4 and n5 ever go down, so there's always a majority.
+data Round { is_n4_up: Bool, is_n5_up: Bool, erases: Bool, elects: Bool, ticks: Ticks }
+
+type Rounds = List<Round> where it.size <= 8
+
+// A settled cluster, whose members came and went while its erasures were under way.
+fn settled_after(rounds: Rounds) -> Cluster {
+  var lines = "set nodes 5; elect n1; order 0 1 Ada; erase 0"
+  for at, round in rounds {
+    lines.add("; {if round.is_n4_up { "revive" } else { "crash" }} n4")
+    lines.add("; {if round.is_n5_up { "revive" } else { "crash" }} n5")
+    if round.elects { lines.add("; elect n{1 + at % 3}") }
+    if round.erases { lines.add("; order {at + 1} 1 Bo; erase {at + 1}") }
+    lines.add("; wait {round.ticks}")
+  }
+
+  outcome = run(scripts.parse("{lines}; settle".replace(";", "\n")))
+  expect outcome.violation is none and not outcome.cluster.journal.contains("hasn't settled")
+  outcome.cluster
+}
+
+fn report_without_heading(cluster: Cluster) -> List<Text> {
+  report.report(cluster).lines()[2..].map(line => "{line}")
+}
+
+test "once a cluster has settled, waiting changes nothing" (rounds: Rounds) {
+  settled = settled_after(rounds)
+  var later = copy settled
+  perform(edit later, :wait(50))
+  expect later.journal == settled.journal
+  expect report_without_heading(later) == report_without_heading(settled)
+}
