@@ -21,7 +21,7 @@ by Raft, and an erasure is an entry like any other. Once it's committed:
 A run prints what happens at each tick, and any reports that the script asks for. The same script and
 seed always give the same run. This is the first example's first report:
 
-    Report at tick 18
+    Report at tick 20
       node  state   term  committed  orders  total
       n1    leader  1     5          3       67.49
       n2    up      1     5          3       67.49

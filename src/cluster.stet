@@ -285,17 +285,20 @@ fn Cluster.is_up_or_say(edit self, id: NodeId) -> Bool {
 pub fn Cluster.is_settled(self) -> Bool {
   leader = @leader() else return false
   store = @machines[leader].node.store
-  var reached = 0
+  var reached = Set<NodeId>()
   for id, machine in @machines {
     if not machine.is_up { continue }
     if machine.node.store.is_rewriting() { return false }
     if not @network.connects(leader, id) { continue }
     if machine.node.store.term != store.term { return false }
     if machine.node.commit != store.last().number { return false }
-    reached += 1
+    reached.add(id)
   }
 
-  reached < @machines.size or store.completed.has_all(@audit.erased)
+  // An erasure may be left open only for members that can't be asked.
+  @machines[leader].node.awaited().all((_, members) => {
+    not members.is_empty() and not members.any(id => reached.has(id))
+  })
 }
 
 // Runs until something is true, and returns false if it never was. It allows time for elections,

@@ -127,6 +127,16 @@ fn Node.open_erasures(self) -> List<CustomerId> {
   })
 }
 
+// For each erasure that this leader has yet to propose complete, the members that it has no
+// confirmation from.
+pub fn Node.awaited(self) -> Map<CustomerId, List<NodeId>> {
+  Map.of(@open_erasures(), customer => {
+    var members = @peers().filter(peer => not @followers()[peer].confirmations.has(customer))
+    if not @store.cleared.has(customer) { members.push(@id()) }
+    (customer, members)
+  })
+}
+
 // Returns none until every member, including this one, has confirmed the erasure.
 fn Node.completion_of(self, customer: CustomerId) -> Completion? {
   claim if result is some(made) {
