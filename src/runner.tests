@@ -108,6 +108,12 @@ test "settle waits for the last confirmation, though a member that has confirmed
   expect output.contains("Customer 7: erasure complete\n")
 }
 
+test "a report waits for a member that crashed after its rewrite, but before it could confirm" {
+  output = output_of("elect n1; order 7 1 Ada; erase 7; wait 2; crash n3; settle; report")
+  expect output.contains("  n3  cleared  nothing\n")
+  expect output.contains("Customer 7: erasure not complete, waiting for n3\n")
+}
+
 test "erasing a customer twice completes once, and the story never quotes the details" {
   output = output_of("order 7 1 Ada; erase 7; erase 7; settle; erase 7; order 7 1 Ada; settle")
   expect output.count("calls the erasure of customer 7 complete") == 1
