@@ -246,3 +246,23 @@ test "once a cluster has settled, waiting changes nothing" (rounds: Rounds) {
   expect later.journal == settled.journal
   expect report_without_heading(later) == report_without_heading(settled)
 }
+
+test "a report names just the members that have to come back for an erasure to complete" (
+  rounds: Rounds,
+) {
+  settled = settled_after(rounds)
+  for customer in settled.audit.erased {
+    heading = "Customer {Int(customer)}: erasure not complete, waiting for "
+    named = report.report(settled).cut_text(heading).1?.cut('\n').0 else ""
+
+    for returning in ["", "n4", "n5", "n4, n5"] {
+      var later = copy settled
+      for id in 3..5 {
+        if returning.contains(name_of(id)) { later.revive(id) }
+      }
+
+      perform(edit later, :wait(50))
+      expect later.audit.completed.has(customer) == returning.contains(named)
+    }
+  }
+}
