@@ -10,6 +10,7 @@ import ./store { Store }
 pub fn report(cluster: Cluster) -> Text {
   var text = "\nReport at tick {cluster.now}\n" + indented(node_table(cluster))
   holdings = cluster.machines.map(machine => holdings_of(Inventory.of(machine.node)))
+  awaited = cluster.leader().map(id => cluster.machines[id].node.awaited()) else Map()
   var customers = copy cluster.audit.erased
   for held in holdings { customers.extend(held.keys()) }
 
@@ -22,7 +23,8 @@ pub fn report(cluster: Cluster) -> Text {
       rows.push(row)
     }
 
-    text.add("Customer {Int(customer)}: {status_of(cluster, customer)}\n{indented(rows)}")
+    status = status_of(cluster, customer, awaited.get(customer) else [])
+    text.add("Customer {Int(customer)}: {status}\n{indented(rows)}")
   }
 
   text + "\n"
@@ -68,11 +70,17 @@ fn holdings_of(inventory: Inventory) -> Map<CustomerId, List<Text>> {
   holdings
 }
 
-fn status_of(cluster: Cluster, customer: CustomerId) -> Text {
+// A member that's rid of the details still holds up the erasure until the leader has its word.
+fn status_of(cluster: Cluster, customer: CustomerId, awaited: [NodeId]) -> Text {
   if cluster.audit.completed.has(customer) { return "erasure complete" }
   if not cluster.audit.erased.has(customer) { return "not erased" }
   late = cluster.machines.filter_map(machine => {
-    if machine.node.store.cleared.has(customer) { none } else { name_of(machine.node.id()) }
+    id = machine.node.id()
+    if machine.node.store.cleared.has(customer) and not awaited.has(id) {
+      none
+    } else {
+      name_of(id)
+    }
   })
 
   if late.is_empty() {
