@@ -136,6 +136,12 @@ test "a crash that's set for a write waits for it, unless the faults end first" 
   expect not output_of("{start}; recover; order 8 1 Bo; settle").contains("n2 crashes")
 }
 
+test "a repeated request for a vote isn't a write" {
+  start = "network loss 0 repeats 100 delay 1; crash n2 at write 3; elect n1"
+  expect not output_of(start).contains("n2 crashes")
+  expect output_of("{start}; settle").contains("n2 crashes")
+}
+
 test "no step but a dump prints details, whatever goes wrong" (seed: u64) {
   lines = generator.generate(seed, 3, 120).lines().map(line => {
     if line.contains(",") { "{line.cut(',').0} SECRET" } else { "{line}" }
