@@ -26,6 +26,8 @@ pub spec fn Store.without_draft(self) -> Store { Store { ..self, draft: none } }
 
 // Makes the rewrite's next write, if it has one. A draft grows by at most `batch` records.
 pub fn Store.continue_rewrite(edit self, batch: Size) {
+  proved require batch >= 1
+
   // A rewrite changes no number or amount, and no record of a customer who isn't erased.
   claim are_intact(old @log, @log, @erased) and are_intact(old @download, @download, @erased)
   claim @snapshots.size == (old @snapshots).size

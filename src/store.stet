@@ -88,6 +88,11 @@ pub type Store {
     if (old @power).is_out() { identical(self, old self) }
   }
 
+  // Nor is anything counted as a write unless it changes a file.
+  claim every method except [set_power] {
+    if @power != old @power { not identical(Store { ..self, power: old @power }, old self) }
+  }
+
   // Terms only go up, and a vote stands for the rest of its term.
   claim every method { @term >= old @term }
   claim every method {
@@ -249,6 +254,7 @@ pub fn Store.has(self, position: Position) -> Bool {
 // Writes an entry at its number, and drops any that were there or after it.
 pub fn Store.write_entry(edit self, entry: Entry) {
   require @base().number < entry.position.number <= @last().number + 1
+  proved require not @has(entry.position)
   claim every fact: Fact {
     if @asserts(fact) { (old self).asserts(fact) or asserts(entry.command, fact) }
   }
@@ -363,6 +369,7 @@ pub fn Store.add_to_download(edit self, offset: Size, records: [Entry]) {
 // Makes a snapshot of the first `size` downloaded records, in place of a log that doesn't reach it.
 pub fn Store.install_download(edit self, last: Position, size: Size) {
   require size <= @download.size
+  proved require not @has(last)
   proved require @has_applied_all(@download[..size])
   claim if succeeds { are_intact((old @download)[..size], @records(), @erased) }
   claim every customer: CustomerId {
