@@ -181,6 +181,7 @@ pub fn Store.set_power(edit self, power: Power) { @power = power }
 pub fn Store.save_term(edit self, term: Int, vote: NodeId?) {
   proved require term > @term or (term == @term and (@vote is none or @vote == vote))
 
+  if term == @term and vote == @vote { return }
   @power.spend()
   @term = term
   @vote = vote
