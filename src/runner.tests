@@ -73,6 +73,8 @@ test "a step that can't be done says so" {
   expect output_of("crash n1; crash n2; settle").contains("hasn't settled")
   expect output_of("crash n1; {each("crash", "elect", "snapshot")} n1").contains("n1 is down")
   expect output_of("revive n1").contains("n1 is already up")
+  expect output_of("order 7 1 Ada; settle; crash n3; revive n3; snapshot n3")
+    .ends_with("n3 knows of no committed entry in its log, so it takes no snapshot\n")
 }
 
 test "a request is called lost even if the new leader's log is too short to reach its number" {
