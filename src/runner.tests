@@ -77,6 +77,19 @@ test "a step that can't be done says so" {
     .ends_with("n3 knows of no committed entry in its log, so it takes no snapshot\n")
 }
 
+test "each step that tells a node to act says what came of it" (seed: u64, moves: u8) {
+  plan = scripts.parse(generator.generate(seed, each(1, 3), moves % 60))
+  var cluster = Cluster.new(plan.settings, seed)
+  for step in plan.steps {
+    perform(edit cluster, step)
+    for probe in [Step.elect(0), :snapshot(0), :crash(0), :revive(0)] {
+      var probed = copy cluster
+      perform(edit probed, probe)
+      expect probed.journal[cluster.journal.size..].contains("  n1 ")
+    }
+  }
+}
+
 test "a request is called lost even if the new leader's log is too short to reach its number" {
   output = output_of("elect n1; settle; isolate n1; at n1 order 8 1 Bo; erase 7")
   expect output.ends_with("erasure of customer 7 is lost, since a new leader replaced its entry\n")
