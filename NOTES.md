@@ -33,5 +33,7 @@
 - A script with a bad line runs no step.
 - Only `dump` prints a customer's details from a run, and only those that the node still holds.
 - A report shows a node that's down as it was when it crashed.
+- A node that comes back counts only its snapshot as committed until it hears from a leader. Until then
+  its totals in a report are lower, though its log has lost nothing.
 - A report says that an erasure waits for each member that isn't rid of the details, or whose confirmation
   the leader lacks. A new leader asks every member again, so it can wait for one that has confirmed before.

@@ -227,7 +227,12 @@ pub fn Cluster.campaign(edit self, id: NodeId) {
 }
 
 pub fn Cluster.take_snapshot(edit self, id: NodeId) {
-  if @is_up_or_say(id) { @act(id, :take_snapshot) }
+  if not @is_up_or_say(id) { return }
+  if @machines[id].node.can_take_snapshot() {
+    @act(id, :take_snapshot)
+  } else {
+    @log("{name_of(id)} knows of no committed entry in its log, so it takes no snapshot")
+  }
 }
 
 pub fn Cluster.crash(edit self, id: NodeId) {

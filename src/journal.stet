@@ -21,6 +21,7 @@ pub fn Hazards.add(edit self, other: Hazards) {
 // Enough of a node to tell what an action changed. Its sets only grow, and keep their order.
 type Glance {
   is_leader: Bool,
+  term: Int,
   base: Int,
   erased: Size,
   cleared: Size,
@@ -31,6 +32,7 @@ type Glance {
 fn Glance.of(node: Node) -> Glance {
   Glance {
     is_leader: node.is_leader(),
+    term: node.store.term,
     base: node.store.base().number,
     erased: node.store.erased.size,
     cleared: node.store.cleared.size,
@@ -48,7 +50,8 @@ fn Cluster.log_changes(edit self, id: NodeId, before: Glance) {
   node = @machines[id].node
   store = node.store
   var events = List<Text>()
-  if node.is_leader() and not before.is_leader { events.push("leads term {store.term}") }
+  was_leading_this_term = before.is_leader and before.term == store.term
+  if node.is_leader() and not was_leading_this_term { events.push("leads term {store.term}") }
   for customer in added(store.erased, before.erased) {
     events.push("applies the erasure of customer {Int(customer)}")
     if store.download.any(record => record.customer() == customer) {

@@ -334,9 +334,11 @@ fn Node.apply(edit self, command: Command) {
   }
 }
 
+pub fn Node.can_take_snapshot(self) -> Bool { @commit > @store.base().number }
+
 // Moves the log's committed entries, if it has any, to a new snapshot.
 pub fn Node.take_snapshot(edit self) {
-  if @commit > @store.base().number { @store.take_snapshot(@commit) }
+  if @can_take_snapshot() { @store.take_snapshot(@commit) }
 }
 
 // A larger cluster spreads its timeouts wider, or its candidates would keep splitting the vote.
