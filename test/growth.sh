@@ -27,6 +27,25 @@ one_customer() {
   printf 'erase 1\nsettle\nreport\n'
 }
 
+# Each order is another customer's, and all of them are erased at once.
+many_customers() {
+  printf 'set nodes 1\nset snapshot-every 1000000\nelect n1\n'
+  seq -f 'at n1 order %g 1 Ada' "$1"
+  seq -f 'at n1 erase %g' "$1"
+  printf 'settle\nreport\n'
+}
+
+# The erasures all stay open while a member is down, and it then catches up from a snapshot.
+straggler() {
+  printf 'elect n1\n'
+  seq -f 'order %g 1 Ada' "$1"
+  printf 'crash n3\n'
+  seq -f 'erase %g' "$1"
+  printf 'revive n3\nsettle\nreport\n'
+}
+
 failed=0
 check one_customer 2400
+check many_customers 3200
+check straggler 800
 exit "$failed"
