@@ -109,8 +109,12 @@ Every run is also audited. Each time that a node acts or loses power, src/audit.
 and messages with what clients submitted and what was committed. It stops the run if one of the first
 five rules is broken, if a committed entry could still be replaced, or if a node skips an erasure.
 `stress` checks the sixth rule at the end of each run, and a test cuts the power at each write of each
-node in the examples. The audit reads all of the node's files each time, so a run's time grows with the
-square of its length: 300 steps take about 3 ms, and 40,000 take about 11 s.
+node in the examples.
+
+The audit reads all of the node's files each time, so a run's time grows with its ticks times its
+entries: 300 made-up steps take about 3 ms, and 40,000 take about 11 s. A rewrite takes ticks in
+proportion to all the orders so far, and erasures share one only if they come together. So erasing 500
+customers at once takes under a second, and waiting for each to complete in turn takes about 30 s.
 
 The disks are simulated. Each write is whole and durable, and what it replaces is gone. Saving a
 snapshot and dropping the entries that it covers count as one write.

@@ -240,10 +240,15 @@ fn Audit.note_leaders_own(edit self, node: NodeId, entry: Entry) {
 // all.
 fn Audit.check_nothing_restored(self, node: NodeId, file: File) {
   was = @seen[node]
-  is_edited_in_place = file.name is :log | :download
+  var waiting = Set<Position>()
+  if file.name is :log | :download and was.files.get(file.name) is some(earlier) {
+    for entry in earlier {
+      if has_details(entry, was.erased) { waiting.add(entry.position) }
+    }
+  }
+
   for entry in file.entries {
-    if not has_details(entry, was.erased) { continue }
-    if not is_edited_in_place or was.files.get(file.name)?.has(entry) != true {
+    if has_details(entry, was.erased) and not waiting.has(entry.position) {
       what = "stored the details of entry {entry.position.number} in its {file.name.label()}"
       fail Violation { rule: :never_again, node, what }
     }

@@ -122,9 +122,12 @@ fn Node.followers(self) -> read Map<NodeId, Follower> {
 fn Node.open_erasures(self) -> List<CustomerId> {
   claim every customer in result { @store.erased.has(customer) }
 
-  @store.erased.difference(@store.completed).into_list().filter(customer => {
-    not @store.log.any(entry => entry.command is :complete(done) and done.customer == customer)
-  })
+  var proposed = Set<CustomerId>()
+  for entry in @store.log {
+    if entry.command is :complete(done) { proposed.add(done.customer) }
+  }
+
+  @store.erased.difference(@store.completed).into_list().filter(each => not proposed.has(each))
 }
 
 // For each erasure that this leader has yet to propose complete, the members that it has no

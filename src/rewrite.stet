@@ -50,10 +50,33 @@ pub fn Store.continue_rewrite(edit self, batch: Size) {
 
 // Records that one more customer's details are all gone, and returns false if nobody's are.
 fn Store.clear_first(edit self) -> Bool {
-  customer = @erased.keys().first_where(each => not @cleared.has(each) and not @holds(each))
+  held = @still_held()
+  customer = @erased.keys().first_where(each => not @cleared.has(each) and not held.has(each))
     else return false
   @cleared.add(customer)
   true
+}
+
+// The erased customers whose details are still in some file. It reads each file only once.
+fn Store.still_held(self) -> Set<CustomerId> {
+  claim every customer in @erased { result.has(customer) == @holds(customer) }
+
+  var held = Set<CustomerId>()
+  add_exposed(edit held, @log, @erased)
+  add_exposed(edit held, @download, @erased)
+  if @draft is some(draft) { add_exposed(edit held, draft.records, @erased) }
+  for snapshot in @snapshots { add_exposed(edit held, snapshot.records, @erased) }
+  held
+}
+
+fn add_exposed(edit held: Set<CustomerId>, entries: [Entry], erased: Set<CustomerId>) {
+  claim every customer in erased {
+    held.has(customer) == ((old held).has(customer) or names(entries, customer))
+  }
+
+  for entry in entries {
+    if entry.customer() is some(customer) and erased.has(customer) { held.add(customer) }
+  }
 }
 
 // Blanks one entry in place, and returns false if there was none to blank.
