@@ -19,6 +19,8 @@ spec fn Leadership.asserts(self, fact: Fact) -> Bool {
 }
 
 fn Node.become_leader(edit self) {
+  proved require @role is :candidate(votes) and 2 * votes.size > @settings.members
+
   next = @store.last().number + 1
   @role = :leader(Leadership { followers: Map.of(@peers(), peer => (peer, Follower { next })) })
   _ = @append(:begin_term)

@@ -256,8 +256,13 @@ pub fn Node.receive(edit self, message: Message) -> Message? {
 
 // Starts an election, and returns the requests for votes.
 pub fn Node.campaign(edit self) -> List<Message> {
+  // Voters judge its log by its own account, so that has to be true.
   claim if succeeds {
-    every message in result { message.body is :vote_request(_) }
+    every message in result {
+      message.from == @id()
+        and message.term == @store.term
+        and message.body == :vote_request(@store.last())
+    }
   }
 
   // It starts a new term, with its own vote and no other.

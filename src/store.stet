@@ -234,7 +234,12 @@ pub fn Store.apply_completion(edit self, completion: Completion, members: Member
 // The position just before the log's first entry.
 pub fn Store.base(self) -> Position { @snapshots.last()?.last else Position {} }
 
-pub fn Store.last(self) -> Position { @log.last()?.position else @base() }
+pub fn Store.last(self) -> Position {
+  // The claims about votes compare logs by this, so its term matters as much as its number.
+  claim result == @position(@base().number + @log.size)
+
+  @log.last()?.position else @base()
+}
 
 pub fn Store.entry(self, number: Int) -> read Entry { @log[number - @base().number - 1] }
 
