@@ -1,7 +1,35 @@
 // What a node does with an update from the leader of its term.
 part of node
 
+// Whether this store has all that the update brings, and that ends at this number.
+spec fn has_saved(store: Store, update: Update, number: Int) -> Bool {
+  match update {
+    :append(append) => not is_numbered_after(append.entries, append.previous.number)
+      or (number == append.previous.number + append.entries.size
+        and store.has(append.previous)
+        and every entry in append.entries { store.has(entry.position) })
+    :chunk(chunk) => number == chunk.last.number and store.has(chunk.last)
+  }
+}
+
+// Whether the update shows that the leader's log parts from this store's, at this entry or before.
+spec fn overrules(update: Update, store: Store, entry: Entry) -> Bool {
+  match update {
+    :append(append) => any sent in append.entries { parts_at(sent.position, store, entry) }
+    :chunk(chunk) => parts_at(chunk.last, store, entry)
+  }
+}
+
+spec fn parts_at(position: Position, store: Store, entry: Entry) -> Bool {
+  position.number <= entry.position.number and not store.has(position)
+}
+
 fn Node.follow(edit self, update: Update) -> Progress {
+  claim if succeeds and result is :matched(number) { has_saved(@store, update, number) }
+  claim every entry in (old @store).log {
+    @store.has(entry.position) or overrules(update, old @store, entry)
+  }
+
   claim every fact: Fact {
     if @asserts(fact) {
       (old self).asserts(fact) or @knows(fact) or any_asserts(update.entries(), fact)
@@ -35,12 +63,9 @@ fn Node.accept_entries(edit self, append: Append) -> Progress {
   }
 
   // It acknowledges only entries that it has saved.
-  claim if succeeds
-      and result is :matched(number)
-      and is_numbered_after(append.entries, append.previous.number) {
-    number == append.previous.number + append.entries.size
-      and @store.has(append.previous)
-      and every entry in append.entries { @store.has(entry.position) }
+  claim if succeeds and result is :matched(number) { has_saved(@store, :append(append), number) }
+  claim every entry in (old @store).log {
+    @store.has(entry.position) or overrules(:append(append), old @store, entry)
   }
 
   if append.previous.number > @store.last().number { return :resend_from(@store.last().number + 1) }
@@ -51,6 +76,10 @@ fn Node.accept_entries(edit self, append: Append) -> Progress {
     invariant if is_numbered_after(append.entries, append.previous.number) {
       @store.has(append.previous)
         and every done in append.entries[..at] { @store.has(done.position) }
+    }
+
+    invariant every had in (old @store).log {
+      @store.has(had.position) or overrules(:append(append), old @store, had)
     }
 
     if @store.has(entry.position) { continue }
@@ -70,6 +99,11 @@ fn Node.accept_chunk(edit self, chunk: Chunk) -> Progress {
     if @asserts(fact) {
       (old self).asserts(fact) or @knows(fact) or any_asserts(chunk.records, fact)
     }
+  }
+
+  claim if succeeds and result is :matched(number) { has_saved(@store, :chunk(chunk), number) }
+  claim every entry in (old @store).log {
+    @store.has(entry.position) or overrules(:chunk(chunk), old @store, entry)
   }
 
   // Each new record takes the place that it had in the leader's snapshot, and none is left out.

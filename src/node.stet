@@ -45,6 +45,11 @@ pub type Node {
     }
   }
 
+  // A leader may have counted on any entry, so only a leader's update can drop one (see `receive`).
+  claim every method except [receive, follow, accept_entries, accept_chunk] {
+    every entry in (old @store).log { @store.has(entry.position) }
+  }
+
   // A leader keeps track of every other member.
   claim @store.owner < @settings.members
   claim if @role is :leader(leadership) { leadership.followers.size == @settings.members - 1 }
@@ -206,6 +211,19 @@ pub fn Node.receive(edit self, message: Message) -> Message? {
       or (peer == message.from
         and message.body is :progress(:matched(number), _)
         and number == @acknowledged_by(peer))
+  }
+
+  // It acknowledges only what it has saved, and keeps that until a leader has something else there.
+  claim if succeeds and result is some(reply) and reply.body is :progress(:matched(number), _) {
+    reply.from == @id()
+      and reply.term == message.term
+      and message.body is :update(update, _)
+      and has_saved(@store, update, number)
+  }
+
+  claim every entry in (old @store).log {
+    @store.has(entry.position)
+      or (message.body is :update(update, _) and overrules(update, old @store, entry))
   }
 
   // A vote is saved before it's sent, and never goes to a candidate whose log is behind.

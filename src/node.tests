@@ -119,6 +119,19 @@ test "a download carries on through a crash, a new leader and a newer snapshot" 
   expect nodes[2].store.records() == nodes[1].store.records()
 }
 
+test "a late chunk doesn't drop entries that a node has acknowledged since" {
+  var nodes = trio()
+  _ = nodes[0].submit(order_by(ada))
+  _ = nodes[0].submit(order_by(bo))
+  deliver(edit nodes, nodes[0].tick())
+  log = copy nodes[2].store.log
+  expect log.size == 3 and nodes[2].commit == 1
+
+  chunk = Chunk { last: log[1].position, offset: 0, records: [log[1]], is_final: true }
+  reply = nodes[2].receive(Message { from: 0, to: 2, term: 1, body: :update(:chunk(chunk), []) })
+  expect reply?.body == Body.progress(:matched(2), []) and nodes[2].store.log == log
+}
+
 test "an erasure isn't applied until it's committed" {
   var nodes = trio()
   _ = nodes[0].submit(:erase(ada))
