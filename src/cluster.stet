@@ -37,6 +37,13 @@ pub type Cluster {
     machine.node.id() == id and machine.node.settings == @settings
   }
 
+  // No crash or revival makes a node forget an erasure, a term or a vote.
+  claim every method {
+    every id in 0..@machines.size {
+      remembers((old @machines)[id].node.store, @machines[id].node.store)
+    }
+  }
+
   // Whatever a node or a message asserts is true, and stays true.
   claim every machine in @machines {
     every fact: Fact {

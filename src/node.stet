@@ -94,13 +94,15 @@ pub type Node {
     }
   }
 
-  // A node never swaps its disk for one that has forgotten an erasure.
+  // A node never swaps its disk for one that has forgotten an erasure, a term or a vote.
   claim every method { remembers(old @store, @store) }
 
 pub spec fn remembers(before: Store, after: Store) -> Bool {
   after.owner == before.owner
     and (every customer in before.erased { after.erased.has(customer) })
     and (every customer in before.cleared { after.cleared.has(customer) })
+    and after.term >= before.term
+    and (after.term > before.term or before.vote is none or after.vote == before.vote)
 }
 
 // Whether this customer's erasure is among the committed entries, or in a snapshot from a leader.
