@@ -86,6 +86,8 @@ test "an earlier term's entry isn't committed by counting its copies" {
 
 // A trio whose last node missed these commands, which the others now have only in a snapshot.
 fn trio_with_straggler(commands: [Command]) -> List<Node> {
+  require commands.all(command => command is :order(_, some(_)) | :erase(_))
+
   var nodes = trio(Settings { batch: 1, snapshot_every: 100 })
   for command in commands { _ = nodes[0].submit(command) }
   run(edit nodes, commands.size + 2, without: 2)
