@@ -10,6 +10,17 @@
   so its erasures stay incomplete for good. Its disk does still hold the details.
 - **Does "stale replica" include a disk restored from a backup?** It's taken to mean a member that
   was down or cut off, and returns with the disk that it had. Backups are outside the cluster.
+- **How slow a network must an erasure complete on?** Election timeouts are fixed, at 15 ticks and up
+  to 5 more for each member. On a much slower network, such as `delay 100` for five nodes, no leader is
+  elected, so nothing completes. Timeouts could grow instead, which would slow recovery from a long cut.
+- **Must messages in the network be gone too?** One may still carry details after their erasure is
+  complete, and no report shows it. It's screened when it arrives, so no node stores them. Waiting for
+  the network as well would need a limit on how long a message can live.
+- **How anonymous must a blanked order be?** It keeps its amount and its place. If only one customer has
+  been erased, every blank order is plainly theirs. Keeping only a sum would change the entries.
+- **Can a disk change several files at once?** Saving a snapshot also drops the entries, download, draft
+  and spare that it replaces, in one write that no crash splits. On plain files, a node would have to
+  finish that when it starts, before it confirms anything.
 
 ## Rules that must always hold
 1. An erasure is called complete only after every member has confirmed it, and a member confirms
@@ -18,14 +29,15 @@
 3. Entry numbers, order totals and other customers' records stay exactly the same.
 4. Nobody's details are blanked unless their erasure was committed.
 5. The nodes agree on one log, and a committed entry is never lost.
-6. Once all members are up and can talk, every committed erasure completes, whatever was interrupted.
+6. Once all members are up and can talk quickly enough to elect a leader, every committed erasure
+   completes, whatever was interrupted.
 
 ## Other rules
 - An erasure goes by customer number. The same person's orders under another number aren't touched.
 - Erasing a customer who has never ordered still bars that number. Erasing one twice changes nothing.
-- A message in the network may still carry details after their erasure is complete. No node stores them.
 - A node keeps its two newest snapshots, and rewrites both.
-- A request is never retried. If a new leader replaces its entry, `order` and `erase` say that it's lost.
+- A request is never retried. Once a new leader has committed a log without its entry, `order` and `erase`
+  say that it's lost.
 - A step that waits gives up, and says so, after 500 ticks and 20 more for each entry in the longest log.
 - A step that can't be done, such as crashing a node that's down, says so, and the run goes on.
 - `crash n3 at write 2` counts only the writes that change a file, and waits until that write comes or

@@ -72,6 +72,7 @@ messages that are lost, repeated or late. None says that a call can't panic.
 - (1) If any node calls an erasure complete, every member has confirmed it, and no member has that
   customer's details in any file, even one that's down. None of them ever will again.
 - (4) No node erases a customer unless a client asked for that customer's erasure.
+- (2, 5) No crash or revival makes a node forget an erasure, its term or its vote.
 - Each node has a number of its own, and is given the cluster's true size.
 
 **Proved of each node, whatever it's sent:**
@@ -87,8 +88,11 @@ messages that are lost, repeated or late. None says that a call can't panic.
   snapshot or announced. As a leader, it announces only erasures that it has applied itself.
 - (5) As a leader, it commits only up to an entry of its own term that a majority has acknowledged.
   As a follower, it commits no further than the leader says. It votes at most once in a term, and
-  never for a candidate whose log is behind. Counting votes makes it leader only with a majority. A
-  message from an earlier term changes nothing.
+  never for a candidate whose log is behind. As a candidate, it says truly where its log ends, and
+  counting votes makes it leader only with a majority. A message from an earlier term changes nothing.
+- (5) It acknowledges a snapshot, or a run of entries that are numbered in order, only once it has saved
+  them. An entry leaves its log only if a snapshot covers its number, or a leader's log differs at or
+  before it.
 - (6) It has applied each erasure and completion that it has committed, or that's in its newest
   snapshot, so no crash can make it skip one.
 
@@ -102,8 +106,9 @@ committed, and that a completion counts as many members as the node that applies
 - (3) So also that chunks from different leaders or snapshots fit together, and that all nodes reach
   the same totals.
 - (6) That rewrites finish, and that every erasure completes once the faults end.
-- That scripts are read and carried out correctly, that reports say what's on the disks, and that only
-  `dump` prints details. The list of files that reports and the audit read is proved to leave none out.
+- That scripts are read and carried out correctly, that reports say what's on the disks and whom an
+  erasure waits for, and that only `dump` prints details. The list of files that reports and the audit
+  read is proved to leave none out.
 
 Every run is also audited. Each time that a node acts or loses power, src/audit.stet compares its files
 and messages with what clients submitted and what was committed. It stops the run if one of the first
