@@ -4,23 +4,12 @@
 - **May an erased customer order again?** The spec doesn't say. A node can't tell a new order from a
   late retry of an old one, so an erasure bars its customer number for good. A later order under
   that number counts in the totals, but is stored blank. A returning customer needs a new number.
-- **May the customer number be kept?** A blanked order loses its number along with the details. The
-  erasure's own entries keep the number, and nothing else, since that's what nodes screen by.
-- **What if a member never comes back?** "Every member" is taken literally, and membership is fixed,
-  so its erasures stay incomplete for good. Its disk does still hold the details.
-- **Does "stale replica" include a disk restored from a backup?** It's taken to mean a member that
-  was down or cut off, and returns with the disk that it had. Backups are outside the cluster.
 - **How slow a network must an erasure complete on?** Election timeouts are fixed, at 15 ticks and up
   to 5 more for each member. On a much slower network, such as `delay 100` for five nodes, no leader is
   elected, so nothing completes. Timeouts could grow instead, which would slow recovery from a long cut.
 - **Must messages in the network be gone too?** One may still carry details after their erasure is
   complete, and no report shows it. It's screened when it arrives, so no node stores them. Waiting for
   the network as well would need a limit on how long a message can live.
-- **How anonymous must a blanked order be?** It keeps its amount and its place. If only one customer has
-  been erased, every blank order is plainly theirs. Keeping only a sum would change the entries.
-- **Can a disk change several files at once?** Saving a snapshot also drops the entries, download, draft
-  and spare that it replaces, in one write that no crash splits. On plain files, a node would have to
-  finish that when it starts, before it confirms anything.
 
 ## Rules that must always hold
 1. An erasure is called complete only after every member has confirmed it, and a member confirms
@@ -34,6 +23,10 @@
 
 ## Other rules
 - An erasure goes by customer number. The same person's orders under another number aren't touched.
+- An erased number is barred for good, so a returning customer needs a new one. A blank order loses the
+  number along with the details, but the erasure's own entries keep it, since that's what nodes screen by.
+- Membership is fixed, so a member that never returns keeps its erasures incomplete.
+- Backups are outside the cluster. A member that was down or cut off returns with the disk that it had.
 - Erasing a customer who has never ordered still bars that number. Erasing one twice changes nothing.
 - A node keeps its two newest snapshots, and rewrites both.
 - A request is never retried. Once a new leader has committed a log without its entry, `order` and `erase`

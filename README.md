@@ -11,6 +11,9 @@ by Raft, and an erasure is an entry like any other. Once it's committed:
 3. Each node **confirms** once no file holds the details. When every member has, the leader commits
    an entry that calls the erasure **complete**.
 
+**A blank order can still identify someone.** It keeps its amount and its place, and the erasure's own
+entries keep the customer's number. If only one customer has been erased, every blank order is theirs.
+
 ## Running it
 
     stet build                                        # writes tmp/main
@@ -122,7 +125,7 @@ proportion to all the orders so far, and erasures share one only if they come to
 customers at once takes under a second, and waiting for each to complete in turn takes about 30 s.
 
 The disks are simulated. Each write is whole and durable, and what it replaces is gone. Saving a
-snapshot and dropping the entries that it covers count as one write.
+snapshot is one write, which also drops the entries, download, draft and spare that it replaces.
 
 ## The code
 
