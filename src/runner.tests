@@ -135,6 +135,62 @@ test "erasing a customer twice completes once, and the story never quotes the de
   expect not output.contains("Ada")
 }
 
+const refusal = "refuses an order of 42.50 by customer 7, whose number an erasure bars\n"
+
+test "a leader refuses an erased customer's order at once, and uses no entry for it" {
+  output = output_of(
+    "elect n1; order 7 19.99 Ada; erase 7; settle; order 7 42.50 Ada; at n2 order 7 42.50 Ada;"
+      + "order 8 5.00 Bo; erase 7"
+  )
+  expect output.cut_text("complete\n").1 == """
+       15  n1 refuses an order of 42.50 by customer 7, whose number an erasure bars
+       15  n2 isn't leading, so it can't take an order of 42.50 by customer 7
+       15  n1 takes an order of 5.00 by customer 8 as entry 5
+       18  n1 takes the erasure of customer 7 as entry 6
+
+    """
+}
+
+test "a refusal isn't a write" {
+  output = output_of("elect n1; erase 7; settle; crash n1 at write 1; order 7 42.50 Ada")
+  expect output.ends_with("n1 {refusal}")
+}
+
+test "an erasure bars orders before it's committed" {
+  output = output_of(
+    "elect n1; settle; at n1 order 7 19.99 Ada; at n1 erase 7; at leader order 7 42.50 Ada;"
+      + "settle; dump n2"
+  )
+  expect output.contains("    5  n1 {refusal}")
+  expect orders_in_books(output, "n2") == ["19.99, blank"]
+}
+
+test "an erasure still bars orders from a snapshot, after a crash and under a new leader" {
+  output = output_of(
+    "elect n1; erase 7; settle; snapshot n2; crash n2; revive n2; crash n1; elect n2;"
+      + "order 7 42.50 Ada; order 8 5.00 Bo"
+  )
+  expect output.ends_with("n2 {refusal}   13  n2 takes an order of 5.00 by customer 8 as entry 5\n")
+}
+
+test "a lost erasure bars nothing once its entry is replaced" {
+  output = output_of(
+    "elect n1; settle; isolate n1; at n1 erase 7; at n1 order 7 42.50 Ada; elect n2; settle;"
+      + "heal; settle; elect n1; order 7 19.99 Ada; settle; dump n1"
+  )
+  expect output.contains("    5  n1 {refusal}")
+  expect orders_in_books(output, "n1") == ["19.99 by customer 7, Ada"]
+}
+
+test "a stale leader that knows nothing of an erasure takes the order, which is then lost" {
+  output = output_of(
+    "elect n1; settle; isolate n1; elect n2; erase 7; at n1 order 7 42.50 Ada; heal; settle;"
+      + "dump n1"
+  )
+  expect output.contains("   10  n1 takes an order of 42.50 by customer 7 as entry 2\n")
+  expect orders_in_books(output, "n1").is_empty()
+}
+
 const transfer_example: [u8] = embed "../examples/transfer.txt"
 
 test "the transfer example meets the hazards that its comments describe" {
