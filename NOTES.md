@@ -20,6 +20,8 @@
 5. The nodes agree on one log, and a committed entry is never lost.
 6. Once all members are up and can talk quickly enough to elect a leader, every committed erasure
    completes, whatever was interrupted.
+7. In the committed log, no order by a customer comes after that customer's erasure, and nobody else's
+   order is refused for it.
 
 ## Other rules
 - An erasure goes by customer number. The same person's orders under another number aren't touched.

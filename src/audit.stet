@@ -13,6 +13,7 @@ pub table Rule     | wording: Str {
   erasure_agreed   | "nobody's details are blanked unless their erasure was committed"
   one_log          | "the nodes agree on one log"
   finishes         | "every committed erasure completes once the faults end"
+  number_barred    | "no order is committed after its customer's erasure"
 }
 
 pub data Violation { rule: Rule, node: NodeId, what: Text }
@@ -120,6 +121,11 @@ fn Audit.extend_history(edit self, now: Inventory) {
         ?.first_where(each => each.position.number == number)?.position
       else fail Violation { rule: :one_log, node: now.node, what: "committed a missing entry" }
     command = @originals.get(position) else panic("each entry that was seen has its original")
+    if command is :order(_, some(buyer)) and @erased.has(buyer.customer) {
+      what = "committed an erased customer's order as entry {number}"
+      fail Violation { rule: :number_barred, node: now.node, what }
+    }
+
     @history.push(position)
     if command is not :begin_term { @books.push(position) }
     if command is :erase(_) | :complete(_) { @to_apply.push((number, command)) }

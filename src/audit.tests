@@ -122,6 +122,16 @@ test "erasing the wrong customer is caught" {
   expect broken_by([Forged { erased: Set.of([ada, bo]) }]) == :erasure_agreed
 }
 
+test "committing an order after its customer's erasure is caught, even if it's blank" {
+  var audit = audit_after_erasure()
+  audit.note_submitted(Position { number: 4, term: 1 }, order_by(bo))
+  audit.note_submitted(Position { number: 5, term: 1 }, order_by(ada))
+  log = history + [entry(4, order_by(bo)), entry(5, blank_order())]
+  audit.show(Forged { log })
+  expect audit.show(Forged { log, commit: 4 }) succeeds
+  expect audit.show(Forged { log, commit: 5 }) fails Violation { rule: :number_barred, .. }
+}
+
 test "getting past an erasure without applying it is caught" {
   expect broken_by([Forged { node: 1, commit: 2, erased: Set() }]) is none
   expect broken_by([Forged { node: 1, erased: Set() }]) == :finishes

@@ -29,7 +29,10 @@ fn Node.become_leader(edit self) {
 // Adds a client's command to the log, and returns its position, or none if this node isn't leading.
 pub fn Node.submit(edit self, take command: Command) -> Position? {
   proved require command.is_request()
-  claim if succeeds { (result is not none) == @is_leader() }
+  claim if succeeds {
+    (result is not none) == (@is_leader() and not would_follow_erasure(old command, old @store))
+  }
+
   claim if succeeds and result is some(position) {
     position == Position { number: (old @store).last().number + 1, term: @store.term }
       and @store.log.last() is some(stored)
@@ -46,7 +49,16 @@ pub fn Node.submit(edit self, take command: Command) -> Position? {
   if @is_leader() { @append(command) } else { none }
 }
 
+// Whether this is an order by a customer whose erasure the store has, in any form.
+spec fn would_follow_erasure(command: Command, store: Store) -> Bool {
+  :order(_, some(buyer)) = command else return false
+  store.erased.has(buyer.customer)
+    or has_erasure(store.records(), buyer.customer)
+    or has_erasure(store.log, buyer.customer)
+}
+
 fn Node.append(edit self, take command: Command) -> Position {
+  proved require not would_follow_erasure(command, @store)
   claim every fact: Fact {
     if @asserts(fact) {
       (old self).asserts(fact) or @knows(fact) or asserts(command, fact)

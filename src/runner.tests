@@ -240,18 +240,22 @@ type Moves = List<Move> where it.size <= 30
 data ModelOrder { customer: Customer, amount: Text, details: Text }
 
 // The audit trusts what the runner says was submitted. This goes from a script's text to a dump's.
-test "in the end each node has every order, and only the erased customers' are blank" (
+test "in the end each node has every order that wasn't barred, and the erased ones are blank" (
   moves: Moves,
 ) {
   var lines: List<Text> = ["set batch 2", "set snapshot-every 1000", "elect n1"]
-  var orders = List<ModelOrder>(), erased = Set<Int>(), total = 0
+  var orders = List<ModelOrder>(), erased = Set<Int>(), total = 0, refusals = 0
   for at, move in moves {
     match move {
       :order(customer, cents) => {
         order = ModelOrder { customer, amount: as_amount(cents), details: "Person {at}" }
         lines.push("order {customer} {order.amount} {order.details}")
-        orders.push(order)
-        total += cents
+        if erased.has(customer) {
+          refusals += 1
+        } else {
+          orders.push(order)
+          total += cents
+        }
       }
       :erase(customer) => {
         lines.push("erase {customer}")
@@ -276,6 +280,7 @@ test "in the end each node has every order, and only the erased customers' are b
       else panic("it has a row")
     expect row.words().list().last_items(2).join(" ") == "{orders.size} {as_amount(total)}"
     expect output.count(": erasure complete\n") == erased.size
+    expect output.count(" refuses an order ") == refusals
   }
 }
 
