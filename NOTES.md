@@ -1,9 +1,6 @@
 # Notes
 
 ## Open questions about the spec
-- **May an erased customer order again?** The spec doesn't say. A node can't tell a new order from a
-  late retry of an old one, so an erasure bars its customer number for good. A later order under
-  that number counts in the totals, but is stored blank. A returning customer needs a new number.
 - **How slow a network must an erasure complete on?** Election timeouts are fixed, at 15 ticks and up
   to 5 more for each member. On a much slower network, such as `delay 100` for five nodes, no leader is
   elected, so nothing completes. Timeouts could grow instead, which would slow recovery from a long cut.
@@ -25,6 +22,9 @@
 
 ## Other rules
 - An erasure goes by customer number. The same person's orders under another number aren't touched.
+- A leader refuses an order if it has applied that customer's erasure, or has it in its log, committed or
+  not. A refusal writes nothing, uses no entry number and takes no ticks. A lost erasure bars nothing once
+  its entry is replaced, and a stale leader that knows nothing of an erasure takes the order, which is lost.
 - An erased number is barred for good, so a returning customer needs a new one. A blank order loses the
   number along with the details, but the erasure's own entries keep it, since that's what nodes screen by.
 - Membership is fixed, so a member that never returns keeps its erasures incomplete.

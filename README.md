@@ -52,7 +52,7 @@ A script has one step on each line. A line that begins with `#` is a comment.
 | `set nodes 3`, `set seed 1` | Settings come first, and these are the defaults. There can be up to 99 nodes, named from n1 |
 | `set batch 4` | The most entries in one message, or in one write of a snapshot's new copy |
 | `set snapshot-every 10` | How many committed entries a log holds before its node takes a snapshot |
-| `order 1 19.99 Ada Quill, 4 Elm Row` | Gives the leader customer 1's order and details, and waits for the outcome |
+| `order 1 19.99 Ada Quill, 4 Elm Row` | Gives the leader customer 1's order and details, and waits for the outcome. It's refused if the leader has that customer's erasure, committed or not |
 | `erase 1` | The same, for customer 1's erasure. It waits for the commit, and not for completion |
 | `at n2 erase 1`, `at leader order …` | Gives a request to that node, and doesn't wait |
 | `elect n1`, `snapshot n1` | Has a node stand for election, or take a snapshot |

@@ -4,13 +4,13 @@ part journal
 
 import random
 import ./audit { Audit }
-import ./entries { Command, CustomerId, Position }
+import ./entries { Command, CustomerId }
 import ./facts { Fact }
 import ./inventory { Inventory }
 import ./members { NodeId, name_of }
 import ./messages { Message }
 import ./network { Conditions, Network }
-import ./node { Count, Node, Settings, remembers }
+import ./node { Answer, Count, Node, Settings, remembers }
 import ./power { Power }
 import ./store { Store }
 
@@ -209,24 +209,26 @@ pub fn Cluster.leader(self) -> NodeId? {
   (try leaders.max()).1
 }
 
-// Returns the command's position, or none if that node is down or isn't leading.
-pub fn Cluster.submit(edit self, id: NodeId, command: Command) -> Position? {
+// A node that's down, or that loses power before it has written the command, isn't leading.
+pub fn Cluster.submit(edit self, id: NodeId, command: Command) -> Answer {
   proved require command.is_request()
   claim every customer in @requested {
     (old @requested).has(customer) or command == :erase(customer)
   }
 
-  if not @machines[id].is_up { return none }
+  if not @machines[id].is_up { return :not_leading }
   if command is :erase(customer) { @requested = proof_only(@requested + [customer]) }
-  taken = @machines[id].node.submit(command) catch _ {
+  answer = @machines[id].node.submit(command) catch _ {
     @lose_power(id)
-    return none
+    return :not_leading
   }
 
-  position = try taken
-  @audit.note_submitted(position, command)
-  @audit.inspect(Inventory.of(@machines[id].node))
-  position
+  if answer is :taken(position) {
+    @audit.note_submitted(position, command)
+    @audit.inspect(Inventory.of(@machines[id].node))
+  }
+
+  answer
 }
 
 pub fn Cluster.campaign(edit self, id: NodeId) {

@@ -5,7 +5,7 @@ fn Cluster.commit(edit self, command: Command) {
   for _ in 0..20 {
     expect @run_until(cluster => cluster.leader() is not none)
     leader = @leader() else panic("there's a leader")
-    position = @submit(leader, command) else panic("a leader takes commands")
+    :taken(position) = @submit(leader, command) else panic("a leader takes commands")
     if @run_until(cluster => cluster.audit.is_committed(position)) { return }
   }
 
@@ -54,7 +54,7 @@ test "a leader in a minority commits no erasure, and blanks nothing" {
   cluster.settle()
   stale = cluster.leader() else panic("a settled cluster has a leader")
   cluster.isolate([stale])
-  expect cluster.submit(stale, :erase(ada)) is not none
+  expect cluster.submit(stale, :erase(ada)) is :taken(_)
   expect cluster.run_until(now => now.leader() is some(leader) and leader != stale)
 
   cluster.isolate([])
@@ -75,5 +75,5 @@ test "a node whose power runs out is down, and sends nothing that it didn't save
   cluster.settle()
   leader = cluster.leader() else panic("a settled cluster has a leader")
   cluster.set_power(leader, Power { writes_left: 0 })
-  expect cluster.submit(leader, :erase(ada)) is none and not cluster.machines[leader].is_up
+  expect cluster.submit(leader, :erase(ada)) is :not_leading and not cluster.machines[leader].is_up
 }

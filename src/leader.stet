@@ -26,14 +26,17 @@ fn Node.become_leader(edit self) {
   _ = @append(:begin_term)
 }
 
-// Adds a client's command to the log, and returns its position, or none if this node isn't leading.
-pub fn Node.submit(edit self, take command: Command) -> Position? {
-  proved require command.is_request()
-  claim if succeeds {
-    (result is not none) == (@is_leader() and not would_follow_erasure(old command, old @store))
-  }
+// What a node says to a client's request.
+pub type Answer = taken(Position) | barred | not_leading
 
-  claim if succeeds and result is some(position) {
+// Adds a client's command to the log. A request that's refused changes nothing.
+pub fn Node.submit(edit self, take command: Command) -> Answer {
+  proved require command.is_request()
+  claim if succeeds { (result is :not_leading) == not (old self).is_leader() }
+  claim (succeeds and result is :barred)
+    == ((old self).is_leader() and would_follow_erasure(old command, old @store))
+  claim if succeeds and result is not :taken(_) { identical(self, old self) }
+  claim if succeeds and result is :taken(position) {
     position == Position { number: (old @store).last().number + 1, term: @store.term }
       and @store.log.last() is some(stored)
       and is_intact(Entry { position, command: old command }, stored, @store.erased)
@@ -46,7 +49,14 @@ pub fn Node.submit(edit self, take command: Command) -> Position? {
     }
   }
 
-  if @is_leader() { @append(command) } else { none }
+  if not @is_leader() { return :not_leading }
+  if command is :order(_, some(buyer)) and @bars(buyer.customer) { return :barred }
+  :taken(@append(command))
+}
+
+// An erasure in the log counts before it's committed, since it would be committed with the order.
+fn Node.bars(self, customer: CustomerId) -> Bool {
+  @store.erased.has(customer) or @store.log.any(entry => entry.command == :erase(customer))
 }
 
 // Whether this is an order by a customer whose erasure the store has, in any form.

@@ -29,8 +29,8 @@ fn run(edit nodes: List<Node>, ticks: Int, without: NodeId? = none) {
 
 test "an entry commits once a majority has it" {
   var nodes = trio()
-  expect nodes[1].submit(order_by(ada)) is none
-  expect nodes[0].submit(order_by(ada)) == Position { number: 2, term: 1 }
+  expect nodes[1].submit(order_by(ada)) is :not_leading
+  expect nodes[0].submit(order_by(ada)) == :taken(Position { number: 2, term: 1 })
   _ = nodes[0].tick()
   expect nodes[0].commit == 1
 
@@ -160,13 +160,14 @@ test "an order that was sent before an erasure, and arrives after it, is stored 
   expect nodes[2].store.entry(3) == entry(3, blank_order(7))
 }
 
-test "a later order by an erased customer is counted, and stored blank" {
+test "a later order by an erased customer is refused, and nobody else's is" {
   var nodes = trio()
   _ = nodes[0].submit(:erase(ada))
+  run(edit nodes, each(0, 2))
+  expect nodes[0].submit(order_by(ada)) is :barred
+  expect nodes[0].submit(order_by(bo)) is :taken(_)
   run(edit nodes, 2)
-  _ = nodes[0].submit(order_by(ada))
-  run(edit nodes, 2)
-  expect nodes.all(node => node.store.entry(3) == entry(3, blank_order()))
+  expect nodes.all(node => node.store.entry(3) == entry(3, order_by(bo)))
 }
 
 test "a transfer that's under way is screened at both ends" {

@@ -81,13 +81,14 @@ fn submit(edit cluster: Cluster, id: NodeId, request: Request) -> Position? {
     :erase(customer) => :erase(customer)
   }
 
-  position = cluster.submit(id, command)
-  cluster.log(match position {
-    some(taken) => "{name_of(id)} takes {describe(request)} as entry {taken.number}"
-    none => "{name_of(id)} isn't leading, so it can't take {describe(request)}"
+  answer = cluster.submit(id, command)
+  cluster.log(match answer {
+    :taken(position) => "{name_of(id)} takes {describe(request)} as entry {position.number}"
+    :barred => "{name_of(id)} refuses {describe(request)}, whose number an erasure bars"
+    :not_leading => "{name_of(id)} isn't leading, so it can't take {describe(request)}"
   })
 
-  position
+  if answer is :taken(position) { position } else { none }
 }
 
 fn describe(request: Request) -> Text {
