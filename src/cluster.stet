@@ -121,9 +121,14 @@ fn Cluster.deliver(edit self, message: Message) {
   proved require is_honest(message, @machines, @requested)
 
   if not @machines[message.to].is_up { return }
-  erased = @machines[message.to].node.store.erased
-  if message.entries().any(entry => entry.exposes(erased)) { @hazards.late_messages += 1 }
+  store = @machines[message.to].node.store
+  late = message.entries().filter(entry => entry.exposes(store.erased))
+  if not late.is_empty() { @hazards.late_messages += 1 }
+  missing = late.map(entry => entry.position).filter(position => not store.has(position))
   @act(message.to, :receive(message))
+  @hazards.screened_entries += missing.count(position => {
+    @machines[message.to].node.store.log.any(entry => entry.position == position)
+  })
 }
 
 fn Cluster.tick_machine(edit self, id: NodeId) {

@@ -26,7 +26,8 @@ table Move  | weight: F64 {
   hold      | 3.0
   release   | 2.0
   network   | 2.0
-  straggle  | 1.0
+  straggle  | 2.0
+  overtake  | 1.0
 }
 
 type Generator {
@@ -78,6 +79,7 @@ fn Generator.next_line(edit self) -> Text {
     :release => "release"
     :network => "network loss {@rng.below(30)} repeats {@rng.below(30)} delay {@rng.between(1, 8)}"
     :straggle => @straggle()
+    :overtake => @overtake()
   }
 }
 
@@ -91,6 +93,19 @@ fn Generator.straggle(edit self) -> Text {
   @planned += ["heal", "wait {@rng.between(2, 12)}", "hold {node}", "isolate {node}"]
   @planned += ["at leader {@erasure()}", "wait 15", "heal", "wait {@rng.between(1, 4)}", "release"]
   "isolate {node}"
+}
+
+// A leader refuses an erased customer's orders, so only a late message can bring a node details
+// that it has to screen. This holds one back until a snapshot's chunk has announced the erasure.
+fn Generator.overtake(edit self) -> Text {
+  node = @node()
+  customer = @oldest_customer + active_customers - 1  // The newest is never erased yet.
+  @maybe_down.clear()
+  @planned += ["settle", "crash {node}", "at leader {@order_by(customer)}", "wait 1", "hold {node}"]
+  @planned += ["at leader {@erasure_of(customer)}", "wait 15"]
+  for id in 0..@members { @planned.push("snapshot {name_of(id)}") }
+  @planned += ["revive {node}", "wait 1", "release", "wait 1"]
+  "recover"  // It only works on a node that has kept up.
 }
 
 // The crash comes at some later write, and a `revive` that came first would leave the node down. So
@@ -116,15 +131,17 @@ fn Generator.node(edit self) -> Text { name_of(@rng.below(@members)) }
 
 fn Generator.customer(edit self) -> Int { @oldest_customer + @rng.below(active_customers) }
 
-fn Generator.order(edit self) -> Text {
-  customer = @customer()
+fn Generator.order(edit self) -> Text { @order_by(@customer()) }
+
+fn Generator.order_by(edit self, customer: Int) -> Text {
   amount = "{@rng.below(200)}.{@rng.below(100).zero_pad(2)}"
   name = "{pick(first_names, customer)} {pick(last_names, customer)}"
   "order {customer} {amount} {name}, {customer} {pick(streets, customer)}"
 }
 
-fn Generator.erasure(edit self) -> Text {
-  customer = @customer()
+fn Generator.erasure(edit self) -> Text { @erasure_of(@customer()) }
+
+fn Generator.erasure_of(edit self, customer: Int) -> Text {
   @oldest_customer += 1
   "erase {customer}"
 }

@@ -7,6 +7,7 @@ pub data Hazards {
   interrupted_rewrites: Int = 0,
   screened_transfers: Int = 0,  // A node applied an erasure while its download held the details.
   late_messages: Int = 0,       // Details reached a node that had already erased them.
+  screened_entries: Int = 0,    // It had yet to log such an order, and so had to blank it.
   split_actions: Int = 0,       // A node crashed between two writes of one action.
 }
 
@@ -15,6 +16,7 @@ pub fn Hazards.add(edit self, other: Hazards) {
   @interrupted_rewrites += other.interrupted_rewrites
   @screened_transfers += other.screened_transfers
   @late_messages += other.late_messages
+  @screened_entries += other.screened_entries
   @split_actions += other.split_actions
 }
 

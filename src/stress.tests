@@ -13,6 +13,7 @@ test "made-up runs meet every hazard" {
   expect summary.erasures >= 50 and hazards.stale_revivals >= 10
   expect hazards.interrupted_rewrites >= 10 and hazards.late_messages >= 10
   expect hazards.screened_transfers >= 3 and hazards.split_actions >= 10
+  expect hazards.screened_entries >= 5
 }
 
 const examples = embed "../examples/"
