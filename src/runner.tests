@@ -51,6 +51,44 @@ test "a report shows a download and a spare snapshot, and counts only committed 
     """
 }
 
+test "a report shows a held message that has an erased customer's details" {
+  output = output_of(
+    "elect n1; settle; at n1 order 7 19.99 Ada; wait 1; hold n3; settle; erase 7; settle; report"
+  )
+  expect output.cut_text("Customer 7: ").1 == """
+    erasure complete
+      n1  cleared  nothing
+      n2  cleared  nothing
+      n3  cleared  nothing
+      in the network: 1 message for n3
+
+
+    """
+}
+
+test "a report counts each message once, held or on its way, and only for an erased customer" {
+  output = output_of(
+    "elect n1; settle; at n1 order 7 19.99 Ada; at n1 order 8 5.00 Bo; at n1 order 7 42.50 Ada;"
+      + "wait 1; hold n3; wait 1; hold n3; hold n2; settle; erase 7; erase 9; settle;"
+      + "report; release; report; wait 1; report"
+  )
+  [_, held, released, arrived] = output.split_text("Report at").list() else panic("3 reports")
+  for text in [held, released] {
+    expect text.contains("  in the network: 1 message for n2, 2 messages for n3\nCustomer 8")
+    expect text.count("in the network") == 1
+  }
+
+  expect not arrived.contains("in the network")
+}
+
+test "a report counts a message for a node that's down, but not one that has no details" {
+  output = output_of(
+    "elect n1; settle; hold n2; at n1 order 7 19.99 Ada; wait 1; hold n3; crash n3; settle;"
+      + "erase 7; settle; report"
+  )
+  expect output.ends_with("  n3  unaware  nothing\n  in the network: 1 message for n3\n\n")
+}
+
 test "a dump shows blanked orders in their places, and no control characters" {
   output = output_of("set nodes 1; order 7 19.99 Ada; order 8 5 B\u{1b}o; erase 7; settle; dump n1")
   expect output.cut_text("n1's log\n").1 == """
@@ -198,6 +236,7 @@ test "the transfer example meets the hazards that its comments describe" {
   expect outcome.violation is none
   expect outcome.cluster.hazards.screened_transfers == 1
   expect outcome.cluster.hazards.late_messages == 1
+  expect outcome.cluster.journal.count("  in the network: 1 message for n3\n") == 1
 }
 
 test "a crash that's set for a write waits for it, unless the faults end first" {
