@@ -19,6 +19,7 @@
    completes, whatever was interrupted.
 7. In the committed log, no order by a customer comes after that customer's erasure, and nobody else's
    order is refused for it.
+8. A report shows every file and every message that still holds an erased customer's details.
 
 ## Other rules
 - An erasure goes by customer number. The same person's orders under another number aren't touched.

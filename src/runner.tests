@@ -1,5 +1,6 @@
 import ./entries { CustomerId }
 import ./generator
+import ./messages { Message }
 import ./script as scripts
 
 // Runs a script whose lines are separated by semicolons, and returns what it prints.
@@ -385,5 +386,60 @@ test "a report names just the members that have to come back for an erasure to c
       perform(edit later, :wait(50))
       expect later.audit.completed.has(customer) == returning.contains(named)
     }
+  }
+}
+
+// Finds what's in the network by having a copy deliver it all. A made-up delay is at most 8 ticks.
+fn undelivered(cluster: Cluster) -> List<Message> {
+  var network = copy cluster.network
+  network.isolated = []
+  _ = network.release()
+  var messages = List<Message>()
+  for _ in 0..8 { messages += network.tick() }
+  messages
+}
+
+fn carries_details(message: Message, customer: CustomerId) -> Bool {
+  entries = match message.body {
+    :update(:append(append), _) => append.entries[..]
+    :update(:chunk(chunk), _) => chunk.records[..]
+    else => return false
+  }
+
+  entries.any(entry => entry.command is :order(_, some(buyer)) and buyer.customer == customer)
+}
+
+fn expect_report_shows_all(cluster: Cluster) {
+  messages = undelivered(cluster)
+  lines = report_without_heading(cluster)
+  var network_lines = 0
+  for customer in cluster.audit.erased {
+    heading = lines.find_where(line => line.starts_with("Customer {Int(customer)}: "))
+      else panic("each erased customer is listed")
+    var counts = List<Text>()
+    for id, machine in cluster.machines {
+      expect lines[heading + 1 + id].ends_with("nothing") != machine.node.store.holds(customer)
+      count = messages.count(message => message.to == id and carries_details(message, customer))
+      if count > 0 {
+        counts.push("{count} message{if count == 1 { "" } else { "s" }} for n{id + 1}")
+      }
+    }
+
+    if counts.is_empty() { continue }
+    expect lines[heading + 1 + cluster.machines.size] == "  in the network: {counts.join(", ")}"
+    network_lines += 1
+  }
+
+  expect lines.count(line => line.contains("in the network")) == network_lines
+}
+
+test "at every step, a report shows just the nodes and messages that have erased details" (
+  seed: u64,
+) {
+  plan = scripts.parse(generator.generate(seed, each(3, 11), 100))
+  var cluster = Cluster.new(plan.settings, seed)
+  for step in plan.steps {
+    perform(edit cluster, step)
+    expect_report_shows_all(cluster)
   }
 }
