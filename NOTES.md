@@ -4,9 +4,6 @@
 - **How slow a network must an erasure complete on?** Election timeouts are fixed, at 15 ticks and up
   to 5 more for each member. On a much slower network, such as `delay 100` for five nodes, no leader is
   elected, so nothing completes. Timeouts could grow instead, which would slow recovery from a long cut.
-- **Must messages in the network be gone too?** One may still carry details after their erasure is
-  complete, and no report shows it. It's screened when it arrives, so no node stores them. Waiting for
-  the network as well would need a limit on how long a message can live.
 
 ## Rules that must always hold
 1. An erasure is called complete only after every member has confirmed it, and a member confirms
@@ -40,6 +37,8 @@
   the faults end, even across another crash. A request that the leader had no power to write isn't taken.
 - A script with a bad line runs no step.
 - Only `dump` prints a customer's details from a run, and only those that the node still holds.
+- A report counts each copy of a message once, even if its receiver is down or cut off, and only for a
+  customer whose erasure is committed.
 - A report shows a node that's down as it was when it crashed.
 - A node that comes back counts only its snapshot as committed until it hears from a leader. Until then
   its totals in a report are lower, though its log has lost nothing.

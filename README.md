@@ -38,8 +38,13 @@ seed always give the same run. This is the first example's first report:
       n2  log: 3
       n3  log: 3
 
-So n3 still holds customer 1's details, in entries 2 and 4 of its log. The other scripts in examples/
-show an interrupted rewrite, a transfer under way and a stale leader.
+So n3 still holds customer 1's details, in entries 2 and 4 of its log. If messages that are held or on
+their way carry an erased customer's details, a line under that customer's rows counts them:
+
+      in the network: 1 message for n2, 2 messages for n3
+
+Completion doesn't wait for those, since they're screened when they arrive. The other scripts in
+examples/ show an interrupted rewrite, a transfer under way and a stale leader.
 
 The exit code is 1 if a rule was broken, 2 for a bad command line or script, and 3 if output was lost.
 
@@ -64,7 +69,7 @@ A script has one step on each line. A line that begins with `#` is a comment.
 | `hold n3`, `release` | Keeps back the messages now on their way to n3, or sends on all that are held |
 | `recover` | Ends every fault |
 | `wait 20`, `settle` | Runs for 20 ticks, or until the leader and the nodes that it reaches have nothing left to do |
-| `report`, `dump n1` | Prints which nodes hold what, or every entry in one node's files |
+| `report`, `dump n1` | Prints which nodes and messages hold what, or every entry in one node's files |
 
 ## What's proved, and what's only tested
 

@@ -36,6 +36,14 @@ pub fn Network.connects(self, from: NodeId, to: NodeId) -> Bool {
   @isolated.has(from) == @isolated.has(to)
 }
 
+// Each copy of each message that's held or on its way.
+pub fn Network.messages(self) -> List<Message> {
+  // A message that was left out would be hidden from the reports.
+  claim every message: Message { result.has(message) == @carries(message) }
+
+  @held + @in_flight.map(packet => packet.message)
+}
+
 pub fn Network.send(edit self, message: Message) {
   claim every other: Message {
     if @carries(other) { (old self).carries(other) or other == message }

@@ -1,4 +1,5 @@
-// Says which nodes still hold what. It reads each disk directly, even that of a node that's down.
+// Says which nodes and messages still hold what. It reads each disk directly, even that of a node
+// that's down.
 import unicode
 import ./cluster { Cluster, Machine }
 import ./entries { Command, CustomerId }
@@ -11,6 +12,7 @@ pub fn report(cluster: Cluster) -> Text {
   var text = "\nReport at tick {cluster.now}\n" + indented(node_table(cluster))
   holdings = cluster.machines.map(machine => holdings_of(Inventory.of(machine.node)))
   awaited = cluster.leader().map(id => cluster.machines[id].node.awaited()) else Map()
+  receivers = receivers_of_erased(cluster)
   var customers = copy cluster.audit.erased
   for held in holdings { customers.extend(held.keys()) }
 
@@ -25,6 +27,7 @@ pub fn report(cluster: Cluster) -> Text {
 
     status = status_of(cluster, customer, awaited.get(customer) else [])
     text.add("Customer {Int(customer)}: {status}\n{indented(rows)}")
+    if receivers.get(customer) is some(ids) { text.add(network_line(ids)) }
   }
 
   text + "\n"
@@ -68,6 +71,28 @@ fn holdings_of(inventory: Inventory) -> Map<CustomerId, List<Text>> {
   }
 
   holdings
+}
+
+// For each erased customer, the receiver of each message that carries their details.
+fn receivers_of_erased(cluster: Cluster) -> Map<CustomerId, List<NodeId>> {
+  var receivers = Map<CustomerId, List<NodeId>>()
+  for message in cluster.network.messages() {
+    for customer in Set.of(message.entries().filter_map(entry => entry.customer())) {
+      if cluster.audit.erased.has(customer) {
+        receivers.get_or_insert(customer, []).push(message.to)
+      }
+    }
+  }
+
+  receivers
+}
+
+fn network_line(receivers: [NodeId]) -> Text {
+  counts = receivers.sorted().group_by(id => id).map((id, copies) => {
+    "{copies.size.with_noun("message", "messages")} for {name_of(id)}"
+  })
+
+  "  in the network: {counts.join(", ")}\n"
 }
 
 // A member that's rid of the details still holds up the erasure until the leader has its word.
