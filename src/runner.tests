@@ -230,6 +230,14 @@ test "a stale leader that knows nothing of an erasure takes the order, which is 
   expect orders_in_books(output, "n1").is_empty()
 }
 
+test "an erasure completes on a slow network" {
+  output = output_of(
+    "set nodes 5; elect n1; order 7 1 Ada; erase 7; network loss 0 repeats 0 delay 100; crash n1;"
+      + "revive n1; wait 20000; report"
+  )
+  expect output.contains("Customer 7: erasure complete\n")
+}
+
 const transfer_example: [u8] = embed "../examples/transfer.txt"
 
 test "the transfer example meets the hazards that its comments describe" {
