@@ -12,8 +12,7 @@
 3. Entry numbers, order totals and other customers' records stay exactly the same.
 4. Nobody's details are blanked unless their erasure was committed.
 5. The nodes agree on one log, and a committed entry is never lost.
-6. Once all members are up and can talk quickly enough to elect a leader, every committed erasure
-   completes, whatever was interrupted.
+6. Once all members are up and can talk, every committed erasure completes, whatever was interrupted.
 7. In the committed log, no order by a customer comes after that customer's erasure, and nobody else's
    order is refused for it.
 8. A report shows every file and every message that still holds an erased customer's details.

@@ -108,7 +108,7 @@ fn elect(edit cluster: Cluster, id: NodeId) {
 }
 
 // Ends every fault.
-fn recover(edit cluster: Cluster) {
+pub fn recover(edit cluster: Cluster) {
   cluster.log("all faults end")
   cluster.isolate([])
   cluster.set_conditions(Conditions {})

@@ -1,3 +1,5 @@
+import ./entries { CustomerId }
+import ./network { Conditions }
 import ./script { Script, Step }
 
 test "no rule breaks in a made-up run" (seed: u64, size: u8) {
@@ -60,4 +62,68 @@ test "each example still finishes, whichever write of whichever node the power f
 test "a run that leaves an erasure unfinished is caught" {
   outcome = runner.run(script.parse("elect n1\nsettle\ncrash n3\nerase 1\nsettle"))
   expect check_finished(outcome.cluster) fails Violation { rule: :finishes, node: 0, .. }
+}
+
+type Members = Int where 1 <= it <= 9
+type Delay = Int where 1 <= it <= 200
+
+// Any run leads up to a committed erasure. Then the network slows, and the leader starts again.
+fn slowed_after_erasure(seed: u64, members: Members, delay: Delay) -> Cluster {
+  plan = script.parse(generator.generate(seed, members, 30))
+  steps = plan.steps + [Step.request(:erase(CustomerId(99))), :network(Conditions { delay })]
+  var cluster = runner.run(Script { ..plan, steps }).cluster
+  leader = cluster.leader() else panic("a made-up run ends settled")
+  cluster.crash(leader)
+  cluster.revive(leader)
+  expect cluster.audit.erased.has(CustomerId(99))
+  cluster
+}
+
+fn finishes_within(edit cluster: Cluster, ticks: Int) -> Bool {
+  for _ in 0..ticks {
+    cluster.tick()
+    if cluster.is_settled() { break }
+  }
+
+  check_finished(cluster) catch _ { return false }
+  true
+}
+
+test "whatever the delay, erasures complete in a time that's in proportion to it" (
+  seed: u64,
+  members: Members,
+  delay: Delay,
+) {
+  set_time_limit(120s)
+  var cluster = slowed_after_erasure(seed, members, delay)
+  expect finishes_within(edit cluster, 500 + 50 * delay)
+}
+
+type Cut = lose_all | split | crash_most | hold_all
+
+// Timeouts that grew without a limit would pass the last test, and fail this one.
+test "however slow the network was, and however it was then cut, recovery is quick" (
+  seed: u64,
+  members: Members,
+  delay: Delay,
+  slow_ticks: u8,
+  cut: Cut,
+) {
+  set_time_limit(120s)
+  var cluster = slowed_after_erasure(seed, members, delay)
+  for _ in 0..4 * Int(slow_ticks) { cluster.tick() }
+  most = cluster.machines[members / 3..].map(machine => machine.node.id())
+  match cut {
+    :lose_all => cluster.set_conditions(Conditions { loss: 100 })
+    :split => cluster.isolate(most[..members / 2])
+    :crash_most => for id in most { cluster.crash(id) }
+    :hold_all => {
+      for id in 0..members { _ = cluster.hold(id) }
+      cluster.set_conditions(Conditions { loss: 100 })
+    }
+  }
+
+  for _ in 0..3000 { cluster.tick() }
+  runner.recover(edit cluster)
+  expect finishes_within(edit cluster, 500)
 }
