@@ -1,9 +1,9 @@
 # Notes
 
 ## Open questions about the spec
-- **How slow a network must an erasure complete on?** Election timeouts are fixed, at 15 ticks and up
-  to 5 more for each member. On a much slower network, such as `delay 100` for five nodes, no leader is
-  elected, so nothing completes. Timeouts could grow instead, which would slow recovery from a long cut.
+- **Can members "talk" (rule 6) if most of their messages are lost?** Timeouts grow with delay, and not
+  with loss, which a node can't tell from a cut. Five nodes that lose 90% of their messages seldom elect a
+  leader and soon lose it, so an erasure can still be open after 20,000 ticks. It completes once the loss ends.
 
 ## Rules that must always hold
 1. An erasure is called complete only after every member has confirmed it, and a member confirms
@@ -31,6 +31,11 @@
 - A request is never retried. Once a new leader has committed a log without its entry, `order` and `erase`
   say that it's lost.
 - A step that waits gives up, and says so, after 500 ticks and 20 more for each entry in the longest log.
+  That's the same on a slow network, where a script may need `wait`.
+- An election timeout is 15 ticks and up to 5 more for each member, times the number of whole 8 ticks in
+  the round trip that the node has measured, if that's more than one. A cut doesn't make it grow.
+- A node that has timed out and still has no leader measures round trips by probes, which `hold` counts
+  like any other message. It forgets the measure when it crashes.
 - A step that can't be done, such as crashing a node that's down, says so, and the run goes on.
 - `crash n3 at write 2` counts only the writes that change a file, and waits until that write comes or
   the faults end, even across another crash. A request that the leader had no power to write isn't taken.

@@ -11,6 +11,9 @@ by Raft, and an erasure is an entry like any other. Once it's committed:
 3. Each node **confirms** once no file holds the details. When every member has, the leader commits
    an entry that calls the erasure **complete**.
 
+Election timeouts grow and shrink with the round trips that a node measures. So a slow network still
+elects a leader, and a long cut doesn't make recovery slow.
+
 **A blank order can still identify someone.** It keeps its amount and its place, and the erasure's own
 entries keep the customer's number. If only one customer has been erased, every blank order is theirs.
 
@@ -97,12 +100,15 @@ messages that are lost, repeated or late. None says that a call can't panic.
 - (5) As a leader, it commits only up to an entry of its own term that a majority has acknowledged.
   As a follower, it commits no further than the leader says. It votes at most once in a term, and
   never for a candidate whose log is behind. As a candidate, it says truly where its log ends, and
-  counting votes makes it leader only with a majority. A message from an earlier term changes nothing.
+  counting votes makes it leader only with a majority. A message from an earlier term changes nothing,
+  except that the echo of a probe still sets its timeouts.
 - (5) It acknowledges a snapshot, or a run of entries that are numbered in order, only once it has saved
   them. An entry leaves its log only if a snapshot covers its number, or a leader's log differs at or
   before it.
 - (6) It has applied each erasure and completion that it has committed, or that's in its newest
   snapshot, so no crash can make it skip one.
+- (7) As a leader, it refuses an order exactly when it has applied that customer's erasure, or has it in
+  its log or its newest snapshot. A refusal changes nothing.
 
 **Checked at run time,** with a panic: that a follower never replaces an entry that it knows to be
 committed, and that a completion counts as many members as the node that applies it does.
@@ -113,16 +119,19 @@ committed, and that a completion counts as many members as the node that applies
   but that was lost is only tested never to be applied.
 - (3) So also that chunks from different leaders or snapshots fit together, and that all nodes reach
   the same totals.
-- (6) That rewrites finish, and that every erasure completes once the faults end.
-- That scripts are read and carried out correctly, that reports say what's on the disks and whom an
-  erasure waits for, and that only `dump` prints details. The list of files that reports and the audit
-  read is proved to leave none out.
+- (7) So also that no order follows its customer's erasure in the committed log.
+- (6) That rewrites finish, and that every erasure completes once the faults end. With no loss, that's
+  tested on 1 to 9 nodes with delays of 1 to 200 ticks, and on 3 and 9 nodes with a delay of 1,000.
+  After a cut of 20,000 ticks, 3 to 9 nodes are tested to complete within 500.
+- (8) That scripts are read and carried out correctly, that reports say what's on the disks and in the
+  network and whom an erasure waits for, and that only `dump` prints details. The lists of files and of
+  messages that reports read are proved to leave none out, and the audit reads the same files.
 
 Every run is also audited. Each time that a node acts or loses power, src/audit.stet compares its files
 and messages with what clients submitted and what was committed. It stops the run if one of the first
-five rules is broken, if a committed entry could still be replaced, or if a node skips an erasure.
-`stress` checks the sixth rule at the end of each run, and a test cuts the power at each write of each
-node in the examples.
+five rules is broken, if an order is committed after its customer's erasure, if a committed entry could
+still be replaced, or if a node skips an erasure. `stress` checks the sixth rule at the end of each run,
+and a test cuts the power at each write of each node in the examples.
 
 The audit reads all of the node's files each time, so a run's time grows with its ticks times its
 entries: 300 made-up steps take about 3 ms, and 40,000 take about 11 s. A rewrite takes ticks in
@@ -134,8 +143,9 @@ snapshot is one write, which also drops the entries, download, draft and spare t
 
 ## The code
 
-A node's rules are in src/node.stet, with its parts follower and leader. Its disk is src/store.stet,
-with the part rewrite, and src/completion.stet says when an erasure is complete. The simulator is
-src/network.stet and src/cluster.stet, and src/runner.stet carries out a script on them.
+A node's rules are in src/node.stet, with its parts follower and leader, and its timeouts are in
+src/timer.stet. Its disk is src/store.stet, with the part rewrite, and src/completion.stet says when an
+erasure is complete. The simulator is src/network.stet and src/cluster.stet, and src/runner.stet
+carries out a script on them.
 src/power.stet cuts a disk's power between two writes, and src/facts.stet is only for the proofs about
 the whole cluster.

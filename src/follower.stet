@@ -37,7 +37,7 @@ fn Node.follow(edit self, update: Update) -> Progress {
   }
 
   @role = :follower
-  @reset_timer()
+  @timer.note_leader()
   match update {
     :append(append) => @accept_entries(append)
     :chunk(chunk) => @accept_chunk(chunk)

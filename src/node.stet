@@ -3,7 +3,6 @@
 // Whatever writes can fail with a PowerCut, and the node must then be started again.
 part follower, leader
 
-import random
 import ./completion { Completion }
 import ./entries {
   Command, CustomerId, Entry, Position, are_intact, has_erasure, is_free_of, is_intact,
@@ -13,6 +12,7 @@ import ./members { MemberCount, NodeId, is_majority, reached_by_majority }
 import ./messages { Append, Body, Chunk, Message, Progress, Update }
 import ./power { Power }
 import ./store { Confirmation, Store, is_numbered_after }
+import ./timer { Timer }
 
 pub type Count = Size where it >= 1
 
@@ -22,9 +22,6 @@ pub data Settings {
   snapshot_every: Count = 10,  // how many committed entries the log holds before a snapshot
 }
 
-// The fewest ticks that a node waits to hear from a leader. A leader sends on every tick.
-const election_ticks = 15
-
 type Role = follower | candidate(votes: Set<NodeId>) | leader(Leadership)
 
 pub type Node {
@@ -32,8 +29,7 @@ pub type Node {
   pub readonly store: Store,
   pub readonly commit: Int,  // The entries through this one are committed, and have been applied.
   role: Role = :follower,
-  ticks_to_election: Int = 0,
-  jitter: random.Rng,
+  timer: Timer,
 }
   // A committed entry is in the log or a snapshot, and has been applied. It stays committed.
   claim @store.base().number <= @commit <= @store.last().number
@@ -136,9 +132,7 @@ pub fn Node.start(take store: Store, settings: Settings, seed: u64) -> Node {
   claim every fact: Fact { result.asserts(fact) == (old store).asserts(fact) }
 
   store.discard_draft()
-  var node = Node { settings, commit: store.base().number, store, jitter: random.new(seed) }
-  node.reset_timer()
-  node
+  Node { settings, commit: store.base().number, store, timer: Timer.new(settings.members, seed) }
 }
 
 pub fn Node.set_power(edit self, power: Power) { @store.set_power(power) }
@@ -163,15 +157,27 @@ pub fn Node.tick(edit self) -> List<Message> {
   }
 
   @store.continue_rewrite(@settings.batch)
+  @timer.tick(@is_leader())
   if @is_leader() { return @lead() }
-  @ticks_to_election -= 1
-  if @ticks_to_election > 0 { [] } else { @campaign() }
+  if @timer.is_election_due() { @campaign() + @probes() } else { @probes() }
+}
+
+fn Node.probes(self) -> List<Message> {
+  claim every message in result { message.body is :probe(_) }
+
+  if not @timer.is_probe_due() { return [] }
+  @peers().map(peer => @message_to(peer, :probe(@timer.now)))
 }
 
 // Returns the reply, if there is one.
 pub fn Node.receive(edit self, message: Message) -> Message? {
-  // A message from an earlier term changes nothing.
-  claim if message.term < (old @store).term { identical(self, old self) }
+  // A message from an earlier term changes nothing, except that an echo still sets the timeouts.
+  claim if message.term < (old @store).term {
+    identical(
+      self,
+      if message.body is :echo(_) { Node { ..old self, timer: @timer } } else { old self },
+    )
+  }
 
   // An erasure that's announced takes effect before anything in that same message is stored.
   claim every customer: CustomerId {
@@ -245,7 +251,8 @@ pub fn Node.receive(edit self, message: Message) -> Message? {
     @role = :follower
   }
 
-  if message.term < @store.term {
+  // On a slow network, terms may move on faster than any probe or echo can arrive.
+  if message.term < @store.term and message.body is not :probe(_) | :echo(_) {
     return if message.body is :update(_, _) { @message_to(message.from, :newer_term) } else { none }
   }
 
@@ -269,6 +276,8 @@ pub fn Node.receive(edit self, message: Message) -> Message? {
     }
     :progress(progress, confirmations) => @note_progress(message.from, progress, confirmations)
     :newer_term => {}
+    :probe(sent_at) => return @message_to(message.from, :echo(sent_at))
+    :echo(sent_at) => @timer.note_echo(sent_at)
   }
 
   none
@@ -298,7 +307,7 @@ pub fn Node.campaign(edit self) -> List<Message> {
 
   @store.save_term(@store.term + 1, @id())
   @role = :candidate(Set())
-  @reset_timer()
+  @timer.reset()
   @count_vote(@id())
   @peers().map(peer => @message_to(peer, :vote_request(@store.last())))
 }
@@ -310,7 +319,7 @@ fn Node.grant_vote(edit self, candidate: NodeId, last: Position) -> Bool {
   if (last.term, last.number) < (own.term, own.number) { return false }
   if @store.vote is some(chosen) and chosen != candidate { return false }
   @store.save_term(@store.term, candidate)
-  @reset_timer()
+  @timer.reset()
   true
 }
 
@@ -364,11 +373,6 @@ pub fn Node.can_take_snapshot(self) -> Bool { @commit > @store.base().number }
 // Moves the log's committed entries, if it has any, to a new snapshot.
 pub fn Node.take_snapshot(edit self) {
   if @can_take_snapshot() { @store.take_snapshot(@commit) }
-}
-
-// A larger cluster spreads its timeouts wider, or its candidates would keep splitting the vote.
-fn Node.reset_timer(edit self) {
-  @ticks_to_election = election_ticks + @jitter.below(5 * @settings.members)
 }
 
 fn Node.peers(self) -> List<NodeId> {

@@ -18,6 +18,10 @@ for nodes in $(seq 1 9); do
   done
 done
 
+for nodes in 3 9; do
+  check "$nodes" 3 "network loss 0 repeats 0 delay 1000; crash n1; revive n1; wait 20000"
+done
+
 for nodes in $(seq 3 9); do
   check "$nodes" 50 "crash n1; network loss 100 repeats 0 delay 1; wait 20000; recover; wait 500"
 done

@@ -1,0 +1,42 @@
+fn Timer.ticks_to_election(self) -> Int {
+  var timer = copy self
+  timer.reset()
+  while not timer.is_election_due() { timer.tick(is_leading: false) }
+  timer.waited
+}
+
+fn Timer.pass(edit self, ticks: Int) {
+  for _ in 0..ticks { @tick(is_leading: false) }
+}
+
+test "timeouts follow the round trip up and down, and silence leaves them alone" (seed: u64) {
+  var timer = Timer.new(3, seed)
+  timer.pass(1000)
+  expect 15 <= timer.ticks_to_election() < 30
+
+  for _ in 0..8 { timer.note_echo(timer.now - 200) }
+  expect timer.ticks_to_election() > 200
+
+  for _ in 0..8 { timer.note_echo(timer.now - 2) }
+  expect 15 <= timer.ticks_to_election() < 30
+}
+
+test "an echo from the future, which was sent before a restart, is ignored" {
+  var timer = Timer.new(3, 1)
+  timer.note_echo(1000)
+  expect timer.round_trip == 0
+}
+
+test "a node probes only from when it has timed out until there's a leader" (seed: u64) {
+  var timer = Timer.new(3, seed)
+  for _ in 0..100 {
+    timer.pass(14)
+    expect not timer.is_probe_due()
+    timer.reset()  // as when it votes
+  }
+
+  timer.pass(timer.timeout + 29)
+  expect timer.is_probe_due()
+  if each(true, false) { timer.note_leader() } else { timer.tick(is_leading: true) }
+  expect timer.overdue == 0
+}
