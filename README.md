@@ -134,7 +134,7 @@ still be replaced, or if a node skips an erasure. `stress` checks the sixth rule
 and a test cuts the power at each write of each node in the examples.
 
 The audit reads all of the node's files each time, so a run's time grows with its ticks times its
-entries: 300 made-up steps take about 3 ms, and 40,000 take about 11 s. A rewrite takes ticks in
+entries: 300 made-up steps take about 4 ms, and 40,000 take about 50 s. A rewrite takes ticks in
 proportion to all the orders so far, and erasures share one only if they come together. So erasing 500
 customers at once takes under a second, and waiting for each to complete in turn takes about 30 s.
 

@@ -101,7 +101,8 @@ fn Generator.overtake(edit self) -> Text {
   node = @node()
   customer = @oldest_customer + active_customers - 1  // The newest is never erased yet.
   @maybe_down.clear()
-  @planned += ["settle", "crash {node}", "at leader {@order_by(customer)}", "wait 1", "hold {node}"]
+  @planned.push("wait 20")  // A `settle` would wait for rewrites, which grow with the script.
+  @planned += ["crash {node}", "at leader {@order_by(customer)}", "wait 1", "hold {node}"]
   @planned += ["at leader {@erasure_of(customer)}", "wait 15"]
   for id in 0..@members { @planned.push("snapshot {name_of(id)}") }
   @planned += ["revive {node}", "wait 1", "release", "wait 1"]
