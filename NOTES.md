@@ -1,30 +1,45 @@
 # Notes
 
 ## Open questions about the spec
-- **Can members "talk" (rule 6) if most of their messages are lost?** Timeouts grow with delay, and not
-  with loss, which a node can't tell from a cut. Five nodes that lose 90% of their messages seldom elect a
-  leader and soon lose it, so an erasure can still be open after 20,000 ticks. It completes once the loss ends.
+None.
 
 ## Rules that must always hold
-1. An erasure is called complete only after every member has confirmed it, and a member confirms
-   only when none of its files holds that customer's details.
+1. An erasure is called complete only after everyone who's a member at that place in the log has confirmed
+   it, and a member confirms only when none of its files holds that customer's details. No spare, and
+   nobody admitted later, ever holds those details.
 2. A node that has applied an erasure never stores those details again, and never sends them.
 3. Entry numbers, order totals and other customers' records stay exactly the same.
 4. Nobody's details are blanked unless their erasure was committed.
-5. The nodes agree on one log, and a committed entry is never lost.
-6. Once all members are up and can talk, every committed erasure completes, whatever was interrupted.
+5. Through any changes, crashes and cuts, the nodes agree on one log, and a committed entry is never lost.
+6. Once all members are up and can talk, and messages stop being lost, every committed erasure completes,
+   whatever was interrupted or changed.
 7. In the committed log, no order by a customer comes after that customer's erasure, and nobody else's
    order is refused for it.
-8. A report shows every file and every message that still holds an erased customer's details.
+8. A report shows every file and every message that still holds an erased customer's details. It never
+   says just "erasure complete" while any disk holds them.
 
 ## Other rules
+- Heavy loss is a limit. Timeouts grow with delay, and not with loss, which a node can't tell from a cut. So
+  five nodes that lose 90% of their messages can leave an erasure open for as long as that goes on.
 - An erasure goes by customer number. The same person's orders under another number aren't touched.
 - A leader refuses an order if it has applied that customer's erasure, or has it in its log, committed or
   not. A refusal writes nothing, uses no entry number and takes no ticks. A lost erasure bars nothing once
   its entry is replaced, and a stale leader that knows nothing of an erasure takes the order, which is lost.
 - An erased number is barred for good, so a returning customer needs a new one. A blank order loses the
   number along with the details, but the erasure's own entries keep it, since that's what nodes screen by.
-- Membership is fixed, so a member that never returns keeps its erasures incomplete.
+- A member that never returns keeps its erasures incomplete until it's retired.
+- Each node goes by the changes in its own snapshot and log, committed or not, for majorities and for whose
+  confirmations a completion needs. A replaced change is undone. Reports, `settle` and `destroy` go by
+  committed changes.
+- A change may be under way while the leader has one uncommitted, or has yet to commit an entry of its own
+  term. The leader refuses `retire` and `admit` for the first of these that applies: a change may be under
+  way, the node isn't a member (`retire`) or a spare (`admit`), or it's the leader. A refusal changes nothing.
+- A spare is sent nothing until the tick that commits its admission, and then everything from the start.
+  It's then a member, but counts toward no majority until it's promoted. The leader promotes it once it has
+  acknowledged its admission's entry and no change is under way.
+- A node that knows itself spare or joining never stands, even on `elect`.
+- A leader sends no updates to a node whose retirement it has taken. Members that have the retirement ignore
+  that node's elections. It never rejoins.
 - Backups are outside the cluster. A member that was down or cut off returns with the disk that it had.
 - Erasing a customer who has never ordered still bars that number. Erasing one twice changes nothing.
 - A node keeps its two newest snapshots, and rewrites both.
