@@ -3,7 +3,7 @@
 // checked against, so it mustn't share their code for screening.
 import ./entries { Command, CustomerId, Entry, Position }
 import ./inventory { File, FileName, Inventory }
-import ./members { MemberCount, NodeId, name_of }
+import ./members { MemberCount, NodeId, SpareCount, Standing, name_of }
 import ./messages { Message }
 
 pub table Rule     | wording: Str {
@@ -14,6 +14,7 @@ pub table Rule     | wording: Str {
   one_log          | "the nodes agree on one log"
   finishes         | "every committed erasure completes once the faults end"
   number_barred    | "no order is committed after its customer's erasure"
+  members_only     | "a spare is sent nothing"
 }
 
 pub data Violation { rule: Rule, node: NodeId, what: Text }
@@ -30,6 +31,7 @@ type Seen {
 
 pub type Audit {
   seen: List<Seen>,
+  pub readonly standings: List<Standing>,
   leaders: Map<Int, NodeId> = Map(),  // by term
   originals: Map<Position, Command> = Map(),
   pub readonly history: List<Position> = [],        // the committed entries
@@ -39,7 +41,10 @@ pub type Audit {
   to_apply: List<(Int, Command)> = [],              // both of those, with their entries' numbers
 }
 
-pub fn Audit.new(members: MemberCount) -> Audit { Audit { seen: List.filled(members, Seen {}) } }
+pub fn Audit.new(members: MemberCount, spares: SpareCount = 0) -> Audit {
+  standings = List.filled(members, Standing.voter) + List.filled(spares, Standing.spare)
+  Audit { seen: List.filled(standings.size, Seen {}), standings }
+}
 
 pub fn Audit.note_submitted(edit self, position: Position, take command: Command) {
   @originals[position] = command
@@ -87,6 +92,11 @@ pub fn Audit.inspect(edit self, now: Inventory) {
 
 // Call this after `inspect`, for each message that the node's action sent.
 pub fn Audit.inspect_sent(self, message: Message) {
+  if @standings[message.to] is :spare {
+    what = "sent {name_of(message.to)} a message"
+    fail Violation { rule: :members_only, node: message.from, what }
+  }
+
   for entry in message.entries() {
     if has_details(entry, @seen[message.from].erased) {
       what = "sent the details in entry {entry.position.number}"
@@ -144,7 +154,8 @@ fn Audit.check_cannot_be_lost(self, node: NodeId, entry: Position) {
   for rival, seen in @seen {
     if seen.files.get(:log)?.any(each => each.position == entry) == true { continue }
     end = (seen.last.term, seen.last.number)
-    if 2 * @seen.count(voter => (voter.last.term, voter.last.number) <= end) > @seen.size {
+    voters = @seen[..@standings.count(each => each is :voter)]
+    if 2 * voters.count(voter => (voter.last.term, voter.last.number) <= end) > voters.size {
       what = "committed entry {entry.number} while {name_of(rival)} could be elected without it"
       fail Violation { rule: :one_log, node, what }
     }
@@ -228,9 +239,11 @@ fn Audit.note_leaders_own(edit self, node: NodeId, entry: Entry) {
   match entry.command {
     :begin_term => {}
     :complete(completion) => {
-      if @seen.find_where(each => not each.cleared.has(completion.customer)) is some(late) {
-        what = "called an erasure complete without {name_of(late)}"
-        fail Violation { rule: :confirmed_by_all, node, what }
+      for id, standing in @standings {
+        if standing is :voter and not @seen[id].cleared.has(completion.customer) {
+          what = "called an erasure complete without {name_of(id)}"
+          fail Violation { rule: :confirmed_by_all, node, what }
+        }
       }
     }
     :order(_, _) | :erase(_) => {

@@ -160,3 +160,12 @@ test "committing an entry that a later leader could replace is caught" {
   var unsound = audit_of_logs(each([log, [], []], [log, log, [entry(1, :begin_term, term: 2)]]))
   expect unsound.show(commit) fails Violation { rule: :one_log, .. }
 }
+
+test "a message for a spare is caught" {
+  audit = Audit.new(2, spares: 1)
+  expect audit.inspect_sent(Message { from: 0, to: 1, term: 1, body: :probe(0) }) succeeds
+  expect audit.inspect_sent(Message { from: 0, to: 2, term: 1, body: :probe(0) }) fails Violation {
+    rule: :members_only,
+    ..,
+  }
+}

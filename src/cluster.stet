@@ -32,7 +32,7 @@ pub type Cluster {
   requested: ProofOnly<List<CustomerId>> = proof_only([]),  // the erasures that clients asked for
 }
   // Each node has a number of its own, and is given the cluster's true size.
-  claim @machines.size == @settings.members
+  claim @machines.size == @settings.machines()
   claim every id, machine in @machines {
     machine.node.id() == id and machine.node.settings == @settings
   }
@@ -98,17 +98,19 @@ type Action = tick | receive(Message) | campaign | take_snapshot
 pub fn Cluster.new(settings: Settings, seed: u64) -> Cluster {
   var rng = random.new(seed)
   var machines = List<Machine>()
-  for id in 0..settings.members {
+  for id in 0..settings.machines() {
     invariant machines.size == id
     invariant every machine in machines {
       every fact: Fact { not machine.node.asserts(fact) }
     }
 
-    machines.push(Machine { node: Node.start(Store.new(id), settings, rng.next()) })
+    // A spare draws nothing, so that one which is never admitted leaves the run as it was.
+    node_seed = if id < settings.members { rng.next() } else { seed +% u64(id) }
+    machines.push(Machine { node: Node.start(Store.new(id), settings, node_seed) })
   }
 
   network = Network.new(rng.next())
-  Cluster { settings, rng, machines, network, audit: Audit.new(settings.members) }
+  Cluster { settings, rng, machines, network, audit: Audit.new(settings.members, settings.spares) }
 }
 
 pub fn Cluster.tick(edit self) {
@@ -306,7 +308,7 @@ pub fn Cluster.is_settled(self) -> Bool {
   store = @machines[leader].node.store
   var reached = Set<NodeId>()
   for id, machine in @machines {
-    if not machine.is_up { continue }
+    if not machine.is_up or not @audit.standings[id].is_member() { continue }
     if machine.node.store.is_rewriting() { return false }
     if not @network.connects(leader, id) { continue }
     if machine.node.store.term != store.term { return false }

@@ -1,7 +1,7 @@
 // What a node does while it leads.
 part of node
 
-// What the leader knows of one member.
+// What the leader knows of one machine.
 type Follower {
   next: Int,             // the next entry to send
   matched: Int = 0,      // the last entry that it's known to have
@@ -101,11 +101,14 @@ fn Node.lead(edit self) -> List<Message> {
   }
 
   open = @open_erasures()
-  @followers().map((peer, follower) => {
+  @peers().filter(peer => @sends_to(peer)).map(peer => {
+    follower = @followers()[peer]
     unconfirmed = open.filter(customer => not follower.confirmations.has(customer))
     @message_to(peer, :update(@update_for(follower), unconfirmed))
   })
 }
+
+fn Node.sends_to(self, peer: NodeId) -> Bool { @standing_of(peer).is_member() }
 
 // Whether an update has this node's own entries, and calls committed only what this node does.
 spec fn Node.is_truthful(self, message: Message) -> Bool {
@@ -157,8 +160,9 @@ fn Node.open_erasures(self) -> List<CustomerId> {
 // For each erasure that this leader has yet to propose complete, the members that it has no
 // confirmation from.
 pub fn Node.awaited(self) -> Map<CustomerId, List<NodeId>> {
+  others = @peers().filter(peer => @standing_of(peer).is_member())
   Map.of(@open_erasures(), customer => {
-    var members = @peers().filter(peer => not @followers()[peer].confirmations.has(customer))
+    var members = others.filter(peer => not @followers()[peer].confirmations.has(customer))
     if not @store.cleared.has(customer) { members.push(@id()) }
     (customer, members)
   })
@@ -201,7 +205,7 @@ fn Node.chunk_after(self, downloaded: Size) -> Chunk {
 fn Node.majority_number(self) -> Int {
   claim result == @commit or @may_commit(result)
 
-  var matched = @followers().map((_, follower) => follower.matched)
+  var matched = @other_voters().map(peer => @followers()[peer].matched)
   matched.push(@store.last().number)
   number = reached_by_majority(matched)
   if number > @commit and @store.position(number).term == @store.term { number } else { @commit }
@@ -240,7 +244,7 @@ fn Node.note_progress(edit self, peer: NodeId, progress: Progress, confirmed: [C
   }
 
   if edit @role is :leader(leadership) {
-    edit follower = leadership.followers.get(peer) else panic("only members send messages")
+    edit follower = leadership.followers.get(peer) else panic("it tracks every machine")
     follower.note(progress)
     for confirmation in confirmed { follower.confirmations[confirmation.customer] = confirmation }
   }

@@ -1,7 +1,19 @@
-// The cluster's membership, which is fixed. Nodes are numbered from 0, and named from n1.
+// The cluster's membership. Nodes are numbered from 0, and named from n1.
+
+pub const max_machines = 99
 
 pub type NodeId = Int where it >= 0
-pub type MemberCount = Int where 1 <= it <= 99
+pub type MemberCount = Int where 1 <= it <= max_machines
+pub type SpareCount = Int where 0 <= it < max_machines
+
+pub type Standing = spare | voter
+
+pub fn Standing.is_member(self) -> Bool { self is :voter }
+
+// The cluster's first members have the lowest numbers, and its spares come after them.
+pub fn standing_of(node: NodeId, first_members: MemberCount) -> Standing {
+  if node < first_members { :voter } else { :spare }
+}
 
 pub fn name_of(node: NodeId) -> Text { "n{node + 1}" }
 

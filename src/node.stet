@@ -8,7 +8,9 @@ import ./entries {
   Command, CustomerId, Entry, Position, are_intact, has_erasure, is_free_of, is_intact,
 }
 import ./facts { Fact, any_asserts, asserts }
-import ./members { MemberCount, NodeId, is_majority, reached_by_majority }
+import ./members {
+  MemberCount, NodeId, SpareCount, Standing, is_majority, reached_by_majority, standing_of,
+}
 import ./messages { Append, Body, Chunk, Message, Progress, Update }
 import ./power { Power }
 import ./store { Confirmation, Store, is_numbered_after }
@@ -17,10 +19,13 @@ import ./timer { Timer }
 pub type Count = Size where it >= 1
 
 pub data Settings {
-  members: MemberCount = 3,
+  members: MemberCount = 3,  // at the start
+  spares: SpareCount = 0,
   batch: Count = 4,            // the most entries in one message, or in one write of a rewrite
   snapshot_every: Count = 10,  // how many committed entries the log holds before a snapshot
 }
+
+pub fn Settings.machines(self) -> Size { @members + @spares }
 
 type Role = follower | candidate(votes: Set<NodeId>) | leader(Leadership)
 
@@ -46,9 +51,9 @@ pub type Node {
     every entry in (old @store).log { @store.has(entry.position) }
   }
 
-  // A leader keeps track of every other member.
-  claim @store.owner < @settings.members
-  claim if @role is :leader(leadership) { leadership.followers.size == @settings.members - 1 }
+  // A leader keeps track of every other machine.
+  claim @store.owner < @settings.machines()
+  claim if @role is :leader(leadership) { leadership.followers.size == @settings.machines() - 1 }
   claim every method { @settings == old @settings }
 
   // Only a leader's tick or a leader's update commits anything. Their claims say when.
@@ -124,7 +129,7 @@ spec fn is_behind(a: Position, b: Position) -> Bool {
 
 // Starts a node from its disk alone, as after a crash.
 pub fn Node.start(take store: Store, settings: Settings, seed: u64) -> Node {
-  require store.owner < settings.members
+  require store.owner < settings.machines()
   claim remembers(old store, result.store)
   claim identical(result.store, (old store).without_draft())
   claim result.settings == settings and result.commit == result.store.base().number
@@ -140,6 +145,10 @@ pub fn Node.set_power(edit self, power: Power) { @store.set_power(power) }
 pub fn Node.id(self) -> NodeId { @store.owner }
 
 pub fn Node.is_leader(self) -> Bool { @role is :leader(_) }
+
+pub fn Node.standing_of(self, id: NodeId) -> Standing { standing_of(id, @settings.members) }
+
+fn Node.may_stand(self) -> Bool { @standing_of(@id()) is :voter }
 
 pub fn Node.tick(edit self) -> List<Message> {
   claim if @commit > old @commit { (old self).may_commit(@commit) }
@@ -165,8 +174,8 @@ pub fn Node.tick(edit self) -> List<Message> {
 fn Node.probes(self) -> List<Message> {
   claim every message in result { message.body is :probe(_) }
 
-  if not @timer.is_probe_due() { return [] }
-  @peers().map(peer => @message_to(peer, :probe(@timer.now)))
+  if not @timer.is_probe_due() or not @may_stand() { return [] }
+  @other_voters().map(peer => @message_to(peer, :probe(@timer.now)))
 }
 
 // Returns the reply, if there is one.
@@ -285,6 +294,11 @@ pub fn Node.receive(edit self, message: Message) -> Message? {
 
 // Starts an election, and returns the requests for votes.
 pub fn Node.campaign(edit self) -> List<Message> {
+  // Only a node that counts itself a voter stands.
+  claim if not (old self).may_stand() {
+    succeeds and result.is_empty() and identical(self, old self)
+  }
+
   // Voters judge its log by its own account, so that has to be true.
   claim if succeeds {
     every message in result {
@@ -295,21 +309,22 @@ pub fn Node.campaign(edit self) -> List<Message> {
   }
 
   // It starts a new term, with its own vote and no other.
-  claim if succeeds {
+  claim if succeeds and (old self).may_stand() {
     @store.term == (old @store).term + 1 and @store.vote == @id()
   }
 
-  claim if succeeds and @role is :candidate(votes) {
+  claim if succeeds and (old self).may_stand() and @role is :candidate(votes) {
     every voter in votes { voter == @id() }
   }
 
-  claim if succeeds and @is_leader() { @settings.members == 1 }
+  claim if succeeds and (old self).may_stand() and @is_leader() { @settings.members == 1 }
 
+  if not @may_stand() { return [] }
   @store.save_term(@store.term + 1, @id())
   @role = :candidate(Set())
   @timer.reset()
   @count_vote(@id())
-  @peers().map(peer => @message_to(peer, :vote_request(@store.last())))
+  @other_voters().map(peer => @message_to(peer, :vote_request(@store.last())))
 }
 
 // A candidate whose log is behind gets no vote. So a straggler can't lead until it has every
@@ -375,14 +390,15 @@ pub fn Node.take_snapshot(edit self) {
   if @can_take_snapshot() { @store.take_snapshot(@commit) }
 }
 
+// Every other machine, whether or not it's a member.
 fn Node.peers(self) -> List<NodeId> {
-  claim result.size == @settings.members - 1
+  claim result.size == @settings.machines() - 1
   claim every at, peer in result {
     peer == if at < @id() { at } else { at + 1 }
   }
 
   var peers = List<NodeId>()
-  for member in 0..@settings.members {
+  for member in 0..@settings.machines() {
     invariant peers.size == member - (if @id() < member { 1 } else { 0 })
 
     if member != @id() { peers.push(member) }
@@ -390,6 +406,8 @@ fn Node.peers(self) -> List<NodeId> {
 
   peers
 }
+
+fn Node.other_voters(self) -> List<NodeId> { @peers().filter(peer => @standing_of(peer) is :voter) }
 
 fn Node.message_to(self, to: NodeId, take body: Body) -> Message {
   Message { from: @id(), to, term: @store.term, body }

@@ -4,7 +4,7 @@ import unicode
 import ./cluster { Cluster, Machine }
 import ./entries { Command, CustomerId }
 import ./inventory { Inventory }
-import ./members { NodeId, name_of }
+import ./members { NodeId, Standing, name_of }
 import ./store { Store }
 
 // Each node's totals, and then where each customer's details are.
@@ -19,6 +19,7 @@ pub fn report(cluster: Cluster) -> Text {
   for customer in customers.into_list().sorted_by(each => Int(each)) {
     var rows = List<List<Text>>()
     for id, machine in cluster.machines {
+      if cluster.audit.standings[id] is :spare { continue }
       var row: List<Text> = [name_of(id)]
       if cluster.audit.erased.has(customer) { row.push(stage_of(machine.node.store, customer)) }
       row.push(holdings[id].get(customer)?.join("; ") else "nothing")
@@ -40,7 +41,7 @@ fn node_table(cluster: Cluster) -> List<List<Text>> {
     totals = node.store.totals(node.commit)
     rows.push([
       name_of(id),
-      state_of(machine),
+      state_of(machine, cluster.audit.standings[id]),
       "{node.store.term}",
       "{node.commit}",
       "{totals.orders}",
@@ -51,8 +52,10 @@ fn node_table(cluster: Cluster) -> List<List<Text>> {
   rows
 }
 
-fn state_of(machine: Machine) -> Str {
-  if not machine.is_up { "down" } else if machine.node.is_leader() { "leader" } else { "up" }
+fn state_of(machine: Machine, standing: Standing) -> Str {
+  if not machine.is_up { return "down" }
+  if machine.node.is_leader() { return "leader" }
+  if standing is :voter { "up" } else { standing.name }
 }
 
 // For each customer, the files that hold their details, each as in "log: 2, 5".
@@ -101,11 +104,8 @@ fn status_of(cluster: Cluster, customer: CustomerId, awaited: [NodeId]) -> Text 
   if not cluster.audit.erased.has(customer) { return "not erased" }
   late = cluster.machines.filter_map(machine => {
     id = machine.node.id()
-    if machine.node.store.cleared.has(customer) and not awaited.has(id) {
-      none
-    } else {
-      name_of(id)
-    }
+    is_late = awaited.has(id) or not machine.node.store.cleared.has(customer)
+    if is_late and cluster.audit.standings[id].is_member() { name_of(id) } else { none }
   })
 
   if late.is_empty() {

@@ -1,6 +1,6 @@
 // The language that drives the simulator, with one step on each line. README.md describes it.
 import ./entries { Amount, Buyer, CustomerId, Money }
-import ./members { MemberCount, NodeId, name_of }
+import ./members { MemberCount, NodeId, SpareCount, max_machines, name_of }
 import ./network { Conditions, Percent }
 import ./node { Count, Settings }
 
@@ -35,6 +35,8 @@ pub table Problem | message: Str {
   unknown_step    | "this isn't a step, or it has too many or too few words"
   late_setting    | "settings come before the first step"
   bad_members     | "expected a number of nodes from 1 to 99"
+  bad_spares      | "expected a number of spares from 0 to 98"
+  too_many        | "there can be at most 99 nodes and spares in all"
   bad_seed        | "expected a seed, which is a whole number of up to 64 bits"
   bad_count       | "expected a whole number of 1 or more"
   bad_percent     | "expected a percentage from 0 to 100"
@@ -58,46 +60,49 @@ pub fn parse(text: Str) -> Script {
 
 fn Script.add_line(edit self, words: [Str]) {
   ["set", name, value] = words else {
-    @steps.push(parse_step(words, @settings.members))
+    @steps.push(parse_step(words, @settings.machines()))
     return
   }
 
   if not @steps.is_empty() { fail Problem.late_setting }
   match name {
     "nodes" => @settings.members = parse_members(value) else fail Problem.bad_members
+    "spares" => @settings.spares = parse_spares(value) else fail Problem.bad_spares
     "batch" => @settings.batch = parse_count(value)
     "snapshot-every" => @settings.snapshot_every = parse_count(value)
     "seed" => @seed = value.to_u64() else fail Problem.bad_seed
     else => fail Problem.unknown_step
   }
+
+  if @settings.machines() > max_machines { fail Problem.too_many }
 }
 
-fn parse_step(words: [Str], members: MemberCount) -> Step {
+fn parse_step(words: [Str], machines: Size) -> Step {
   match words {
     ["order" | "erase", ..] => :request(parse_request(words))
     ["at", "leader", ..] => :request_at_leader(parse_request(words[2..]))
-    ["at", node, ..] => :request_at(parse_node(node, members), parse_request(words[2..]))
-    ["elect", node] => :elect(parse_node(node, members))
-    ["snapshot", node] => :snapshot(parse_node(node, members))
-    ["crash", node] => :crash(parse_node(node, members))
+    ["at", node, ..] => :request_at(parse_node(node, machines), parse_request(words[2..]))
+    ["elect", node] => :elect(parse_node(node, machines))
+    ["snapshot", node] => :snapshot(parse_node(node, machines))
+    ["crash", node] => :crash(parse_node(node, machines))
     ["crash", node, "at", "write", write] =>
-      :crash_at_write(parse_node(node, members), parse_count(write))
-    ["interrupt", node, writes] => :interrupt(parse_node(node, members), parse_count(writes))
-    ["revive", node] => :revive(parse_node(node, members))
-    ["isolate", _, ..] => :isolate(words[1..].map(node => parse_node(node, members)))
+      :crash_at_write(parse_node(node, machines), parse_count(write))
+    ["interrupt", node, writes] => :interrupt(parse_node(node, machines), parse_count(writes))
+    ["revive", node] => :revive(parse_node(node, machines))
+    ["isolate", _, ..] => :isolate(words[1..].map(node => parse_node(node, machines)))
     ["heal"] => :heal
     ["network", "loss", loss, "repeats", repeats, "delay", delay] => :network(Conditions {
       loss: parse_percent(loss),
       repeats: parse_percent(repeats),
       delay: parse_count(delay),
     })
-    ["hold", node] => :hold(parse_node(node, members))
+    ["hold", node] => :hold(parse_node(node, machines))
     ["release"] => :release
     ["recover"] => :recover
     ["wait", ticks] => :wait(parse_count(ticks))
     ["settle"] => :settle
     ["report"] => :report
-    ["dump", node] => :dump(parse_node(node, members))
+    ["dump", node] => :dump(parse_node(node, machines))
     else => fail Problem.unknown_step
   }
 }
@@ -117,6 +122,8 @@ fn parse_whole(word: Str) -> Int? { Int.of(try word.to_u64()) }
 
 fn parse_members(word: Str) -> MemberCount? { MemberCount.of(try parse_whole(word)) }
 
+fn parse_spares(word: Str) -> SpareCount? { SpareCount.of(try parse_whole(word)) }
+
 fn parse_amount(word: Str) -> Amount? { Amount.of(try Money.read(word)) }
 
 fn parse_customer(word: Str) -> CustomerId {
@@ -131,8 +138,8 @@ fn parse_percent(word: Str) -> Percent {
   Percent.of(parse_whole(word) else fail Problem.bad_percent) else fail Problem.bad_percent
 }
 
-fn parse_node(word: Str, members: MemberCount) -> NodeId {
-  for node in 0..members {
+fn parse_node(word: Str, machines: Size) -> NodeId {
+  for node in 0..machines {
     if name_of(node) == word { return node }
   }
 

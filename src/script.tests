@@ -1,6 +1,7 @@
 const every_step = """
   # Every kind of line.
   set nodes 5
+  set spares 2
   set batch 2
   set snapshot-every 6
   set seed 9
@@ -28,7 +29,7 @@ const every_step = """
 
 test "each kind of line is read" {
   script = parse(every_step)
-  expect script.settings == Settings { members: 5, batch: 2, snapshot_every: 6 }
+  expect script.settings == Settings { members: 5, spares: 2, batch: 2, snapshot_every: 6 }
     and script.seed == 9
   expect script.steps == [
     :request(:order(19.99, Buyer { customer: CustomerId(7), details: "Ada Quill, #4 Elm Row" })),
@@ -70,6 +71,11 @@ test problem_in {
   "crash n3\nset nodes 2"              => :late_setting
   "set nodes 0"                        => :bad_members
   "set nodes 100"                      => :bad_members
+  "set spares -1"                      => :bad_spares
+  "set spares 96\ncrash n99"           => none
+  "set spares 97"                      => :too_many
+  "set spares 2\nset nodes 98"         => :too_many
+  "set spares 1\ncrash n5"             => :bad_node
   "set seed -1"                        => :bad_seed
   "set batch 0"                        => :bad_count
   "crash n1 at write 0"                => :bad_count
@@ -84,3 +90,4 @@ test problem_in {
 }
 
 expect parse("heal\n\n# note\nexplode") fails BadLine { number: 4, problem: :unknown_step }
+expect parse("set nodes 98\nset spares 2\nelect n1") fails BadLine { number: 2, problem: :too_many }

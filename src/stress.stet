@@ -32,6 +32,7 @@ pub fn Summary.add_run(edit self, seed: u64, members: MemberCount, moves: Size) 
 // What must be true of a cluster that has had time to settle with no faults.
 pub fn check_finished(cluster: Cluster) {
   for id, machine in cluster.machines {
+    if not cluster.audit.standings[id].is_member() { continue }
     if machine.node.commit != cluster.audit.history.size {
       fail Violation { rule: :finishes, node: id, what: "never caught up" }
     }
