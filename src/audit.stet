@@ -1,9 +1,9 @@
 // Checks the rules in NOTES.md from outside, each time that a node has acted. It keeps its own
 // record of what clients submitted and what was committed. It's the model that the nodes are
-// checked against, so it mustn't share their code for screening.
+// checked against, so it mustn't share their code for screening or for membership.
 import ./entries { Command, CustomerId, Entry, Position }
 import ./inventory { File, FileName, Inventory }
-import ./members { MemberCount, NodeId, SpareCount, Standing, name_of }
+import ./members { Change, MemberCount, NodeId, SpareCount, Standing, name_of }
 import ./messages { Message }
 
 pub table Rule     | wording: Str {
@@ -14,7 +14,8 @@ pub table Rule     | wording: Str {
   one_log          | "the nodes agree on one log"
   finishes         | "every committed erasure completes once the faults end"
   number_barred    | "no order is committed after its customer's erasure"
-  members_only     | "a spare is sent nothing"
+  members_only     | "a spare is sent nothing, and a retired node no updates"
+  one_change       | "membership changes one step at a time"
 }
 
 pub data Violation { rule: Rule, node: NodeId, what: Text }
@@ -23,6 +24,7 @@ pub fn Violation.describe(self) -> Text { "{name_of(@node)} {@what}, but {@rule.
 
 // What a node held when it was last inspected.
 type Seen {
+  standings: List<Standing>,     // by its own snapshot and log
   last: Position = Position {},  // the end of its log
   files: Map<FileName, List<Entry>> = Map(),
   erased: Set<CustomerId> = Set(),
@@ -31,8 +33,10 @@ type Seen {
 
 pub type Audit {
   seen: List<Seen>,
-  pub readonly standings: List<Standing>,
-  leaders: Map<Int, NodeId> = Map(),  // by term
+  first_standings: List<Standing>,
+  pub readonly standings: List<Standing>,          // by the committed changes
+  pub readonly changes: Map<Change, Int> = Map(),  // those changes, with their entries' numbers
+  leaders: Map<Int, NodeId> = Map(),               // by term
   originals: Map<Position, Command> = Map(),
   pub readonly history: List<Position> = [],        // the committed entries
   books: List<Position> = [],                       // those of them that belong in a snapshot
@@ -43,7 +47,11 @@ pub type Audit {
 
 pub fn Audit.new(members: MemberCount, spares: SpareCount = 0) -> Audit {
   standings = List.filled(members, Standing.voter) + List.filled(spares, Standing.spare)
-  Audit { seen: List.filled(standings.size, Seen {}), standings }
+  Audit {
+    seen: List.filled(standings.size, Seen { standings }),
+    first_standings: standings,
+    standings,
+  }
 }
 
 pub fn Audit.note_submitted(edit self, position: Position, take command: Command) {
@@ -83,16 +91,46 @@ pub fn Audit.inspect(edit self, now: Inventory) {
 
   for file in changed {
     @check_records(now.node, file)
-    for entry in file.entries { @check_entry(now.node, entry) }
+    for entry in file.entries { @check_entry(now, entry) }
     @check_nothing_restored(now.node, file)
   }
 
   @seen[now.node].update(now, changed)
+  if not changed.is_empty() {
+    @seen[now.node].standings = @standings_through(now, now.last.number)
+  }
+}
+
+// Who is what as of this entry of a node's log.
+fn Audit.standings_through(self, now: Inventory, last: Int) -> List<Standing> {
+  var standings = copy @first_standings
+  for change, number in @changes {
+    if number <= now.base { _ = make(edit standings, change) }
+  }
+
+  for file in now.files {
+    if file.name is not :log { continue }
+    for entry in file.entries {
+      if entry.command is :change(change) and entry.position.number <= last {
+        _ = make(edit standings, change)
+      }
+    }
+  }
+
+  standings
+}
+
+// Makes a change, and returns whether the node was one that it can be made to.
+fn make(edit standings: List<Standing>, change: Change) -> Bool {
+  match change {
+    :retire(id) => replace(edit standings[id], :retired) is :voter
+  }
 }
 
 // Call this after `inspect`, for each message that the node's action sent.
 pub fn Audit.inspect_sent(self, message: Message) {
-  if @standings[message.to] is :spare {
+  is_dropped = @seen[message.from].standings[message.to] is :retired
+  if @standings[message.to] is :spare or (is_dropped and message.body is :update(_, _)) {
     what = "sent {name_of(message.to)} a message"
     fail Violation { rule: :members_only, node: message.from, what }
   }
@@ -142,20 +180,35 @@ fn Audit.extend_history(edit self, now: Inventory) {
     match command {
       :erase(customer) => @erased.add(customer)
       :complete(completion) => @completed.add(completion.customer)
+      :change(change) => {
+        @changes[change] = number
+        if not make(edit @standings, change) {
+          fail Violation {
+            rule: :one_change,
+            node: now.node,
+            what: "skipped a step in entry {number}",
+          }
+        }
+      }
       :order(_, _) | :begin_term => {}
     }
   }
 }
 
 // A run seldom goes on to lose an entry that was committed too soon. So this asks whether one
-// could: whether a majority would vote for a member that lacks it. No snapshot has such a new entry
-// yet.
+// could: whether a node that lacks it, even a retired one, would get a majority of those whom it
+// takes for voters. No snapshot has such a new entry yet.
 fn Audit.check_cannot_be_lost(self, node: NodeId, entry: Position) {
   for rival, seen in @seen {
     if seen.files.get(:log)?.any(each => each.position == entry) == true { continue }
     end = (seen.last.term, seen.last.number)
-    voters = @seen[..@standings.count(each => each is :voter)]
-    if 2 * voters.count(voter => (voter.last.term, voter.last.number) <= end) > voters.size {
+    var votes = 0
+    for id, voter in @seen {
+      if seen.standings[id] is :voter and (voter.last.term, voter.last.number) <= end { votes += 1 }
+    }
+
+    if seen.standings[rival] is :voter
+        and 2 * votes > seen.standings.count(each => each is :voter) {
       what = "committed entry {entry.number} while {name_of(rival)} could be elected without it"
       fail Violation { rule: :one_log, node, what }
     }
@@ -194,6 +247,10 @@ fn Audit.check_applied(self, now: Inventory) {
 }
 
 fn Audit.check_log(self, now: Inventory, log: [Entry]) {
+  if log.count(entry => entry.command is :change(_) and not @is_committed(entry.position)) > 1 {
+    fail Violation { rule: :one_change, node: now.node, what: "has two changes under way" }
+  }
+
   for at, entry in log {
     number = now.base + 1 + at
     if entry.position.number != number {
@@ -220,9 +277,10 @@ fn Audit.check_records(self, node: NodeId, file: File) {
   }
 }
 
-fn Audit.check_entry(edit self, node: NodeId, entry: Entry) {
+fn Audit.check_entry(edit self, now: Inventory, entry: Entry) {
+  node = now.node
   number = entry.position.number
-  if not @originals.has(entry.position) { @note_leaders_own(node, entry) }
+  if not @originals.has(entry.position) { @note_leaders_own(now, entry) }
   original = @originals.get(entry.position) else panic("it was there, or has just been added")
   if entry.command == original { return }
 
@@ -235,18 +293,19 @@ fn Audit.check_entry(edit self, node: NodeId, entry: Entry) {
 }
 
 // An entry that no client submitted. A completion is checked here, as soon as it's proposed.
-fn Audit.note_leaders_own(edit self, node: NodeId, entry: Entry) {
+fn Audit.note_leaders_own(edit self, now: Inventory, entry: Entry) {
+  node = now.node
   match entry.command {
     :begin_term => {}
     :complete(completion) => {
-      for id, standing in @standings {
+      for id, standing in @standings_through(now, entry.position.number) {
         if standing is :voter and not @seen[id].cleared.has(completion.customer) {
           what = "called an erasure complete without {name_of(id)}"
           fail Violation { rule: :confirmed_by_all, node, what }
         }
       }
     }
-    :order(_, _) | :erase(_) => {
+    :order(_, _) | :erase(_) | :change(:retire(_)) => {
       fail Violation { rule: :records_intact, node, what: "made up entry {entry.position.number}" }
     }
   }

@@ -77,7 +77,7 @@ test "confirming or completing too soon is caught" {
   store.apply_erasure(ada)
   store.continue_rewrite(1)
   alone =
-    Completion.of(ada, 1, [ada].filter_map(each => store.confirm(each))) else panic("it's 1 of 1")
+    Completion.of(ada, [0], [ada].filter_map(each => store.confirm(each))) else panic("it's 1 of 1")
   cleared = Forged { log: blanked, cleared: Set.of([ada]) }
   proposed = Forged { ..cleared, log: blanked + [entry(4, :complete(alone))] }
   expect broken_by([cleared, proposed]) == :confirmed_by_all

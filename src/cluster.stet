@@ -7,7 +7,7 @@ import ./audit { Audit }
 import ./entries { Command, CustomerId }
 import ./facts { Fact }
 import ./inventory { Inventory }
-import ./members { NodeId, name_of }
+import ./members { Change, NodeId, name_of }
 import ./messages { Message }
 import ./network { Conditions, Network }
 import ./node { Answer, Count, Node, Settings, remembers }
@@ -206,11 +206,12 @@ pub fn Cluster.hold(edit self, to: NodeId) -> Size { @network.hold(to) }
 
 pub fn Cluster.release(edit self) -> Size { @network.release() }
 
-// Of the nodes that are up and believe that they lead, the one with the latest term.
+// Of the members that are up and believe that they lead, the one with the latest term.
 pub fn Cluster.leader(self) -> NodeId? {
   leaders = @machines.filter_map(machine => {
     node = machine.node
-    if machine.is_up and node.is_leader() { (node.store.term, node.id()) } else { none }
+    is_leading = machine.is_up and node.is_leader() and @audit.standings[node.id()].is_member()
+    if is_leading { (node.store.term, node.id()) } else { none }
   })
 
   (try leaders.max()).1

@@ -1,5 +1,6 @@
 // The entries of the replicated log, and what an erasure does to one.
 import ./completion { Completion }
+import ./members { Change }
 
 pub type CustomerId = distinct Int
 
@@ -13,10 +14,13 @@ pub type Command =
   | order(Amount, Buyer?)  // An order with no buyer has been blanked.
   | erase(CustomerId)
   | complete(Completion)
+  | change(Change)
   | begin_term  // A new leader adds this, so that it can commit earlier entries.
 
 // Whether a client may ask for this. It can't call an erasure complete, or hand in a blank order.
-pub spec fn Command.is_request(self) -> Bool { self is :order(_, some(_)) | :erase(_) }
+pub spec fn Command.is_request(self) -> Bool {
+  self is :order(_, some(_)) | :erase(_) | :change(:retire(_))
+}
 
 // A place in the log. Entries are numbered from 1, so the default is the place before the first.
 pub data Position { number: Int = 0, term: Int = 0 }
@@ -61,6 +65,10 @@ pub spec fn are_intact(before: [Entry], after: [Entry], erased: Set<CustomerId>)
 // Whether one of these entries is this customer's erasure.
 pub spec fn has_erasure(entries: [Entry], customer: CustomerId) -> Bool {
   any entry in entries { entry.command is :erase(named) and named == customer }
+}
+
+pub spec fn has_change(entries: [Entry], change: Change) -> Bool {
+  any entry in entries { entry.command is :change(made) and made == change }
 }
 
 // Returns the entry as it may be stored or sent once these customers have been erased.

@@ -65,6 +65,12 @@ fn Cluster.log_changes(edit self, id: NodeId, before: Glance) {
     events.push("is rid of customer {Int(customer)}'s details")
   }
 
+  if node.commit > @audit.history.size {
+    for change in store.changes {
+      if not @audit.changes.has(change) and node.is_committed(change) { events.push(told(change)) }
+    }
+  }
+
   for customer in added(store.completed, before.completed) {
     if not @audit.completed.has(customer) {
       events.push("calls the erasure of customer {Int(customer)} complete")
@@ -73,6 +79,12 @@ fn Cluster.log_changes(edit self, id: NodeId, before: Glance) {
 
   if store.base().number != before.base { events.push("saves snapshot {store.base().number}") }
   for event in events { @log("{name_of(id)} {event}") }
+}
+
+fn told(change: Change) -> Text {
+  match change {
+    :retire(id) => "retires {name_of(id)}"
+  }
 }
 
 fn added(customers: Set<CustomerId>, old_size: Size) -> List<CustomerId> {

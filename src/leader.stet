@@ -19,7 +19,8 @@ spec fn Leadership.asserts(self, fact: Fact) -> Bool {
 }
 
 fn Node.become_leader(edit self) {
-  proved require @role is :candidate(votes) and 2 * votes.size > @settings.members
+  proved require @role is :candidate(votes)
+    and 2 * @voters().count(id => votes.has(id)) > @voters().size
 
   next = @store.last().number + 1
   @role = :leader(Leadership { followers: Map.of(@peers(), peer => (peer, Follower { next })) })
@@ -27,7 +28,14 @@ fn Node.become_leader(edit self) {
 }
 
 // What a node says to a client's request.
-pub type Answer = taken(Position) | barred | not_leading
+pub type Answer = taken(Position) | barred | refused(Refusal) | not_leading
+
+// Why a leader refuses a change.
+pub table Refusal | reason: Str {
+  under_way       | "a change may be under way"
+  not_member      | "it isn't a member"
+  is_leader       | "it's the leader"
+}
 
 // Adds a client's command to the log. A request that's refused changes nothing.
 pub fn Node.submit(edit self, take command: Command) -> Answer {
@@ -51,7 +59,24 @@ pub fn Node.submit(edit self, take command: Command) -> Answer {
 
   if not @is_leader() { return :not_leading }
   if command is :order(_, some(buyer)) and @bars(buyer.customer) { return :barred }
+  if command is :change(change) and @refusal_of(change) is some(why) { return :refused(why) }
   :taken(@append(command))
+}
+
+fn Node.refusal_of(self, change: Change) -> Refusal? {
+  if @may_be_changing() { return :under_way }
+  match change {
+    :retire(id) if not @standing_of(id).is_member() => :not_member
+    :retire(id) => if id == @id() { :is_leader } else { none }
+  }
+}
+
+// Majorities overlap only if they're at most one change apart. Until a leader has committed an
+// entry of its own term, an earlier leader's change that it has never seen could still be
+// committed.
+pub fn Node.may_be_changing(self) -> Bool {
+  @store.position(@commit).term != @store.term
+    or @store.log[@commit - @store.base().number..].any(entry => entry.command is :change(_))
 }
 
 // An erasure in the log counts before it's committed, since it would be committed with the order.
@@ -160,7 +185,7 @@ fn Node.open_erasures(self) -> List<CustomerId> {
 // For each erasure that this leader has yet to propose complete, the members that it has no
 // confirmation from.
 pub fn Node.awaited(self) -> Map<CustomerId, List<NodeId>> {
-  others = @peers().filter(peer => @standing_of(peer).is_member())
+  others = @members().filter(id => id != @id())
   Map.of(@open_erasures(), customer => {
     var members = others.filter(peer => not @followers()[peer].confirmations.has(customer))
     if not @store.cleared.has(customer) { members.push(@id()) }
@@ -170,9 +195,7 @@ pub fn Node.awaited(self) -> Map<CustomerId, List<NodeId>> {
 
 // Returns none until every member, including this one, has confirmed the erasure.
 fn Node.completion_of(self, customer: CustomerId) -> Completion? {
-  claim if result is some(made) {
-    made.customer == customer and made.members == @settings.members
-  }
+  claim if result is some(made) { made.customer == customer and made.members == @members() }
 
   claim every fact: Fact {
     if result is some(made) and asserts(:complete(made), fact) { @asserts(fact) or @knows(fact) }
@@ -180,7 +203,7 @@ fn Node.completion_of(self, customer: CustomerId) -> Completion? {
 
   var confirmations = @followers().filter_map((_, each) => each.confirmations.get(customer))
   confirmations.push(try @store.confirm(customer))
-  Completion.of(customer, @settings.members, confirmations)
+  Completion.of(customer, @members(), confirmations)
 }
 
 fn Node.update_for(self, follower: Follower) -> Update {
@@ -205,8 +228,10 @@ fn Node.chunk_after(self, downloaded: Size) -> Chunk {
 fn Node.majority_number(self) -> Int {
   claim result == @commit or @may_commit(result)
 
-  var matched = @other_voters().map(peer => @followers()[peer].matched)
-  matched.push(@store.last().number)
+  matched = @voters().map(id => {
+    if id == @id() { @store.last().number } else { @followers()[id].matched }
+  })
+
   number = reached_by_majority(matched)
   if number > @commit and @store.position(number).term == @store.term { number } else { @commit }
 }
@@ -214,11 +239,10 @@ fn Node.majority_number(self) -> Int {
 // Whether this node leads, and a majority has told it that they have an entry from its own term, at
 // this number or after it.
 spec fn Node.may_commit(self, number: Int) -> Bool {
-  :leader(leadership) = @role else return false
-  any entry in @store.log {
+  @is_leader() and any entry in @store.log {
     entry.position.number >= number
       and entry.position.term == @store.term
-      and 2 * leadership.holders_of(entry.position.number) > @settings.members
+      and 2 * @holders_of(entry.position.number) > @voters().size
   }
 }
 
@@ -232,8 +256,8 @@ spec fn Node.still_counts(self, before: Node, peer: NodeId) -> Bool {
 }
 
 // This counts the leader too.
-spec fn Leadership.holders_of(self, number: Int) -> Int {
-  1 + @followers.values().count(follower => follower.matched >= number)
+spec fn Node.holders_of(self, number: Int) -> Int {
+  @voters().count(id => id == @id() or @acknowledged_by(id) >= number)
 }
 
 fn Node.note_progress(edit self, peer: NodeId, progress: Progress, confirmed: [Confirmation]) {

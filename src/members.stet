@@ -6,21 +6,25 @@ pub type NodeId = Int where it >= 0
 pub type MemberCount = Int where 1 <= it <= max_machines
 pub type SpareCount = Int where 0 <= it < max_machines
 
-pub type Standing = spare | voter
+// A change of membership, which is an entry in the log.
+pub type Change = retire(NodeId)
+
+pub type Standing = spare | voter | retired
 
 pub fn Standing.is_member(self) -> Bool { self is :voter }
 
 // The cluster's first members have the lowest numbers, and its spares come after them.
-pub fn standing_of(node: NodeId, first_members: MemberCount) -> Standing {
+pub fn standing_of(node: NodeId, first_members: MemberCount, changes: Set<Change>) -> Standing {
+  if changes.has(:retire(node)) { return :retired }
   if node < first_members { :voter } else { :spare }
 }
 
 pub fn name_of(node: NodeId) -> Text { "n{node + 1}" }
 
-pub fn is_majority(count: Int, members: MemberCount) -> Bool {
-  claim result == (2 * count > members)
+pub fn is_majority(count: Int, voters: Size) -> Bool {
+  claim result == (2 * count > voters)
 
-  count > members / 2
+  count > voters / 2
 }
 
 // The highest number that more than half of these have reached.

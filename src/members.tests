@@ -34,3 +34,71 @@ test "spares that aren't admitted change nothing in a run" (seed: u64) {
     + "crash n2; wait 90; revive n1; revive n2; settle"
   expect output_of("set spares 9; {steps}") == output_of(steps)
 }
+
+fn last_report(output: Str) -> Text {
+  reports = output.split_text("Report at tick").list()
+  reports[reports.size - 1].cut('\n').1 else ""
+}
+
+test "retiring a lost member lets an erasure complete, and the report says what its disk holds" {
+  output = output_of(
+    "set nodes 5; elect n1; order 7 1 Ada; settle; crash n5; crash n3; erase 7; retire n5; settle;"
+      + "report; retire n3; settle; revive n3; report; dump n2"
+  )
+  expect output.contains("Customer 7: erasure not complete, waiting for n3\n")
+  expect output.contains("n1 retires n3\n") and output.count(" retires ") == 2
+  expect last_report(output) == """
+      node  state    term  committed  orders  total
+      n1    leader   1     6          1       1.00
+      n2    up       1     6          1       1.00
+      n3    retired  1     0          0       0.00
+      n4    up       1     6          1       1.00
+      n5    retired  1     2          1       1.00
+    Customer 7: erasure complete, but still held by retired n3, n5
+      n1  cleared  nothing
+      n2  cleared  nothing
+      n3  unaware  log: 2
+      n4  cleared  nothing
+      n5  unaware  log: 2
+
+
+    n2's log
+      1  term 1  new leader
+      2  term 1  order 1.00, blank
+      3  term 1  erase customer 7
+      4  term 1  retire n5
+      5  term 1  retire n3
+      6  term 1  erasure of customer 7 complete
+
+
+    """
+}
+
+test "a retirement counts for majorities before it's committed, even in a cluster of two" {
+  expect output_of("set nodes 2; elect n1; settle; crash n2; retire n2")
+    .ends_with("n1 retires n2\n")
+}
+
+test "a majority that's lost can't be retired" {
+  output = output_of("elect n1; settle; crash n2; crash n3; retire n3; retire n2")
+  expect output.contains("entry 2 isn't committed yet")
+  expect output.ends_with("n1 refuses the retirement of n2, since a change may be under way\n")
+}
+
+test "a replaced retirement is undone, so an erasure waits for that member again" {
+  output = output_of(
+    "elect n1; order 7 1 Ada; settle; isolate n1; at n1 retire n3; elect n2; settle; heal; settle;"
+      + "crash n3; elect n1; erase 7; settle; report"
+  )
+  expect output.contains("n1 takes the erasure") and not output.contains("retires")
+  expect output.contains("Customer 7: erasure not complete, waiting for n3\n")
+}
+
+test "a retired node that believes that it leads is given no request, and isn't waited for" {
+  output = output_of(
+    "elect n1; order 7 1 Ada; settle; isolate n1; elect n2; retire n1; crash n3; at n2 erase 7;"
+      + "crash n2; at leader order 7 2 Ada; revive n2; revive n3; settle; report"
+  )
+  expect output.contains("there's no leader to take an order") and not output.contains("settled")
+  expect output.contains("  n1    retired  1 ")
+}

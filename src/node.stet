@@ -9,7 +9,7 @@ import ./entries {
 }
 import ./facts { Fact, any_asserts, asserts }
 import ./members {
-  MemberCount, NodeId, SpareCount, Standing, is_majority, reached_by_majority, standing_of,
+  Change, MemberCount, NodeId, SpareCount, Standing, is_majority, reached_by_majority, standing_of,
 }
 import ./messages { Append, Body, Chunk, Message, Progress, Update }
 import ./power { Power }
@@ -146,7 +146,28 @@ pub fn Node.id(self) -> NodeId { @store.owner }
 
 pub fn Node.is_leader(self) -> Bool { @role is :leader(_) }
 
-pub fn Node.standing_of(self, id: NodeId) -> Standing { standing_of(id, @settings.members) }
+// A node goes by the changes in its own snapshot and log, committed or not.
+pub fn Node.standing_of(self, id: NodeId) -> Standing {
+  standing_of(id, @settings.members, @store.changes)
+}
+
+// The nodes that count toward a majority.
+fn Node.voters(self) -> List<NodeId> { @nodes_where(standing => standing is :voter) }
+
+// The nodes that have to confirm an erasure.
+fn Node.members(self) -> List<NodeId> { @nodes_where(standing => standing.is_member()) }
+
+fn Node.nodes_where(self, is_wanted: fn(Standing) -> Bool) -> List<NodeId> {
+  var nodes = List<NodeId>()
+  for id in 0..@settings.machines() {
+    if is_wanted(@standing_of(id)) { nodes.push(id) }
+  }
+
+  nodes
+}
+
+// Whether this node knows one of its own changes to be committed.
+pub fn Node.is_committed(self, change: Change) -> Bool { @store.number_of(change) <= @commit }
 
 fn Node.may_stand(self) -> Bool { @standing_of(@id()) is :voter }
 
@@ -317,7 +338,7 @@ pub fn Node.campaign(edit self) -> List<Message> {
     every voter in votes { voter == @id() }
   }
 
-  claim if succeeds and (old self).may_stand() and @is_leader() { @settings.members == 1 }
+  claim if succeeds and (old self).may_stand() and @is_leader() { @voters() == [@id()] }
 
   if not @may_stand() { return [] }
   @store.save_term(@store.term + 1, @id())
@@ -341,12 +362,14 @@ fn Node.grant_vote(edit self, candidate: NodeId, last: Position) -> Bool {
 fn Node.count_vote(edit self, voter: NodeId) {
   claim if @is_leader() and not (old self).is_leader() {
     old @role is :candidate(votes)
-      and 2 * (votes.size + if votes.has(voter) { 0 } else { 1 }) > @settings.members
+      and 2 * (old self).voters().count(id => votes.has(id) or id == voter)
+        > (old self).voters().size
   }
 
+  voters = @voters()
   if edit @role is :candidate(votes) {
     votes.add(voter)
-    if is_majority(votes.size, @settings.members) { @become_leader() }
+    if is_majority(voters.count(id => votes.has(id)), voters.size) { @become_leader() }
   }
 }
 
@@ -368,8 +391,8 @@ fn Node.commit_through(edit self, number: Int) {
   if @commit - @store.base().number >= @settings.snapshot_every { @take_snapshot() }
 }
 
-// An order needs no applying, since the committed entries are the books. After a crash, a command
-// may be applied again.
+// An order needs no applying, since the committed entries are the books, and a change counts from
+// when it's written. After a crash, a command may be applied again.
 fn Node.apply(edit self, command: Command) {
   claim if succeeds { @store.has_applied(command) }
   claim every fact: Fact {
@@ -378,8 +401,8 @@ fn Node.apply(edit self, command: Command) {
 
   match command {
     :erase(customer) => @store.apply_erasure(customer)
-    :complete(completion) => @store.apply_completion(completion, @settings.members)
-    :order(_, _) | :begin_term => {}
+    :complete(completion) => @store.apply_completion(completion)
+    :order(_, _) | :change(_) | :begin_term => {}
   }
 }
 
@@ -407,7 +430,7 @@ fn Node.peers(self) -> List<NodeId> {
   peers
 }
 
-fn Node.other_voters(self) -> List<NodeId> { @peers().filter(peer => @standing_of(peer) is :voter) }
+fn Node.other_voters(self) -> List<NodeId> { @voters().filter(id => id != @id()) }
 
 fn Node.message_to(self, to: NodeId, take body: Body) -> Message {
   Message { from: @id(), to, term: @store.term, body }

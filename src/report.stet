@@ -53,6 +53,7 @@ fn node_table(cluster: Cluster) -> List<List<Text>> {
 }
 
 fn state_of(machine: Machine, standing: Standing) -> Str {
+  if standing is :retired { return "retired" }
   if not machine.is_up { return "down" }
   if machine.node.is_leader() { return "leader" }
   if standing is :voter { "up" } else { standing.name }
@@ -100,7 +101,12 @@ fn network_line(receivers: [NodeId]) -> Text {
 
 // A member that's rid of the details still holds up the erasure until the leader has its word.
 fn status_of(cluster: Cluster, customer: CustomerId, awaited: [NodeId]) -> Text {
-  if cluster.audit.completed.has(customer) { return "erasure complete" }
+  if cluster.audit.completed.has(customer) {
+    holders = holders_of(cluster, customer)
+    if holders.is_empty() { return "erasure complete" }
+    return "erasure complete, but still held by retired {holders.map(name_of).join(", ")}"
+  }
+
   if not cluster.audit.erased.has(customer) { return "not erased" }
   late = cluster.machines.filter_map(machine => {
     id = machine.node.id()
@@ -113,6 +119,17 @@ fn status_of(cluster: Cluster, customer: CustomerId, awaited: [NodeId]) -> Text 
   }
 
   "erasure not complete, waiting for {late.join(", ")}"
+}
+
+// The machines whose files hold the details, whatever their standing.
+fn holders_of(cluster: Cluster, customer: CustomerId) -> List<NodeId> {
+  var holders = List<NodeId>()
+  for id, machine in cluster.machines {
+    store = machine.node.store
+    if not store.cleared.has(customer) and store.holds(customer) { holders.push(id) }
+  }
+
+  holders
 }
 
 fn stage_of(store: Store, customer: CustomerId) -> Str {
@@ -143,6 +160,7 @@ fn describe(command: Command) -> Text {
     :order(amount, none) => "order {amount}, blank"
     :erase(customer) => "erase customer {Int(customer)}"
     :complete(completion) => "erasure of customer {Int(completion.customer)} complete"
+    :change(:retire(id)) => "retire {name_of(id)}"
     :begin_term => "new leader"
   }
 }

@@ -60,13 +60,18 @@ fn perform(edit cluster: Cluster, step: Step) {
 
 // It doesn't try again, since an order that's only late would then be counted twice.
 fn request_and_wait(edit cluster: Cluster, request: Request) {
-  _ = cluster.run_until(now => now.leader() is not none)
+  _ = cluster.run_until(now => is_ready_for(now, request))
   position = submit_to_leader(edit cluster, request) else return
   if not cluster.run_until(now => now.audit.is_decided(position)) {
     cluster.log("entry {position.number} isn't committed yet")
   } else if not cluster.audit.is_committed(position) {
     cluster.log("{describe(request)} is lost, since a new leader replaced its entry")
   }
+}
+
+fn is_ready_for(cluster: Cluster, request: Request) -> Bool {
+  leader = cluster.leader() else return false
+  request is :order(_, _) | :erase(_) or not cluster.machines[leader].node.may_be_changing()
 }
 
 fn submit_to_leader(edit cluster: Cluster, request: Request) -> Position? {
@@ -79,12 +84,14 @@ fn submit(edit cluster: Cluster, id: NodeId, request: Request) -> Position? {
   command: Command = match request {
     :order(amount, buyer) => :order(amount, buyer)
     :erase(customer) => :erase(customer)
+    :retire(node) => :change(:retire(node))
   }
 
   answer = cluster.submit(id, command)
   cluster.log(match answer {
     :taken(position) => "{name_of(id)} takes {describe(request)} as entry {position.number}"
     :barred => "{name_of(id)} refuses {describe(request)}, whose number an erasure bars"
+    :refused(why) => "{name_of(id)} refuses {describe(request)}, since {why.reason}"
     :not_leading => "{name_of(id)} isn't leading, so it can't take {describe(request)}"
   })
 
@@ -95,6 +102,7 @@ fn describe(request: Request) -> Text {
   match request {
     :order(amount, buyer) => "an order of {amount} by customer {Int(buyer.customer)}"
     :erase(customer) => "the erasure of customer {Int(customer)}"
+    :retire(node) => "the retirement of {name_of(node)}"
   }
 }
 

@@ -5,7 +5,7 @@ import ./network { Conditions, Percent }
 import ./node { Count, Settings }
 
 // What a client can ask for.
-pub type Request = order(Amount, Buyer) | erase(CustomerId)
+pub type Request = order(Amount, Buyer) | erase(CustomerId) | retire(NodeId)
 
 pub type Step =
   | request(Request)
@@ -79,9 +79,9 @@ fn Script.add_line(edit self, words: [Str]) {
 
 fn parse_step(words: [Str], machines: Size) -> Step {
   match words {
-    ["order" | "erase", ..] => :request(parse_request(words))
-    ["at", "leader", ..] => :request_at_leader(parse_request(words[2..]))
-    ["at", node, ..] => :request_at(parse_node(node, machines), parse_request(words[2..]))
+    ["order" | "erase" | "retire", ..] => :request(parse_request(words, machines))
+    ["at", "leader", ..] => :request_at_leader(parse_request(words[2..], machines))
+    ["at", node, ..] => :request_at(parse_node(node, machines), parse_request(words[2..], machines))
     ["elect", node] => :elect(parse_node(node, machines))
     ["snapshot", node] => :snapshot(parse_node(node, machines))
     ["crash", node] => :crash(parse_node(node, machines))
@@ -107,13 +107,14 @@ fn parse_step(words: [Str], machines: Size) -> Step {
   }
 }
 
-fn parse_request(words: [Str]) -> Request {
+fn parse_request(words: [Str], machines: Size) -> Request {
   match words {
     ["order", customer, amount, _, ..] => {
       buyer = Buyer { customer: parse_customer(customer), details: words[3..].join(" ") }
       :order(parse_amount(amount) else fail Problem.bad_amount, buyer)
     }
     ["erase", customer] => :erase(parse_customer(customer))
+    ["retire", node] => :retire(parse_node(node, machines))
     else => fail Problem.unknown_step
   }
 }

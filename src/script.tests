@@ -9,6 +9,8 @@ const every_step = """
   order 7 19.99 Ada Quill,  #4 Elm Row
   at n2 erase 7
   at leader erase 8
+  retire n3
+  at n1 retire n7
   elect n1
   snapshot n2
   crash n3
@@ -35,6 +37,8 @@ test "each kind of line is read" {
     :request(:order(19.99, Buyer { customer: CustomerId(7), details: "Ada Quill, #4 Elm Row" })),
     :request_at(1, :erase(CustomerId(7))),
     :request_at_leader(:erase(CustomerId(8))),
+    :request(:retire(2)),
+    :request_at(0, :retire(6)),
     :elect(0),
     :snapshot(1),
     :crash(2),

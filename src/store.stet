@@ -6,10 +6,10 @@ part rewrite
 import ./completion { Completion }
 import ./entries {
   Command, CustomerId, Entry, Position, Totals, are_intact, has_erasure, blanking_keeps_totals,
-  cents_in, is_free_of, is_intact, orders_in, screen,
+  cents_in, has_change, is_free_of, is_intact, orders_in, screen,
 }
 import ./facts { Fact, any_asserts, asserts }
-import ./members { MemberCount, NodeId }
+import ./members { Change, NodeId }
 import ./power { Power }
 
 // The retailer's books as of one position: every entry so far, but for those that only begin a
@@ -29,6 +29,7 @@ pub type Store {
   pub readonly erased: Set<CustomerId> = Set(),  // the erasures that this node has applied
   pub readonly cleared: Set<CustomerId> = Set(),  // those of them whose details are all gone
   pub readonly completed: Set<CustomerId> = Set(),  // those that every member has confirmed
+  pub readonly changes: Set<Change> = Set(),  // an index, which saves reading the files for them
   pub readonly draft: Draft? = none,
   pub readonly power: Power = Power {},
 }
@@ -43,6 +44,12 @@ pub type Store {
 
   // A node starts again from just after its snapshot, so no erasure in that can be left to apply.
   claim @has_applied_all(@records())
+
+  // The index has just the changes in the newest snapshot and the log, so a replaced one is undone.
+  claim every change: Change {
+    @changes.has(change) == (has_change(@records(), change) or has_change(@log, change))
+  }
+  claim every method except [write_entry, install_download] { identical(@changes, old @changes) }
 
   // Only these writes add, drop or move an entry. Any other can at most blank an erased customer.
   claim every method except [write_entry, take_snapshot, install_download] {
@@ -145,7 +152,7 @@ pub spec fn Store.has_applied(self, command: Command) -> Bool {
   match command {
     :erase(customer) => @erased.has(customer)
     :complete(completion) => @completed.has(completion.customer)
-    :order(_, _) | :begin_term => true
+    :order(_, _) | :change(_) | :begin_term => true
   }
 }
 
@@ -218,9 +225,7 @@ pub fn Store.confirm(self, customer: CustomerId) -> Confirmation? {
   if @cleared.has(customer) { Confirmation { node: @owner, customer } } else { none }
 }
 
-pub fn Store.apply_completion(edit self, completion: Completion, members: MemberCount) {
-  // A Completion only speaks for as many members as it counts.
-  require completion.members == members
+pub fn Store.apply_completion(edit self, completion: Completion) {
   claim every other: CustomerId {
     @completed.has(other)
       == ((other == completion.customer and succeeds) or (old @completed).has(other))
@@ -274,8 +279,35 @@ pub fn Store.write_entry(edit self, entry: Entry) {
   }
 
   @power.spend()
+  is_replacing = entry.position.number <= @last().number
   @log.truncate(entry.position.number - @base().number - 1)
   @log.push(entry.screened(@erased))
+  if is_replacing or entry.command is :change(_) { @changes = changes_in(@snapshots, @log) }
+}
+
+fn changes_in(snapshots: [Snapshot], log: [Entry]) -> Set<Change> {
+  var changes = Set<Change>()
+  if snapshots.last() is some(newest) { add_changes(edit changes, newest.records) }
+  add_changes(edit changes, log)
+  changes
+}
+
+fn add_changes(edit changes: Set<Change>, entries: [Entry]) {
+  claim every change: Change {
+    changes.has(change) == ((old changes).has(change) or has_change(entries, change))
+  }
+
+  for entry in entries {
+    if entry.command is :change(change) { changes.add(change) }
+  }
+}
+
+// The number of the entry that makes one of this store's changes.
+pub fn Store.number_of(self, change: Change) -> Int {
+  entry = @log.last_where(each => each.command == :change(change))
+    else @records().last_where(each => each.command == :change(change))
+    else panic("a change is in the log or the newest snapshot")
+  entry.position.number
 }
 
 // Returns up to `limit` entries to send, from the one after `number`.
@@ -393,6 +425,7 @@ pub fn Store.install_download(edit self, last: Position, size: Size) {
   @download.clear()
   @draft = none
   add_snapshot(edit @snapshots, snapshot)
+  @changes = changes_in(@snapshots, @log)
 }
 
 fn add_snapshot(edit snapshots: List<Snapshot>, take snapshot: Snapshot) {
