@@ -40,6 +40,8 @@ None.
 - A node that knows itself spare or joining never stands, even on `elect`.
 - A leader sends no updates to a node whose retirement it has taken. Members that have the retirement ignore
   that node's elections. It never rejoins.
+- Those members ignore all else that it sends too, except updates, since it can still be elected if the
+  retirement is lost. Once that's committed, a step that looks for the leader passes over it.
 - Backups are outside the cluster. A member that was down or cut off returns with the disk that it had.
 - Erasing a customer who has never ordered still bars that number. Erasing one twice changes nothing.
 - A node keeps its two newest snapshots, and rewrites both.

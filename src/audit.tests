@@ -1,6 +1,6 @@
 // The real nodes don't break the rules, so these tests show the auditor forged inventories.
 import ./completion { Completion }
-import ./messages { Append }
+import ./messages { Append, Body }
 import ./samples { ada, blank_order, bo, entry, order_by }
 import ./store { Store }
 
@@ -168,4 +168,46 @@ test "a message for a spare is caught" {
     rule: :members_only,
     ..,
   }
+}
+
+fn change(number: Int, made: Change) -> Entry { entry(number, :change(made)) }
+
+// An audit of three members and a spare. The first nodes have this log, and have committed nothing.
+fn audit_of_changes(log: List<Entry>, holders: Int = 3) -> Audit {
+  var audit = Audit.new(3, spares: 1)
+  for each in log { audit.note_submitted(each.position, each.command) }
+  for node in 0..holders { audit.show(Forged { node, log, commit: 0, erased: Set() }) }
+  audit
+}
+
+test "two changes at once, or one that skips a step, is caught" {
+  expect audit_of_changes([change(1, :retire(1)), change(2, :retire(2))]) fails Violation {
+    rule: :one_change,
+    ..,
+  }
+
+  log: List<Entry> = [change(1, :retire(3))]
+  var audit = audit_of_changes(log)
+  expect audit.show(Forged { log, commit: 1, erased: Set() }) fails Violation {
+    rule: :one_change,
+    ..,
+  }
+}
+
+test "an update for a node whose retirement its sender has is caught" {
+  audit = audit_of_changes([change(1, :retire(2))], holders: 1)
+  body = Body.update(:append(Append { previous: Position {}, entries: [], commit: 0 }), [])
+  expect audit.inspect_sent(Message { from: 1, to: 2, term: 1, body }) succeeds
+  expect audit.inspect_sent(Message { from: 0, to: 2, term: 1, body }) fails Violation {
+    rule: :members_only,
+    ..,
+  }
+}
+
+test "committing a retirement that the old majority could replace is caught" {
+  log: List<Entry> = [change(1, :retire(2))]
+  commit = Forged { log, commit: 1, erased: Set() }
+  var sound = audit_of_changes(log, holders: 2), unsound = audit_of_changes(log, holders: 1)
+  expect sound.show(commit) succeeds
+  expect unsound.show(commit) fails Violation { rule: :one_log, .. }
 }

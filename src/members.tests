@@ -102,3 +102,30 @@ test "a retired node that believes that it leads is given no request, and isn't 
   expect output.contains("there's no leader to take an order") and not output.contains("settled")
   expect output.contains("  n1    retired  1 ")
 }
+
+test "a retired node is sent nothing, and its elections and probes don't unseat the leader" {
+  cluster = cluster_after("elect n1; retire n3; elect n3; wait 300; order 7 1 Ada")
+  expect cluster.machines[2].node.store.term > 5 and cluster.machines[2].node.store.log.size == 1
+  expect cluster.machines[0].node.store.term == 1 and cluster.journal.count(" leads ") == 1
+}
+
+test "nor does its answer to a late update" {
+  output = output_of("elect n1; settle; hold n3; retire n3; elect n3; release; wait 99; report")
+  expect output.contains("the network holds 1 message") and output.contains("  n1    leader   1 ")
+}
+
+test "a node whose retirement was lost can lead those who had it" {
+  output = output_of(
+    "set nodes 5; elect n1; settle; isolate n1 n2; at n1 retire n5; wait 3; elect n5; heal; settle;"
+      + "erase 7; settle"
+  )
+  expect output.ends_with("n5 calls the erasure of customer 7 complete\n")
+  expect output.count(" leads ") == 2 and not output.contains("retires")
+}
+
+test "election timeouts shrink with the cluster" (seed: u64) {
+  var lines = "set nodes 20; set seed {seed}; elect n1"
+  for id in 2..20 { lines.add("; retire {name_of(id)}; crash {name_of(id)}") }
+  cluster = cluster_after("{lines}; crash n2; crash n1; revive n1; wait 425")
+  expect cluster.machines[0].node.store.term > 300 / 25
+}

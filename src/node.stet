@@ -157,6 +157,11 @@ fn Node.voters(self) -> List<NodeId> { @nodes_where(standing => standing is :vot
 // The nodes that have to confirm an erasure.
 fn Node.members(self) -> List<NodeId> { @nodes_where(standing => standing.is_member()) }
 
+// This is asked on every tick, so it doesn't list them.
+fn Node.member_count(self) -> MemberCount {
+  @settings.members - @store.changes.count(change => change is :retire(_))
+}
+
 fn Node.nodes_where(self, is_wanted: fn(Standing) -> Bool) -> List<NodeId> {
   var nodes = List<NodeId>()
   for id in 0..@settings.machines() {
@@ -187,6 +192,7 @@ pub fn Node.tick(edit self) -> List<Message> {
   }
 
   @store.continue_rewrite(@settings.batch)
+  @timer.set_members(@member_count())
   @timer.tick(@is_leader())
   if @is_leader() { return @lead() }
   if @timer.is_election_due() { @campaign() + @probes() } else { @probes() }
@@ -207,6 +213,11 @@ pub fn Node.receive(edit self, message: Message) -> Message? {
       self,
       if message.body is :echo(_) { Node { ..old self, timer: @timer } } else { old self },
     )
+  }
+
+  // A retired node's elections change nothing, and nor do the terms that they take it to.
+  claim if (old @store).changes.has(:retire(message.from)) and message.body is not :update(_, _) {
+    succeeds and result is none and identical(self, old self)
   }
 
   // An erasure that's announced takes effect before anything in that same message is stored.
@@ -275,6 +286,10 @@ pub fn Node.receive(edit self, message: Message) -> Message? {
   }
 
   claim if succeeds and result is some(reply) { reply.entries().is_empty() }
+
+  // Only an update is heeded, since its sender may have been elected by a majority that lacks the
+  // retirement, which is then lost.
+  if @standing_of(message.from) is :retired and message.body is not :update(_, _) { return none }
 
   if message.term > @store.term {
     @store.save_term(message.term, none)

@@ -29,6 +29,8 @@ pub fn Timer.new(members: MemberCount, seed: u64) -> Timer {
 // A larger cluster spreads its timeouts wider, or its candidates would keep splitting the vote.
 fn Timer.spread(self) -> Int { 5 * @members }
 
+pub fn Timer.set_members(edit self, members: MemberCount) { @members = members }
+
 pub fn Timer.reset(edit self) {
   @timeout = election_ticks + @jitter.below(@spread())
   @waited = 0
