@@ -15,6 +15,8 @@ pub table Rule     | wording: Str {
   finishes         | "every committed erasure completes once the faults end"
   number_barred    | "no order is committed after its customer's erasure"
   members_only     | "a spare is sent nothing, and a retired node no updates"
+  joins_clean      | "nobody who's admitted after an erasure is complete ever holds those details"
+  voters_stand     | "a node that knows itself spare or joining never stands"
   one_change       | "membership changes one step at a time"
 }
 
@@ -29,6 +31,7 @@ type Seen {
   files: Map<FileName, List<Entry>> = Map(),
   erased: Set<CustomerId> = Set(),
   cleared: Set<CustomerId> = Set(),
+  predates: Set<CustomerId> = Set(),  // the erasures that were complete before its admission
 }
 
 pub type Audit {
@@ -123,7 +126,9 @@ fn Audit.standings_through(self, now: Inventory, last: Int) -> List<Standing> {
 // Makes a change, and returns whether the node was one that it can be made to.
 fn make(edit standings: List<Standing>, change: Change) -> Bool {
   match change {
-    :retire(id) => replace(edit standings[id], :retired) is :voter
+    :retire(id) => replace(edit standings[id], :retired) is :joining | :voter
+    :admit(id) => replace(edit standings[id], :joining) is :spare
+    :promote(id) => replace(edit standings[id], :voter) is :joining
   }
 }
 
@@ -133,6 +138,11 @@ pub fn Audit.inspect_sent(self, message: Message) {
   if @standings[message.to] is :spare or (is_dropped and message.body is :update(_, _)) {
     what = "sent {name_of(message.to)} a message"
     fail Violation { rule: :members_only, node: message.from, what }
+  }
+
+  if message.body is :vote_request(_)
+      and @seen[message.from].standings[message.from] is not :voter {
+    fail Violation { rule: :voters_stand, node: message.from, what: "asked for a vote" }
   }
 
   for entry in message.entries() {
@@ -182,6 +192,7 @@ fn Audit.extend_history(edit self, now: Inventory) {
       :complete(completion) => @completed.add(completion.customer)
       :change(change) => {
         @changes[change] = number
+        if change is :admit(id) { @seen[id].predates = @completed }
         if not make(edit @standings, change) {
           fail Violation {
             rule: :one_change,
@@ -280,6 +291,10 @@ fn Audit.check_records(self, node: NodeId, file: File) {
 fn Audit.check_entry(edit self, now: Inventory, entry: Entry) {
   node = now.node
   number = entry.position.number
+  if has_details(entry, @seen[node].predates) {
+    fail Violation { rule: :joins_clean, node, what: "has the details in entry {number}" }
+  }
+
   if not @originals.has(entry.position) { @note_leaders_own(now, entry) }
   original = @originals.get(entry.position) else panic("it was there, or has just been added")
   if entry.command == original { return }
@@ -296,16 +311,16 @@ fn Audit.check_entry(edit self, now: Inventory, entry: Entry) {
 fn Audit.note_leaders_own(edit self, now: Inventory, entry: Entry) {
   node = now.node
   match entry.command {
-    :begin_term => {}
+    :begin_term | :change(:promote(_)) => {}
     :complete(completion) => {
       for id, standing in @standings_through(now, entry.position.number) {
-        if standing is :voter and not @seen[id].cleared.has(completion.customer) {
+        if standing is :joining | :voter and not @seen[id].cleared.has(completion.customer) {
           what = "called an erasure complete without {name_of(id)}"
           fail Violation { rule: :confirmed_by_all, node, what }
         }
       }
     }
-    :order(_, _) | :erase(_) | :change(:retire(_)) => {
+    :order(_, _) | :erase(_) | :change(:retire(_) | :admit(_)) => {
       fail Violation { rule: :records_intact, node, what: "made up entry {entry.position.number}" }
     }
   }

@@ -68,18 +68,20 @@ test "a sound rewrite passes, and so does a straggler that still has the details
   expect broken_by([cleared, Forged { node: 1, commit: 0, erased: Set() }]) is none
 }
 
+fn completed_alone() -> Completion {
+  var store = Store.new(0)
+  store.apply_erasure(ada)
+  store.continue_rewrite(1)
+  Completion.of(ada, [0], [ada].filter_map(each => store.confirm(each))) else panic("it's 1 of 1")
+}
+
 test "confirming or completing too soon is caught" {
   expect broken_by([Forged { cleared: Set.of([ada]) }]) == :confirmed_by_all
   expect broken_by([Forged { cleared: Set.of([CustomerId(9)]) }]) == :confirmed_by_all
   expect broken_by([Forged { completed: Set.of([ada]) }]) == :confirmed_by_all
 
-  var store = Store.new(0)
-  store.apply_erasure(ada)
-  store.continue_rewrite(1)
-  alone =
-    Completion.of(ada, [0], [ada].filter_map(each => store.confirm(each))) else panic("it's 1 of 1")
   cleared = Forged { log: blanked, cleared: Set.of([ada]) }
-  proposed = Forged { ..cleared, log: blanked + [entry(4, :complete(alone))] }
+  proposed = Forged { ..cleared, log: blanked + [entry(4, :complete(completed_alone()))] }
   expect broken_by([cleared, proposed]) == :confirmed_by_all
 }
 
@@ -210,4 +212,48 @@ test "committing a retirement that the old majority could replace is caught" {
   var sound = audit_of_changes(log, holders: 2), unsound = audit_of_changes(log, holders: 1)
   expect sound.show(commit) succeeds
   expect unsound.show(commit) fails Violation { rule: :one_log, .. }
+}
+
+test "a spare or a newcomer that stands is caught" {
+  log: List<Entry> = [change(1, :admit(3))]
+  var audit = audit_of_changes(log)
+  if each(false, true) {
+    audit.show(Forged { node: 3, log, commit: 0, erased: Set() })
+  }
+
+  expect audit.inspect_sent(Message {
+    from: 3,
+    to: 0,
+    term: 2,
+    body: :vote_request(Position {}),
+  }) fails Violation { rule: :voters_stand, .. }
+}
+
+// An audit of one member, which is rid of the details, and a spare. Its log goes on with these.
+fn audit_of_lone_member(commands: [Command]) -> Audit {
+  var audit = Audit.new(1, spares: 1), log = copy blanked
+  for each in history { audit.note_submitted(each.position, each.command) }
+  audit.show(Forged { commit: 0, erased: Set() })
+  cleared = Set.of([ada])
+  audit.show(Forged { log, cleared })
+  for command in commands {
+    next = entry(log.size + 1, command)
+    if command is :change(_) { audit.note_submitted(next.position, command) }
+    log.push(next)
+    audit.show(Forged { log, cleared })
+  }
+
+  audit.show(Forged { log, commit: log.size, cleared, completed: cleared })
+  audit
+}
+
+test "a completion needs a newcomer that comes before it, and one after it may hold no details" {
+  done = Command.complete(completed_alone())
+  admission = Command.change(:admit(1))
+  expect audit_of_lone_member([admission, done]) fails Violation { rule: :confirmed_by_all, .. }
+
+  var audit = audit_of_lone_member([done, admission])
+  newcomer = Forged { node: 1, commit: 0, erased: Set() }
+  expect audit.show(Forged { ..newcomer, log: blanked }) succeeds
+  expect audit.show(newcomer) fails Violation { rule: :joins_clean, .. }
 }

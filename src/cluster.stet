@@ -314,6 +314,7 @@ pub fn Cluster.is_settled(self) -> Bool {
     if not @network.connects(leader, id) { continue }
     if machine.node.store.term != store.term { return false }
     if machine.node.commit != store.last().number { return false }
+    if @audit.standings[id] is :joining { return false }
     reached.add(id)
   }
 

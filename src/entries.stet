@@ -17,9 +17,10 @@ pub type Command =
   | change(Change)
   | begin_term  // A new leader adds this, so that it can commit earlier entries.
 
-// Whether a client may ask for this. It can't call an erasure complete, or hand in a blank order.
+// Whether a client may ask for this. It can't call an erasure complete, hand in a blank order or
+// promote a node.
 pub spec fn Command.is_request(self) -> Bool {
-  self is :order(_, some(_)) | :erase(_) | :change(:retire(_))
+  self is :order(_, some(_)) | :erase(_) | :change(:retire(_) | :admit(_))
 }
 
 // A place in the log. Entries are numbered from 1, so the default is the place before the first.

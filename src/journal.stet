@@ -84,6 +84,8 @@ fn Cluster.log_changes(edit self, id: NodeId, before: Glance) {
 fn told(change: Change) -> Text {
   match change {
     :retire(id) => "retires {name_of(id)}"
+    :admit(id) => "admits {name_of(id)}"
+    :promote(id) => "promotes {name_of(id)}"
   }
 }
 

@@ -22,8 +22,12 @@ fn Node.become_leader(edit self) {
   proved require @role is :candidate(votes)
     and 2 * @voters().count(id => votes.has(id)) > @voters().size
 
-  next = @store.last().number + 1
-  @role = :leader(Leadership { followers: Map.of(@peers(), peer => (peer, Follower { next })) })
+  // A newcomer is sent everything from the start.
+  followers = Map.of(@peers(), peer => {
+    (peer, Follower { next: if @sends_to(peer) { @store.last().number + 1 } else { 1 } })
+  })
+
+  @role = :leader(Leadership { followers })
   _ = @append(:begin_term)
 }
 
@@ -34,6 +38,7 @@ pub type Answer = taken(Position) | barred | refused(Refusal) | not_leading
 pub table Refusal | reason: Str {
   under_way       | "a change may be under way"
   not_member      | "it isn't a member"
+  not_spare       | "it isn't a spare"
   is_leader       | "it's the leader"
 }
 
@@ -68,6 +73,8 @@ fn Node.refusal_of(self, change: Change) -> Refusal? {
   match change {
     :retire(id) if not @standing_of(id).is_member() => :not_member
     :retire(id) => if id == @id() { :is_leader } else { none }
+    :admit(id) => if @standing_of(id) is :spare { none } else { :not_spare }
+    :promote(_) => panic("no client asks for a promotion")
   }
 }
 
@@ -125,6 +132,10 @@ fn Node.lead(edit self) -> List<Message> {
     if @completion_of(customer) is some(completion) { _ = @append(:complete(completion)) }
   }
 
+  if @peers().first_where(peer => @may_promote(peer)) is some(newcomer) {
+    _ = @append(:change(:promote(newcomer)))
+  }
+
   open = @open_erasures()
   @peers().filter(peer => @sends_to(peer)).map(peer => {
     follower = @followers()[peer]
@@ -133,7 +144,21 @@ fn Node.lead(edit self) -> List<Message> {
   })
 }
 
-fn Node.sends_to(self, peer: NodeId) -> Bool { @standing_of(peer).is_member() }
+fn Node.may_promote(self, peer: NodeId) -> Bool {
+  @standing_of(peer) is :joining
+    and @followers()[peer].matched >= @store.number_of(:admit(peer))
+    and not @may_be_changing()
+}
+
+// An admission that isn't committed could be lost, and no erasure would then reach what had been
+// sent. A promotion shows that it's committed, even to a leader that has just started again.
+fn Node.sends_to(self, peer: NodeId) -> Bool {
+  match @standing_of(peer) {
+    :voter => true
+    :joining => @is_committed(:admit(peer))
+    :spare | :retired => false
+  }
+}
 
 // Whether an update has this node's own entries, and calls committed only what this node does.
 spec fn Node.is_truthful(self, message: Message) -> Bool {

@@ -7,16 +7,18 @@ pub type MemberCount = Int where 1 <= it <= max_machines
 pub type SpareCount = Int where 0 <= it < max_machines
 
 // A change of membership, which is an entry in the log.
-pub type Change = retire(NodeId)
+pub type Change = retire(NodeId) | admit(NodeId) | promote(NodeId)
 
-pub type Standing = spare | voter | retired
+// A node only ever moves on through these. One that's joining counts toward no majority.
+pub type Standing = spare | joining | voter | retired
 
-pub fn Standing.is_member(self) -> Bool { self is :voter }
+pub fn Standing.is_member(self) -> Bool { self is :joining | :voter }
 
 // The cluster's first members have the lowest numbers, and its spares come after them.
 pub fn standing_of(node: NodeId, first_members: MemberCount, changes: Set<Change>) -> Standing {
   if changes.has(:retire(node)) { return :retired }
-  if node < first_members { :voter } else { :spare }
+  if node < first_members or changes.has(:promote(node)) { return :voter }
+  if changes.has(:admit(node)) { :joining } else { :spare }
 }
 
 pub fn name_of(node: NodeId) -> Text { "n{node + 1}" }

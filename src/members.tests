@@ -129,3 +129,57 @@ test "election timeouts shrink with the cluster" (seed: u64) {
   cluster = cluster_after("{lines}; crash n2; crash n1; revive n1; wait 425")
   expect cluster.machines[0].node.store.term > 300 / 25
 }
+
+test "a newcomer is sent nothing until the tick that commits its admission" {
+  start = "set spares 1; elect n1; settle; at n1 admit n4"
+  expect output_of("{start}; wait 2; hold n4").ends_with("holds 0 messages for n4\n")
+  expect output_of("{start}; wait 3; hold n4")
+    .ends_with("    8  n1 admits n4\n    8  the network holds 1 message for n4\n")
+}
+
+test "a newcomer never stands while it's joining, and is promoted once it has its admission" {
+  output = output_of(
+    "set spares 1; elect n1; admit n4; wait 1; isolate n4; elect n4; wait 99; settle; report; heal;"
+      + "settle; elect n4"
+  )
+  expect output.contains("  n4    joining  1     2 ") and not output.contains("hasn't settled")
+  expect output.cut_text("heals\n").1?.count(" promotes n4\n") == 1
+  expect output.ends_with("n4 leads term 2\n")
+}
+
+test "a node that's joining makes up no majority" {
+  output = output_of("set spares 1; elect n1; admit n4; crash n3; crash n2; order 7 1 Ada")
+  expect output.ends_with("entry 3 isn't committed yet\n") and not output.contains("promotes")
+}
+
+test "a newcomer that was sent the details has to confirm their erasure" {
+  start = "set spares 1; elect n1; order 7 1 Ada; admit n4; wait 1; crash n4; erase 7; settle"
+  expect output_of("{start}; report").contains("waiting for n4\n")
+  expect output_of("{start}; revive n4; settle; report").contains(": erasure complete\n")
+  expect output_of("{start}; retire n4; settle; report").contains("still held by retired n4\n")
+}
+
+test "a report doesn't wait for a node whose admission isn't committed" {
+  output = output_of("set spares 1; elect n1; crash n3; erase 7; wait 9; at n1 admit n4; report")
+  expect output.contains("waiting for n3\n") and output.contains("  n4    spare ")
+}
+
+// It needs n2 to commit anything, and has forgotten that n2's admission is committed.
+test "a leader that starts again still sends to a node that it has promoted" {
+  for ticks in 1..12 {
+    output = output_of(
+      "set nodes 1; set spares 1; elect n1; at n1 admit n2; wait {ticks}; crash n1; revive n1;"
+        + "erase 7; settle; report"
+    )
+    expect output.contains(": erasure complete\n") and output.count(" promotes n2") == 1
+  }
+}
+
+test "a straggler follows, and votes for, a member that it has never heard of" {
+  output = output_of(
+    "set spares 1; elect n1; order 7 1 Ada; crash n3; admit n4; settle; retire n2; crash n1;"
+      + "revive n3; elect n4; erase 7; revive n1; settle; report"
+  )
+  expect output.contains("n4 leads term 2\n")
+  expect output.contains("Customer 7: erasure complete, but still held by retired n2\n")
+}

@@ -159,7 +159,8 @@ fn Node.members(self) -> List<NodeId> { @nodes_where(standing => standing.is_mem
 
 // This is asked on every tick, so it doesn't list them.
 fn Node.member_count(self) -> MemberCount {
-  @settings.members - @store.changes.count(change => change is :retire(_))
+  admitted = @store.changes.count(change => change is :admit(_))
+  @settings.members + admitted - @store.changes.count(change => change is :retire(_))
 }
 
 fn Node.nodes_where(self, is_wanted: fn(Standing) -> Bool) -> List<NodeId> {

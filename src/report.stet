@@ -161,6 +161,8 @@ fn describe(command: Command) -> Text {
     :erase(customer) => "erase customer {Int(customer)}"
     :complete(completion) => "erasure of customer {Int(completion.customer)} complete"
     :change(:retire(id)) => "retire {name_of(id)}"
+    :change(:admit(id)) => "admit {name_of(id)}"
+    :change(:promote(id)) => "promote {name_of(id)}"
     :begin_term => "new leader"
   }
 }

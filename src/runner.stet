@@ -85,6 +85,7 @@ fn submit(edit cluster: Cluster, id: NodeId, request: Request) -> Position? {
     :order(amount, buyer) => :order(amount, buyer)
     :erase(customer) => :erase(customer)
     :retire(node) => :change(:retire(node))
+    :admit(node) => :change(:admit(node))
   }
 
   answer = cluster.submit(id, command)
@@ -103,6 +104,7 @@ fn describe(request: Request) -> Text {
     :order(amount, buyer) => "an order of {amount} by customer {Int(buyer.customer)}"
     :erase(customer) => "the erasure of customer {Int(customer)}"
     :retire(node) => "the retirement of {name_of(node)}"
+    :admit(node) => "the admission of {name_of(node)}"
   }
 }
 

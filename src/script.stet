@@ -5,7 +5,7 @@ import ./network { Conditions, Percent }
 import ./node { Count, Settings }
 
 // What a client can ask for.
-pub type Request = order(Amount, Buyer) | erase(CustomerId) | retire(NodeId)
+pub type Request = order(Amount, Buyer) | erase(CustomerId) | retire(NodeId) | admit(NodeId)
 
 pub type Step =
   | request(Request)
@@ -79,7 +79,7 @@ fn Script.add_line(edit self, words: [Str]) {
 
 fn parse_step(words: [Str], machines: Size) -> Step {
   match words {
-    ["order" | "erase" | "retire", ..] => :request(parse_request(words, machines))
+    ["order" | "erase" | "retire" | "admit", ..] => :request(parse_request(words, machines))
     ["at", "leader", ..] => :request_at_leader(parse_request(words[2..], machines))
     ["at", node, ..] => :request_at(parse_node(node, machines), parse_request(words[2..], machines))
     ["elect", node] => :elect(parse_node(node, machines))
@@ -114,6 +114,7 @@ fn parse_request(words: [Str], machines: Size) -> Request {
       :order(parse_amount(amount) else fail Problem.bad_amount, buyer)
     }
     ["erase", customer] => :erase(parse_customer(customer))
+    ["admit", node] => :admit(parse_node(node, machines))
     ["retire", node] => :retire(parse_node(node, machines))
     else => fail Problem.unknown_step
   }

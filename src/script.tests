@@ -11,6 +11,7 @@ const every_step = """
   at leader erase 8
   retire n3
   at n1 retire n7
+  admit n6
   elect n1
   snapshot n2
   crash n3
@@ -39,6 +40,7 @@ test "each kind of line is read" {
     :request_at_leader(:erase(CustomerId(8))),
     :request(:retire(2)),
     :request_at(0, :retire(6)),
+    :request(:admit(5)),
     :elect(0),
     :snapshot(1),
     :crash(2),
@@ -70,6 +72,7 @@ test problem_in {
   "set speed 3"                        => :unknown_step
   "order 1 5.00"                       => :unknown_step
   "erase 1 Ada"                        => :unknown_step
+  "promote n1"                         => :unknown_step
   "at n1"                              => :unknown_step
   "isolate"                            => :unknown_step
   "crash n3\nset nodes 2"              => :late_setting

@@ -33,6 +33,10 @@ pub fn Summary.add_run(edit self, seed: u64, members: MemberCount, moves: Size) 
 pub fn check_finished(cluster: Cluster) {
   for id, machine in cluster.machines {
     if not cluster.audit.standings[id].is_member() { continue }
+    if cluster.audit.standings[id] is :joining {
+      fail Violation { rule: :finishes, node: id, what: "was never promoted" }
+    }
+
     if machine.node.commit != cluster.audit.history.size {
       fail Violation { rule: :finishes, node: id, what: "never caught up" }
     }
