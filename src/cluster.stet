@@ -17,7 +17,8 @@ import ./store { Store }
 pub type Machine {
   pub readonly node: Node,  // While the machine is down, this stays as it was at the crash.
   pub readonly is_up: Bool = true,
-  writes_to_crash: Count? = none,  // of a rewrite
+  pub readonly is_destroyed: Bool = false,  // It's then down and empty for good.
+  writes_to_crash: Count? = none,           // of a rewrite
 }
 
 pub type Cluster {
@@ -38,9 +39,17 @@ pub type Cluster {
   }
 
   // No crash or revival makes a node forget an erasure, a term or a vote.
-  claim every method {
+  claim every method except [destroy] {
     every id in 0..@machines.size {
       remembers((old @machines)[id].node.store, @machines[id].node.store)
+    }
+  }
+
+  // Only `destroy` removes a disk, and nothing brings that machine back.
+  claim every machine in @machines { not (machine.is_destroyed and machine.is_up) }
+  claim every method except [destroy] {
+    every id in 0..@machines.size {
+      @machines[id].is_destroyed == (old @machines)[id].is_destroyed
     }
   }
 
@@ -280,6 +289,7 @@ fn Cluster.lose_power(edit self, id: NodeId) {
 
 // Starts a crashed node again, from the disk that it had.
 pub fn Cluster.revive(edit self, id: NodeId) {
+  if @is_gone_and_say(id) { return }
   if @machines[id].is_up {
     @log("{name_of(id)} is already up")
     return
@@ -296,6 +306,32 @@ pub fn Cluster.revive(edit self, id: NodeId) {
   @machines[id].is_up = true
   @machines[id].node = Node.start(copy @machines[id].node.store, @settings, @rng.next())
   @audit.inspect(Inventory.of(@machines[id].node))
+}
+
+// Stops a node for good and removes its files, if its retirement is committed.
+pub fn Cluster.destroy(edit self, id: NodeId) {
+  claim every other in 0..@machines.size {
+    if other == id and (old @audit).standings[id] is :retired {
+      @machines[id].is_destroyed
+    } else {
+      identical(@machines[other], (old @machines)[other])
+    }
+  }
+
+  if @is_gone_and_say(id) { return }
+  if @audit.standings[id] is not :retired {
+    @log("{name_of(id)} isn't retired, so its disk is kept")
+    return
+  }
+
+  node = Node.start(Store.new(id), @settings, 0)
+  @machines[id] = Machine { node, is_up: false, is_destroyed: true }
+  @log("{name_of(id)}'s disk is destroyed")
+}
+
+fn Cluster.is_gone_and_say(edit self, id: NodeId) -> Bool {
+  if @machines[id].is_destroyed { @log("{name_of(id)} is gone for good") }
+  @machines[id].is_destroyed
 }
 
 fn Cluster.is_up_or_say(edit self, id: NodeId) -> Bool {

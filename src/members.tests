@@ -183,3 +183,32 @@ test "a straggler follows, and votes for, a member that it has never heard of" {
   expect output.contains("n4 leads term 2\n")
   expect output.contains("Customer 7: erasure complete, but still held by retired n2\n")
 }
+
+test "only a committed retirement lets a disk be destroyed" {
+  node = each("n1", "n2", "n3", "n4")
+  expect output_of("set spares 1; elect n1; settle; at n1 retire n3; wait 2; destroy {node}")
+    .ends_with("{node} isn't retired, so its disk is kept\n")
+}
+
+test "a destroyed node is down and empty for good, though a late message has details for it" {
+  output = output_of(
+    "elect n1; order 7 1 Ada; snapshot n1; at n1 order 7 2 Ada; wait 1; hold n3; retire n3; erase 7;"
+      + "settle; destroy n3; destroy n3; revive n3; recover; crash n3; elect n3; snapshot n3;"
+      + "at n3 erase 8; admit n3; wait 1; dump n3; report"
+  )
+  expect output.count("n3's disk is destroyed\n") == 1
+    and output.count("n3 is gone for good\n") == 2
+  expect output.count("n3 is down\n") == 3 and output.contains("n3 isn't leading")
+  expect output.contains("since it isn't a spare\n\nn3's log\n  empty\n")
+  expect last_report(output) == """
+      node  state      term  committed  orders  total
+      n1    leader     1     6          2       3.00
+      n2    up         1     6          2       3.00
+      n3    destroyed  0     0          0       0.00
+    Customer 7: erasure complete
+      n1  cleared  nothing
+      n2  cleared  nothing
+
+
+    """
+}

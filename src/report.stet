@@ -19,7 +19,7 @@ pub fn report(cluster: Cluster) -> Text {
   for customer in customers.into_list().sorted_by(each => Int(each)) {
     var rows = List<List<Text>>()
     for id, machine in cluster.machines {
-      if cluster.audit.standings[id] is :spare { continue }
+      if cluster.audit.standings[id] is :spare or machine.is_destroyed { continue }
       var row: List<Text> = [name_of(id)]
       if cluster.audit.erased.has(customer) { row.push(stage_of(machine.node.store, customer)) }
       row.push(holdings[id].get(customer)?.join("; ") else "nothing")
@@ -53,6 +53,7 @@ fn node_table(cluster: Cluster) -> List<List<Text>> {
 }
 
 fn state_of(machine: Machine, standing: Standing) -> Str {
+  if machine.is_destroyed { return "destroyed" }
   if standing is :retired { return "retired" }
   if not machine.is_up { return "down" }
   if machine.node.is_leader() { return "leader" }

@@ -31,6 +31,7 @@ fn perform(edit cluster: Cluster, step: Step) {
     :crash_at_write(id, write) => cluster.set_power(id, Power { writes_left: write - 1 })
     :interrupt(id, writes) => cluster.interrupt(id, writes)
     :revive(id) => cluster.revive(id)
+    :destroy(id) => cluster.destroy(id)
     :isolate(ids) => {
       cluster.isolate(ids)
       cluster.log("the network cuts off {ids.map(name_of).join(", ")}")
@@ -126,6 +127,7 @@ pub fn recover(edit cluster: Cluster) {
   for id in 0..cluster.machines.size {
     cluster.interrupt(id, none)
     cluster.set_power(id, Power {})
-    if not cluster.machines[id].is_up { cluster.revive(id) }
+    machine = cluster.machines[id]
+    if not machine.is_up and not machine.is_destroyed { cluster.revive(id) }
   }
 }

@@ -17,6 +17,7 @@ pub type Step =
   | crash_at_write(NodeId, write: Count)
   | interrupt(NodeId, writes: Count)
   | revive(NodeId)
+  | destroy(NodeId)
   | isolate(List<NodeId>)
   | heal
   | network(Conditions)
@@ -89,6 +90,7 @@ fn parse_step(words: [Str], machines: Size) -> Step {
       :crash_at_write(parse_node(node, machines), parse_count(write))
     ["interrupt", node, writes] => :interrupt(parse_node(node, machines), parse_count(writes))
     ["revive", node] => :revive(parse_node(node, machines))
+    ["destroy", node] => :destroy(parse_node(node, machines))
     ["isolate", _, ..] => :isolate(words[1..].map(node => parse_node(node, machines)))
     ["heal"] => :heal
     ["network", "loss", loss, "repeats", repeats, "delay", delay] => :network(Conditions {

@@ -18,6 +18,7 @@ const every_step = """
   crash n3 at write 4
   interrupt n4 2
   revive n5
+  destroy n3
   isolate n1 n2
   heal
   network loss 10 repeats 5 delay 3
@@ -47,6 +48,7 @@ test "each kind of line is read" {
     :crash_at_write(2, 4),
     :interrupt(3, 2),
     :revive(4),
+    :destroy(2),
     :isolate([0, 1]),
     :heal,
     :network(Conditions { loss: 10, repeats: 5, delay: 3 }),
