@@ -1,16 +1,5 @@
 // Changes of membership, from a script's text to what it prints.
-import ./cluster { Cluster }
-import ./runner
-import ./script
-
-// Runs a script whose lines are separated by semicolons.
-fn cluster_after(lines: Str) -> Cluster {
-  outcome = runner.run(script.parse(lines.replace(";", "\n")))
-  expect outcome.violation is none
-  outcome.cluster
-}
-
-fn output_of(lines: Str) -> Text { cluster_after(lines).journal }
+import ./samples { cluster_after, output_of }
 
 test "a spare stays empty, never stands, and holds up no erasure" {
   output = output_of(

@@ -1,14 +1,8 @@
 import ./entries { CustomerId }
 import ./generator
 import ./messages { Message }
+import ./samples { output_of }
 import ./script as scripts
-
-// Runs a script whose lines are separated by semicolons, and returns what it prints.
-fn output_of(lines: Str) -> Text {
-  outcome = run(scripts.parse(lines.replace(";", "\n")))
-  expect outcome.violation is none
-  outcome.cluster.journal
-}
 
 test "a report says which nodes still hold what" {
   output = output_of(
