@@ -72,6 +72,13 @@ pub fn Audit.is_decided(self, position: Position) -> Bool {
   last.number >= position.number or last.term > position.term
 }
 
+// How many changes a leader took that can never be committed.
+pub fn Audit.lost_changes(self) -> Size {
+  @originals.count((position, command) => {
+    command is :change(_) and @is_decided(position) and not @is_committed(position)
+  })
+}
+
 // Fails with a Violation if the node's last action broke a rule.
 pub fn Audit.inspect(edit self, now: Inventory) {
   @check_leader(now)

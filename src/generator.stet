@@ -1,7 +1,7 @@
-// Makes up a script of orders, erasures and faults. It's text, so that a run which breaks a rule
-// can be saved, read, cut down and run again.
+// Makes up a script of orders, erasures, changes and faults. It's text, so that a run which breaks
+// a rule can be saved, read, cut down and run again.
 import random
-import ./members { MemberCount, name_of }
+import ./members { MemberCount, max_machines, name_of }
 
 const first_names: List<Text> = ["Ada", "Bo", "Cleo", "Dev", "Edie", "Femi", "Gus", "Hana"]
 const last_names: List<Text> = ["Quill", "Marsh", "Okafor", "Lind", "Reyes", "Tanaka", "Voss"]
@@ -10,14 +10,21 @@ const streets: List<Text> = ["Elm Row", "Mill Lane", "Kiln Street", "Ferry Road"
 // Only the newest few customers are active, so that their orders and erasures overlap.
 const active_customers = 4
 
+// A node is admitted or retired only once. So a script tries the same few, until one works.
+const most_spares = 3
+const most_leavers = 2
+
+// A longer script spreads its changes out, or they would all be over near its start.
+const usual_moves = 300
+
 table Move  | weight: F64 {
   order     | 30.0
   erase     | 6.0
   stray     | 5.0
   wait      | 30.0
   crash     | 2.0
-  cut_power | 2.0
-  interrupt | 3.0
+  cut_power | 3.5
+  interrupt | 7.0
   revive    | 4.0
   isolate   | 2.0
   heal      | 3.0
@@ -27,22 +34,40 @@ table Move  | weight: F64 {
   release   | 2.0
   network   | 2.0
   straggle  | 2.0
-  overtake  | 1.0
+  overtake  | 1.5
+  change    | 3.0
+  strand    | 1.5
+  destroy   | 1.0
 }
 
 type Generator {
   rng: random.Rng,
   members: MemberCount,
+  weights: List<F64>,
+  nodes: List<Text>,  // those that may be members by now
+  spares: List<Text>,
+  leavers: List<Text>,  // the nodes that it tries to retire
   oldest_customer: Int = 1,
   maybe_down: List<Text> = [],
   planned: List<Text> = [],  // lines that come before any other move
 }
 
+fn Generator.new(seed: u64, members: MemberCount, moves: Size) -> Generator {
+  var rng = random.new(seed)
+  nodes = List.filled_by(members, name_of)
+  spares = List.filled_by(min(most_spares, max_machines - members), at => name_of(members + at))
+  leavers = rng.sample(nodes + spares, most_leavers)
+  pace = F64(usual_moves) / F64(max(moves, usual_moves))
+  weights = Move.all.map(move => move.weight * if move is :change | :strand { pace } else { 1.0 })
+  Generator { rng, members, weights, nodes, spares, leavers }
+}
+
 // The script ends every fault after its last move, so all of its erasures should complete.
 pub fn generate(seed: u64, members: MemberCount, moves: Size) -> Text {
-  var generator = Generator { rng: random.new(seed), members }
+  var generator = Generator.new(seed, members, moves)
   var text = """
     set nodes {members}
+    set spares {generator.spares.size}
     set seed {seed}
     set batch {generator.rng.between(1, 4)}
     set snapshot-every {generator.rng.between(2, 16)}
@@ -55,7 +80,7 @@ pub fn generate(seed: u64, members: MemberCount, moves: Size) -> Text {
 
 fn Generator.next_line(edit self) -> Text {
   if not @planned.is_empty() { return @planned.remove(0) }
-  choice = @rng.weighted(Move.all.map(move => move.weight)) else panic("the weights are positive")
+  choice = @rng.weighted(@weights) else panic("the weights are positive")
   match Move.all[choice] {
     :order => "at leader {@order()}"
     :erase => "at leader {@erasure()}"
@@ -69,8 +94,8 @@ fn Generator.next_line(edit self) -> Text {
     }
     :revive => "revive {@maybe_down.pop() else @node()}"
     :isolate => {
-      size = @rng.between(1, max(1, @members / 2))
-      "isolate {@rng.sample(List.filled_by(@members, name_of), size).join(" ")}"
+      size = @rng.between(1, max(1, @nodes.size / 2))
+      "isolate {@rng.sample(@nodes, size).join(" ")}"
     }
     :heal => "heal"
     :elect => "elect {@node()}"
@@ -80,7 +105,41 @@ fn Generator.next_line(edit self) -> Text {
     :network => "network loss {@rng.below(30)} repeats {@rng.below(30)} delay {@rng.between(1, 8)}"
     :straggle => @straggle()
     :overtake => @overtake()
+    :change => @change_at_leader()
+    :strand => @strand()
+    :destroy => "destroy {if @rng.chance(0.5) { pick_from(edit @rng, @leavers) } else { @node() }}"
   }
+}
+
+fn Generator.change(edit self) -> Text {
+  if @spares.is_empty() or @rng.chance(0.5) { return "retire {pick_from(edit @rng, @leavers)}" }
+  spare = pick_from(edit @rng, @spares)
+  @nodes.push_unique(spare)
+  "admit {spare}"
+}
+
+// A change that waits would wait a long time without a majority, so the faults end first.
+fn Generator.change_at_leader(edit self) -> Text {
+  if @rng.chance(0.8) { return "at leader {@change()}" }
+  @maybe_down.clear()
+  @planned.push(@change())
+  "recover"
+}
+
+// A leader is cut off with a change, which may reach one other node. Its successor is asked for
+// another, both before and after it can take one, and then the first leader tries to come back.
+fn Generator.strand(edit self) -> Text {
+  leader = @node()
+  @maybe_down.clear()
+  @planned += ["wait 4", "elect {leader}", "wait 4"]
+  @planned.push(if @rng.chance(0.5) { "isolate {leader}" } else { "isolate {leader} {@node()}" })
+  @planned += ["at {leader} {@change()}", "wait {@rng.between(1, 4)}", "elect {@node()}"]
+  for _ in 0..2 {
+    @planned += ["at leader {@change()}", "wait {@rng.between(1, 6)}"]
+  }
+
+  @planned += ["heal", "elect {leader}"]
+  "recover"
 }
 
 // Single moves seldom erase a customer in the middle of a transfer. So this has a node fall behind
@@ -89,7 +148,7 @@ fn Generator.straggle(edit self) -> Text {
   node = @node()
   for _ in 0..6 { @planned.push("at leader {@order()}") }
   @planned.push("wait 15")
-  for id in 0..@members { @planned.push("snapshot {name_of(id)}") }
+  @planned += @nodes.map(each => "snapshot {each}")
   @planned += ["heal", "wait {@rng.between(2, 12)}", "hold {node}", "isolate {node}"]
   @planned += ["at leader {@erasure()}", "wait 15", "heal", "wait {@rng.between(1, 4)}", "release"]
   "isolate {node}"
@@ -104,7 +163,7 @@ fn Generator.overtake(edit self) -> Text {
   @planned.push("wait 20")  // A `settle` would wait for rewrites, which grow with the script.
   @planned += ["crash {node}", "at leader {@order_by(customer)}", "wait 1", "hold {node}"]
   @planned += ["at leader {@erasure_of(customer)}", "wait 15"]
-  for id in 0..@members { @planned.push("snapshot {name_of(id)}") }
+  @planned += @nodes.map(each => "snapshot {each}")
   @planned += ["revive {node}", "wait 1", "release", "wait 1"]
   "recover"  // It only works on a node that has kept up.
 }
@@ -128,7 +187,9 @@ fn Generator.fault(edit self, line: fn(Text) -> Text) -> Text {
   line(node)
 }
 
-fn Generator.node(edit self) -> Text { name_of(@rng.below(@members)) }
+fn Generator.node(edit self) -> Text { pick_from(edit @rng, @nodes) }
+
+fn pick_from(edit rng: random.Rng, nodes: [Text]) -> Text { nodes[rng.below(nodes.size)] }
 
 fn Generator.customer(edit self) -> Int { @oldest_customer + @rng.below(active_customers) }
 

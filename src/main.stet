@@ -19,7 +19,7 @@ claim never uses store.Store.apply_completion except [node.Node.apply]
 // Simulates erasing customers from a replicated log.
 type Command =
   | run(Run)            // carry out a script
-  | generate(Generate)  // print a made-up script of orders, erasures and faults
+  | generate(Generate)  // print a made-up script of orders, erasures, changes and faults
   | stress(Stress)      // run many made-up scripts, and check every rule
 
 data Run {

@@ -128,6 +128,12 @@ test "a request is called lost even if the new leader's log is too short to reac
   expect output.ends_with("erasure of customer 7 is lost, since a new leader replaced its entry\n")
 }
 
+fn members_of(cluster: Cluster) -> List<NodeId> {
+  cluster.machines
+    .map(machine => machine.node.id())
+    .filter(id => cluster.audit.standings[id].is_member())
+}
+
 // Any run leads up to the request. Then the faults end, but for a cut that leaves a majority.
 test "while a majority can talk, a request that waits is told truly whether it was lost" (
   seed: u64,
@@ -135,7 +141,8 @@ test "while a majority can talk, a request that waits is told truly whether it w
 ) {
   var cluster = run(scripts.parse(generator.generate(seed, 5, moves % 60))).cluster
   leader = cluster.leader() else panic("a made-up run ends settled")
-  cluster.isolate(each([], [leader], [leader, (leader + 1) % 5]))
+  voters = [leader] + members_of(cluster).filter(id => id != leader)
+  cluster.isolate(voters[..min(each(0, 1, 2), (voters.size - 1) / 2)])
   for _ in 0..each(0, 1, 3) {
     perform(edit cluster, :request_at_leader(:erase(CustomerId(98))))
   }
@@ -418,17 +425,41 @@ fn expect_report_shows_all(cluster: Cluster) {
   for customer in cluster.audit.erased {
     heading = lines.find_where(line => line.starts_with("Customer {Int(customer)}: "))
       else panic("each erased customer is listed")
-    var counts = List<Text>()
+    var counts = List<Text>(), holders = List<Text>(), row = heading + 1
     for id, machine in cluster.machines {
-      expect lines[heading + 1 + id].ends_with("nothing") != machine.node.store.holds(customer)
+      holds = machine.node.store.holds(customer)
+      if holds { holders.push("n{id + 1}") }
+      if holds and cluster.audit.completed.has(customer) {
+        expect cluster.audit.standings[id] is :retired
+      }
+
+      if machine.is_destroyed or cluster.audit.standings[id] is :spare {
+        expect not holds
+      } else {
+        expect lines[row].starts_with("  n{id + 1} ") and lines[row].ends_with("nothing") != holds
+        row += 1
+      }
+
       count = messages.count(message => message.to == id and carries_details(message, customer))
       if count > 0 {
         counts.push("{count} message{if count == 1 { "" } else { "s" }} for n{id + 1}")
       }
     }
 
+    status = lines[heading].cut_text(": ").1 else ""
+    if not cluster.audit.completed.has(customer) {
+      named = status.strip_prefix("erasure not complete, waiting for ") else panic("it's open")
+      members = members_of(cluster).map(name_of)
+      expect named == "a leader to record it"
+        or named.split_text(", ").all(name => members.has(name))
+    } else if holders.is_empty() {
+      expect status == "erasure complete"
+    } else {
+      expect status == "erasure complete, but still held by retired {holders.join(", ")}"
+    }
+
     if counts.is_empty() { continue }
-    expect lines[heading + 1 + cluster.machines.size] == "  in the network: {counts.join(", ")}"
+    expect lines[row] == "  in the network: {counts.join(", ")}"
     network_lines += 1
   }
 

@@ -10,6 +10,10 @@ pub data Summary {
   runs: Int = 0,
   entries: Int = 0,
   erasures: Int = 0,
+  retirements: Int = 0,
+  admissions: Int = 0,
+  lost_changes: Int = 0,
+  destroyed_disks: Int = 0,
   hazards: Hazards = Hazards {},
 }
 
@@ -23,9 +27,14 @@ pub fn Summary.add_run(edit self, seed: u64, members: MemberCount, moves: Size) 
   if outcome.violation is some(violation) { fail violation }
   check_finished(outcome.cluster)
 
+  audit = outcome.cluster.audit
   @runs += 1
-  @entries += outcome.cluster.audit.history.size
-  @erasures += outcome.cluster.audit.completed.size
+  @entries += audit.history.size
+  @erasures += audit.completed.size
+  @retirements += audit.changes.count((change, _) => change is :retire(_))
+  @admissions += audit.changes.count((change, _) => change is :admit(_))
+  @lost_changes += audit.lost_changes()
+  @destroyed_disks += outcome.cluster.machines.count(machine => machine.is_destroyed)
   @hazards.add(outcome.cluster.hazards)
 }
 
@@ -60,6 +69,10 @@ pub fn Summary.describe(self) -> Text {
       crashes between two writes of one action      {@hazards.split_actions.with_commas()}
       downloads screened partway                    {@hazards.screened_transfers.with_commas()}
       late messages that carried erased details     {@hazards.late_messages.with_commas()}
+      members retired                               {@retirements.with_commas()}
+      spares admitted                               {@admissions.with_commas()}
+      changes lost with their leader                {@lost_changes.with_commas()}
+      disks destroyed                               {@destroyed_disks.with_commas()}
 
     """
 }

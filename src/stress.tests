@@ -16,6 +16,8 @@ test "made-up runs meet every hazard" {
   expect hazards.interrupted_rewrites >= 10 and hazards.late_messages >= 10
   expect hazards.screened_transfers >= 3 and hazards.split_actions >= 10
   expect hazards.screened_entries >= 5
+  expect summary.retirements >= 10 and summary.admissions >= 10
+  expect summary.lost_changes >= 5 and summary.destroyed_disks >= 3
 }
 
 const examples = embed "../examples/"
