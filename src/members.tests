@@ -1,5 +1,6 @@
 // Changes of membership, from a script's text to what it prints.
 import ./samples { cluster_after, output_of }
+import ./stress
 
 test "a spare stays empty, never stands, and holds up no erasure" {
   output = output_of(
@@ -200,4 +201,49 @@ test "a destroyed node is down and empty for good, though a late message has det
 
 
     """
+}
+
+type Machine = Int where 1 <= it <= 6
+type Ticks = Int where 1 <= it <= 4
+
+type Move =
+  | retire(Machine)
+  | admit(Machine)
+  | order
+  | erase
+  | elect(Machine)
+  | isolate(Machine, Machine)
+  | heal
+  | restart(Machine)
+  | crash(Machine)
+
+type Moves = List<(Move, Ticks)> where it.size <= 40
+
+// A made-up script retires only two nodes. These can replace them all, or leave only one.
+test "whatever changes are tried, every erasure completes without the retired nodes" (
+  moves: Moves,
+) {
+  members = each(1, 2, 3, 4)
+  var lines =
+    "set nodes {members}; set spares {6 - members}; set snapshot-every 3; elect n1; settle"
+  var customer = 1
+  for (move, ticks) in moves {
+    line = match move {
+      :retire(node) => "at leader retire n{node}"
+      :admit(node) => "at leader admit n{node}"
+      :order => "at leader order {customer} 1 Ada"
+      :erase => "at leader erase {customer}"
+      :elect(node) => "elect n{node}"
+      :isolate(a, b) => "isolate n{a} n{b}"
+      :heal => "heal"
+      :restart(node) => "crash n{node}; revive n{node}"
+      :crash(node) => "crash n{node}"
+    }
+
+    lines.add("; {line}; wait {ticks}")
+    if move is :erase { customer += 1 }
+  }
+
+  for node in 1..=6 { lines.add("; destroy n{node}") }
+  expect stress.check_finished(cluster_after("{lines}; recover; settle")) succeeds
 }

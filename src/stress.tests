@@ -44,10 +44,11 @@ test "each example still finishes, whichever write of whichever node the power f
   set_time_limit(120s)
   texts = examples.map(((_, contents)) => contents.utf8_lossy()) + [missed_completion]
   plan = script.parse(texts[each(0..texts.size)])
-  for id in 0..plan.settings.members {
+  for id in 0..plan.settings.machines() {
     for write in 1..1000 {
       steps = [Step.crash_at_write(id, write)] + plan.steps
-      cut_short = runner.run(Script { ..plan, steps }).cluster.machines[id]
+      undestroyed = steps.filter(step => step is not :destroy(_))
+      cut_short = runner.run(Script { ..plan, steps: undestroyed }).cluster.machines[id]
       outcome = runner.run(Script { ..plan, steps: steps + [:recover, :settle] })
       expect outcome.violation is none
       expect check_finished(outcome.cluster) succeeds
@@ -128,4 +129,22 @@ test "however slow the network was, and however it was then cut, recovery is qui
   for _ in 0..3000 { cluster.tick() }
   runner.recover(edit cluster)
   expect finishes_within(edit cluster, 500)
+}
+
+type Retirements = Int where 1 <= it <= 4
+
+// The straggler has none of the retirements, so it takes up those nodes' terms and passes them on.
+test "an erasure completes though retired nodes keep asking a straggler for its vote" (
+  seed: u64,
+  retired: Retirements,
+  delay: Delay,
+) {
+  set_time_limit(120s)
+  var text = "set nodes {3 + retired}\nset seed {seed}\nelect n1\n"
+  text.add("{"order 7 1 Ada\n".repeat(10)}crash n3\n{"order 7 1 Ada\n".repeat(20)}")
+  for id in 3..3 + retired { text.add("retire n{id + 1}\n") }
+  text.add("erase 7\nwait 300\nnetwork loss 0 repeats 0 delay {delay}\nrevive n3")
+  var cluster = runner.run(script.parse(text)).cluster
+  expect cluster.audit.changes.size == retired and cluster.audit.completed.is_empty()
+  expect finishes_within(edit cluster, 500 + 200 * delay)
 }
