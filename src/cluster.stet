@@ -4,10 +4,10 @@ part journal
 
 import random
 import ./audit { Audit }
-import ./entries { Command, CustomerId }
+import ./entries { Command, CustomerId, Entry }
 import ./facts { Fact }
 import ./inventory { Inventory }
-import ./members { Change, NodeId, name_of }
+import ./members { Change, NodeId, Standing, name_of }
 import ./messages { Message }
 import ./network { Conditions, Network }
 import ./node { Answer, Count, Node, Settings, remembers }
@@ -30,7 +30,7 @@ pub type Cluster {
   pub readonly now: Int = 0,
   pub readonly journal: Text = "",
   pub readonly hazards: Hazards = Hazards {},
-  requested: ProofOnly<List<CustomerId>> = proof_only([]),  // the erasures that clients asked for
+  requested: ProofOnly<List<Command>> = proof_only([]),  // all that clients asked for
 }
   // Each node has a number of its own, and is given the cluster's true size.
   claim @machines.size == @settings.machines()
@@ -46,7 +46,9 @@ pub type Cluster {
   }
 
   // Only `destroy` removes a disk, and nothing brings that machine back.
-  claim every machine in @machines { not (machine.is_destroyed and machine.is_up) }
+  claim every machine in @machines {
+    if machine.is_destroyed { not machine.is_up and has_no_files(machine.node.store) }
+  }
   claim every method except [destroy] {
     every id in 0..@machines.size {
       @machines[id].is_destroyed == (old @machines)[id].is_destroyed
@@ -69,18 +71,36 @@ pub type Cluster {
   }
   claim every method except [submit] { @requested == old @requested }
 
-spec fn is_true(fact: Fact, machines: [Machine], requested: [CustomerId]) -> Bool {
+spec fn is_true(fact: Fact, machines: [Machine], requested: [Command]) -> Bool {
   match fact {
-    :requested(customer) => requested.has(customer)
-    :cleared(id, customer) => id >= machines.size or machines[id].node.store.cleared.has(customer)
+    :requested(customer) => requested.has(:erase(customer))
+    :confirmed(id, customer) => id < machines.size and machines[id].is_rid_of(customer)
+    :cleared(id, customer) => id >= machines.size
+      or id >= machines[id].node.settings.members
+      or requested.has(:change(:retire(id)))
+      or machines[id].is_rid_of(customer)
   }
 }
 
-// If any node calls an erasure complete, no member has the details in any file, even if it's down.
+spec fn Machine.is_rid_of(self, customer: CustomerId) -> Bool {
+  @is_destroyed or @node.store.cleared.has(customer)
+}
+
+spec fn has_no_files(store: Store) -> Bool {
+  store.log.is_empty()
+    and store.snapshots.is_empty()
+    and store.download.is_empty()
+    and store.draft is none
+}
+
+// If any node calls an erasure complete, none of the first members has the details in any file,
+// even if it's down, unless a client has asked for its retirement.
 pub proof fn complete_means_gone(cluster: Cluster, customer: CustomerId) {
   require any machine in cluster.machines { machine.node.store.completed.has(customer) }
-  claim every member in cluster.machines {
-    member.node.store.cleared.has(customer) and not member.node.store.holds(customer)
+  claim every id, machine in cluster.machines {
+    if id < cluster.settings.members and not cluster.requested.has(:change(:retire(id))) {
+      machine.is_rid_of(customer) and not machine.node.store.holds(customer)
+    }
   }
 
   prove every id in 0..cluster.machines.size {
@@ -88,15 +108,35 @@ pub proof fn complete_means_gone(cluster: Cluster, customer: CustomerId) {
   }
 }
 
+// Nor has any member that a completion lists, however late it joined.
+pub proof fn listed_means_gone(cluster: Cluster, store: Store, entry: Entry) {
+  require any machine in cluster.machines { identical(machine.node.store, store) }
+  require store.log.has(entry) or store.records().has(entry)
+  claim if entry.command is :complete(done) {
+    every id in done.members {
+      id < cluster.machines.size
+        and cluster.machines[id].is_rid_of(done.customer)
+        and not cluster.machines[id].node.store.holds(done.customer)
+    }
+  }
+
+  if entry.command is :complete(done) {
+    prove every id in done.members {
+      store.asserts(:confirmed(id, done.customer))
+        and is_true(:confirmed(id, done.customer), cluster.machines, cluster.requested)
+    }
+  }
+}
+
 // A store blanks only those whom it has erased, and none erases a customer whom no client named.
 pub proof fn erased_only_on_request(cluster: Cluster, customer: CustomerId) {
   require any machine in cluster.machines { machine.node.store.erased.has(customer) }
-  claim cluster.requested.has(customer)
+  claim cluster.requested.has(:erase(customer))
 
   prove is_true(:requested(customer), cluster.machines, cluster.requested)
 }
 
-spec fn is_honest(message: Message, machines: [Machine], requested: [CustomerId]) -> Bool {
+spec fn is_honest(message: Message, machines: [Machine], requested: [Command]) -> Bool {
   every fact: Fact {
     if message.asserts(fact) { is_true(fact, machines, requested) }
   }
@@ -155,6 +195,7 @@ fn Cluster.tick_machine(edit self, id: NodeId) {
 
 // Every change to a node goes through here.
 fn Cluster.act(edit self, id: NodeId, action: Action) {
+  proved require @machines[id].is_up
   proved require if action is :receive(message) { is_honest(message, @machines, @requested) }
 
   // No message gets past the audit.
@@ -229,12 +270,10 @@ pub fn Cluster.leader(self) -> NodeId? {
 // A node that's down, or that loses power before it has written the command, isn't leading.
 pub fn Cluster.submit(edit self, id: NodeId, command: Command) -> Answer {
   proved require command.is_request()
-  claim every customer in @requested {
-    (old @requested).has(customer) or command == :erase(customer)
-  }
+  claim every each in @requested { (old @requested).has(each) or each == command }
 
   if not @machines[id].is_up { return :not_leading }
-  if command is :erase(customer) { @requested = proof_only(@requested + [customer]) }
+  @requested = proof_only(@requested + [command])
   answer = @machines[id].node.submit(command) catch _ {
     @lose_power(id)
     return :not_leading
@@ -311,7 +350,7 @@ pub fn Cluster.revive(edit self, id: NodeId) {
 // Stops a node for good and removes its files, if its retirement is committed.
 pub fn Cluster.destroy(edit self, id: NodeId) {
   claim every other in 0..@machines.size {
-    if other == id and (old @audit).standings[id] is :retired {
+    if other == id and (old @audit).standings.get(id) == Standing.retired {
       @machines[id].is_destroyed
     } else {
       identical(@machines[other], (old @machines)[other])

@@ -1,18 +1,25 @@
-// The two facts that nodes take each other's word for. This module is only for proofs: each part of
+// The facts that nodes take each other's word for. This module is only for proofs: each part of
 // a node claims that it asserts no fact that it wasn't told or doesn't know at first hand, and the
 // cluster puts those claims together to show that all that's asserted is true.
 import ./entries { Command, CustomerId, Entry }
 import ./members { NodeId }
 
 pub type Fact =
-  | requested(CustomerId)        // A client asked for this customer's erasure.
-  | cleared(NodeId, CustomerId)  // This node is rid of the customer's details, if it's a member.
+  | requested(CustomerId)          // A client asked for this customer's erasure.
+  | confirmed(NodeId, CustomerId)  // This node is rid of the customer's details.
+  // The same, if it's one of the first members, and no client has asked for its retirement.
+  | cleared(NodeId, CustomerId)
 
-// A completion is taken as a statement about every node, whatever number of members it counts.
+// A completion speaks for the members that it lists, and for all of the first members who are left.
 pub spec fn asserts(command: Command, fact: Fact) -> Bool {
   match fact {
     :requested(customer) => command is :erase(named) and named == customer
-    :cleared(_, customer) => command is :complete(completion) and completion.customer == customer
+    :confirmed(node, customer) => command is :complete(completion)
+      and completion.customer == customer
+      and completion.members.has(node)
+    :cleared(node, customer) => (command is :complete(completion)
+        and completion.customer == customer)
+      or (command is :change(:retire(retired)) and retired == node)
   }
 }
 

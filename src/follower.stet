@@ -45,6 +45,7 @@ fn Node.follow(edit self, update: Update) -> Progress {
 }
 
 fn Node.accept_entries(edit self, append: Append) -> Progress {
+  proved require @role is :follower
   claim every fact: Fact {
     if @asserts(fact) {
       (old self).asserts(fact) or @knows(fact) or any_asserts(append.entries, fact)
@@ -95,6 +96,7 @@ fn Node.accept_entries(edit self, append: Append) -> Progress {
 // Snapshots only ever add records at the end, so a download carries on where it was, even if the
 // leader has changed or has a newer snapshot by now.
 fn Node.accept_chunk(edit self, chunk: Chunk) -> Progress {
+  proved require @role is :follower
   claim every fact: Fact {
     if @asserts(fact) {
       (old self).asserts(fact) or @knows(fact) or any_asserts(chunk.records, fact)

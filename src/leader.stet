@@ -48,6 +48,8 @@ pub fn Node.submit(edit self, take command: Command) -> Answer {
   claim if succeeds { (result is :not_leading) == not (old self).is_leader() }
   claim (succeeds and result is :barred)
     == ((old self).is_leader() and would_follow_erasure(old command, old @store))
+  claim (succeeds and result is :refused(_))
+    == ((old self).is_leader() and old command is :change(change) and not (old self).allows(change))
   claim if succeeds and result is not :taken(_) { identical(self, old self) }
   claim if succeeds and result is :taken(position) {
     position == Position { number: (old @store).last().number + 1, term: @store.term }
@@ -68,7 +70,35 @@ pub fn Node.submit(edit self, take command: Command) -> Answer {
   :taken(@append(command))
 }
 
+// Whether a leader may make this change now.
+spec fn Node.allows(self, change: Change) -> Bool {
+  is_next_step = match change {
+    :retire(id) => id != @id() and @standing_of(id) is :joining | :voter
+    :admit(id) => @standing_of(id) is :spare
+    :promote(id) => @standing_of(id) is :joining and @has_through(:admit(id), @acknowledged_by(id))
+  }
+
+  is_next_step and @store.position(@commit).term == @store.term and every entry in @store.log {
+    entry.position.number <= @commit or entry.command is not :change(_)
+  }
+}
+
+// Whether the node has this change, in an entry with this number or a lower one.
+spec fn Node.has_through(self, change: Change, number: Int) -> Bool {
+  any entry in @store.records() + @store.log {
+    entry.command == :change(change) and entry.position.number <= number
+  }
+}
+
+// Whether this node takes that one for a member, whose admission is committed if it's still
+// joining.
+spec fn Node.may_send_to(self, id: NodeId) -> Bool {
+  @standing_of(id) is :voter or (@standing_of(id) is :joining and @has_through(:admit(id), @commit))
+}
+
 fn Node.refusal_of(self, change: Change) -> Refusal? {
+  claim (result is none) == @allows(change)
+
   if @may_be_changing() { return :under_way }
   match change {
     :retire(id) if not @standing_of(id).is_member() => :not_member
@@ -101,6 +131,8 @@ spec fn would_follow_erasure(command: Command, store: Store) -> Bool {
 
 fn Node.append(edit self, take command: Command) -> Position {
   proved require not would_follow_erasure(command, @store)
+  proved require if command is :change(change) { @allows(change) }
+  proved require if command is :complete(completion) { completion.members == @members() }
   claim every fact: Fact {
     if @asserts(fact) {
       (old self).asserts(fact) or @knows(fact) or asserts(command, fact)
@@ -114,7 +146,12 @@ fn Node.append(edit self, take command: Command) -> Position {
 
 // A leader's work for one tick. It sends each member whatever that member hasn't acknowledged.
 fn Node.lead(edit self) -> List<Message> {
+  proved require @is_leader()
   claim if @commit > old @commit { (old self).may_commit(@commit) }
+  claim if succeeds {
+    every message in result { @may_send_to(message.to) }
+  }
+
   claim every fact: Fact {
     if succeeds and any message in result { message.asserts(fact) } { @asserts(fact) }
   }
@@ -145,6 +182,8 @@ fn Node.lead(edit self) -> List<Message> {
 }
 
 fn Node.may_promote(self, peer: NodeId) -> Bool {
+  claim if result { @allows(:promote(peer)) }
+
   @standing_of(peer) is :joining
     and @followers()[peer].matched >= @store.number_of(:admit(peer))
     and not @may_be_changing()
@@ -153,6 +192,8 @@ fn Node.may_promote(self, peer: NodeId) -> Bool {
 // An admission that isn't committed could be lost, and no erasure would then reach what had been
 // sent. A promotion shows that it's committed, even to a leader that has just started again.
 fn Node.sends_to(self, peer: NodeId) -> Bool {
+  claim if result { @may_send_to(peer) }
+
   match @standing_of(peer) {
     :voter => true
     :joining => @is_committed(:admit(peer))
@@ -251,6 +292,7 @@ fn Node.chunk_after(self, downloaded: Size) -> Chunk {
 // The last entry that can be committed. One from an earlier term could still be overwritten even
 // though a majority has it, so it's only committed along with one from this term.
 fn Node.majority_number(self) -> Int {
+  proved require @is_leader()
   claim result == @commit or @may_commit(result)
 
   matched = @voters().map(id => {

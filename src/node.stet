@@ -5,7 +5,7 @@ part follower, leader
 
 import ./completion { Completion }
 import ./entries {
-  Command, CustomerId, Entry, Position, are_intact, has_erasure, is_free_of, is_intact,
+  Command, CustomerId, Entry, Position, are_intact, has_change, has_erasure, is_free_of, is_intact,
 }
 import ./facts { Fact, any_asserts, asserts }
 import ./members {
@@ -40,6 +40,7 @@ pub type Node {
   claim @store.base().number <= @commit <= @store.last().number
   claim @store.has_applied_all(@store.log[..@commit - @store.base().number])
   claim every method { @commit >= old @commit }
+  claim every method { @store.base().number >= (old @store).base().number }
   claim every method {
     every number in @store.base().number + 1..=old @commit {
       is_intact((old @store).entry(number), @store.entry(number), @store.erased)
@@ -71,6 +72,9 @@ pub type Node {
   claim every method except [receive, note_progress] {
     every peer: NodeId { @acknowledged_by(peer) == 0 or @still_counts(old self, peer) }
   }
+
+  // A leader or a candidate is always one of its own voters.
+  claim @role is :follower or standing_of(@store.owner, @settings.members, @store.changes) is :voter
 
   // It applies an erasure only if it has committed it, or on a leader's word (see `receive`).
   claim every method except [receive, apply] {
@@ -117,10 +121,14 @@ pub spec fn Node.asserts(self, fact: Fact) -> Bool {
   @store.asserts(fact) or (@role is :leader(leadership) and leadership.asserts(fact))
 }
 
-// What a node knows at first hand: what it's rid of, and which numbers aren't members.
+// What a node knows at first hand: what it's rid of, and which nodes weren't members at first.
 pub spec fn Node.knows(self, fact: Fact) -> Bool {
-  :cleared(member, customer) = fact else return false
-  member >= @settings.members or (member == @id() and @store.cleared.has(customer))
+  match fact {
+    :requested(_) => false
+    :confirmed(node, customer) => node == @id() and @store.cleared.has(customer)
+    :cleared(node, customer) =>
+      node >= @settings.members or (node == @id() and @store.cleared.has(customer))
+  }
 }
 
 spec fn is_behind(a: Position, b: Position) -> Bool {
@@ -148,14 +156,41 @@ pub fn Node.is_leader(self) -> Bool { @role is :leader(_) }
 
 // A node goes by the changes in its own snapshot and log, committed or not.
 pub fn Node.standing_of(self, id: NodeId) -> Standing {
+  claim (result is :retired) == @has(:retire(id))
+  claim (result is :voter)
+    == (not @has(:retire(id)) and (id < @settings.members or @has(:promote(id))))
+  claim (result is :spare)
+    == (id >= @settings.members
+      and not @has(:admit(id))
+      and not @has(:promote(id))
+      and not @has(:retire(id)))
+
   standing_of(id, @settings.members, @store.changes)
 }
 
-// The nodes that count toward a majority.
-fn Node.voters(self) -> List<NodeId> { @nodes_where(standing => standing is :voter) }
+spec fn Node.has(self, change: Change) -> Bool {
+  has_change(@store.records(), change) or has_change(@store.log, change)
+}
+
+// The nodes that count toward a majority, each once.
+fn Node.voters(self) -> List<NodeId> {
+  claim every id: NodeId {
+    result.has(id) == (id < @settings.machines() and @standing_of(id) is :voter)
+  }
+
+  claim every id: NodeId { result.count(each => each == id) <= 1 }
+
+  @nodes_where(standing => standing is :voter)
+}
 
 // The nodes that have to confirm an erasure.
-fn Node.members(self) -> List<NodeId> { @nodes_where(standing => standing.is_member()) }
+fn Node.members(self) -> List<NodeId> {
+  claim every id: NodeId {
+    result.has(id) == (id < @settings.machines() and @standing_of(id) is :joining | :voter)
+  }
+
+  @nodes_where(standing => standing.is_member())
+}
 
 // This is asked on every tick, so it doesn't list them.
 fn Node.member_count(self) -> MemberCount {
@@ -179,6 +214,9 @@ fn Node.may_stand(self) -> Bool { @standing_of(@id()) is :voter }
 
 pub fn Node.tick(edit self) -> List<Message> {
   claim if @commit > old @commit { (old self).may_commit(@commit) }
+  claim if succeeds {
+    every message in result { @may_send_to(message.to) }
+  }
 
   claim if succeeds {
     every message in result { is_free_of(message.entries(), @store.erased) }
@@ -200,7 +238,9 @@ pub fn Node.tick(edit self) -> List<Message> {
 }
 
 fn Node.probes(self) -> List<Message> {
-  claim every message in result { message.body is :probe(_) }
+  claim every message in result {
+    message.body is :probe(_) and @standing_of(message.to) is :voter
+  }
 
   if not @timer.is_probe_due() or not @may_stand() { return [] }
   @other_voters().map(peer => @message_to(peer, :probe(@timer.now)))
@@ -217,7 +257,7 @@ pub fn Node.receive(edit self, message: Message) -> Message? {
   }
 
   // A retired node's elections change nothing, and nor do the terms that they take it to.
-  claim if (old @store).changes.has(:retire(message.from)) and message.body is not :update(_, _) {
+  claim if (old self).has(:retire(message.from)) and message.body is not :update(_, _) {
     succeeds and result is none and identical(self, old self)
   }
 
@@ -288,10 +328,7 @@ pub fn Node.receive(edit self, message: Message) -> Message? {
 
   claim if succeeds and result is some(reply) { reply.entries().is_empty() }
 
-  // Only an update is heeded, since its sender may have been elected by a majority that lacks the
-  // retirement, which is then lost.
-  if @standing_of(message.from) is :retired and message.body is not :update(_, _) { return none }
-
+  if @ignores(message) { return none }
   if message.term > @store.term {
     @store.save_term(message.term, none)
     @role = :follower
@@ -313,6 +350,9 @@ pub fn Node.receive(edit self, message: Message) -> Message? {
           (old @store).erased.has(each) or erasures.has(each)
         }
 
+        // The search finds this by itself, but only just.
+        invariant remembers(old @store, @store)
+
         @store.apply_erasure(customer)
       }
 
@@ -329,10 +369,16 @@ pub fn Node.receive(edit self, message: Message) -> Message? {
   none
 }
 
+// A retired node's updates are still heeded, since it may have been elected by a majority that
+// lacks the retirement, which is then lost.
+fn Node.ignores(self, message: Message) -> Bool {
+  @store.changes.has(:retire(message.from)) and message.body is not :update(_, _)
+}
+
 // Starts an election, and returns the requests for votes.
 pub fn Node.campaign(edit self) -> List<Message> {
   // Only a node that counts itself a voter stands.
-  claim if not (old self).may_stand() {
+  claim if (old self).standing_of(@id()) is not :voter {
     succeeds and result.is_empty() and identical(self, old self)
   }
 
@@ -342,6 +388,7 @@ pub fn Node.campaign(edit self) -> List<Message> {
       message.from == @id()
         and message.term == @store.term
         and message.body == :vote_request(@store.last())
+        and @standing_of(message.to) is :voter
     }
   }
 
@@ -354,12 +401,15 @@ pub fn Node.campaign(edit self) -> List<Message> {
     every voter in votes { voter == @id() }
   }
 
-  claim if succeeds and (old self).may_stand() and @is_leader() { @voters() == [@id()] }
+  claim if succeeds and (old self).may_stand() and @is_leader() {
+    every voter in @voters() { voter == @id() }
+  }
 
   if not @may_stand() { return [] }
   @store.save_term(@store.term + 1, @id())
   @role = :candidate(Set())
   @timer.reset()
+  prove @voters().count(id => id == @id()) <= 1
   @count_vote(@id())
   @other_voters().map(peer => @message_to(peer, :vote_request(@store.last())))
 }

@@ -102,6 +102,10 @@ fn network_line(receivers: [NodeId]) -> Text {
 
 // A member that's rid of the details still holds up the erasure until the leader has its word.
 fn status_of(cluster: Cluster, customer: CustomerId, awaited: [NodeId]) -> Text {
+  claim if result == "erasure complete" {
+    every machine in cluster.machines { not machine.node.store.holds(customer) }
+  }
+
   if cluster.audit.completed.has(customer) {
     holders = holders_of(cluster, customer)
     if holders.is_empty() { return "erasure complete" }
@@ -124,6 +128,10 @@ fn status_of(cluster: Cluster, customer: CustomerId, awaited: [NodeId]) -> Text 
 
 // The machines whose files hold the details, whatever their standing.
 fn holders_of(cluster: Cluster, customer: CustomerId) -> List<NodeId> {
+  claim every id, machine in cluster.machines {
+    result.has(id) == machine.node.store.holds(customer)
+  }
+
   var holders = List<NodeId>()
   for id, machine in cluster.machines {
     store = machine.node.store

@@ -164,6 +164,7 @@ pub spec fn Store.has_applied_all(self, entries: [Entry]) -> Bool {
 pub spec fn Store.asserts(self, fact: Fact) -> Bool {
   is_recorded = match fact {
     :requested(customer) => @erased.has(customer)
+    :confirmed(_, _) => false
     :cleared(_, customer) => @completed.has(customer)
   }
 
@@ -213,7 +214,9 @@ pub fn Store.apply_erasure(edit self, customer: CustomerId) {
 pub type Confirmation { pub readonly node: NodeId, pub readonly customer: CustomerId }
 
 pub spec fn Confirmation.asserts(self, fact: Fact) -> Bool {
-  fact is :cleared(member, customer) and member == @node and customer == @customer
+  fact is :confirmed(member, customer) | :cleared(member, customer)
+    and member == @node
+    and customer == @customer
 }
 
 // Returns none until the rewrite has removed all of this customer's details.
