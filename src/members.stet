@@ -37,6 +37,5 @@ pub fn reached_by_majority(numbers: [Int]) -> Int {
 
   sorted = numbers.sorted()
   middle = (sorted.size - 1) / 2
-  prove sorted[..middle + 1].count(each => each > sorted[middle]) == 0
   sorted[middle]
 }

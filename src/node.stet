@@ -356,6 +356,9 @@ pub fn Node.receive(edit self, message: Message) -> Message? {
         @store.apply_erasure(customer)
       }
 
+      // The announced erasures are all applied before any entry is stored.
+      prove every customer in erasures { @store.erased.has(customer) }
+
       progress = @follow(update)
       confirmations = erasures.filter_map(customer => @store.confirm(customer))
       return @message_to(message.from, :progress(progress, confirmations))
@@ -409,7 +412,11 @@ pub fn Node.campaign(edit self) -> List<Message> {
   @store.save_term(@store.term + 1, @id())
   @role = :candidate(Set())
   @timer.reset()
+
+  // Its own vote is a majority only if it's the only voter.
   prove @voters().count(id => id == @id()) <= 1
+  prove if @voters().size == 1 { @voters()[0] == @id() }
+
   @count_vote(@id())
   @other_voters().map(peer => @message_to(peer, :vote_request(@store.last())))
 }
