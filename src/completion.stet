@@ -6,7 +6,7 @@ import ./store { Confirmation }
 
 pub type Completion {
   pub readonly customer: CustomerId,
-  pub readonly members: List<NodeId>,  // at its place in the log
+  pub readonly members: Frozen<List<NodeId>>,  // at its place in the log
   pub readonly confirmations: List<Confirmation>,
 }
   // An erasure is complete only if every member has confirmed that very erasure.
@@ -32,5 +32,5 @@ pub fn Completion.of(
     }
   }
 
-  Completion { customer, members: copy members, confirmations: copy confirmations }
+  Completion { customer, members: Frozen.of(copy members), confirmations: copy confirmations }
 }

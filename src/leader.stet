@@ -169,9 +169,7 @@ fn Node.lead(edit self) -> List<Message> {
     if @completion_of(customer) is some(completion) { _ = @append(:complete(completion)) }
   }
 
-  if @peers().first_where(peer => @may_promote(peer)) is some(newcomer) {
-    _ = @append(:change(:promote(newcomer)))
-  }
+  if @ready_newcomer() is some(newcomer) { _ = @append(:change(:promote(newcomer))) }
 
   open = @open_erasures()
   @peers().filter(peer => @sends_to(peer)).map(peer => {
@@ -181,12 +179,19 @@ fn Node.lead(edit self) -> List<Message> {
   })
 }
 
-fn Node.may_promote(self, peer: NodeId) -> Bool {
-  claim if result { @allows(:promote(peer)) }
+// A node that's joining, and can be promoted now.
+fn Node.ready_newcomer(self) -> NodeId? {
+  claim if result is some(newcomer) { @allows(:promote(newcomer)) }
 
-  @standing_of(peer) is :joining
-    and @followers()[peer].matched >= @store.number_of(:admit(peer))
-    and not @may_be_changing()
+  for peer, follower in @followers() {
+    if @standing_of(peer) is :joining
+        and follower.matched >= @store.number_of(:admit(peer))
+        and not @may_be_changing() {
+      return peer
+    }
+  }
+
+  none
 }
 
 // An admission that isn't committed could be lost, and no erasure would then reach what had been

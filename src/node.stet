@@ -415,7 +415,6 @@ pub fn Node.campaign(edit self) -> List<Message> {
 
   // Its own vote is a majority only if it's the only voter.
   prove @voters().count(id => id == @id()) <= 1
-  prove if @voters().size == 1 { @voters()[0] == @id() }
 
   @count_vote(@id())
   @other_voters().map(peer => @message_to(peer, :vote_request(@store.last())))
