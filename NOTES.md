@@ -1,7 +1,10 @@
 # Notes
 
 ## Open questions about the spec
-None.
+- **May a retired node unseat the leader by way of a straggler?** Only members that have the retirement ignore
+  its elections. One that lacks it takes up the retired node's term and passes it on, so there are new
+  elections until it has caught up. Erasures still complete, but on a slow network with several retired nodes
+  running, catching up can take tens of thousands of ticks. Crashing or destroying those nodes ends it.
 
 ## Rules that must always hold
 1. An erasure is called complete only after everyone who's a member at that place in the log has confirmed
@@ -36,7 +39,7 @@ None.
   way, the node isn't a member (`retire`) or a spare (`admit`), or it's the leader. A refusal changes nothing.
 - A spare is sent nothing until the tick that commits its admission, and then everything from the start.
   It's then a member, but counts toward no majority until it's promoted. The leader promotes it once it has
-  acknowledged its admission's entry and no change is under way.
+  acknowledged its admission's entry and no change is under way. If several are ready, the lowest number is first.
 - A node that knows itself spare or joining never stands, even on `elect`.
 - A leader sends no updates to a node whose retirement it has taken. Members that have the retirement ignore
   that node's elections. It never rejoins.
@@ -45,8 +48,8 @@ None.
 - Backups are outside the cluster. A member that was down or cut off returns with the disk that it had.
 - Erasing a customer who has never ordered still bars that number. Erasing one twice changes nothing.
 - A node keeps its two newest snapshots, and rewrites both.
-- A request is never retried. Once a new leader has committed a log without its entry, `order` and `erase`
-  say that it's lost.
+- A request is never retried. Once a new leader has committed a log without its entry, the step that waits
+  for it says that it's lost.
 - A step that waits gives up, and says so, after 500 ticks and 20 more for each entry in the longest log.
   That's the same on a slow network, where a script may need `wait`.
 - An election timeout is 15 ticks and up to 5 more for each member, times the number of whole 8 ticks in

@@ -21,7 +21,7 @@ entries keep the customer's number. If only one customer has been erased, every 
 
     stet build                                        # writes tmp/main
     tmp/main run examples/straggler.txt               # carry out a script
-    tmp/main generate --seed 7 | tmp/main run         # make up a script full of faults, and run it
+    tmp/main generate --seed 7 | tmp/main run         # make up a script of changes and faults, and run it
     tmp/main stress --runs 1000 --nodes 5 --steps 300 # run many, and count the hazards that they met
 
 A run prints what happens at each tick, and any reports that the script asks for. The same script and
@@ -47,9 +47,30 @@ their way carry an erased customer's details, a line under that customer's rows 
       in the network: 1 message for n2, 2 messages for n3
 
 Completion doesn't wait for those, since they're screened when they arrive. The other scripts in
-examples/ show an interrupted rewrite, a transfer under way and a stale leader.
+examples/ show an interrupted rewrite, a transfer under way, a stale leader and a replacement.
 
 The exit code is 1 if a rule was broken, 2 for a bad command line or script, and 3 if output was lost.
+
+## Replacing a member
+
+A member that's lost for good blocks every erasure until it's retired. examples/replacement.txt has
+`set spares 1`, and replaces n3 with the spare:
+
+    retire n3     n1 retires n3
+                  n1 calls the erasure of customer 1 complete
+    admit n4      n1 admits n4
+    settle        n1 promotes n4
+    destroy n3    n3's disk is destroyed
+
+Each change is an entry, and they're made one at a time. A newcomer is `joining` at first: it has to
+confirm erasures, but counts toward no majority until the leader promotes it. A retired node is sent no
+more erasures, so until its disk is destroyed, a report says what that still holds:
+
+    Customer 1: erasure complete, but still held by retired n3
+
+**A majority that's lost for good can't be replaced,** since a change has to be committed like any other
+entry. And a retirement counts as soon as the leader takes it. So if n2 of three is down, `retire n3`
+stops all commits until n2 is back.
 
 ## Scripts
 
@@ -58,10 +79,13 @@ A script has one step on each line. A line that begins with `#` is a comment.
 | Line | What it does |
 |-|-|
 | `set nodes 3`, `set seed 1` | Settings come first, and these are the defaults. There can be up to 99 nodes, named from n1 |
+| `set spares 0` | Adds empty machines, named after the members. No setting may make over 99 in all |
 | `set batch 4` | The most entries in one message, or in one write of a snapshot's new copy |
 | `set snapshot-every 10` | How many committed entries a log holds before its node takes a snapshot |
 | `order 1 19.99 Ada Quill, 4 Elm Row` | Gives the leader customer 1's order and details, and waits for the outcome. It's refused if the leader has that customer's erasure, committed or not |
 | `erase 1` | The same, for customer 1's erasure. It waits for the commit, and not for completion |
+| `retire n3`, `admit n4` | The same, for a change. It first waits until no other may be under way. A member can be retired unless it's the leader, and a spare can be admitted |
+| `destroy n3` | Stops a node for good and removes its files, if its retirement is committed |
 | `at n2 erase 1`, `at leader order …` | Gives a request to that node, and doesn't wait |
 | `elect n1`, `snapshot n1` | Has a node stand for election, or take a snapshot |
 | `crash n3`, `revive n3` | Stops a node, or starts it again from its disk |
@@ -71,7 +95,7 @@ A script has one step on each line. A line that begins with `#` is a comment.
 | `network loss 10 repeats 5 delay 3` | Loses 10% of messages, repeats 5%, and delivers each in 1 to 3 ticks |
 | `hold n3`, `release` | Keeps back the messages now on their way to n3, or sends on all that are held |
 | `recover` | Ends every fault |
-| `wait 20`, `settle` | Runs for 20 ticks, or until the leader and the nodes that it reaches have nothing left to do |
+| `wait 20`, `settle` | Runs for 20 ticks, or until the leader and the members that it reaches have nothing left to do, not even a promotion |
 | `report`, `dump n1` | Prints which nodes and messages hold what, or every entry in one node's files |
 
 ## What's proved, and what's only tested
@@ -80,13 +104,26 @@ The numbers are those of the rules in NOTES.md. Each proof covers a crash betwee
 messages that are lost, repeated or late. None says that a call can't panic.
 
 **Proved of the whole cluster:**
-- (1) If any node calls an erasure complete, every member has confirmed it, and no member has that
-  customer's details in any file, even one that's down. None of them ever will again.
+- (1) If any node calls an erasure complete, each of the first members has confirmed it or been destroyed,
+  unless a client has asked to retire it. So has each member that the completion's entry lists, however
+  late it joined. None of those has that customer's details in any file, even if it's down, or ever will.
 - (4) No node erases a customer unless a client asked for that customer's erasure.
 - (2, 5) No crash or revival makes a node forget an erasure, its term or its vote.
-- Each node has a number of its own, and is given the cluster's true size.
+- `destroy` touches only the node that it names, and only if the audit's record of the committed log
+  has it retired. That node stays down and empty.
+- (8) A customer's status is just "erasure complete" only if no machine's files hold the details.
+- Each node has a number of its own, and is given the true numbers of first members and spares.
 
 **Proved of each node, whatever it's sent:**
+- (1, 5) Its members and voters are those that the changes in its newest snapshot and its log make them,
+  and each majority below is of those voters. As a leader, it proposes a completion only with the
+  confirmations of all those members.
+- (5) It makes a change only when it has committed an entry of its own term, and has no change
+  uncommitted. It retires only another member, admits only a spare, and promotes only a newcomer that has
+  acknowledged its admission. It refuses just the requests that would break that.
+- (1, 5) Except in reply, it sends only to its voters, and to newcomers whose admission it knows to be
+  committed. It stands or leads only if it's a voter. If it has a node's retirement, nothing that node
+  sends changes it, but an update.
 - (2) It never forgets an erasure that it has applied. After that it never writes those details to a
   file, and never sends them. They only stay where they were, until the rewrite reaches them. It
   applies the erasures that a message announces before it stores any of that message's entries.
@@ -111,18 +148,22 @@ messages that are lost, repeated or late. None says that a call can't panic.
   its log or its newest snapshot. A refusal changes nothing.
 
 **Checked at run time,** with a panic: that a follower never replaces an entry that it knows to be
-committed, and that a completion counts as many members as the node that applies it does.
+committed.
 
 **Only tested,** by hand-made cases and by thousands of made-up runs:
-- (5) That those rules for one node add up to Raft's agreement: one log, and no committed entry lost.
+- (5) That those rules for one node add up to Raft's agreement: one log, and no committed entry lost,
+  through any changes.
+- (1) So also that no spare, and nobody who's admitted after a completion, ever holds those details, and
+  that any disk which still does is retired.
 - (4) So also that a follower's committed entries are the leader's. An erasure that a client asked for
   but that was lost is only tested never to be applied.
 - (3) So also that chunks from different leaders or snapshots fit together, and that all nodes reach
   the same totals.
 - (7) So also that no order follows its customer's erasure in the committed log.
-- (6) That rewrites finish, and that every erasure completes once the faults end. With no loss, that's
-  tested on 1 to 9 nodes with delays of 1 to 200 ticks, and on 3 and 9 nodes with a delay of 1,000.
-  After a cut of 20,000 ticks, 3 to 9 nodes are tested to complete within 500.
+- (6) That rewrites finish, that newcomers are promoted, and that every erasure completes once the
+  faults end. Nothing is promised while messages are being lost. With no loss, that's tested on 1 to 9
+  nodes with delays of 1 to 200 ticks, and on 3 and 9 nodes with a delay of 1,000. After a cut of 20,000
+  ticks, 3 to 9 nodes are tested to complete within 500.
 - (8) That scripts are read and carried out correctly, that reports say what's on the disks and in the
   network and whom an erasure waits for, and that only `dump` prints details. The lists of files and of
   messages that reports read are proved to leave none out, and the audit reads the same files.
@@ -130,11 +171,12 @@ committed, and that a completion counts as many members as the node that applies
 Every run is also audited. Each time that a node acts or loses power, src/audit.stet compares its files
 and messages with what clients submitted and what was committed. It stops the run if one of the first
 five rules is broken, if an order is committed after its customer's erasure, if a committed entry could
-still be replaced, or if a node skips an erasure. `stress` checks the sixth rule at the end of each run,
-and a test cuts the power at each write of each node in the examples.
+still be replaced, if a node skips an erasure, if a spare is sent anything, or if two changes are under
+way in one log. `stress` checks the sixth rule at the end of each run, and a test cuts the power at each
+write of each node in the examples.
 
 The audit reads all of the node's files each time, so a run's time grows with its ticks times its
-entries: 300 made-up steps take about 4 ms, and 40,000 take about 50 s. A rewrite takes ticks in
+entries: 300 made-up steps take about 5 ms, and 40,000 take about 70 s. A rewrite takes ticks in
 proportion to all the orders so far, and erasures share one only if they come together. So erasing 500
 customers at once takes under a second, and waiting for each to complete in turn takes about 30 s.
 
@@ -144,8 +186,8 @@ snapshot is one write, which also drops the entries, download, draft and spare t
 ## The code
 
 A node's rules are in src/node.stet, with its parts follower and leader, and its timeouts are in
-src/timer.stet. Its disk is src/store.stet, with the part rewrite, and src/completion.stet says when an
-erasure is complete. The simulator is src/network.stet and src/cluster.stet, and src/runner.stet
-carries out a script on them.
+src/timer.stet. src/members.stet says what the changes make of each node. A node's disk is
+src/store.stet, with the part rewrite, and src/completion.stet says when an erasure is complete. The
+simulator is src/network.stet and src/cluster.stet, and src/runner.stet carries out a script on them.
 src/power.stet cuts a disk's power between two writes, and src/facts.stet is only for the proofs about
 the whole cluster.

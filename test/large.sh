@@ -21,3 +21,17 @@ grep -q 'Customer 1: erasure complete' out
 grep -q 'Bo Marsh' out
 test "$(grep -c ' 1000  *1250.00$' out)" = 3
 if grep -q 'Ada Quill' out; then echo "erased details are still held"; exit 1; fi
+
+# Each of 96 spares replaces a member in turn. Every other retired disk is destroyed.
+awk 'BEGIN {
+  print "set spares 96\nelect n1"
+  for (i = 1; i <= 96; i++) {
+    print "order", i, "1.25 Ada Quill\nsettle\nadmit n" i + 3 "\nsettle\nelect n" i + 3
+    print "retire n" i "\nerase", i, "\nsettle"
+    if (i % 2) print "destroy n" i
+  }
+  print "report"
+}' | "$PROGRAM" run > out
+test "$(grep -c ': erasure complete$' out)" = 48
+test "$(grep -c ': erasure complete, but still held by retired n[0-9]*$' out)" = 48
+test "$(grep -c '^  n9[789] .* 96  *120.00$' out)" = 3
