@@ -1,10 +1,10 @@
 # Notes
 
 ## Open questions about the spec
-- **May a retired node unseat the leader by way of a straggler?** Only members that have the retirement ignore
-  its elections. One that lacks it takes up the retired node's term and passes it on, so there are new
-  elections until it has caught up. Erasures still complete, but on a slow network with several retired nodes
-  running, catching up can take tens of thousands of ticks. Crashing or destroying those nodes ends it.
+- **May a draft that copied a customer's details before their erasure take its snapshot's place as it is?** The
+  ticket on drafts blanks only the records that are copied afterwards. But that would save a snapshot with
+  details whose erasure the node has applied, which rule 2 forbids. So the draft keeps them until it's whole, and
+  the write that puts it in place blanks them, as it does for a download, even if they're more than a batch.
 
 ## Rules that must always hold
 1. An erasure is called complete only after everyone who's a member at that place in the log has confirmed
@@ -20,10 +20,13 @@
    order is refused for it.
 8. A report shows every file and every message that still holds an erased customer's details. It never
    says just "erasure complete" while any disk holds them.
+9. A later erasure never sends a draft back to its start.
 
 ## Other rules
 - Heavy loss is a limit. Timeouts grow with delay, and not with loss, which a node can't tell from a cut. So
   five nodes that lose 90% of their messages can leave an erasure open for as long as that goes on.
+- A retired node that's left running is a limit. It may cause elections by way of a member that lacks its
+  retirement, and requests can be lost in those. Crashing or destroying the retired node ends them.
 - An erasure goes by customer number. The same person's orders under another number aren't touched.
 - A leader refuses an order if it has applied that customer's erasure, or has it in its log, committed or
   not. A refusal writes nothing, uses no entry number and takes no ticks. A lost erasure bars nothing once
@@ -48,6 +51,12 @@
 - Backups are outside the cluster. A member that was down or cut off returns with the disk that it had.
 - Erasing a customer who has never ordered still bars that number. Erasing one twice changes nothing.
 - A node keeps its two newest snapshots, and rewrites both.
+- A rewrite makes one write each tick. Whether or not there's a draft, it's the first of these that applies:
+  record that the node is rid of a customer whose details no file holds, the earliest applied first; blank one
+  entry in the log, or else in the download; carry on with the draft, or start one for the oldest snapshot that
+  needs it.
+- When an erasure is applied, the draft keeps its records, and those copied from then on are blanked for that
+  customer too. Only a crash or saving a new snapshot discards a draft.
 - A request is never retried. Once a new leader has committed a log without its entry, the step that waits
   for it says that it's lost.
 - A step that waits gives up, and says so, after 500 ticks and 20 more for each entry in the longest log.
