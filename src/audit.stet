@@ -336,12 +336,14 @@ fn Audit.note_leaders_own(edit self, now: Inventory, entry: Entry) {
 }
 
 // Erased details may only be where they already were, waiting for the rewrite. A snapshot is
-// written whole, and so is the draft that becomes one, so if either has changed it may hold none at
-// all.
+// written whole, so if it has changed it may hold none at all. Nor may a draft, unless it has only
+// been added to.
 fn Audit.check_nothing_restored(self, node: NodeId, file: File) {
   was = @seen[node]
   var waiting = Set<Position>()
-  if file.name is :log | :download and was.files.get(file.name) is some(earlier) {
+  if was.files.get(file.name) is some(earlier)
+      and (file.name is :log | :download
+        or (file.name is :draft and file.entries.first_items(earlier.size) == earlier)) {
     for entry in earlier {
       if has_details(entry, was.erased) { waiting.add(entry.position) }
     }

@@ -111,6 +111,24 @@ test "a snapshot's new copy that keeps erased details is caught, though the old 
   }
 }
 
+test "a draft may keep details from before their erasure, but not add them or pass them on" {
+  var audit = Audit.new(2)
+  log = history + [entry(4, :erase(bo))]
+  for each in log { audit.note_submitted(each.position, each.command) }
+  audit.show(Forged { log, commit: 0, erased: Set() })
+
+  copied = each(1, 2)  // The second record is Bo's.
+  drafting = Forged { log, other: (:draft, copy blanked[..copied]) }
+  audit.show(drafting)
+  later = Forged { ..drafting, commit: 4, erased: Set.of([ada, bo]) }
+  audit.show(later)
+
+  whole = Forged { ..later, other: (:draft, blanked) }
+  if copied == 2 { expect audit.show(whole) succeeds }
+  restoring = if copied == 2 { Forged { ..later, other: (:snapshot(3), blanked) } } else { whole }
+  expect audit.show(restoring) fails Violation { rule: :never_again, .. }
+}
+
 test "a changed total, number or record is caught" {
   expect broken_by([Forged { log: log_with(entry(1, blank_order(0))) }]) == :records_intact
   expect broken_by([Forged { log: log_with(entry(2, order_by(CustomerId(9)))) }]) == :records_intact

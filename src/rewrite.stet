@@ -24,6 +24,10 @@ pub fn Store.discard_draft(edit self) { @draft = none }
 
 pub spec fn Store.without_draft(self) -> Store { Store { ..self, draft: none } }
 
+spec fn Store.drafted(self) -> [Entry] {
+  if @draft is some(draft) { draft.records[..] } else { [] }
+}
+
 // Makes the rewrite's next write, if it has one. A draft grows by at most `batch` records.
 pub fn Store.continue_rewrite(edit self, batch: Size) {
   proved require batch >= 1
@@ -40,11 +44,8 @@ pub fn Store.continue_rewrite(edit self, batch: Size) {
 
   if not @is_rewriting() { return }
   @power.spend()
-  if @draft is none {
-    if @clear_first() { return }
-    if blank_first(edit @log, @erased) or blank_first(edit @download, @erased) { return }
-  }
-
+  if @clear_first() { return }
+  if blank_first(edit @log, @erased) or blank_first(edit @download, @erased) { return }
   @rewrite_snapshot(batch)
 }
 
@@ -90,7 +91,8 @@ fn Store.rewrite_snapshot(edit self, batch: Size) {
   var draft = @draft.take() else Draft { snapshot: @first_exposed_snapshot(), records: [] }
   original = @snapshots[draft.snapshot].records
   if draft.records.size == original.size {
-    @snapshots[draft.snapshot].records = draft.records
+    // An erasure may have come since a record was copied, and its details mustn't be stored again.
+    @snapshots[draft.snapshot].records = screen(draft.records, @erased)
     return
   }
 

@@ -37,7 +37,7 @@ pub type Store {
   claim every customer in @cleared { @erased.has(customer) }
   claim is_free_of(@log, @cleared) and is_free_of(@download, @cleared)
   claim every snapshot in @snapshots { is_free_of(snapshot.records, @cleared) }
-  claim if @draft is some(draft) { is_free_of(draft.records, @erased) }
+  claim if @draft is some(draft) { is_free_of(draft.records, @cleared) }
 
   // The log's entries are numbered in order, from just after the newest snapshot.
   claim is_numbered_after(@log, base_number(@snapshots))
@@ -136,6 +136,11 @@ pub type Store {
     every entry in @download { not entry.exposes(old @erased) or (old @download).has(entry) }
   }
   claim every method {
+    every at, record in @drafted() {
+      not record.exposes(old @erased) or (old self).drafted().get(at) == record
+    }
+  }
+  claim every method {
     every snapshot in @snapshots {
       is_free_of(snapshot.records, old @erased) or (old @snapshots).has(snapshot)
     }
@@ -206,7 +211,6 @@ pub fn Store.apply_erasure(edit self, customer: CustomerId) {
   if @erased.has(customer) { return }
   @power.spend()
   @erased.add(customer)
-  @draft = none  // It was screened without this customer, so it has to start again.
 }
 
 // A node's word that it holds none of a customer's details, and never will again. That stays true,

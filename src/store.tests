@@ -40,13 +40,31 @@ test "a second erasure in the middle of a rewrite isn't undone by the draft" {
   // A later pass would blank what a stale draft wrote, so this looks at each write.
   for _ in 0..50 {
     before = store.snapshots
+    kept = store.draft?.records.size else 0
     store.continue_rewrite(1)
-    expect not (store.draft is some(draft) and names(draft.records, bo))
+    expect not (store.draft is some(draft) and names(draft.records[kept..], bo))
     expect store.snapshots.all(each => before.has(each) or not names(each.records, bo))
   }
 
   expect not store.is_rewriting()
   expect not store.holds(ada) and not store.holds(bo)
+}
+
+test "a draft keeps details that it copied before their erasure, until it takes its place" {
+  var store = Store.new(0)
+  for number, customer in [ada, bo, bo] { store.write_entry(entry(number + 1, order_by(customer))) }
+
+  store.take_snapshot(3)
+  store.apply_erasure(ada)
+  for _ in 0..2 { store.continue_rewrite(1) }
+  store.apply_erasure(bo)
+  store.continue_rewrite(1)
+  expect store.draft?.records
+    == [entry(1, blank_order()), entry(2, order_by(bo)), entry(3, blank_order())]
+
+  store.continue_rewrite(1)
+  expect store.records() == List.filled_by(3, at => entry(at + 1, blank_order()))
+  expect store.draft is none and store.cleared.is_empty()
 }
 
 test "a snapshot that's taken in the middle of a rewrite is clean, and loses no record" {
