@@ -93,3 +93,116 @@ test "a chunk that overlaps the download adds only what's new" {
   store.add_to_download(0, records[..3])
   expect store.download == records
 }
+
+// The rewrite as its rules word it. Each file is just its orders' customers, and a blank is none.
+type Orders = List<CustomerId?>
+
+data Model {
+  log: Orders,
+  download: Orders,
+  snapshots: List<Orders>,
+  draft: (Size, Orders)?,
+  erased: List<CustomerId>,
+  cleared: List<CustomerId>,
+}
+
+fn orders_of(entries: [Entry]) -> Orders { entries.map(each => each.customer()) }
+
+fn Model.of(store: Store) -> Model {
+  Model {
+    log: orders_of(store.log),
+    download: orders_of(store.download),
+    snapshots: store.snapshots.map(snapshot => orders_of(snapshot.records)),
+    draft: store.draft.map(draft => (draft.snapshot, orders_of(draft.records))),
+    erased: store.erased.keys(),
+    cleared: store.cleared.keys(),
+  }
+}
+
+fn Model.is_erased(self, order: CustomerId?) -> Bool { order is some(id) and @erased.has(id) }
+
+fn Model.blanked(self, orders: [CustomerId?]) -> Orders {
+  orders.map(order => if @is_erased(order) { none } else { order })
+}
+
+fn Model.write(edit self, batch: Size) {
+  files = @snapshots + [@log, @download, @draft?.1 else []]
+  for customer in @erased {
+    if not @cleared.has(customer) and not files.any(file => file.has(customer)) {
+      @cleared.push(customer)
+      return
+    }
+  }
+
+  if @log.find_where(order => @is_erased(order)) is some(at) {
+    @log[at] = none
+  } else if @download.find_where(order => @is_erased(order)) is some(at) {
+    @download[at] = none
+  } else if @draft is some((at, copied)) {
+    rest = @snapshots[at][copied.size..]
+    if rest.is_empty() {
+      @snapshots[at] = @blanked(copied)
+      @draft = none
+    } else {
+      @draft = (at, copied + @blanked(rest.first_items(batch)))
+    }
+  } else if @snapshots.find_where(file => file != @blanked(file)) is some(at) {
+    @draft = (at, @blanked(@snapshots[at].first_items(batch)))
+  }
+}
+
+type Number = Int where 1 <= it <= 6
+type Few = Int where 1 <= it <= 3
+
+type Event =
+  | order(Number)
+  | replace_last(Number)
+  | download(Number)
+  | erase(Number)
+  | snapshot
+  | crash
+
+// Each event comes with a number of ticks to follow it.
+type Events = List<(Event, Few)> where it.size <= 25
+
+fn Store.undergo(edit self, event: Event) {
+  last = @last()
+  match event {
+    :order(id) => @write_entry(entry(last.number + 1, order_by(CustomerId(id)), last.term))
+    :replace_last(id) => if not @log.is_empty() {
+      @write_entry(entry(last.number, order_by(CustomerId(id)), last.term + 1))
+    }
+    :download(id) =>
+      @add_to_download(@download.size, [entry(@download.size + 1, order_by(CustomerId(id)))])
+    :erase(id) => @apply_erasure(CustomerId(id))
+    :snapshot => if not @log.is_empty() { @take_snapshot(last.number) }
+    :crash => @discard_draft()
+  }
+}
+
+test "whatever comes between them, each write of a rewrite is the one that the rules name" (
+  events: Events,
+  batch: Few,
+) {
+  // Customers 1 and 2 are in both snapshots, 3 in the newest, and 4 and 5 in the other files.
+  var store = Store.new(0)
+  for id in [1, 2, 1, 2, 1, 2, 3, 1, 2, 4, 4] { store.undergo(:order(id)) }
+  store.take_snapshot(6)
+  store.take_snapshot(9)
+  for event in [Event.download(5), :download(4), :erase(1)] { store.undergo(event) }
+
+  for (event, ticks) in events {
+    draft = Model.of(store).draft
+    store.undergo(event)
+    if event is not :snapshot | :crash { expect Model.of(store).draft == draft }
+    var model = Model.of(store)
+    for _ in 0..ticks {
+      model.write(batch)
+      store.continue_rewrite(batch)
+      expect Model.of(store) == model
+    }
+  }
+
+  for _ in 0..150 { store.continue_rewrite(batch) }
+  expect store.erased.all(customer => store.cleared.has(customer) and not store.holds(customer))
+}
