@@ -6,6 +6,7 @@ pub data Hazards {
   stale_revivals: Int = 0,  // A node came back without an erasure that was committed.
   interrupted_rewrites: Int = 0,
   screened_transfers: Int = 0,  // A node applied an erasure while its download held the details.
+  screened_drafts: Int = 0,     // The same, while its draft held them.
   late_messages: Int = 0,       // Details reached a node that had already erased them.
   screened_entries: Int = 0,    // It had yet to log such an order, and so had to blank it.
   split_actions: Int = 0,       // A node crashed between two writes of one action.
@@ -15,6 +16,7 @@ pub fn Hazards.add(edit self, other: Hazards) {
   @stale_revivals += other.stale_revivals
   @interrupted_rewrites += other.interrupted_rewrites
   @screened_transfers += other.screened_transfers
+  @screened_drafts += other.screened_drafts
   @late_messages += other.late_messages
   @screened_entries += other.screened_entries
   @split_actions += other.split_actions
@@ -58,6 +60,10 @@ fn Cluster.log_changes(edit self, id: NodeId, before: Glance) {
     events.push("applies the erasure of customer {Int(customer)}")
     if store.download.any(record => record.customer() == customer) {
       @hazards.screened_transfers += 1
+    }
+
+    if store.draft is some(draft) and draft.records.any(record => record.customer() == customer) {
+      @hazards.screened_drafts += 1
     }
   }
 

@@ -15,7 +15,7 @@ test "made-up runs meet every hazard" {
   expect summary.erasures >= 50 and hazards.stale_revivals >= 10
   expect hazards.interrupted_rewrites >= 10 and hazards.late_messages >= 10
   expect hazards.screened_transfers >= 3 and hazards.split_actions >= 10
-  expect hazards.screened_entries >= 5
+  expect hazards.screened_entries >= 5 and hazards.screened_drafts >= 5
   expect summary.retirements >= 10 and summary.admissions >= 10
   expect summary.lost_changes >= 5 and summary.destroyed_disks >= 3
 }
@@ -40,9 +40,30 @@ const missed_completion = """
 
 expect runner.run(script.parse(missed_completion)).cluster.journal.contains("n3 saves snapshot 4")
 
+// Bo's erasure comes when each node's draft has copied one of his orders, and not yet the other.
+const overtaken_draft = """
+  set batch 1
+  elect n1
+  order 2 5.00 Bo
+  order 1 19.99 Ada
+  order 1 19.99 Ada
+  order 1 19.99 Ada
+  order 2 5.00 Bo
+  settle
+  snapshot n1
+  snapshot n2
+  snapshot n3
+  erase 1
+  erase 2
+  settle
+  """
+
+expect runner.run(script.parse(overtaken_draft)).cluster.hazards.screened_drafts == 3
+
 test "each example still finishes, whichever write of whichever node the power fails at" {
   set_time_limit(120s)
-  texts = examples.map(((_, contents)) => contents.utf8_lossy()) + [missed_completion]
+  texts =
+    examples.map(((_, contents)) => contents.utf8_lossy()) + [missed_completion, overtaken_draft]
   plan = script.parse(texts[each(0..texts.size)])
   for id in 0..plan.settings.machines() {
     for write in 1..1000 {

@@ -35,3 +35,19 @@ awk 'BEGIN {
 test "$(grep -c ': erasure complete$' out)" = 48
 test "$(grep -c ': erasure complete, but still held by retired n[0-9]*$' out)" = 48
 test "$(grep -c '^  n9[789] .* 96  *120.00$' out)" = 3
+
+# Thirty erasures follow one that has 1,000 orders to rewrite, 200 ticks apart. Alone, it takes 259
+# ticks. They're of customers who never ordered, and then of ones whom the draft has already copied.
+for second in 201 2; do
+  awk -v second="$second" 'BEGIN {
+    print "set snapshot-every 100000\nelect n1"
+    for (i = 0; i < 1000; i++) print "order", i % 100 + 1, "1.25 Ada Quill"
+    print "settle\nsnapshot n1\nsnapshot n2\nsnapshot n3\nerase 1"
+    for (i = 0; i < 30; i++) print "wait 200\nerase", second + i
+    print "settle\nreport"
+  }' | "$PROGRAM" run > out
+  taken=$(awk '/takes the erasure of customer 1 / { print $1 }' out)
+  completed=$(awk '/calls the erasure of customer 1 complete/ { print $1 }' out)
+  test $((completed - taken)) -le 260
+  test "$(grep -c ': erasure complete$' out)" = 31
+done
