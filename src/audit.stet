@@ -341,15 +341,15 @@ fn Audit.note_leaders_own(edit self, now: Inventory, entry: Entry) {
 fn Audit.check_nothing_restored(self, node: NodeId, file: File) {
   was = @seen[node]
   var waiting = Set<Position>()
-  if was.files.get(file.name) is some(earlier)
-      and (file.name is :log | :download
-        or (file.name is :draft and file.entries.first_items(earlier.size) == earlier)) {
+  earlier = was.files.get(file.name) else []
+  if file.name is :log | :download {
     for entry in earlier {
       if has_details(entry, was.erased) { waiting.add(entry.position) }
     }
   }
 
-  for entry in file.entries {
+  is_added_to = file.name is :draft and file.entries.first_items(earlier.size) == earlier
+  for entry in file.entries[if is_added_to { earlier.size } else { 0 }..] {
     if has_details(entry, was.erased) and not waiting.has(entry.position) {
       what = "stored the details of entry {entry.position.number} in its {file.name.label()}"
       fail Violation { rule: :never_again, node, what }

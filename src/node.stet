@@ -13,7 +13,7 @@ import ./members {
 }
 import ./messages { Append, Body, Chunk, Message, Progress, Update }
 import ./power { Power }
-import ./store { Confirmation, Store, is_numbered_after }
+import ./store { Confirmation, Store, is_numbered_after, keeps_draft }
 import ./timer { Timer }
 
 pub type Count = Size where it >= 1
@@ -97,6 +97,13 @@ pub type Node {
     every fact: Fact {
       if @asserts(fact) { (old self).asserts(fact) or @knows(fact) }
     }
+  }
+
+  // Short of a new snapshot, nothing that a node does or is sent sets its draft back (see `tick`).
+  claim every method except [tick] {
+    @store.base().number > (old @store).base().number
+      or (identical(@store.draft, (old @store).draft)
+        and identical(@store.snapshots, (old @store).snapshots))
   }
 
   // A node never swaps its disk for one that has forgotten an erasure, a term or a vote.
@@ -214,6 +221,7 @@ fn Node.may_stand(self) -> Bool { @standing_of(@id()) is :voter }
 
 pub fn Node.tick(edit self) -> List<Message> {
   claim if @commit > old @commit { (old self).may_commit(@commit) }
+  claim @store.base().number > (old @store).base().number or keeps_draft(old @store, @store)
   claim if succeeds {
     every message in result { @may_send_to(message.to) }
   }

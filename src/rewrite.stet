@@ -3,7 +3,11 @@
 part of store
 
 // The start of a screened copy of one snapshot. Once it's whole, it takes that snapshot's place.
-pub data Draft { snapshot: Size, records: List<Entry> }
+pub data Draft {
+  snapshot: Size,
+  records: List<Entry> = [],
+  erasures: Size = 0,  // how many the node had applied when it last added to this
+}
 
 // Whether any file holds this customer's details.
 pub fn Store.holds(self, customer: CustomerId) -> Bool {
@@ -28,6 +32,25 @@ spec fn Store.drafted(self) -> [Entry] {
   if @draft is some(draft) { draft.records[..] } else { [] }
 }
 
+// Whether the draft, if there was one, has kept all that it had, or was whole and is now in place.
+pub spec fn keeps_draft(before: Store, after: Store) -> Bool {
+  draft = before.draft else return true
+  if after.draft is some(next) {
+    return next.snapshot == draft.snapshot and draft.records.is_prefix_of(next.records)
+  }
+
+  after.snapshots.get(draft.snapshot) is some(placed)
+    and are_intact(draft.records, placed.records, after.erased)
+    and is_free_of(placed.records, before.erased)
+}
+
+// Whether all that's left to rewrite is in the snapshots.
+spec fn Store.has_only_snapshots_left(self) -> Bool {
+  is_free_of(@log, @erased) and is_free_of(@download, @erased) and every customer in @erased {
+    @cleared.has(customer) or any snapshot in @snapshots { names(snapshot.records, customer) }
+  }
+}
+
 // Makes the rewrite's next write, if it has one. A draft grows by at most `batch` records.
 pub fn Store.continue_rewrite(edit self, batch: Size) {
   proved require batch >= 1
@@ -41,11 +64,31 @@ pub fn Store.continue_rewrite(edit self, batch: Size) {
   }
 
   claim identical(@erased, old @erased)
+  claim keeps_draft(old self, self)
+
+  // Quick work comes first, and the draft waits for nothing else.
+  claim if not (old self).has_only_snapshots_left() { identical(@draft, old @draft) }
+  claim if succeeds
+      and (old self).is_rewriting()
+      and (old self).has_only_snapshots_left()
+      and old @draft is some(draft) {
+    left = (old @snapshots)[draft.snapshot].records.size - draft.records.size
+    if left == 0 {
+      @draft is none
+    } else {
+      @drafted().size == draft.records.size + min(batch, left)
+    }
+  }
 
   if not @is_rewriting() { return }
   @power.spend()
-  if @clear_first() { return }
-  if blank_first(edit @log, @erased) or blank_first(edit @download, @erased) { return }
+
+  // Looking for quick work reads every file, and only a new erasure can bring any during a draft.
+  if @draft?.erasures != @erased.size {
+    if @clear_first() { return }
+    if blank_first(edit @log, @erased) or blank_first(edit @download, @erased) { return }
+  }
+
   @rewrite_snapshot(batch)
 }
 
@@ -88,7 +131,9 @@ fn blank_first(edit entries: List<Entry>, erased: Set<CustomerId>) -> Bool {
 }
 
 fn Store.rewrite_snapshot(edit self, batch: Size) {
-  var draft = @draft.take() else Draft { snapshot: @first_exposed_snapshot(), records: [] }
+  proved require @has_only_snapshots_left()
+
+  var draft = @draft.take() else Draft { snapshot: @first_exposed_snapshot() }
   original = @snapshots[draft.snapshot].records
   if draft.records.size == original.size {
     // An erasure may have come since a record was copied, and its details mustn't be stored again.
@@ -97,6 +142,7 @@ fn Store.rewrite_snapshot(edit self, batch: Size) {
   }
 
   draft.records.append(screen(original[draft.records.size..].first_items(batch), @erased))
+  draft.erasures = @erased.size
   @draft = draft
 }
 

@@ -89,6 +89,23 @@ pub type Store {
       )
   }
 
+  // A draft leaves no quick work to do, until the next erasure.
+  claim if @draft is some(draft) {
+    draft.erasures <= @erased.size
+      and if draft.erasures == @erased.size { @has_only_snapshots_left() }
+  }
+
+  // Only a restart or a new snapshot discards a draft, and only the rewrite changes either.
+  claim every method except [
+    discard_draft,
+    take_snapshot,
+    install_download,
+    continue_rewrite,
+    rewrite_snapshot,
+  ] {
+    identical(@draft, old @draft) and identical(@snapshots, old @snapshots)
+  }
+
   // Nothing is written once the power is out, so no write is hidden from the simulator. A draft is
   // discarded on a restart, and the last two are private parts of other writes.
   claim every method except [set_power, discard_draft, clear_first, rewrite_snapshot] {
