@@ -72,6 +72,10 @@ more erasures, so until its disk is destroyed, a report says what that still hol
 entry. And a retirement counts as soon as the leader takes it. So if n2 of three is down, `retire n3`
 stops all commits until n2 is back.
 
+**A retired node that's left running may cause elections,** by way of a member that lacks its retirement
+and so takes up its term. Requests can be lost in those elections. Crashing or destroying the retired
+node ends them.
+
 ## Scripts
 
 A script has one step on each line. A line that begins with `#` is a comment.

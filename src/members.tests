@@ -104,6 +104,16 @@ test "nor does its answer to a late update" {
   expect output.contains("the network holds 1 message") and output.contains("  n1    leader   1 ")
 }
 
+test "by way of a straggler it can cost a request, unless it's crashed or destroyed" {
+  start = "set nodes 4; set seed 2; elect n1; settle; crash n3; {"order 7 1 Ada;".repeat(20)}"
+    + "retire n4; wait 300; network loss 0 repeats 0 delay 40; revive n3"
+  orders = "{"order 8 1 Bo;".repeat(20)} settle"
+  expect output_of("{start}; {orders}").contains("is lost, since a new leader replaced its entry")
+
+  stopped = output_of("{start}; {each("crash", "destroy")} n4; {orders}")
+  expect stopped.count(" leads ") == 1 and not stopped.contains("is lost")
+}
+
 test "a node whose retirement was lost can lead those who had it" {
   output = output_of(
     "set nodes 5; elect n1; settle; isolate n1 n2; at n1 retire n5; wait 3; elect n5; heal; settle;"
