@@ -11,6 +11,12 @@ by Raft, and an erasure is an entry like any other. Once it's committed:
 3. Each node **confirms** once no file holds the details. When every member has, the leader commits
    an entry that calls the erasure **complete**.
 
+A snapshot is rewritten by way of a **draft**, a new copy that takes its place once it's whole. A later
+erasure doesn't send the draft back, but its quick work comes first: a tick for each entry that it blanks
+in the log or the download, and one to record that the node is rid of a customer. Any details that the
+draft had already copied stay there, and are blanked as it takes the snapshot's place. A crash or a new
+snapshot discards the draft.
+
 Election timeouts grow and shrink with the round trips that a node measures. So a slow network still
 elects a leader, and a long cut doesn't make recovery slow.
 
@@ -84,7 +90,7 @@ A script has one step on each line. A line that begins with `#` is a comment.
 |-|-|
 | `set nodes 3`, `set seed 1` | Settings come first, and these are the defaults. There can be up to 99 nodes, named from n1 |
 | `set spares 0` | Adds empty machines, named after the members. No setting may make over 99 in all |
-| `set batch 4` | The most entries in one message, or in one write of a snapshot's new copy |
+| `set batch 4` | The most entries in one message, or that one write adds to a draft |
 | `set snapshot-every 10` | How many committed entries a log holds before its node takes a snapshot |
 | `order 1 19.99 Ada Quill, 4 Elm Row` | Gives the leader customer 1's order and details, and waits for the outcome. It's refused if the leader has that customer's erasure, committed or not |
 | `erase 1` | The same, for customer 1's erasure. It waits for the commit, and not for completion |
@@ -150,6 +156,9 @@ messages that are lost, repeated or late. None says that a call can't panic.
   snapshot, so no crash can make it skip one.
 - (7) As a leader, it refuses an order exactly when it has applied that customer's erasure, or has it in
   its log or its newest snapshot. A refusal changes nothing.
+- (9) Applying an erasure leaves its draft as it was. Unless it crashes or saves a new snapshot, the draft
+  keeps every record until it takes its snapshot's place. The draft waits while there's quick work, and
+  otherwise each write of the rewrite adds the next batch to it, or puts it in place.
 
 **Checked at run time,** with a panic: that a follower never replaces an entry that it knows to be
 committed.
@@ -168,6 +177,8 @@ committed.
   faults end. Nothing is promised while messages are being lost. With no loss, that's tested on 1 to 9
   nodes with delays of 1 to 200 ticks, and on 3 and 9 nodes with a delay of 1,000. After a cut of 20,000
   ticks, 3 to 9 nodes are tested to complete within 500.
+- The order within a rewrite's quick work, and which snapshot it takes first. Each write is compared with a
+  plain model.
 - (8) That scripts are read and carried out correctly, that reports say what's on the disks and in the
   network and whom an erasure waits for, and that only `dump` prints details. The lists of files and of
   messages that reports read are proved to leave none out, and the audit reads the same files.
@@ -181,7 +192,7 @@ write of each node in the examples.
 
 The audit reads all of the node's files each time, so a run's time grows with its ticks times its
 entries: 300 made-up steps take about 5 ms, and 40,000 take about 70 s. A rewrite takes ticks in
-proportion to all the orders so far, and erasures share one only if they come together. So erasing 500
+proportion to all the orders so far, and erasures share one only if they overlap. So erasing 500
 customers at once takes under a second, and waiting for each to complete in turn takes about 30 s.
 
 The disks are simulated. Each write is whole and durable, and what it replaces is gone. Saving a
