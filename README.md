@@ -111,29 +111,37 @@ A script has one step on each line. A line that begins with `#` is a comment.
 ## What's proved, and what's only tested
 
 The numbers are those of the rules in NOTES.md. Each proof covers a crash between any two writes, and
-messages that are lost, repeated or late. None says that a call can't panic.
+messages that are lost, repeated or late. None says that a call can't panic, or that an erasure ever
+completes, or how soon.
+
+Below, the *first members* are those that the cluster starts with, and the *voters* are the members that
+aren't still joining. An *update* is a leader's message to a follower. It carries entries or a *chunk* of a
+snapshot, and *announces* the erasures that the follower has yet to confirm.
 
 **Proved of the whole cluster:**
-- (1) If any node calls an erasure complete, each of the first members has confirmed it or been destroyed,
-  unless a client has asked to retire it. So has each member that the completion's entry lists, however
-  late it joined. None of those has that customer's details in any file, even if it's down, or ever will.
+- (1) Once an erasure is called complete, these nodes have the details in no file, even if they're down,
+  and never will:
+  - each member that the completion's entry lists, however late it joined
+  - each first member, unless a client has asked to retire it, even in a request that was refused or lost.
 - (4) No node erases a customer unless a client asked for that customer's erasure.
 - (2, 5) No crash or revival makes a node forget an erasure, its term or its vote.
-- `destroy` touches only the node that it names, and only if the audit's record of the committed log
-  has it retired. That node stays down and empty.
-- (8) A customer's status is just "erasure complete" only if no machine's files hold the details.
-- Each node has a number of its own, and is given the true numbers of first members and spares.
+- `destroy` touches only the node that it names, and only if the simulator has that node recorded as
+  retired. The node stays down and empty. Keeping that record right is only tested.
+- (8) A report says just "erasure complete" only if no node's files hold the details at that moment.
+  **That isn't a promise about later, for a retired node.** One that never learned of the erasure can still
+  store the details, from a late message or a new order, until it's destroyed. REVIEWS.md has examples.
+- No two nodes have the same number, and each knows how many first members and spares there are.
 
 **Proved of each node, whatever it's sent:**
-- (1, 5) Its members and voters are those that the changes in its newest snapshot and its log make them,
-  and each majority below is of those voters. As a leader, it proposes a completion only with the
-  confirmations of all those members.
+- (1, 5) It works out the members and voters from the changes in its own newest snapshot and log. Each
+  majority below is of those voters. As a leader, it proposes a completion only once all of those members
+  have confirmed the erasure.
 - (5) It makes a change only when it has committed an entry of its own term, and has no change
   uncommitted. It retires only another member, admits only a spare, and promotes only a newcomer that has
   acknowledged its admission. It refuses just the requests that would break that.
 - (1, 5) Except in reply, it sends only to its voters, and to newcomers whose admission it knows to be
-  committed. It stands or leads only if it's a voter. If it has a node's retirement, nothing that node
-  sends changes it, but an update.
+  committed. It stands or leads only if it counts itself a voter. Once it has another node's retirement, it
+  ignores all that node's messages except updates.
 - (2) It never forgets an erasure that it has applied. After that it never writes those details to a
   file, and never sends them. They only stay where they were, until the rewrite reaches them. It
   applies the erasures that a message announces before it stores any of that message's entries.
@@ -142,8 +150,8 @@ messages that are lost, repeated or late. None says that a call can't panic.
   node hasn't erased. A snapshot that it takes adds each new record once, in order.
 - (3) Its totals are the count and the sum of its orders, and no rewrite or snapshot that it takes
   changes them.
-- (4) It erases a customer only if it has committed the erasure, or has it from a leader, in a
-  snapshot or announced. As a leader, it announces only erasures that it has applied itself.
+- (4) It erases a customer only if it has committed the erasure, or a leader has announced it or sent it
+  in a snapshot. As a leader, it announces only erasures that it has applied itself.
 - (5) As a leader, it commits only up to an entry of its own term that a majority has acknowledged.
   As a follower, it commits no further than the leader says. It votes at most once in a term, and
   never for a candidate whose log is behind. As a candidate, it says truly where its log ends, and
@@ -156,9 +164,11 @@ messages that are lost, repeated or late. None says that a call can't panic.
   snapshot, so no crash can make it skip one.
 - (7) As a leader, it refuses an order exactly when it has applied that customer's erasure, or has it in
   its log or its newest snapshot. A refusal changes nothing.
-- (9) Applying an erasure leaves its draft as it was. Unless it crashes or saves a new snapshot, the draft
-  keeps every record until it takes its snapshot's place. The draft waits while there's quick work, and
-  otherwise each write of the rewrite adds the next batch to it, or puts it in place.
+- (9) Applying an erasure leaves the node's draft as it was. The draft keeps every record until it takes
+  its snapshot's place, unless the node crashes or saves a new snapshot. It waits while there's quick work,
+  and otherwise each write of the rewrite adds to it, or puts it in place. **A later erasure can still delay
+  an earlier one.** Its entries can bring on a new snapshot, and if it comes between two drafts, the older
+  snapshot may be rewritten again first.
 
 **Checked at run time,** with a panic: that a follower never replaces an entry that it knows to be
 committed.
@@ -177,8 +187,8 @@ committed.
   faults end. Nothing is promised while messages are being lost. With no loss, that's tested on 1 to 9
   nodes with delays of 1 to 200 ticks, and on 3 and 9 nodes with a delay of 1,000. After a cut of 20,000
   ticks, 3 to 9 nodes are tested to complete within 500.
-- The order within a rewrite's quick work, and which snapshot it takes first. Each write is compared with a
-  plain model.
+- That a rewrite makes a write on every tick, and copies as many records at a time as `set batch` says. So
+  too the order of its quick work, and which snapshot it takes first, which are compared with a plain model.
 - (8) That scripts are read and carried out correctly, that reports say what's on the disks and in the
   network and whom an erasure waits for, and that only `dump` prints details. The lists of files and of
   messages that reports read are proved to leave none out, and the audit reads the same files.
