@@ -379,3 +379,110 @@ test "a retirement waits for a majority of those who are left" {
 
     """
 }
+
+test "a newcomer votes for the node whose lost retirement it holds" {
+  output = output_of(
+    "set spares 1; elect n1; order 1 5 Ada; order 2 5 Bo; admit n4; isolate n1 n4;"
+      + "at n1 retire n2; elect n2; retire n1; retire n3; heal; wait 1; crash n4; erase 1;"
+      + "crash n2; destroy n1; destroy n3; wait 1; recover; elect n2; settle; report; dump n4"
+  )
+  expect output == """
+        2  n1 leads term 1
+        2  n1 takes an order of 5.00 by customer 1 as entry 2
+        5  n1 takes an order of 5.00 by customer 2 as entry 3
+        8  n1 takes the admission of n4 as entry 4
+       11  n1 admits n4
+       11  the network cuts off n1, n4
+       11  n1 takes the retirement of n2 as entry 5
+       13  n2 leads term 2
+       15  n2 takes the retirement of n1 as entry 6
+       18  n2 retires n1
+       18  n2 takes the retirement of n3 as entry 7
+       19  n2 retires n3
+       19  the network heals
+       20  n4 crashes
+       20  n2 takes the erasure of customer 1 as entry 8
+       21  n2 applies the erasure of customer 1
+       21  n2 crashes in the middle of a rewrite
+       21  n1's disk is destroyed
+       21  n3's disk is destroyed
+       22  all faults end
+       22  n2 comes back
+       22  n4 comes back, having missed 1 erasure
+       24  n2 leads term 3
+       24  n2 is rid of customer 1's details
+       25  n4 applies the erasure of customer 1
+       26  n4 is rid of customer 1's details
+       34  n2 promotes n4
+       34  n2 calls the erasure of customer 1 complete
+       34  n2 saves snapshot 11
+       35  n4 saves snapshot 11
+
+    Report at tick 35
+      node  state      term  committed  orders  total
+      n1    destroyed  0     0          0       0.00
+      n2    leader     3     11         2       10.00
+      n3    destroyed  0     0          0       0.00
+      n4    up         3     11         2       10.00
+    Customer 1: erasure complete
+      n2  cleared  nothing
+      n4  cleared  nothing
+    Customer 2: not erased
+      n2  snapshot 11: 3
+      n4  snapshot 11: 3
+
+
+    n4's snapshot 11
+      2   term 1  order 5.00, blank
+      3   term 1  order 5.00 by customer 2, Bo
+      4   term 1  admit n4
+      6   term 2  retire n1
+      7   term 2  retire n3
+      8   term 2  erase customer 1
+      9   term 2  promote n4
+      11  term 3  erasure of customer 1 complete
+    n4's log
+      empty
+
+
+    """
+}
+
+test "so does a deposed leader, and the two of them then retire the third" {
+  output = output_of(
+    "elect n1; order 1 5 Ada; settle; isolate n1; at n1 retire n3; elect n3; erase 1;"
+      + "crash n2; crash n3; wait 1; revive n3; heal; elect n3; retire n2; settle; report"
+  )
+  expect output == """
+        2  n1 leads term 1
+        2  n1 takes an order of 5.00 by customer 1 as entry 2
+        6  the network cuts off n1
+        6  n1 takes the retirement of n3 as entry 3
+        8  n3 leads term 2
+        8  n3 takes the erasure of customer 1 as entry 4
+       11  n3 applies the erasure of customer 1
+       11  n2 crashes
+       11  n3 crashes in the middle of a rewrite
+       12  n3 comes back
+       12  the network heals
+       14  n3 leads term 3
+       14  n3 is rid of customer 1's details
+       15  n1 applies the erasure of customer 1
+       16  n1 is rid of customer 1's details
+       20  n3 takes the retirement of n2 as entry 6
+       23  n3 retires n2
+       23  n3 calls the erasure of customer 1 complete
+
+    Report at tick 24
+      node  state    term  committed  orders  total
+      n1    up       3     7          1       5.00
+      n2    retired  2     3          1       5.00
+      n3    leader   3     7          1       5.00
+    Customer 1: erasure complete, but still held by retired n2
+      n1  cleared  nothing
+      n2  unaware  log: 2
+      n3  cleared  nothing
+
+
+    """
+}
