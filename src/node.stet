@@ -179,6 +179,12 @@ spec fn Node.has(self, change: Change) -> Bool {
   has_change(@store.records(), change) or has_change(@store.log, change)
 }
 
+// Whether this node knows that one's retirement to be committed.
+spec fn Node.knows_retired(self, id: NodeId) -> Bool {
+  has_change(@store.records(), :retire(id))
+    or has_change(@store.log[..@commit - @store.base().number], :retire(id))
+}
+
 // The nodes that count toward a majority, each once.
 fn Node.voters(self) -> List<NodeId> {
   claim every id: NodeId {
@@ -332,6 +338,16 @@ pub fn Node.receive(edit self, message: Message) -> Message? {
       and message.term == @store.term
       and message.body is :vote_request(last)
       and not is_behind(last, @store.last())
+  }
+
+  // The node with the latest log may be the only one that can lead. So in a new term it gets this
+  // node's vote, unless its retirement is known to be committed.
+  claim if succeeds
+      and message.body is :vote_request(last)
+      and message.term > (old @store).term
+      and last.term > (old @store).last().term
+      and not (old self).knows_retired(message.from) {
+    result is some(reply) and reply.body is :vote
   }
 
   claim if succeeds and result is some(reply) { reply.entries().is_empty() }

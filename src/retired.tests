@@ -1,5 +1,9 @@
 // Retirements that were lost, and retired nodes that are left running.
-import ./samples { output_of }
+import ./cluster { Cluster }
+import ./members { NodeId, name_of }
+import ./messages { Body, Message }
+import ./node { Node }
+import ./samples { cluster_after, output_of }
 
 test "a newcomer that holds its only voter's lost retirement still lets it lead" {
   output = output_of(
@@ -27,4 +31,53 @@ test "two retirements that were never committed don't stall a slow network" {
       + "network loss 0 repeats 0 delay 100; wait 20000; report"
   )
   expect output.contains("Customer 1: erasure complete")
+}
+
+type Pick = Int where 0 <= it <= 4
+type Ticks = Int where 1 <= it <= 8
+
+// A leader is asked to retire a node, as the network cuts it off with one companion or alone. Then
+// that node or another stands.
+data Round { companion: Pick, leaver: Pick, rival: Pick?, ticks: Ticks }
+
+type Rounds = List<Round> where it.size <= 5
+
+// A script in which retirements are lost, committed and left undecided.
+fn contested(members: Int, rounds: [Round]) -> Text {
+  var lines = "set nodes {members}; set batch 1; elect n1; order 1 5 Ada; erase 1", leader = "n1"
+  for round in rounds {
+    leaver = name_of(round.leaver % members)
+    rival = name_of((round.rival else round.leaver) % members)
+    lines.add("; isolate {leader} {name_of(round.companion % members)}")
+    lines.add(
+      "; at {leader} retire {leaver}; wait {round.ticks}; elect {rival}; wait {round.ticks}"
+    )
+    leader = rival
+  }
+
+  lines
+}
+
+// What a node says when another stands, in a term that's new to both.
+fn answer_to(candidate: Node, take voter: Node) -> Body? {
+  term = max(candidate.store.term, voter.store.term) + 1
+  body = Body.vote_request(candidate.store.last())
+  voter.receive(Message { from: candidate.id(), to: voter.id(), term, body })?.body
+}
+
+fn with_latest_log(cluster: Cluster) -> Node {
+  latest = cluster.machines.max_by(
+    each => (each.node.store.last().term, each.node.store.last().number)
+  ) else panic("a cluster has a node")
+  latest.node
+}
+
+test "whatever retirements were lost, every node would vote for the one with the latest log" (
+  rounds: Rounds,
+) {
+  cluster = cluster_after(contested(each(3, 4, 5), rounds))
+  latest = with_latest_log(cluster)
+  for machine in cluster.machines {
+    if machine.node.id() != latest.id() { expect answer_to(latest, machine.node) == Body.vote }
+  }
 }
