@@ -48,6 +48,9 @@
   that node's elections. It never rejoins.
 - Those members ignore all else that it sends too, except updates, since it can still be elected if the
   retirement is lost. Once that's committed, a step that looks for the leader passes over it.
+- But a member heeds that node's elections and probes if the node's log ends in a later term than its own,
+  unless it has been told that the retirement is committed. A restart doesn't make it forget that. If it's
+  told before it has an entry from the leader's term, it saves a note, which counts as a write.
 - Backups are outside the cluster. A member that was down or cut off returns with the disk that it had.
 - Erasing a customer who has never ordered still bars that number. Erasing one twice changes nothing.
 - A node keeps its two newest snapshots, and rewrites both.

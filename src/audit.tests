@@ -183,11 +183,19 @@ test "committing an entry that a later leader could replace is caught" {
 
 test "a message for a spare is caught" {
   audit = Audit.new(2, spares: 1)
-  expect audit.inspect_sent(Message { from: 0, to: 1, term: 1, body: :probe(0) }) succeeds
-  expect audit.inspect_sent(Message { from: 0, to: 2, term: 1, body: :probe(0) }) fails Violation {
-    rule: :members_only,
-    ..,
-  }
+  expect audit.inspect_sent(Message {
+    from: 0,
+    to: 1,
+    term: 1,
+    body: :probe(0, Position {}),
+  }) succeeds
+
+  expect audit.inspect_sent(Message {
+    from: 0,
+    to: 2,
+    term: 1,
+    body: :probe(0, Position {}),
+  }) fails Violation { rule: :members_only, .. }
 }
 
 fn change(number: Int, made: Change) -> Entry { entry(number, :change(made)) }

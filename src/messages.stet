@@ -34,7 +34,7 @@ pub type Body =
   | progress(Progress, List<Confirmation>)
   | newer_term  // The answer to a leader whose term is over.
   // A node that can't find a leader measures round trips by these. The time is by its own clock.
-  | probe(sent_at: Int)
+  | probe(sent_at: Int, last: Position)
   | echo(sent_at: Int)
 
 pub data Message { from: NodeId, to: NodeId, term: Int, body: Body }
@@ -43,7 +43,7 @@ pub data Message { from: NodeId, to: NodeId, term: Int, body: Body }
 pub fn Message.entries(self) -> [Entry] {
   match @body {
     :update(update, _) => update.entries()
-    :vote_request(_) | :vote | :progress(_, _) | :newer_term | :probe(_) | :echo(_) => []
+    :vote_request(_) | :vote | :progress(_, _) | :newer_term | :probe(_, _) | :echo(_) => []
   }
 }
 
@@ -52,8 +52,13 @@ pub spec fn Message.commits(self) -> Int {
   match @body {
     :update(:append(append), _) => min(append.commit, append.previous.number + append.entries.size)
     :update(:chunk(chunk), _) => if chunk.is_final { chunk.last.number } else { 0 }
-    :vote_request(_) | :vote | :progress(_, _) | :newer_term | :probe(_) | :echo(_) => 0
+    :vote_request(_) | :vote | :progress(_, _) | :newer_term | :probe(_, _) | :echo(_) => 0
   }
+}
+
+// Whether the sender says that its log ends in a later term than this.
+pub spec fn Message.outlasts(self, position: Position) -> Bool {
+  @body is :vote_request(last) | :probe(_, last) and last.term > position.term
 }
 
 // Whether this is an update that calls this customer's erasure committed.
@@ -66,6 +71,6 @@ pub spec fn Message.asserts(self, fact: Fact) -> Bool {
     :update(update, erasures) => any_asserts(update.entries(), fact)
       or (fact is :requested(customer) and erasures.has(customer))
     :progress(_, confirmations) => any word in confirmations { word.asserts(fact) }
-    :vote_request(_) | :vote | :newer_term | :probe(_) | :echo(_) => false
+    :vote_request(_) | :vote | :newer_term | :probe(_, _) | :echo(_) => false
   }
 }

@@ -179,10 +179,9 @@ spec fn Node.has(self, change: Change) -> Bool {
   has_change(@store.records(), change) or has_change(@store.log, change)
 }
 
-// Whether this node knows that one's retirement to be committed.
+// Whether this node's disk says that that one's retirement is committed.
 spec fn Node.knows_retired(self, id: NodeId) -> Bool {
-  has_change(@store.records(), :retire(id))
-    or has_change(@store.log[..@commit - @store.base().number], :retire(id))
+  has_change(@store.records(), :retire(id)) or @store.retired.has(id)
 }
 
 // The nodes that count toward a majority, each once.
@@ -253,11 +252,11 @@ pub fn Node.tick(edit self) -> List<Message> {
 
 fn Node.probes(self) -> List<Message> {
   claim every message in result {
-    message.body is :probe(_) and @standing_of(message.to) is :voter
+    message.body is :probe(_, _) and @standing_of(message.to) is :voter
   }
 
   if not @timer.is_probe_due() or not @may_stand() { return [] }
-  @other_voters().map(peer => @message_to(peer, :probe(@timer.now)))
+  @other_voters().map(peer => @message_to(peer, :probe(@timer.now, @store.last())))
 }
 
 // Returns the reply, if there is one.
@@ -270,8 +269,11 @@ pub fn Node.receive(edit self, message: Message) -> Message? {
     )
   }
 
-  // A retired node's elections change nothing, and nor do the terms that they take it to.
-  claim if (old self).has(:retire(message.from)) and message.body is not :update(_, _) {
+  // A retired node's elections change nothing, and nor do the terms that they take it to, unless
+  // its log shows that the retirement may have been lost.
+  claim if (old self).has(:retire(message.from))
+      and message.body is not :update(_, _)
+      and ((old self).knows_retired(message.from) or not message.outlasts((old @store).last())) {
     succeeds and result is none and identical(self, old self)
   }
 
@@ -359,7 +361,7 @@ pub fn Node.receive(edit self, message: Message) -> Message? {
   }
 
   // On a slow network, terms may move on faster than any probe or echo can arrive.
-  if message.term < @store.term and message.body is not :probe(_) | :echo(_) {
+  if message.term < @store.term and message.body is not :probe(_, _) | :echo(_) {
     return if message.body is :update(_, _) { @message_to(message.from, :newer_term) } else { none }
   }
 
@@ -389,17 +391,24 @@ pub fn Node.receive(edit self, message: Message) -> Message? {
     }
     :progress(progress, confirmations) => @note_progress(message.from, progress, confirmations)
     :newer_term => {}
-    :probe(sent_at) => return @message_to(message.from, :echo(sent_at))
+    :probe(sent_at, _) => return @message_to(message.from, :echo(sent_at))
     :echo(sent_at) => @timer.note_echo(sent_at)
   }
 
   none
 }
 
-// A retired node's updates are still heeded, since it may have been elected by a majority that
-// lacks the retirement, which is then lost.
+// A retired node is heeded where its retirement may have been lost. It may have been elected by a
+// majority that lacks it, or have an entry from a later leader who did. This goes by the disk
+// alone, so a restart changes nothing.
 fn Node.ignores(self, message: Message) -> Bool {
-  @store.changes.has(:retire(message.from)) and message.body is not :update(_, _)
+  if not @store.changes.has(:retire(message.from)) { return false }
+  match message.body {
+    :update(_, _) => false
+    :vote_request(last) | :probe(_, last) =>
+      last.term <= @store.last().term or @store.is_retired_for_good(message.from)
+    :vote | :progress(_, _) | :newer_term | :echo(_) => true
+  }
 }
 
 // Starts an election, and returns the requests for votes.
@@ -481,6 +490,7 @@ fn Node.commit_through(edit self, number: Int) {
     }
 
     @apply(@store.entry(@commit + 1).command)
+    @keep_retirement(@store.entry(@commit + 1).command)
     @commit += 1
   }
 
@@ -499,6 +509,14 @@ fn Node.apply(edit self, command: Command) {
     :erase(customer) => @store.apply_erasure(customer)
     :complete(completion) => @store.apply_completion(completion)
     :order(_, _) | :change(_) | :begin_term => {}
+  }
+}
+
+// A restart forgets what's committed. That's harmless once the log has an entry from this leader,
+// since the retired node can have none that's later. Until then, a retirement needs a note.
+fn Node.keep_retirement(edit self, committed: Command) {
+  if committed is :change(:retire(id)) and @store.last().term < @store.term {
+    @store.note_retired(id)
   }
 }
 

@@ -486,3 +486,32 @@ test "so does a deposed leader, and the two of them then retire the third" {
 
     """
 }
+
+test "a member that has just started again still ignores a retired node's election" {
+  output = output_of(
+    "elect n1; settle; retire n3; settle; crash n2; revive n2; hold n2; elect n3;"
+      + "order 1 5 Ada; settle; report"
+  )
+  expect output == """
+        2  n1 leads term 1
+        5  n1 takes the retirement of n3 as entry 2
+        8  n1 retires n3
+        9  n2 crashes
+        9  n2 comes back
+        9  the network holds 1 message for n2
+       11  n3 isn't elected
+       11  n1 takes an order of 5.00 by customer 1 as entry 3
+
+    Report at tick 15
+      node  state    term  committed  orders  total
+      n1    leader   1     3          1       5.00
+      n2    up       1     3          1       5.00
+      n3    retired  2     1          0       0.00
+    Customer 1: not erased
+      n1  log: 3
+      n2  log: 3
+      n3  nothing
+
+
+    """
+}

@@ -81,3 +81,33 @@ test "whatever retirements were lost, every node would vote for the one with the
     if machine.node.id() != latest.id() { expect answer_to(latest, machine.node) == Body.vote }
   }
 }
+
+// n5 leads term 2 without its retirement, which n1 then commits in term 3. n2 catches up on term 1.
+test "a member that's told of a retirement's commit ignores a later log too, even after a restart" {
+  start = "set nodes 5; set batch 1; elect n1; settle; isolate n1; at n1 retire n5;"
+    + "{"at n1 order 1 5 Ada;".repeat(3)} elect n5; isolate n5; crash n2; elect n1; elect n1;"
+    + "settle; revive n2; wait 3; isolate n2 n5"
+  told = cluster_after(start).machines
+  expect told[1].node.commit == 2 and told[1].node.store.last().term == 1
+  expect told[4].node.store.last().term == 2
+
+  restart = each("", "crash n2; revive n2;", "snapshot n2; crash n2; revive n2;")
+  later = cluster_after("{start}; {restart} elect n5; elect n5; elect n5").machines
+  expect later[4].node.store.term == 5 and later[1].node.store.term == 3
+}
+
+test "whatever else was lost, no node that has committed a retirement answers the retired node" (
+  rounds: Rounds,
+  ticks: Ticks,
+) {
+  cluster = cluster_after("{contested(each(3, 4, 5), rounds)}; heal; wait {5 * ticks}")
+  for machine in cluster.machines {
+    restarted = Node.start(copy machine.node.store, machine.node.settings, 0)
+    for change, number in cluster.audit.changes {
+      if change is :retire(id) and number <= machine.node.commit {
+        expect answer_to(cluster.machines[id].node, machine.node) is none
+        expect answer_to(cluster.machines[id].node, restarted) is none
+      }
+    }
+  }
+}

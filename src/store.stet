@@ -30,6 +30,7 @@ pub type Store {
   pub readonly cleared: Set<CustomerId> = Set(),  // those of them whose details are all gone
   pub readonly completed: Set<CustomerId> = Set(),  // those that every member has confirmed
   pub readonly changes: Set<Change> = Set(),  // an index, which saves reading the files for them
+  pub readonly retired: Set<NodeId> = Set(),  // some of those whose retirement is committed
   pub readonly draft: Draft? = none,
   pub readonly power: Power = Power {},
 }
@@ -132,6 +133,9 @@ pub type Store {
       if @asserts(fact) { (old self).asserts(fact) }
     }
   }
+
+  // No note of a retirement is made up or forgotten.
+  claim every method except [note_retired] { identical(@retired, old @retired) }
 
   // Only a Completion makes an erasure complete.
   claim every method except [apply_completion] { identical(@completed, old @completed) }
@@ -258,6 +262,22 @@ pub fn Store.apply_completion(edit self, completion: Completion) {
   if @completed.has(completion.customer) { return }
   @power.spend()
   @completed.add(completion.customer)
+}
+
+// Records that this node's retirement is committed.
+pub fn Store.note_retired(edit self, id: NodeId) {
+  claim every other: NodeId {
+    @retired.has(other) == ((other == id and succeeds) or (old @retired).has(other))
+  }
+
+  if @retired.has(id) { return }
+  @power.spend()
+  @retired.add(id)
+}
+
+// Whether a note or the newest snapshot shows that this node's retirement is committed.
+pub fn Store.is_retired_for_good(self, id: NodeId) -> Bool {
+  @retired.has(id) or @records().any(record => record.command == :change(:retire(id)))
 }
 
 // The position just before the log's first entry.
