@@ -111,3 +111,14 @@ test "whatever else was lost, no node that has committed a retirement answers th
     }
   }
 }
+
+test "an erasure isn't just complete while a message can bring a retired node the details" {
+  output = output_of(
+    "elect n1; settle; at n1 order 1 19.99 Ada; wait 1; hold n3; retire n3; erase 1; settle; report;"
+      + "release; wait 1; report"
+  )
+  expect output.lines().filter(line => line.starts_with("Customer 1: ")) == [
+    "Customer 1: erasure complete, but could still reach retired n3",
+    "Customer 1: erasure complete, but still held by retired n3",
+  ]
+}
