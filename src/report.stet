@@ -106,6 +106,15 @@ fn status_of(cluster: Cluster, customer: CustomerId, awaited: [NodeId]) -> Text 
     every machine in cluster.machines { not machine.node.store.holds(customer) }
   }
 
+  // Nobody will tell a retired node of the erasure later, so by then each has to screen for it.
+  claim if result == "erasure complete" {
+    every id, machine in cluster.machines {
+      if cluster.audit.standings.get(id) == Standing.retired {
+        machine.is_destroyed or machine.node.store.erased.has(customer)
+      }
+    }
+  }
+
   if cluster.audit.completed.has(customer) {
     holders = holders_of(cluster, customer)
     if holders.is_empty() { return "erasure complete" }
