@@ -19,7 +19,8 @@
 7. In the committed log, no order by a customer comes after that customer's erasure, and nobody else's
    order is refused for it.
 8. A report shows every file and every message that still holds an erased customer's details. It never
-   says just "erasure complete" while any disk holds them.
+   says just "erasure complete" while any disk holds them, and once it has said that, no disk ever holds
+   them again.
 9. A later erasure never sends a draft back to its start.
 
 ## Other rules

@@ -74,6 +74,13 @@ more erasures, so until its disk is destroyed, a report says what that still hol
 
     Customer 1: erasure complete, but still held by retired n3
 
+**A retired node that hasn't applied an erasure screens nothing for that customer.** It can still store the
+details, from a late message, or from a new order if it believes that it leads. So a report names each such
+node even if it holds nothing, whether it's up or down. Destroying it ends the risk.
+
+    Customer 1: erasure complete, but could still reach retired n3
+    Customer 2: erasure complete, but still held by retired n3, n5, and could still reach retired n2
+
 **A majority that's lost for good can't be replaced,** since a change has to be committed like any other
 entry. And a retirement counts as soon as the leader takes it. So if n2 of three is down, `retire n3`
 stops all commits until n2 is back.
@@ -127,9 +134,8 @@ snapshot, and *announces* the erasures that the follower has yet to confirm.
 - (2, 5) No crash or revival makes a node forget an erasure, its term or its vote.
 - `destroy` touches only the node that it names, and only if the simulator has that node recorded as
   retired. The node stays down and empty. Keeping that record right is only tested.
-- (8) A report says just "erasure complete" only if no node's files hold the details at that moment.
-  **That isn't a promise about later, for a retired node.** One that never learned of the erasure can still
-  store the details, from a late message or a new order, until it's destroyed. REVIEWS.md has examples.
+- (8) A report says just "erasure complete" only if no node's files hold the details at that moment, and
+  each node that's recorded as retired has applied the erasure or been destroyed.
 - No two nodes have the same number, and each knows how many first members and spares there are.
 
 **Proved of each node, whatever it's sent:**
@@ -178,6 +184,7 @@ committed.
   through any changes.
 - (1) So also that no spare, and nobody who's admitted after a completion, ever holds those details, and
   that any disk which still does is retired.
+- (8) So also that once a report says just "erasure complete", no disk ever holds those details again.
 - (4) So also that a follower's committed entries are the leader's. An erasure that a client asked for
   but that was lost is only tested never to be applied.
 - (3) So also that chunks from different leaders or snapshots fit together, and that all nodes reach

@@ -154,7 +154,7 @@ test "a newcomer that's down counts toward no majority, but holds up an erasure"
       n2    up       1     7          2       24.99
       n3    up       1     7          2       24.99
       n4    retired  0     0          0       0.00
-    Customer 7: erasure complete
+    Customer 7: erasure complete, but could still reach retired n4
       n1  cleared  nothing
       n2  cleared  nothing
       n3  cleared  nothing

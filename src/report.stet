@@ -117,8 +117,15 @@ fn status_of(cluster: Cluster, customer: CustomerId, awaited: [NodeId]) -> Text 
 
   if cluster.audit.completed.has(customer) {
     holders = holders_of(cluster, customer)
-    if holders.is_empty() { return "erasure complete" }
-    return "erasure complete, but still held by retired {holders.map(name_of).join(", ")}"
+    at_risk = at_risk_of(cluster, customer)
+    held = "still held by retired {holders.map(name_of).join(", ")}"
+    reach = "could still reach retired {at_risk.map(name_of).join(", ")}"
+    return match (holders.is_empty(), at_risk.is_empty()) {
+      (true, true) => "erasure complete"
+      (false, true) => "erasure complete, but {held}"
+      (true, false) => "erasure complete, but {reach}"
+      (false, false) => "erasure complete, but {held}, and {reach}"
+    }
   }
 
   if not cluster.audit.erased.has(customer) { return "not erased" }
@@ -148,6 +155,18 @@ fn holders_of(cluster: Cluster, customer: CustomerId) -> List<NodeId> {
   }
 
   holders
+}
+
+// The retired nodes that don't hold the details, but would store them if they came.
+fn at_risk_of(cluster: Cluster, customer: CustomerId) -> List<NodeId> {
+  var at_risk = List<NodeId>()
+  for id, machine in cluster.machines {
+    if cluster.audit.standings[id] is not :retired or machine.is_destroyed { continue }
+    store = machine.node.store
+    if not store.erased.has(customer) and not store.holds(customer) { at_risk.push(id) }
+  }
+
+  at_risk
 }
 
 fn stage_of(store: Store, customer: CustomerId) -> Str {

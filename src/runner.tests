@@ -425,7 +425,7 @@ fn expect_report_shows_all(cluster: Cluster) {
   for customer in cluster.audit.erased {
     heading = lines.find_where(line => line.starts_with("Customer {Int(customer)}: "))
       else panic("each erased customer is listed")
-    var counts = List<Text>(), holders = List<Text>(), row = heading + 1
+    var counts = List<Text>(), holders = List<Text>(), at_risk = List<Text>(), row = heading + 1
     for id, machine in cluster.machines {
       holds = machine.node.store.holds(customer)
       if holds { holders.push("n{id + 1}") }
@@ -437,6 +437,12 @@ fn expect_report_shows_all(cluster: Cluster) {
         expect not holds
       } else {
         expect lines[row].starts_with("  n{id + 1} ") and lines[row].ends_with("nothing") != holds
+        if cluster.audit.standings[id] is :retired
+            and lines[row].contains("unaware")
+            and not holds {
+          at_risk.push("n{id + 1}")
+        }
+
         row += 1
       }
 
@@ -452,10 +458,15 @@ fn expect_report_shows_all(cluster: Cluster) {
       members = members_of(cluster).map(name_of)
       expect named == "a leader to record it"
         or named.split_text(", ").all(name => members.has(name))
-    } else if holders.is_empty() {
-      expect status == "erasure complete"
     } else {
-      expect status == "erasure complete, but still held by retired {holders.join(", ")}"
+      var caveats = List<Text>()
+      if not holders.is_empty() { caveats.push("still held by retired {holders.join(", ")}") }
+      if not at_risk.is_empty() {
+        caveats.push("could still reach retired {at_risk.join(", ")}")
+      }
+
+      but = if caveats.is_empty() { "" } else { ", but " }
+      expect status == "erasure complete{but}{caveats.join(", and ")}"
     }
 
     if counts.is_empty() { continue }

@@ -32,8 +32,15 @@ awk 'BEGIN {
   }
   print "report"
 }' | "$PROGRAM" run > out
-test "$(grep -c ': erasure complete$' out)" = 48
-test "$(grep -c ': erasure complete, but still held by retired n[0-9]*$' out)" = 48
+awk 'BEGIN {
+  for (i = 1; i <= 96; i++) {
+    held = i % 2 ? "" : ", but still held by retired n" i
+    reach = kept ? (held ? ", and" : ", but") " could still reach retired " kept : ""
+    print "Customer " i ": erasure complete" held reach
+    if (held) kept = kept (kept ? ", n" : "n") i
+  }
+}' > expected
+grep '^Customer' out | diff expected -
 test "$(grep -c '^  n9[789] .* 96  *120.00$' out)" = 3
 
 # Thirty erasures follow one that has 1,000 orders to rewrite, 200 ticks apart. Alone, it takes 259
