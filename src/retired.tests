@@ -178,3 +178,21 @@ test "once a report says just that an erasure is complete, nothing can put the d
     }
   }
 }
+
+test "a straggler whose voters are all destroyed doesn't stall a slow network" {
+  output = output_of(
+    "set seed {each(1..=8)}; set spares 2; elect n1; order 1 5 Ada; settle; crash n3; admit n4;"
+      + "settle; admit n5; settle; elect n4; retire n1; retire n2; destroy n1; destroy n2; erase 1;"
+      + "network loss 0 repeats 0 delay 100; revive n3; crash n4; revive n4; wait 3000; report"
+  )
+  expect output.contains("Customer 1: erasure complete\n")
+}
+
+test "nor does a lost retirement, whose holder's only other voter is down" {
+  output = output_of(
+    "set seed {each(1..=8)}; elect n1; order 1 5 Ada; settle; isolate n1; at n1 retire n3; elect n3;"
+      + "erase 1; crash n2; crash n3; wait 1; revive n3; heal;"
+      + "network loss 0 repeats 0 delay 100; wait 3000; retire n2; wait 1000; report"
+  )
+  expect output.contains("Customer 1: erasure complete, but still held by retired n2\n")
+}
