@@ -2,10 +2,12 @@
 import ./cluster { Cluster }
 import ./members { NodeId, name_of }
 import ./messages { Body, Message }
+import ./network { Conditions }
 import ./node { Node }
 import ./report
 import ./runner
 import ./samples { cluster_after, order_by, output_of }
+import ./stress
 
 test "a newcomer that holds its only voter's lost retirement still lets it lead" {
   output = output_of(
@@ -195,4 +197,65 @@ test "nor does a lost retirement, whose holder's only other voter is down" {
       + "network loss 0 repeats 0 delay 100; wait 3000; retire n2; wait 1000; report"
   )
   expect output.contains("Customer 1: erasure complete, but still held by retired n2\n")
+}
+
+type Delay = Int where 1 <= it <= 200
+type Replacements = Int where 0 <= it <= 12
+
+// Any new term can unseat a leader. So once the erasures are complete and the late messages have
+// arrived, each retired node may stand one last time at most.
+fn expect_finishes_quietly(take cluster: Cluster, delay: Delay) {
+  for _ in 0..500 + 100 * delay {
+    cluster.tick()
+    if cluster.is_settled() { break }
+  }
+
+  expect stress.check_finished(cluster) succeeds
+  cluster.set_conditions(Conditions {})
+  for _ in 0..delay + 300 { cluster.tick() }
+  term = latest_term(cluster)
+  for _ in 0..500 { cluster.tick() }
+  expect latest_term(cluster) <= term + cluster.audit.standings.count(each => each is :retired)
+}
+
+fn latest_term(cluster: Cluster) -> Int {
+  cluster.machines.map(machine => machine.node.store.term).max() else panic("a cluster has a node")
+}
+
+test "a straggler's erasure completes, whoever was replaced meanwhile and is left running" (
+  seed: u64,
+  replacements: Replacements,
+  destroyed: Replacements,
+  delay: Delay,
+) {
+  set_time_limit(120s)
+  var lines = "set spares 12; set seed {seed}; elect n1; order 1 5 Ada; settle; crash n3"
+  for at in 0..replacements {
+    newcomer = name_of(3 + at)
+    leaver = name_of(if at < 2 { at } else { at + 1 })
+    lines.add("; admit {newcomer}; settle; elect {newcomer}; retire {leaver}")
+    if at < destroyed { lines.add("; destroy {leaver}") }
+  }
+
+  cluster = cluster_after("{lines}; erase 1; recover; network loss 0 repeats 0 delay {delay}")
+  expect cluster.audit.changes.size == 3 * replacements and cluster.audit.erased.size == 1
+  expect_finishes_quietly(cluster, delay)
+}
+
+test "an erasure completes at any delay, whatever retirements were asked for or lost" (
+  seed: u64,
+  rounds: Rounds,
+  destroys: Bool,
+  delay: Delay,
+) {
+  set_time_limit(120s)
+  members = each(3, 4, 5)
+  var lines = "set seed {seed}; {contested(members, rounds)}"
+  for id in 0..members {
+    lines.add("; crash {name_of(id)}")
+    if destroys { lines.add("; destroy {name_of(id)}") }
+  }
+
+  cluster = cluster_after("{lines}; wait 1; recover; network loss 0 repeats 0 delay {delay}")
+  expect_finishes_quietly(cluster, delay)
 }
