@@ -5,6 +5,9 @@
   ticket on drafts blanks only the records that are copied afterwards. But that would save a snapshot with
   details whose erasure the node has applied, which rule 2 forbids. So the draft keeps them until it's whole, and
   the write that puts it in place blanks them, as it does for a download, even if they're more than a batch.
+- **Can a member ignore a committed retirement's node before it's told of the commit?** Not always. If that
+  node's log ends in a later term than the member's, the member sees just what it would if the retirement
+  were lost, and then it has to vote. So it does, until it's told. The node can't win, but may cause an election.
 
 ## Rules that must always hold
 1. An erasure is called complete only after everyone who's a member at that place in the log has confirmed
@@ -15,7 +18,7 @@
 4. Nobody's details are blanked unless their erasure was committed.
 5. Through any changes, crashes and cuts, the nodes agree on one log, and a committed entry is never lost.
 6. Once all members are up and can talk, and messages stop being lost, every committed erasure completes,
-   whatever was interrupted or changed.
+   whatever was interrupted or changed, and whatever retirements were asked for or lost.
 7. In the committed log, no order by a customer comes after that customer's erasure, and nobody else's
    order is refused for it.
 8. A report shows every file and every message that still holds an erased customer's details. It never
@@ -26,8 +29,8 @@
 ## Other rules
 - Heavy loss is a limit. Timeouts grow with delay, and not with loss, which a node can't tell from a cut. So
   five nodes that lose 90% of their messages can leave an erasure open for as long as that goes on.
-- A retired node that's left running is a limit. It may cause elections by way of a member that lacks its
-  retirement, and requests can be lost in those. Crashing or destroying the retired node ends them.
+- A retired node that's left running is a limit. It may cause an election by way of a member that hasn't
+  learned of its retirement, and requests can be lost in that. It can't keep an erasure open.
 - An erasure goes by customer number. The same person's orders under another number aren't touched.
 - A leader refuses an order if it has applied that customer's erasure, or has it in its log, committed or
   not. A refusal writes nothing, uses no entry number and takes no ticks. A lost erasure bars nothing once
@@ -69,6 +72,9 @@
   the round trip that the node has measured, if that's more than one. A cut doesn't make it grow.
 - A node that has timed out and still has no leader measures round trips by probes, which `hold` counts
   like any other message. It forgets the measure when it crashes.
+- A node that times out stands at once if its log has an entry from its current term, or that term is 0.
+  Otherwise it probes on each tick for 15 ticks, and then now and again. It stands once a majority of its
+  voters, counting itself, have answered that its log isn't behind theirs. `elect` doesn't wait for that.
 - A step that can't be done, such as crashing a node that's down, says so, and the run goes on.
 - `crash n3 at write 2` counts only the writes that change a file, and waits until that write comes or
   the faults end, even across another crash. A request that the leader had no power to write isn't taken.

@@ -18,7 +18,9 @@ draft had already copied stay there, and are blanked as it takes the snapshot's 
 snapshot discards the draft.
 
 Election timeouts grow and shrink with the round trips that a node measures. So a slow network still
-elects a leader, and a long cut doesn't make recovery slow.
+elects a leader, and a long cut doesn't make recovery slow. Once an election has come to nothing, a node
+stands only when a majority says that it would vote for it. So one that can't win, such as a straggler or a
+retired node, doesn't keep unseating leaders.
 
 **A blank order can still identify someone.** It keeps its amount and its place, and the erasure's own
 entries keep the customer's number. If only one customer has been erased, every blank order is theirs.
@@ -83,11 +85,12 @@ node even if it holds nothing, whether it's up or down. Destroying it ends the r
 
 **A majority that's lost for good can't be replaced,** since a change has to be committed like any other
 entry. And a retirement counts as soon as the leader takes it. So if n2 of three is down, `retire n3`
-stops all commits until n2 is back.
+stops all commits until n2 is back. But if a later leader never had that retirement, the node can still be
+elected, even by those who hold it.
 
-**A retired node that's left running may cause elections,** by way of a member that lacks its retirement
-and so takes up its term. Requests can be lost in those elections. Crashing or destroying the retired
-node ends them.
+**A retired node that's left running may cause an election,** by way of a member that hasn't learned of its
+retirement and so takes up its term. Requests can be lost in that election, but erasures that are committed
+still complete. Crashing or destroying the retired node prevents it.
 
 ## Scripts
 
@@ -147,7 +150,13 @@ snapshot, and *announces* the erasures that the follower has yet to confirm.
   acknowledged its admission. It refuses just the requests that would break that.
 - (1, 5) Except in reply, it sends only to its voters, and to newcomers whose admission it knows to be
   committed. It stands or leads only if it counts itself a voter. Once it has another node's retirement, it
-  ignores all that node's messages except updates.
+  ignores all that node's messages except updates, and except probes and requests for votes that show a log
+  ending in a later term than its own. It ignores those too if its snapshot has the retirement, or it has
+  saved a note that it's committed.
+- (6) In a new term, it votes for a candidate whose log ends in a later term than its own, unless it has
+  that candidate's retirement in its snapshot or in such a note.
+- (6) A timeout makes it stand only if its log ends in its current term, or a majority has backed it since
+  it last stood. It backs just those whose logs aren't behind its own.
 - (2) It never forgets an erasure that it has applied. After that it never writes those details to a
   file, and never sends them. They only stay where they were, until the rewrite reaches them. It
   applies the erasures that a message announces before it stores any of that message's entries.
@@ -162,7 +171,7 @@ snapshot, and *announces* the erasures that the follower has yet to confirm.
   As a follower, it commits no further than the leader says. It votes at most once in a term, and
   never for a candidate whose log is behind. As a candidate, it says truly where its log ends, and
   counting votes makes it leader only with a majority. A message from an earlier term changes nothing,
-  except that the echo of a probe still sets its timeouts.
+  except that the echo of a probe still sets its timeouts, and counts as backing.
 - (5) It acknowledges a snapshot, or a run of entries that are numbered in order, only once it has saved
   them. An entry leaves its log only if a snapshot covers its number, or a leader's log differs at or
   before it.
@@ -193,7 +202,10 @@ committed.
 - (6) That rewrites finish, that newcomers are promoted, and that every erasure completes once the
   faults end. Nothing is promised while messages are being lost. With no loss, that's tested on 1 to 9
   nodes with delays of 1 to 200 ticks, and on 3 and 9 nodes with a delay of 1,000. After a cut of 20,000
-  ticks, 3 to 9 nodes are tested to complete within 500.
+  ticks, 3 to 9 nodes are tested to complete within 500. Completion is also tested after lost retirements,
+  and with a straggler beside up to 94 retired nodes that are left running.
+- That a member which has been told that a retirement is committed ignores that node's elections, even just
+  after a restart.
 - That a rewrite makes a write on every tick, and copies as many records at a time as `set batch` says. So
   too the order of its quick work, and which snapshot it takes first, which are compared with a plain model.
 - (8) That scripts are read and carried out correctly, that reports say what's on the disks and in the

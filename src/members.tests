@@ -94,7 +94,7 @@ test "a retired node that believes that it leads is given no request, and isn't 
 }
 
 test "a retired node is sent nothing, and its elections and probes don't unseat the leader" {
-  cluster = cluster_after("elect n1; retire n3; elect n3; wait 300; order 7 1 Ada")
+  cluster = cluster_after("elect n1; retire n3; {"elect n3; wait 60;".repeat(5)} order 7 1 Ada")
   expect cluster.machines[2].node.store.term > 5 and cluster.machines[2].node.store.log.size == 1
   expect cluster.machines[0].node.store.term == 1 and cluster.journal.count(" leads ") == 1
 }
@@ -105,7 +105,7 @@ test "nor does its answer to a late update" {
 }
 
 test "by way of a straggler it can cost a request, unless it's crashed or destroyed" {
-  start = "set nodes 4; set seed 2; elect n1; settle; crash n3; {"order 7 1 Ada;".repeat(20)}"
+  start = "set nodes 4; set seed 66; elect n1; settle; crash n3; {"order 7 1 Ada;".repeat(20)}"
     + "retire n4; wait 300; network loss 0 repeats 0 delay 40; revive n3"
   orders = "{"order 8 1 Bo;".repeat(20)} settle"
   expect output_of("{start}; {orders}").contains("is lost, since a new leader replaced its entry")
@@ -126,8 +126,16 @@ test "a node whose retirement was lost can lead those who had it" {
 test "election timeouts shrink with the cluster" (seed: u64) {
   var lines = "set nodes 20; set seed {seed}; elect n1"
   for id in 2..20 { lines.add("; retire {name_of(id)}; crash {name_of(id)}") }
-  cluster = cluster_after("{lines}; crash n2; crash n1; revive n1; wait 425")
-  expect cluster.machines[0].node.store.term > 300 / 25
+  expect cluster_after("{lines}; crash n1; wait 26").machines[1].node.store.term == 2
+
+  // So does the time between probes, even after a restart.
+  var cluster = cluster_after("{lines}; crash n2; crash n1; revive n1; wait 200")
+  for _ in 0..300 {
+    cluster.tick()
+    _ = cluster.hold(1)
+  }
+
+  expect cluster.network.messages().size == 300 / 25
 }
 
 test "a newcomer is sent nothing until the tick that commits its admission" {

@@ -33,9 +33,10 @@ pub type Body =
   | update(Update, erasures: List<CustomerId>)
   | progress(Progress, List<Confirmation>)
   | newer_term  // The answer to a leader whose term is over.
-  // A node that can't find a leader measures round trips by these. The time is by its own clock.
+  // A node that can't find a leader measures round trips by these, and learns who would vote for
+  // it. The time is by its own clock.
   | probe(sent_at: Int, last: Position)
-  | echo(sent_at: Int)
+  | echo(sent_at: Int, is_backing: Bool)
 
 pub data Message { from: NodeId, to: NodeId, term: Int, body: Body }
 
@@ -43,7 +44,7 @@ pub data Message { from: NodeId, to: NodeId, term: Int, body: Body }
 pub fn Message.entries(self) -> [Entry] {
   match @body {
     :update(update, _) => update.entries()
-    :vote_request(_) | :vote | :progress(_, _) | :newer_term | :probe(_, _) | :echo(_) => []
+    :vote_request(_) | :vote | :progress(_, _) | :newer_term | :probe(_, _) | :echo(_, _) => []
   }
 }
 
@@ -52,7 +53,7 @@ pub spec fn Message.commits(self) -> Int {
   match @body {
     :update(:append(append), _) => min(append.commit, append.previous.number + append.entries.size)
     :update(:chunk(chunk), _) => if chunk.is_final { chunk.last.number } else { 0 }
-    :vote_request(_) | :vote | :progress(_, _) | :newer_term | :probe(_, _) | :echo(_) => 0
+    :vote_request(_) | :vote | :progress(_, _) | :newer_term | :probe(_, _) | :echo(_, _) => 0
   }
 }
 
@@ -71,6 +72,6 @@ pub spec fn Message.asserts(self, fact: Fact) -> Bool {
     :update(update, erasures) => any_asserts(update.entries(), fact)
       or (fact is :requested(customer) and erasures.has(customer))
     :progress(_, confirmations) => any word in confirmations { word.asserts(fact) }
-    :vote_request(_) | :vote | :newer_term | :probe(_, _) | :echo(_) => false
+    :vote_request(_) | :vote | :newer_term | :probe(_, _) | :echo(_, _) => false
   }
 }

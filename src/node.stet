@@ -227,6 +227,12 @@ fn Node.may_stand(self) -> Bool { @standing_of(@id()) is :voter }
 pub fn Node.tick(edit self) -> List<Message> {
   claim if @commit > old @commit { (old self).may_commit(@commit) }
   claim @store.base().number > (old @store).base().number or keeps_draft(old @store, @store)
+
+  // It raises the term only once after a leader's entry, unless a majority would vote for it.
+  claim if @store.term > (old @store).term {
+    (old @store).last().term == (old @store).term or (old self).has_backing()
+  }
+
   claim if succeeds {
     every message in result { @may_send_to(message.to) }
   }
@@ -247,12 +253,26 @@ pub fn Node.tick(edit self) -> List<Message> {
   @timer.set_members(@member_count())
   @timer.tick(@is_leader())
   if @is_leader() { return @lead() }
-  if @timer.is_election_due() { @campaign() + @probes() } else { @probes() }
+  if @timer.is_election_due() and @could_win() { @campaign() + @probes() } else { @probes() }
+}
+
+// Each election raises the term, and that can unseat a leader. So a node gets one try on trust
+// after a leader's entry, and then needs a majority's backing. A node that lacks a committed entry
+// never gets that, so stragglers and retired nodes can't keep a cluster from working.
+fn Node.could_win(self) -> Bool {
+  if @store.last().term == @store.term { return true }
+  if not @timer.is_count_due() { return false }
+  voters = @voters()
+  is_majority(voters.count(id => id == @id() or @timer.backers.has(id)), voters.size)
+}
+
+spec fn Node.has_backing(self) -> Bool {
+  2 * @voters().count(id => id == @id() or @timer.backers.has(id)) > @voters().size
 }
 
 fn Node.probes(self) -> List<Message> {
   claim every message in result {
-    message.body is :probe(_, _) and @standing_of(message.to) is :voter
+    message.body is :probe(_, last) and last == @store.last() and @standing_of(message.to) is :voter
   }
 
   if not @timer.is_probe_due() or not @may_stand() { return [] }
@@ -261,11 +281,11 @@ fn Node.probes(self) -> List<Message> {
 
 // Returns the reply, if there is one.
 pub fn Node.receive(edit self, message: Message) -> Message? {
-  // A message from an earlier term changes nothing, except that an echo still sets the timeouts.
+  // A message from an earlier term changes nothing, except that an echo still reaches the timer.
   claim if message.term < (old @store).term {
     identical(
       self,
-      if message.body is :echo(_) { Node { ..old self, timer: @timer } } else { old self },
+      if message.body is :echo(_, _) { Node { ..old self, timer: @timer } } else { old self },
     )
   }
 
@@ -352,6 +372,15 @@ pub fn Node.receive(edit self, message: Message) -> Message? {
     result is some(reply) and reply.body is :vote
   }
 
+  // It backs just those whose logs aren't behind, and takes only an echo's sender for a backer.
+  claim if succeeds and result is some(reply) and reply.body is :echo(_, is_backing) {
+    message.body is :probe(_, last) and is_backing == not is_behind(last, @store.last())
+  }
+
+  claim every backer in @timer.backers {
+    (old @timer).backers.has(backer) or (backer == message.from and message.body is :echo(_, true))
+  }
+
   claim if succeeds and result is some(reply) { reply.entries().is_empty() }
 
   if @ignores(message) { return none }
@@ -361,7 +390,7 @@ pub fn Node.receive(edit self, message: Message) -> Message? {
   }
 
   // On a slow network, terms may move on faster than any probe or echo can arrive.
-  if message.term < @store.term and message.body is not :probe(_, _) | :echo(_) {
+  if message.term < @store.term and message.body is not :probe(_, _) | :echo(_, _) {
     return if message.body is :update(_, _) { @message_to(message.from, :newer_term) } else { none }
   }
 
@@ -391,8 +420,11 @@ pub fn Node.receive(edit self, message: Message) -> Message? {
     }
     :progress(progress, confirmations) => @note_progress(message.from, progress, confirmations)
     :newer_term => {}
-    :probe(sent_at, _) => return @message_to(message.from, :echo(sent_at))
-    :echo(sent_at) => @timer.note_echo(sent_at)
+    :probe(sent_at, last) => return @message_to(message.from, :echo(sent_at, @would_back(last)))
+    :echo(sent_at, is_backing) => {
+      @timer.note_echo(sent_at)
+      if is_backing { @timer.note_backer(message.from) }
+    }
   }
 
   none
@@ -407,7 +439,7 @@ fn Node.ignores(self, message: Message) -> Bool {
     :update(_, _) => false
     :vote_request(last) | :probe(_, last) =>
       last.term <= @store.last().term or @store.is_retired_for_good(message.from)
-    :vote | :progress(_, _) | :newer_term | :echo(_) => true
+    :vote | :progress(_, _) | :newer_term | :echo(_, _) => true
   }
 }
 
@@ -428,7 +460,8 @@ pub fn Node.campaign(edit self) -> List<Message> {
     }
   }
 
-  // It starts a new term, with its own vote and no other.
+  // It starts a new term, with its own vote and no other, and its backing is used up.
+  claim if succeeds and (old self).may_stand() { @timer.backers.is_empty() }
   claim if succeeds and (old self).may_stand() {
     @store.term == (old @store).term + 1 and @store.vote == @id()
   }
@@ -455,9 +488,13 @@ pub fn Node.campaign(edit self) -> List<Message> {
 
 // A candidate whose log is behind gets no vote. So a straggler can't lead until it has every
 // committed entry, and that includes the erasures.
-fn Node.grant_vote(edit self, candidate: NodeId, last: Position) -> Bool {
+fn Node.would_back(self, last: Position) -> Bool {
   own = @store.last()
-  if (last.term, last.number) < (own.term, own.number) { return false }
+  (last.term, last.number) >= (own.term, own.number)
+}
+
+fn Node.grant_vote(edit self, candidate: NodeId, last: Position) -> Bool {
+  if not @would_back(last) { return false }
   if @store.vote is some(chosen) and chosen != candidate { return false }
   @store.save_term(@store.term, candidate)
   @timer.reset()

@@ -263,3 +263,20 @@ test "a vote or an acknowledgement from an earlier term counts for nothing" {
   _ = nodes[0].tick()
   expect nodes[0].is_leader() and nodes[0].store.last().number == 2 and nodes[0].commit == 1
 }
+
+test "a node that has stood in vain stands again only once a majority would vote for it" {
+  var nodes = trio()
+  is_behind = each(true, false)
+  if is_behind {
+    _ = nodes[0].submit(order_by(ada))
+    run(edit nodes, 2, without: 2)
+  }
+
+  for _ in 0..200 { _ = nodes[2].tick() }
+  expect nodes[2].store.term == 2
+
+  // Only this node's clock runs, so nobody else stands.
+  for _ in 0..31 { deliver(edit nodes, nodes[2].tick()) }
+  expect nodes[2].is_leader() != is_behind
+  expect nodes[2].store.term == if is_behind { 2 } else { 3 }
+}

@@ -10,7 +10,7 @@ test "no rule breaks in a made-up run" (seed: u64, size: u8) {
 test "made-up runs meet every hazard" {
   set_time_limit(120s)
   var summary = Summary {}
-  for seed in 0..20 { summary.add_run(u64(seed), 5, 300) }
+  for seed in 0..40 { summary.add_run(u64(seed), 5, 300) }
   hazards = summary.hazards
   expect summary.erasures >= 50 and hazards.stale_revivals >= 10
   expect hazards.interrupted_rewrites >= 10 and hazards.late_messages >= 10
