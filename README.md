@@ -205,7 +205,7 @@ committed.
   ticks, 3 to 9 nodes are tested to complete within 500. Completion is also tested after lost retirements,
   and with a straggler beside up to 94 retired nodes that are left running.
 - That a member which has been told that a retirement is committed ignores that node's elections, even just
-  after a restart.
+  after a restart. So too that it saves a note only of a retirement that's committed.
 - That a rewrite makes a write on every tick, and copies as many records at a time as `set batch` says. So
   too the order of its quick work, and which snapshot it takes first, which are compared with a plain model.
 - (8) That scripts are read and carried out correctly, that reports say what's on the disks and in the

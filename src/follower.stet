@@ -25,6 +25,7 @@ spec fn parts_at(position: Position, store: Store, entry: Entry) -> Bool {
 }
 
 fn Node.follow(edit self, update: Update) -> Progress {
+  claim if @commit > old @commit { @commit <= update.commits() }
   claim if succeeds and result is :matched(number) { has_saved(@store, update, number) }
   claim every entry in (old @store).log {
     @store.has(entry.position) or overrules(update, old @store, entry)

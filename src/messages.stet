@@ -19,6 +19,14 @@ pub fn Update.entries(self) -> [Entry] {
   }
 }
 
+// The last entry that this update both brings a follower's log up to, and calls committed.
+pub spec fn Update.commits(self) -> Int {
+  match self {
+    :append(append) => min(append.commit, append.previous.number + append.entries.size)
+    :chunk(chunk) => if chunk.is_final { chunk.last.number } else { 0 }
+  }
+}
+
 // A follower's answer to an Update.
 pub type Progress =
   | matched(Int)      // Its log agrees with the leader's, through this entry.
@@ -48,11 +56,9 @@ pub fn Message.entries(self) -> [Entry] {
   }
 }
 
-// The last entry that this message both brings a follower's log up to, and calls committed.
 pub spec fn Message.commits(self) -> Int {
   match @body {
-    :update(:append(append), _) => min(append.commit, append.previous.number + append.entries.size)
-    :update(:chunk(chunk), _) => if chunk.is_final { chunk.last.number } else { 0 }
+    :update(update, _) => update.commits()
     :vote_request(_) | :vote | :progress(_, _) | :newer_term | :probe(_, _) | :echo(_, _) => 0
   }
 }

@@ -73,6 +73,11 @@ pub type Node {
     every peer: NodeId { @acknowledged_by(peer) == 0 or @still_counts(old self, peer) }
   }
 
+  // Nor does a node count any backer but those that it has heard from.
+  claim every method except [receive] {
+    every backer in @timer.backers { (old @timer).backers.has(backer) }
+  }
+
   // A leader or a candidate is always one of its own voters.
   claim @role is :follower or standing_of(@store.owner, @settings.members, @store.changes) is :voter
 
@@ -148,7 +153,7 @@ pub fn Node.start(take store: Store, settings: Settings, seed: u64) -> Node {
   claim remembers(old store, result.store)
   claim identical(result.store, (old store).without_draft())
   claim result.settings == settings and result.commit == result.store.base().number
-  claim result.role is :follower
+  claim result.role is :follower and result.timer.backers.is_empty()
   claim every fact: Fact { result.asserts(fact) == (old store).asserts(fact) }
 
   store.discard_draft()
@@ -502,6 +507,7 @@ fn Node.grant_vote(edit self, candidate: NodeId, last: Position) -> Bool {
 }
 
 fn Node.count_vote(edit self, voter: NodeId) {
+  claim identical(@store.changes, (old @store).changes)
   claim if @is_leader() and not (old self).is_leader() {
     old @role is :candidate(votes)
       and 2 * (old self).voters().count(id => votes.has(id) or id == voter)
