@@ -80,6 +80,7 @@ fn Node.accept_entries(edit self, append: Append) -> Progress {
         and every done in append.entries[..at] { @store.has(done.position) }
     }
 
+    // An entry is dropped only where the leader's log parts from this one.
     invariant every had in (old @store).log {
       @store.has(had.position) or overrules(:append(append), old @store, had)
     }
