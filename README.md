@@ -25,6 +25,8 @@ retired node, doesn't keep unseating leaders.
 **A blank order can still identify someone.** It keeps its amount and its place, and the erasure's own
 entries keep the customer's number. If only one customer has been erased, every blank order is theirs.
 
+**Backups are outside the cluster,** so an erasure doesn't reach them.
+
 ## Running it
 
     stet build                                        # writes tmp/main
