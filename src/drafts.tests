@@ -1,4 +1,4 @@
-// The worked cases of an erasure that comes during a rewrite, each with all that it prints.
+// Rewrites that meet a later erasure, a crash or a new snapshot, each with all that it prints.
 import ./samples { output_of }
 
 test "a draft carries on through a second erasure, and blanks that customer from then on" {
@@ -378,6 +378,84 @@ test "a new snapshot still discards the draft" {
        22  n1 is rid of customer 6's details
        22  n1 calls the erasure of customer 1 complete
        23  n1 calls the erasure of customer 6 complete
+
+    """
+}
+
+test "a rewrite that's interrupted starts again from the snapshot" {
+  output = output_of(
+    "set batch 2; elect n1; order 1 19.99 Ada; order 2 5.00 Bo; order 1 42.50 Ada; settle;"
+      + "snapshot n2; order 1 7.25 Ada; interrupt n2 2; erase 1; settle; dump n2; report;"
+      + "revive n2; dump n2; settle; report"
+  )
+  expect output == """
+        2  n1 leads term 1
+        2  n1 takes an order of 19.99 by customer 1 as entry 2
+        5  n1 takes an order of 5.00 by customer 2 as entry 3
+        8  n1 takes an order of 42.50 by customer 1 as entry 4
+       12  n2 saves snapshot 4
+       12  n1 takes an order of 7.25 by customer 1 as entry 5
+       15  n1 takes the erasure of customer 1 as entry 6
+       18  n1 applies the erasure of customer 1
+       19  n2 applies the erasure of customer 1
+       19  n3 applies the erasure of customer 1
+       20  n2 crashes in the middle of a rewrite
+       22  n1 is rid of customer 1's details
+       22  n3 is rid of customer 1's details
+
+    n2's snapshot 4
+      2  term 1  order 19.99 by customer 1, Ada
+      3  term 1  order 5.00 by customer 2, Bo
+      4  term 1  order 42.50 by customer 1, Ada
+    n2's draft
+      2  term 1  order 19.99, blank
+      3  term 1  order 5.00 by customer 2, Bo
+    n2's log
+      5  term 1  order 7.25, blank
+      6  term 1  erase customer 1
+
+
+    Report at tick 24
+      node  state   term  committed  orders  total
+      n1    leader  1     6          4       74.74
+      n2    down    1     6          4       74.74
+      n3    up      1     6          4       74.74
+    Customer 1: erasure not complete, waiting for n2
+      n1  cleared    nothing
+      n2  rewriting  snapshot 4: 2, 4
+      n3  cleared    nothing
+    Customer 2: not erased
+      n1  log: 3
+      n2  snapshot 4: 3; draft: 3
+      n3  log: 3
+
+       24  n2 comes back
+
+    n2's snapshot 4
+      2  term 1  order 19.99 by customer 1, Ada
+      3  term 1  order 5.00 by customer 2, Bo
+      4  term 1  order 42.50 by customer 1, Ada
+    n2's log
+      5  term 1  order 7.25, blank
+      6  term 1  erase customer 1
+
+       28  n2 is rid of customer 1's details
+       32  n1 calls the erasure of customer 1 complete
+
+    Report at tick 33
+      node  state   term  committed  orders  total
+      n1    leader  1     7          4       74.74
+      n2    up      1     7          4       74.74
+      n3    up      1     7          4       74.74
+    Customer 1: erasure complete
+      n1  cleared  nothing
+      n2  cleared  nothing
+      n3  cleared  nothing
+    Customer 2: not erased
+      n1  log: 3
+      n2  snapshot 4: 3
+      n3  log: 3
+
 
     """
 }

@@ -34,6 +34,12 @@ test "a bad script runs no step, and exits with 2" with scenarios {
       stderr: "erasure: line 2: expected one of the cluster's nodes, such as n1\n",
     }
 
+    expect run_command("run", input: "elect n1\norder 1 5 Ada\n\nset batch 2\nreport\n")
+      == CommandResult {
+        exit_code: 2,
+        stderr: "erasure: line 4: settings come before the first step\n",
+      }
+
     expect run_command("run x")
       == CommandResult { exit_code: 2, stderr: "erasure: \"x\": no such file or folder\n" }
 

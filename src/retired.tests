@@ -259,3 +259,48 @@ test "an erasure completes at any delay, whatever retirements were asked for or 
   cluster = cluster_after("{lines}; wait 1; recover; network loss 0 repeats 0 delay {delay}")
   expect_finishes_quietly(cluster, delay)
 }
+
+test "a member that was told of a retirement while catching up remembers it after a restart" {
+  output = output_of(
+    "set nodes 5; set batch 1; elect n1; settle; isolate n1; at n1 retire n5;"
+      + "at n1 order 1 5 Ada; at n1 order 1 5 Ada; at n1 order 1 5 Ada; elect n5; isolate n5;"
+      + "crash n2; elect n1; elect n1; settle; revive n2; wait 3; isolate n2 n5; crash n2;"
+      + "revive n2; elect n5; elect n5; report"
+  )
+  expect output == """
+        2  n1 leads term 1
+        5  the network cuts off n1
+        5  n1 takes the retirement of n5 as entry 2
+        5  n1 takes an order of 5.00 by customer 1 as entry 3
+        5  n1 takes an order of 5.00 by customer 1 as entry 4
+        5  n1 takes an order of 5.00 by customer 1 as entry 5
+        7  n5 leads term 2
+        7  the network cuts off n5
+        7  n2 crashes
+        9  n1 isn't elected
+       11  n1 leads term 3
+       23  n1 retires n5
+       24  n2 comes back
+       27  the network cuts off n2, n5
+       27  n2 crashes
+       27  n2 comes back
+       29  n5 isn't elected
+       31  n5 isn't elected
+
+    Report at tick 31
+      node  state    term  committed  orders  total
+      n1    leader   3     6          3       15.00
+      n2    up       3     0          0       0.00
+      n3    up       3     6          3       15.00
+      n4    up       3     6          3       15.00
+      n5    retired  4     1          0       0.00
+    Customer 1: not erased
+      n1  log: 3, 4, 5
+      n2  nothing
+      n3  log: 3, 4, 5
+      n4  log: 3, 4, 5
+      n5  nothing
+
+
+    """
+}
