@@ -1,29 +1,67 @@
-// When a node stands for election, and whom it votes for.
+// When a node stands for election, and whom it votes for. It stands when `should_stand` says so, or
+// when a script tells it to.
 part of node
 
-// Each election raises the term, and that can unseat a leader. So a node gets one try on trust
-// after a leader's entry, and then needs a majority's backing. A node that lacks a committed entry
+// What a node has learned from the echoes of its probes.
+type Poll {
+  backers: Set<NodeId> = Set(),  // those who have offered it a vote since its wait began
+  has_news: Bool = false,        // An echo has come since its last tick.
+}
+
+fn Poll.take_news(edit self) -> Bool { replace(edit @has_news, false) }
+
+// Each election raises the term, and that can unseat a leader. So a node whose wait has run out
+// gets one try on trust, and then needs a majority's backing. A node that lacks a committed entry
 // never gets that, so stragglers and retired nodes can't keep a cluster from working.
-fn Node.could_win(self) -> Bool {
-  if @store.last().term == @store.term { return true }
-  if not @timer.is_count_due() { return false }
+fn Node.should_stand(self, was_echoed: Bool) -> Bool {
+  if not @timer.has_run_out() { return false }
+  if @is_first_try() { return true }
+
+  // It may wait for backers for ever, so it counts them only as it asks or is answered.
+  (@should_probe() or was_echoed) and @is_backed_by_majority()
+}
+
+// Whether its last entry is from its current term, so that no election since has come to nothing.
+fn Node.is_first_try(self) -> Bool { @store.last().term == @store.term }
+
+fn Node.is_backed_by_majority(self) -> Bool {
   voters = @voters()
-  is_majority(voters.count(id => id == @id() or @timer.backers.has(id)), voters.size)
+  is_majority(voters.count(id => id == @id() or @poll.backers.has(id)), voters.size)
 }
 
 spec fn Node.has_backing(self) -> Bool {
-  2 * @voters().count(id => id == @id() or @timer.backers.has(id)) > @voters().size
+  2 * @voters().count(id => id == @id() or @poll.backers.has(id)) > @voters().size
 }
 
 fn Node.may_stand(self) -> Bool { @standing_of(@id()) is :voter }
+
+// A wait begins when a node hears from a leader, votes or stands. Earlier offers no longer count.
+fn Node.restart_wait(edit self) {
+  @timer.reset()
+  @poll.backers.clear()
+}
+
+// A probe has two uses: its echo times a round trip, and may offer a vote. A node that's due to
+// stand asks on each tick for a while, in case messages are lost.
+fn Node.should_probe(self) -> Bool { @timer.is_measurement_due() or @timer.has_just_run_out() }
 
 fn Node.probes(self) -> List<Message> {
   claim every message in result {
     message.body is :probe(_, last) and last == @store.last() and @standing_of(message.to) is :voter
   }
 
-  if not @timer.is_probe_due() or not @may_stand() { return [] }
+  if not @should_probe() or not @may_stand() { return [] }
   @other_voters().map(peer => @message_to(peer, :probe(@timer.now, @store.last())))
+}
+
+fn Node.note_echo(edit self, peer: NodeId, sent_at: Int, is_backing: Bool) {
+  claim every backer in @poll.backers {
+    (old @poll).backers.has(backer) or (backer == peer and is_backing)
+  }
+
+  @timer.note_round_trip(sent_at)
+  @poll.has_news = true
+  if is_backing { @poll.backers.add(peer) }
 }
 
 // Starts an election, and returns the requests for votes.
@@ -44,7 +82,7 @@ pub fn Node.campaign(edit self) -> List<Message> {
   }
 
   // It starts a new term, with its own vote and no other, and its backing is used up.
-  claim if succeeds and (old self).may_stand() { @timer.backers.is_empty() }
+  claim if succeeds and (old self).may_stand() { @poll.backers.is_empty() }
   claim if succeeds and (old self).may_stand() {
     @store.term == (old @store).term + 1 and @store.vote == @id()
   }
@@ -60,7 +98,7 @@ pub fn Node.campaign(edit self) -> List<Message> {
   if not @may_stand() { return [] }
   @store.save_term(@store.term + 1, @id())
   @role = :candidate(Set())
-  @timer.reset()
+  @restart_wait()
 
   // Its own vote is a majority only if it's the only voter.
   prove @voters().count(id => id == @id()) <= 1
@@ -88,7 +126,7 @@ fn Node.grant_vote(edit self, candidate: NodeId, last: Position) -> Bool {
   if not @would_back(last) { return false }
   if @store.vote is some(chosen) and chosen != candidate { return false }
   @store.save_term(@store.term, candidate)
-  @timer.reset()
+  @restart_wait()
   true
 }
 

@@ -39,6 +39,7 @@ fn Node.follow(edit self, update: Update) -> Progress {
 
   @role = :follower
   @timer.note_leader()
+  @restart_wait()
   match update {
     :append(append) => @accept_entries(append)
     :chunk(chunk) => @accept_chunk(chunk)

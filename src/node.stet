@@ -35,6 +35,7 @@ pub type Node {
   pub readonly commit: Int,  // The entries through this one are committed, and have been applied.
   role: Role = :follower,
   timer: Timer,
+  poll: Poll = Poll {},
 }
   // A committed entry is in the log or a snapshot, and has been applied. It stays committed.
   claim @store.base().number <= @commit <= @store.last().number
@@ -74,8 +75,8 @@ pub type Node {
   }
 
   // Nor does a node count any backer but those that it has heard from.
-  claim every method except [receive] {
-    every backer in @timer.backers { (old @timer).backers.has(backer) }
+  claim every method except [receive, note_echo] {
+    every backer in @poll.backers { (old @poll).backers.has(backer) }
   }
 
   // A leader or a candidate is always one of its own voters.
@@ -149,7 +150,7 @@ pub fn Node.start(take store: Store, settings: Settings, seed: u64) -> Node {
   claim remembers(old store, result.store)
   claim identical(result.store, (old store).without_draft())
   claim result.settings == settings and result.commit == result.store.base().number
-  claim result.role is :follower and result.timer.backers.is_empty()
+  claim result.role is :follower and result.poll.backers.is_empty()
   claim every fact: Fact { result.asserts(fact) == (old store).asserts(fact) }
 
   store.discard_draft()
@@ -251,17 +252,22 @@ pub fn Node.tick(edit self) -> List<Message> {
   @store.continue_rewrite(@settings.batch)
   @timer.set_members(@member_count())
   @timer.tick(@is_leader())
+  was_echoed = @poll.take_news()
   if @is_leader() { return @lead() }
-  if @timer.is_election_due() and @could_win() { @campaign() + @probes() } else { @probes() }
+  if @should_stand(was_echoed) { @campaign() + @probes() } else { @probes() }
 }
 
 // Returns the reply, if there is one.
 pub fn Node.receive(edit self, message: Message) -> Message? {
-  // A message from an earlier term changes nothing, except that an echo still reaches the timer.
+  // A message from an earlier term changes nothing, except that an echo is still noted.
   claim if message.term < (old @store).term {
     identical(
       self,
-      if message.body is :echo(_, _) { Node { ..old self, timer: @timer } } else { old self },
+      if message.body is :echo(_, _) {
+        Node { ..old self, timer: @timer, poll: @poll }
+      } else {
+        old self
+      },
     )
   }
 
@@ -353,8 +359,8 @@ pub fn Node.receive(edit self, message: Message) -> Message? {
     message.body is :probe(_, last) and is_backing == not is_behind(last, @store.last())
   }
 
-  claim every backer in @timer.backers {
-    (old @timer).backers.has(backer) or (backer == message.from and message.body is :echo(_, true))
+  claim every backer in @poll.backers {
+    (old @poll).backers.has(backer) or (backer == message.from and message.body is :echo(_, true))
   }
 
   claim if succeeds and result is some(reply) { reply.entries().is_empty() }
@@ -397,10 +403,7 @@ pub fn Node.receive(edit self, message: Message) -> Message? {
     :progress(progress, confirmations) => @note_progress(message.from, progress, confirmations)
     :newer_term => {}
     :probe(sent_at, last) => return @message_to(message.from, :echo(sent_at, @would_back(last)))
-    :echo(sent_at, is_backing) => {
-      @timer.note_echo(sent_at)
-      if is_backing { @timer.note_backer(message.from) }
-    }
+    :echo(sent_at, is_backing) => @note_echo(message.from, sent_at, is_backing)
   }
 
   none

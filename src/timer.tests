@@ -1,7 +1,7 @@
 fn Timer.ticks_to_election(self) -> Int {
   var timer = copy self
   timer.reset()
-  while not timer.is_election_due() { timer.tick(is_leading: false) }
+  while not timer.has_run_out() { timer.tick(is_leading: false) }
   timer.waited
 }
 
@@ -14,16 +14,16 @@ test "timeouts follow the round trip up and down, and silence leaves them alone"
   timer.pass(1000)
   expect 15 <= timer.ticks_to_election() < 30
 
-  for _ in 0..8 { timer.note_echo(timer.now - 200) }
+  for _ in 0..8 { timer.note_round_trip(timer.now - 200) }
   expect timer.ticks_to_election() > 200
 
-  for _ in 0..8 { timer.note_echo(timer.now - 2) }
+  for _ in 0..8 { timer.note_round_trip(timer.now - 2) }
   expect 15 <= timer.ticks_to_election() < 30
 }
 
 test "an echo from the future, which was sent before a restart, is ignored" {
   var timer = Timer.new(3, 1)
-  timer.note_echo(1000)
+  timer.note_round_trip(1000)
   expect timer.round_trip == 0
 }
 
@@ -31,12 +31,12 @@ test "a node probes only from when it has timed out until there's a leader" (see
   var timer = Timer.new(3, seed)
   for _ in 0..100 {
     timer.pass(14)
-    expect not timer.is_probe_due()
+    expect not timer.is_measurement_due() and not timer.has_just_run_out()
     timer.reset()  // as when it votes
   }
 
   timer.pass(timer.timeout + 29)
-  expect timer.is_probe_due()
+  expect timer.is_measurement_due()
   if each(true, false) { timer.note_leader() } else { timer.tick(is_leading: true) }
   expect timer.overdue == 0
 }
