@@ -24,26 +24,68 @@ spec fn parts_at(position: Position, store: Store, entry: Entry) -> Bool {
   position.number <= entry.position.number and not store.has(position)
 }
 
-fn Node.follow(edit self, update: Update) -> Progress {
+spec fn Node.has_applied_announced(self, message: Message) -> Bool {
+  every customer: CustomerId {
+    if message.announces(customer) { @store.erased.has(customer) }
+  }
+}
+
+// Applies the erasures that the leader announces, stores its update, and returns the answer.
+fn Node.follow(edit self, update: Update, announced: [CustomerId]) -> Body {
   claim if @commit > old @commit { @commit <= update.commits() }
-  claim if succeeds and result is :matched(number) { has_saved(@store, update, number) }
+  claim if succeeds { result is :progress(_, _) }
+  claim if succeeds and result is :progress(:matched(number), _) {
+    has_saved(@store, update, number)
+  }
+
   claim every entry in (old @store).log {
     @store.has(entry.position) or overrules(update, old @store, entry)
   }
 
+  claim if succeeds {
+    every customer in announced { @store.erased.has(customer) }
+  }
+
+  claim every customer in @store.erased {
+    (old @store).erased.has(customer) or @has_committed(customer) or announced.has(customer)
+  }
+
   claim every fact: Fact {
     if @asserts(fact) {
-      (old self).asserts(fact) or @knows(fact) or any_asserts(update.entries(), fact)
+      (old self).asserts(fact)
+        or @knows(fact)
+        or any_asserts(update.entries(), fact)
+        or (fact is :requested(customer) and announced.has(customer))
     }
   }
+
+  claim every fact: Fact {
+    if succeeds and result is :progress(_, words) and any word in words { word.asserts(fact) } {
+      @knows(fact)
+    }
+  }
+
+  for customer in announced {
+    invariant every each in @store.erased { (old @store).erased.has(each) or announced.has(each) }
+
+    // The search finds this by itself, but only just.
+    invariant remembers(old @store, @store)
+
+    @store.apply_erasure(customer)
+  }
+
+  // The announced erasures are all applied before any entry is stored.
+  prove every customer in announced { @store.erased.has(customer) }
 
   @role = :follower
   @timer.note_leader()
   @restart_wait()
-  match update {
+  progress = match update {
     :append(append) => @accept_entries(append)
     :chunk(chunk) => @accept_chunk(chunk)
   }
+
+  :progress(progress, announced.filter_map(customer => @store.confirm(customer)))
 }
 
 fn Node.accept_entries(edit self, append: Append) -> Progress {

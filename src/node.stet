@@ -83,7 +83,7 @@ pub type Node {
   claim @role is :follower or standing_of(@store.owner, @settings.members, @store.changes) is :voter
 
   // It applies an erasure only if it has committed it, or on a leader's word (see `receive`).
-  claim every method except [receive, apply] {
+  claim every method except [receive, follow, apply] {
     every customer in @store.erased {
       (old @store).erased.has(customer) or @has_committed(customer)
     }
@@ -286,11 +286,8 @@ pub fn Node.receive(edit self, message: Message) -> Message? {
     }
   }
 
-  claim before Node.follow(follower, _) {
-    every customer: CustomerId {
-      if message.announces(customer) { follower.store.erased.has(customer) }
-    }
-  }
+  claim before Node.accept_entries(follower, _) { follower.has_applied_announced(message) }
+  claim before Node.accept_chunk(follower, _) { follower.has_applied_announced(message) }
 
   // A follower commits only what the leader of its term says is committed, and has sent to it.
   claim if @commit > old @commit { message.term == @store.term and @commit <= message.commits() }
@@ -381,25 +378,7 @@ pub fn Node.receive(edit self, message: Message) -> Message? {
       return @message_to(message.from, :vote)
     }
     :vote => @count_vote(message.from)
-    :update(update, erasures) => {
-      for customer in erasures {
-        invariant every each in @store.erased {
-          (old @store).erased.has(each) or erasures.has(each)
-        }
-
-        // The search finds this by itself, but only just.
-        invariant remembers(old @store, @store)
-
-        @store.apply_erasure(customer)
-      }
-
-      // The announced erasures are all applied before any entry is stored.
-      prove every customer in erasures { @store.erased.has(customer) }
-
-      progress = @follow(update)
-      confirmations = erasures.filter_map(customer => @store.confirm(customer))
-      return @message_to(message.from, :progress(progress, confirmations))
-    }
+    :update(update, erasures) => return @message_to(message.from, @follow(update, erasures))
     :progress(progress, confirmations) => @note_progress(message.from, progress, confirmations)
     :newer_term => {}
     :probe(sent_at, last) => return @message_to(message.from, :echo(sent_at, @would_back(last)))
