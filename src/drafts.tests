@@ -1,5 +1,5 @@
 // Rewrites that meet a later erasure, a crash or a new snapshot, each with all that it prints.
-import ./samples { output_of }
+import ./runs { output_of }
 
 test "a draft carries on through a second erasure, and blanks that customer from then on" {
   output = output_of(

@@ -1,5 +1,6 @@
 // These tests run the real main on a simulated machine.
 import server/scenarios { CommandResult, run_command, write_file }
+import ./runs { reports_in }
 
 const examples = embed "../examples/"
 
@@ -11,7 +12,7 @@ test "in each example, the erasure has to wait, and then leaves nothing behind" 
     write_file("script", contents)
     result = run_command("run script --seed {each(1, 2, 3)}")
     expect result.exit_code == 0 and result.stderr == ""
-    [_, first, last] = result.stdout.split_text("Report at tick").list() else panic("2 reports")
+    [first, last] = reports_in(result.stdout) else panic("2 reports")
     expect first.contains("Customer 1: erasure not complete, waiting for n")
     expect last.contains("Customer 1: erasure complete\n  n1  cleared  nothing\n")
     expect last.count("nothing") == last.count("cleared")

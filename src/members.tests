@@ -1,5 +1,5 @@
 // Changes of membership, from a script's text to what it prints.
-import ./samples { cluster_after, output_of }
+import ./runs { cluster_after, last_report, output_of }
 import ./stress
 
 test "a spare stays empty, never stands, and holds up no erasure" {
@@ -7,7 +7,7 @@ test "a spare stays empty, never stands, and holds up no erasure" {
     "set nodes 1; set spares 2; elect n1; order 7 1 Ada; elect n2; crash n3; erase 7; wait 99; report"
   )
   expect output.contains("n2 isn't elected")
-  expect output.cut_text("Report at tick").1?.cut('\n').1 == """
+  expect last_report(output) == """
       node  state   term  committed  orders  total
       n1    leader  1     4          1       1.00
       n2    spare   0     0          0       0.00
@@ -23,11 +23,6 @@ test "spares that aren't admitted change nothing in a run" (seed: u64) {
   steps = "set seed {seed}; network loss 20 repeats 20 delay 4; order 7 1 Ada; crash n1; erase 7;"
     + "crash n2; wait 90; revive n1; revive n2; settle"
   expect output_of("set spares 9; {steps}") == output_of(steps)
-}
-
-fn last_report(output: Str) -> Text {
-  reports = output.split_text("Report at tick").list()
-  reports[reports.size - 1].cut('\n').1 else ""
 }
 
 test "retiring a lost member lets an erasure complete, and the report says what its disk holds" {
@@ -104,6 +99,7 @@ test "nor does its answer to a late update" {
   expect output.contains("the network holds 1 message") and output.contains("  n1    leader   1 ")
 }
 
+// Few runs have the timing for it. Of seeds 1 to 300, ten lose a request, and 66 is the first.
 test "by way of a straggler it can cost a request, unless it's crashed or destroyed" {
   start = "set nodes 4; set seed 66; elect n1; settle; crash n3; {"order 7 1 Ada;".repeat(20)}"
     + "retire n4; wait 300; network loss 0 repeats 0 delay 40; revive n3"
@@ -224,7 +220,7 @@ test "a destroyed node is down and empty for good, though a late message has det
 type Machine = Int where 1 <= it <= 6
 type Ticks = Int where 1 <= it <= 4
 
-type Move =
+type ChangeOrFault =
   | retire(Machine)
   | admit(Machine)
   | order
@@ -235,18 +231,18 @@ type Move =
   | restart(Machine)
   | crash(Machine)
 
-type Moves = List<(Move, Ticks)> where it.size <= 40
+type ChangesAndFaults = List<(ChangeOrFault, Ticks)> where it.size <= 40
 
 // A made-up script retires only two nodes. These can replace them all, or leave only one.
 test "whatever changes are tried, every erasure completes without the retired nodes" (
-  moves: Moves,
+  events: ChangesAndFaults,
 ) {
   members = each(1, 2, 3, 4)
   var lines =
     "set nodes {members}; set spares {6 - members}; set snapshot-every 3; elect n1; settle"
   var customer = 1
-  for (move, ticks) in moves {
-    line = match move {
+  for (event, ticks) in events {
+    line = match event {
       :retire(node) => "at leader retire n{node}"
       :admit(node) => "at leader admit n{node}"
       :order => "at leader order {customer} 1 Ada"
@@ -259,7 +255,7 @@ test "whatever changes are tried, every erasure completes without the retired no
     }
 
     lines.add("; {line}; wait {ticks}")
-    if move is :erase { customer += 1 }
+    if event is :erase { customer += 1 }
   }
 
   for node in 1..=6 { lines.add("; destroy n{node}") }

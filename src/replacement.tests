@@ -1,5 +1,5 @@
 // The worked cases of replacing a member, each with all that it prints.
-import ./samples { output_of }
+import ./runs { output_of }
 
 test "a lost member is retired, replaced and destroyed" {
   output = output_of(

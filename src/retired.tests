@@ -6,8 +6,8 @@ import ./network { Conditions }
 import ./node { Node }
 import ./report
 import ./runner
-import ./samples { cluster_after, order_by, output_of }
-import ./stress
+import ./runs { cluster_after, finishes_within, output_of }
+import ./samples { order_by }
 
 test "a newcomer that holds its only voter's lost retirement still lets it lead" {
   output = output_of(
@@ -42,19 +42,19 @@ type Ticks = Int where 1 <= it <= 8
 
 // A leader is asked to retire a node, as the network cuts it off with one companion or alone. Then
 // that node or another stands.
-data Round { companion: Pick, leaver: Pick, rival: Pick?, ticks: Ticks }
+data Contest { companion: Pick, leaver: Pick, rival: Pick?, ticks: Ticks }
 
-type Rounds = List<Round> where it.size <= 5
+type Contests = List<Contest> where it.size <= 5
 
 // A script in which retirements are lost, committed and left undecided.
-fn contested(members: Int, rounds: [Round]) -> Text {
+fn contested(members: Int, contests: [Contest]) -> Text {
   var lines = "set nodes {members}; set batch 1; elect n1; order 1 5 Ada; erase 1", leader = "n1"
-  for round in rounds {
-    leaver = name_of(round.leaver % members)
-    rival = name_of((round.rival else round.leaver) % members)
-    lines.add("; isolate {leader} {name_of(round.companion % members)}")
+  for contest in contests {
+    leaver = name_of(contest.leaver % members)
+    rival = name_of((contest.rival else contest.leaver) % members)
+    lines.add("; isolate {leader} {name_of(contest.companion % members)}")
     lines.add(
-      "; at {leader} retire {leaver}; wait {round.ticks}; elect {rival}; wait {round.ticks}"
+      "; at {leader} retire {leaver}; wait {contest.ticks}; elect {rival}; wait {contest.ticks}"
     )
     leader = rival
   }
@@ -77,9 +77,9 @@ fn with_latest_log(cluster: Cluster) -> Node {
 }
 
 test "whatever retirements were lost, every node would vote for the one with the latest log" (
-  rounds: Rounds,
+  contests: Contests,
 ) {
-  cluster = cluster_after(contested(each(3, 4, 5), rounds))
+  cluster = cluster_after(contested(each(3, 4, 5), contests))
   latest = with_latest_log(cluster)
   for machine in cluster.machines {
     if machine.node.id() != latest.id() { expect answer_to(latest, machine.node) == Body.vote }
@@ -101,10 +101,10 @@ test "a member that's told of a retirement's commit ignores a later log too, eve
 }
 
 test "whatever else was lost, no node that has committed a retirement answers the retired node" (
-  rounds: Rounds,
+  contests: Contests,
   ticks: Ticks,
 ) {
-  cluster = cluster_after("{contested(each(3, 4, 5), rounds)}; heal; wait {5 * ticks}")
+  cluster = cluster_after("{contested(each(3, 4, 5), contests)}; heal; wait {5 * ticks}")
   for machine in cluster.machines {
     restarted = Node.start(copy machine.node.store, machine.node.settings, 0)
     for change, number in cluster.audit.changes {
@@ -204,13 +204,7 @@ type Replacements = Int where 0 <= it <= 12
 
 // Any new term can unseat a leader. So once the erasures are complete and the late messages have
 // arrived, each retired node may stand one last time at most.
-fn expect_finishes_quietly(take cluster: Cluster, delay: Delay) {
-  for _ in 0..500 + 100 * delay {
-    cluster.tick()
-    if cluster.is_settled() { break }
-  }
-
-  expect stress.check_finished(cluster) succeeds
+fn expect_terms_come_to_rest(take cluster: Cluster, delay: Delay) {
   cluster.set_conditions(Conditions {})
   for _ in 0..delay + 300 { cluster.tick() }
   term = latest_term(cluster)
@@ -237,27 +231,29 @@ test "a straggler's erasure completes, whoever was replaced meanwhile and is lef
     if at < destroyed { lines.add("; destroy {leaver}") }
   }
 
-  cluster = cluster_after("{lines}; erase 1; recover; network loss 0 repeats 0 delay {delay}")
+  var cluster = cluster_after("{lines}; erase 1; recover; network loss 0 repeats 0 delay {delay}")
   expect cluster.audit.changes.size == 3 * replacements and cluster.audit.erased.size == 1
-  expect_finishes_quietly(cluster, delay)
+  expect finishes_within(edit cluster, 500 + 100 * delay)
+  expect_terms_come_to_rest(cluster, delay)
 }
 
 test "an erasure completes at any delay, whatever retirements were asked for or lost" (
   seed: u64,
-  rounds: Rounds,
+  contests: Contests,
   destroys: Bool,
   delay: Delay,
 ) {
   set_time_limit(120s)
   members = each(3, 4, 5)
-  var lines = "set seed {seed}; {contested(members, rounds)}"
+  var lines = "set seed {seed}; {contested(members, contests)}"
   for id in 0..members {
     lines.add("; crash {name_of(id)}")
     if destroys { lines.add("; destroy {name_of(id)}") }
   }
 
-  cluster = cluster_after("{lines}; wait 1; recover; network loss 0 repeats 0 delay {delay}")
-  expect_finishes_quietly(cluster, delay)
+  var cluster = cluster_after("{lines}; wait 1; recover; network loss 0 repeats 0 delay {delay}")
+  expect finishes_within(edit cluster, 500 + 100 * delay)
+  expect_terms_come_to_rest(cluster, delay)
 }
 
 test "a member that was told of a retirement while catching up remembers it after a restart" {

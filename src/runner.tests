@@ -1,15 +1,14 @@
 import ./entries { CustomerId }
 import ./generator
 import ./messages { Message }
-import ./samples { output_of }
-import ./script as scripts
+import ./runs { cluster_after, last_report, made_up_script, output_of, reports_in, run_soundly }
 
 test "a report says which nodes still hold what" {
   output = output_of(
     "elect n1; order 7 19.99 Ada; order 8 5 Bo; settle; snapshot n2; snapshot n3;"
       + "crash n3; interrupt n2 1; erase 7; wait 9; report"
   )
-  expect output.cut_text("Report at tick").1?.cut('\n').1 == """
+  expect last_report(output) == """
       node  state   term  committed  orders  total
       n1    leader  1     4          2       24.99
       n2    down    1     4          2       24.99
@@ -32,7 +31,7 @@ test "a report shows a download and a spare snapshot, and counts only committed 
     "set batch 1; elect n1; crash n3; order 7 1 Ada; snapshot n1; order 7 2 Ada; snapshot n1;"
       + "wait 2; revive n3; wait 1; crash n2; at n1 order 7 4 Ada; report"
   )
-  expect output.cut_text("Report at tick").1?.cut('\n').1 == """
+  expect last_report(output) == """
       node  state   term  committed  orders  total
       n1    leader  1     3          2       3.00
       n2    down    1     3          2       3.00
@@ -50,8 +49,12 @@ test "a report shows a held message that has an erased customer's details" {
   output = output_of(
     "elect n1; settle; at n1 order 7 19.99 Ada; wait 1; hold n3; settle; erase 7; settle; report"
   )
-  expect output.cut_text("Customer 7: ").1 == """
-    erasure complete
+  expect last_report(output) == """
+      node  state   term  committed  orders  total
+      n1    leader  1     4          1       19.99
+      n2    up      1     4          1       19.99
+      n3    up      1     4          1       19.99
+    Customer 7: erasure complete
       n1  cleared  nothing
       n2  cleared  nothing
       n3  cleared  nothing
@@ -67,7 +70,7 @@ test "a report counts each message once, held or on its way, and only for an era
       + "wait 1; hold n3; wait 1; hold n3; hold n2; settle; erase 7; erase 9; settle;"
       + "report; release; report; wait 1; report"
   )
-  [_, held, released, arrived] = output.split_text("Report at").list() else panic("3 reports")
+  [held, released, arrived] = reports_in(output) else panic("3 reports")
   for text in [held, released] {
     expect text.contains("  in the network: 1 message for n2, 2 messages for n3\nCustomer 8")
     expect text.count("in the network") == 1
@@ -111,7 +114,7 @@ test "a step that can't be done says so" {
 }
 
 test "each step that tells a node to act says what came of it" (seed: u64, moves: u8) {
-  plan = scripts.parse(generator.generate(seed, each(1, 3), moves % 60))
+  plan = made_up_script(seed, each(1, 3), moves % 60)
   var cluster = Cluster.new(plan.settings, seed)
   for step in plan.steps {
     perform(edit cluster, step)
@@ -139,7 +142,7 @@ test "while a majority can talk, a request that waits is told truly whether it w
   seed: u64,
   moves: u8,
 ) {
-  var cluster = run(scripts.parse(generator.generate(seed, 5, moves % 60))).cluster
+  var cluster = run_soundly(made_up_script(seed, 5, moves % 60))
   leader = cluster.leader() else panic("a made-up run ends settled")
   voters = [leader] + members_of(cluster).filter(id => id != leader)
   cluster.isolate(voters[..min(each(0, 1, 2), (voters.size - 1) / 2)])
@@ -242,11 +245,10 @@ test "an erasure completes on a slow network" {
 const transfer_example: [u8] = embed "../examples/transfer.txt"
 
 test "the transfer example meets the hazards that its comments describe" {
-  outcome = run(scripts.parse(transfer_example.utf8_lossy()))
-  expect outcome.violation is none
-  expect outcome.cluster.hazards.screened_transfers == 1
-  expect outcome.cluster.hazards.late_messages == 1
-  expect outcome.cluster.journal.count("  in the network: 1 message for n3\n") == 1
+  cluster = cluster_after(transfer_example.utf8_lossy())
+  expect cluster.hazards.screened_transfers == 1
+  expect cluster.hazards.late_messages == 1
+  expect cluster.journal.count("  in the network: 1 message for n3\n") == 1
 }
 
 test "a crash that's set for a write waits for it, unless the faults end first" {
@@ -276,7 +278,7 @@ type Customer = Int where 1 <= it <= 6
 type Write = Int where 1 <= it <= 5
 
 // Only n3 has faults, so n1 keeps the lead and no request is lost.
-type Move =
+type RequestOrFault =
   | order(Customer, cents: u16)
   | erase(Customer)
   | crash
@@ -284,18 +286,18 @@ type Move =
   | revive
   | snapshot
 
-type Moves = List<Move> where it.size <= 30
+type RequestsAndFaults = List<RequestOrFault> where it.size <= 30
 
 data ModelOrder { customer: Customer, amount: Text, details: Text }
 
 // The audit trusts what the runner says was submitted. This goes from a script's text to a dump's.
 test "in the end each node has every order that wasn't barred, and the erased ones are blank" (
-  moves: Moves,
+  events: RequestsAndFaults,
 ) {
   var lines: List<Text> = ["set batch 2", "set snapshot-every 1000", "elect n1"]
   var orders = List<ModelOrder>(), erased = Set<Int>(), total = 0, refusals = 0
-  for at, move in moves {
-    match move {
+  for at, event in events {
+    match event {
       :order(customer, cents) => {
         order = ModelOrder { customer, amount: as_amount(cents), details: "Person {at}" }
         lines.push("order {customer} {order.amount} {order.details}")
@@ -346,42 +348,38 @@ fn orders_in_books(output: Str, node: Str) -> List<Text> {
 type Ticks = Int where 1 <= it <= 8
 
 // Of five nodes, only n4 and n5 ever go down, so there's always a majority.
-data Round { is_n4_up: Bool, is_n5_up: Bool, erases: Bool, elects: Bool, ticks: Ticks }
+data Period { is_n4_up: Bool, is_n5_up: Bool, erases: Bool, elects: Bool, ticks: Ticks }
 
-type Rounds = List<Round> where it.size <= 8
+type Periods = List<Period> where it.size <= 8
 
 // A settled cluster, whose members came and went while its erasures were under way.
-fn settled_after(rounds: Rounds) -> Cluster {
+fn settled_after(periods: Periods) -> Cluster {
   var lines = "set nodes 5; elect n1; order 0 1 Ada; erase 0"
-  for at, round in rounds {
-    lines.add("; {if round.is_n4_up { "revive" } else { "crash" }} n4")
-    lines.add("; {if round.is_n5_up { "revive" } else { "crash" }} n5")
-    if round.elects { lines.add("; elect n{1 + at % 3}") }
-    if round.erases { lines.add("; order {at + 1} 1 Bo; erase {at + 1}") }
-    lines.add("; wait {round.ticks}")
+  for at, period in periods {
+    lines.add("; {if period.is_n4_up { "revive" } else { "crash" }} n4")
+    lines.add("; {if period.is_n5_up { "revive" } else { "crash" }} n5")
+    if period.elects { lines.add("; elect n{1 + at % 3}") }
+    if period.erases { lines.add("; order {at + 1} 1 Bo; erase {at + 1}") }
+    lines.add("; wait {period.ticks}")
   }
 
-  outcome = run(scripts.parse("{lines}; settle".replace(";", "\n")))
-  expect outcome.violation is none and not outcome.cluster.journal.contains("hasn't settled")
-  outcome.cluster
+  cluster = cluster_after("{lines}; settle")
+  expect not cluster.journal.contains("hasn't settled")
+  cluster
 }
 
-fn report_without_heading(cluster: Cluster) -> List<Text> {
-  report.report(cluster).lines()[2..].map(line => "{line}")
-}
-
-test "once a cluster has settled, waiting changes nothing" (rounds: Rounds) {
-  settled = settled_after(rounds)
+test "once a cluster has settled, waiting changes nothing" (periods: Periods) {
+  settled = settled_after(periods)
   var later = copy settled
   perform(edit later, :wait(50))
   expect later.journal == settled.journal
-  expect report_without_heading(later) == report_without_heading(settled)
+  expect last_report(report.report(later)) == last_report(report.report(settled))
 }
 
 test "a report names just the members that have to come back for an erasure to complete" (
-  rounds: Rounds,
+  periods: Periods,
 ) {
-  settled = settled_after(rounds)
+  settled = settled_after(periods)
   for customer in settled.audit.erased {
     heading = "Customer {Int(customer)}: erasure not complete, waiting for "
     named = report.report(settled).cut_text(heading).1?.cut('\n').0 else ""
@@ -420,7 +418,8 @@ fn carries_details(message: Message, customer: CustomerId) -> Bool {
 
 fn expect_report_shows_all(cluster: Cluster) {
   messages = undelivered(cluster)
-  lines = report_without_heading(cluster)
+  text = report.report(cluster)
+  lines = text.lines()
   var network_lines = 0
   for customer in cluster.audit.erased {
     heading = lines.find_where(line => line.starts_with("Customer {Int(customer)}: "))
@@ -480,7 +479,7 @@ fn expect_report_shows_all(cluster: Cluster) {
 test "at every step, a report shows just the nodes and messages that have erased details" (
   seed: u64,
 ) {
-  plan = scripts.parse(generator.generate(seed, each(3, 11), 100))
+  plan = made_up_script(seed, each(3, 11), 100)
   var cluster = Cluster.new(plan.settings, seed)
   for step in plan.steps {
     perform(edit cluster, step)

@@ -1,5 +1,6 @@
 import ./entries { CustomerId }
 import ./network { Conditions }
+import ./runs { cluster_after, finishes_within, made_up_script, output_of, run_soundly, script_of }
 import ./script { Script, Step }
 
 test "no rule breaks in a made-up run" (seed: u64, size: u8) {
@@ -38,7 +39,7 @@ const missed_completion = """
   settle
   """
 
-expect runner.run(script.parse(missed_completion)).cluster.journal.contains("n3 saves snapshot 4")
+expect output_of(missed_completion).contains("n3 saves snapshot 4")
 
 // Bo's erasure comes when each node's draft has copied one of his orders, and not yet the other.
 const overtaken_draft = """
@@ -58,21 +59,20 @@ const overtaken_draft = """
   settle
   """
 
-expect runner.run(script.parse(overtaken_draft)).cluster.hazards.screened_drafts == 3
+expect cluster_after(overtaken_draft).hazards.screened_drafts == 3
 
 test "each example still finishes, whichever write of whichever node the power fails at" {
   set_time_limit(120s)
   texts =
     examples.map(((_, contents)) => contents.utf8_lossy()) + [missed_completion, overtaken_draft]
-  plan = script.parse(texts[each(0..texts.size)])
+  plan = script_of(texts[each(0..texts.size)])
   for id in 0..plan.settings.machines() {
     for write in 1..1000 {
       steps = [Step.crash_at_write(id, write)] + plan.steps
       undestroyed = steps.filter(step => step is not :destroy(_))
-      cut_short = runner.run(Script { ..plan, steps: undestroyed }).cluster.machines[id]
-      outcome = runner.run(Script { ..plan, steps: steps + [:recover, :settle] })
-      expect outcome.violation is none
-      expect check_finished(outcome.cluster) succeeds
+      cut_short = run_soundly(Script { ..plan, steps: undestroyed }).machines[id]
+      recovered = run_soundly(Script { ..plan, steps: steps + [:recover, :settle] })
+      expect check_finished(recovered) succeeds
 
       // The node had power to spare, so each of its writes has been tried.
       if cut_short.node.store.power.writes_left is not none {
@@ -84,8 +84,8 @@ test "each example still finishes, whichever write of whichever node the power f
 }
 
 test "a run that leaves an erasure unfinished is caught" {
-  outcome = runner.run(script.parse("elect n1\nsettle\ncrash n3\nerase 1\nsettle"))
-  expect check_finished(outcome.cluster) fails Violation { rule: :finishes, node: 0, .. }
+  cluster = cluster_after("elect n1; settle; crash n3; erase 1; settle")
+  expect check_finished(cluster) fails Violation { rule: :finishes, node: 0, .. }
 }
 
 type Members = Int where 1 <= it <= 9
@@ -93,24 +93,14 @@ type Delay = Int where 1 <= it <= 200
 
 // Any run leads up to a committed erasure. Then the network slows, and the leader starts again.
 fn slowed_after_erasure(seed: u64, members: Members, delay: Delay) -> Cluster {
-  plan = script.parse(generator.generate(seed, members, 30))
+  plan = made_up_script(seed, members, 30)
   steps = plan.steps + [Step.request(:erase(CustomerId(99))), :network(Conditions { delay })]
-  var cluster = runner.run(Script { ..plan, steps }).cluster
+  var cluster = run_soundly(Script { ..plan, steps })
   leader = cluster.leader() else panic("a made-up run ends settled")
   cluster.crash(leader)
   cluster.revive(leader)
   expect cluster.audit.erased.has(CustomerId(99))
   cluster
-}
-
-fn finishes_within(edit cluster: Cluster, ticks: Int) -> Bool {
-  for _ in 0..ticks {
-    cluster.tick()
-    if cluster.is_settled() { break }
-  }
-
-  check_finished(cluster) catch _ { return false }
-  true
 }
 
 test "whatever the delay, erasures complete in a time that's in proportion to it" (
@@ -161,11 +151,11 @@ test "an erasure completes though retired nodes keep asking a straggler for its 
   delay: Delay,
 ) {
   set_time_limit(120s)
-  var text = "set nodes {3 + retired}\nset seed {seed}\nelect n1\n"
-  text.add("{"order 7 1 Ada\n".repeat(10)}crash n3\n{"order 7 1 Ada\n".repeat(20)}")
-  for id in 3..3 + retired { text.add("retire n{id + 1}\n") }
-  text.add("erase 7\nwait 300\nnetwork loss 0 repeats 0 delay {delay}\nrevive n3")
-  var cluster = runner.run(script.parse(text)).cluster
+  var lines = "set nodes {3 + retired}; set seed {seed}; elect n1;"
+  lines.add("{"order 7 1 Ada;".repeat(10)} crash n3; {"order 7 1 Ada;".repeat(20)}")
+  for id in 3..3 + retired { lines.add("retire n{id + 1};") }
+  lines.add("erase 7; wait 300; network loss 0 repeats 0 delay {delay}; revive n3")
+  var cluster = cluster_after(lines)
   expect cluster.audit.changes.size == retired and cluster.audit.completed.is_empty()
   expect finishes_within(edit cluster, 500 + 200 * delay)
 }
