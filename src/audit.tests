@@ -37,13 +37,29 @@ fn Audit.show(edit self, forged: Forged) {
   })
 }
 
+// Shows a node that has this log, and has committed and applied nothing.
+fn Audit.show_uncommitted(edit self, log: [Entry], node: NodeId = 0) {
+  @show(Forged { node, log: copy log, commit: 0, erased: Set() })
+}
+
+// An audit in which clients have submitted this log. The first nodes have it, uncommitted.
+fn audit_of(
+  log: [Entry],
+  members: MemberCount = 2,
+  spares: SpareCount = 0,
+  holders: Int = 1,
+) -> Audit {
+  var audit = Audit.new(members, spares)
+  for each in log { audit.note_submitted(each.position, each.command) }
+  for node in 0..holders { audit.show_uncommitted(log, node) }
+  audit
+}
+
 // An audit of two nodes. The first leads, and has applied the erasure but not yet rewritten its
 // log.
 fn audit_after_erasure() -> Audit {
-  var audit = Audit.new(2)
-  for each in history { audit.note_submitted(each.position, each.command) }
-  audit.show(Forged { leads_term: 1, commit: 0, erased: Set() })
-  audit.show(Forged {})
+  var audit = audit_of(history)
+  audit.show(Forged { leads_term: 1 })
   audit
 }
 
@@ -98,10 +114,8 @@ test "restoring, copying or sending erased details is caught" {
 
 test "a snapshot's new copy that keeps erased details is caught, though the old one had them" {
   name: FileName = each(:snapshot(3), :draft)
-  var audit = Audit.new(2)
   log = history + [entry(4, :erase(bo))]
-  for each in log { audit.note_submitted(each.position, each.command) }
-  audit.show(Forged { log, commit: 0, erased: Set() })
+  var audit = audit_of(log)
 
   stale = Forged { log, commit: 4, other: (name, history), erased: Set.of([ada, bo]) }
   audit.show(stale)
@@ -112,10 +126,8 @@ test "a snapshot's new copy that keeps erased details is caught, though the old 
 }
 
 test "a draft may keep details from before their erasure, but not add them or pass them on" {
-  var audit = Audit.new(2)
   log = history + [entry(4, :erase(bo))]
-  for each in log { audit.note_submitted(each.position, each.command) }
-  audit.show(Forged { log, commit: 0, erased: Set() })
+  var audit = audit_of(log)
 
   copied = each(1, 2)  // The second record is Bo's.
   drafting = Forged { log, other: (:draft, copy blanked[..copied]) }
@@ -166,7 +178,7 @@ test "disagreement is caught" {
 // An audit of three nodes, which have these logs and have committed nothing.
 fn audit_of_logs(logs: [List<Entry>]) -> Audit {
   var audit = Audit.new(3)
-  for node, log in logs { audit.show(Forged { node, log, commit: 0, erased: Set() }) }
+  for node, log in logs { audit.show_uncommitted(log, node) }
   audit
 }
 
@@ -183,29 +195,15 @@ test "committing an entry that a later leader could replace is caught" {
 
 test "a message for a spare is caught" {
   audit = Audit.new(2, spares: 1)
-  expect audit.inspect_sent(Message {
-    from: 0,
-    to: 1,
-    term: 1,
-    body: :probe(0, Position {}),
-  }) succeeds
-
-  expect audit.inspect_sent(Message {
-    from: 0,
-    to: 2,
-    term: 1,
-    body: :probe(0, Position {}),
-  }) fails Violation { rule: :members_only, .. }
+  probe = Message { from: 0, to: 1, term: 1, body: :probe(0, Position {}) }
+  expect audit.inspect_sent(probe) succeeds
+  expect audit.inspect_sent(Message { ..probe, to: 2 }) fails Violation { rule: :members_only, .. }
 }
 
 fn change(number: Int, made: Change) -> Entry { entry(number, :change(made)) }
 
-// An audit of three members and a spare. The first nodes have this log, and have committed nothing.
-fn audit_of_changes(log: List<Entry>, holders: Int = 3) -> Audit {
-  var audit = Audit.new(3, spares: 1)
-  for each in log { audit.note_submitted(each.position, each.command) }
-  for node in 0..holders { audit.show(Forged { node, log, commit: 0, erased: Set() }) }
-  audit
+fn audit_of_changes(log: [Entry], holders: Int = 3) -> Audit {
+  audit_of(log, members: 3, spares: 1, holders: holders)
 }
 
 test "two changes at once, or one that skips a step, is caught" {
@@ -243,9 +241,7 @@ test "committing a retirement that the old majority could replace is caught" {
 test "a spare or a newcomer that stands is caught" {
   log: List<Entry> = [change(1, :admit(3))]
   var audit = audit_of_changes(log)
-  if each(false, true) {
-    audit.show(Forged { node: 3, log, commit: 0, erased: Set() })
-  }
+  if each(false, true) { audit.show_uncommitted(log, node: 3) }
 
   expect audit.inspect_sent(Message {
     from: 3,
@@ -257,9 +253,7 @@ test "a spare or a newcomer that stands is caught" {
 
 // An audit of one member, which is rid of the details, and a spare. Its log goes on with these.
 fn audit_of_lone_member(commands: [Command]) -> Audit {
-  var audit = Audit.new(1, spares: 1), log = copy blanked
-  for each in history { audit.note_submitted(each.position, each.command) }
-  audit.show(Forged { commit: 0, erased: Set() })
+  var audit = audit_of(history, members: 1, spares: 1), log = copy blanked
   cleared = Set.of([ada])
   audit.show(Forged { log, cleared })
   for command in commands {
@@ -279,7 +273,6 @@ test "a completion needs a newcomer that comes before it, and one after it may h
   expect audit_of_lone_member([admission, done]) fails Violation { rule: :confirmed_by_all, .. }
 
   var audit = audit_of_lone_member([done, admission])
-  newcomer = Forged { node: 1, commit: 0, erased: Set() }
-  expect audit.show(Forged { ..newcomer, log: blanked }) succeeds
-  expect audit.show(newcomer) fails Violation { rule: :joins_clean, .. }
+  expect audit.show_uncommitted(blanked, node: 1) succeeds
+  expect audit.show_uncommitted(history, node: 1) fails Violation { rule: :joins_clean, .. }
 }
