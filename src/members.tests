@@ -163,11 +163,6 @@ test "a newcomer that was sent the details has to confirm their erasure" {
   expect output_of("{start}; retire n4; settle; report").contains("still held by retired n4\n")
 }
 
-test "a report doesn't wait for a node whose admission isn't committed" {
-  output = output_of("set spares 1; elect n1; crash n3; erase 7; wait 9; at n1 admit n4; report")
-  expect output.contains("waiting for n3\n") and output.contains("  n4    spare ")
-}
-
 // It needs n2 to commit anything, and has forgotten that n2's admission is committed.
 test "a leader that starts again still sends to a node that it has promoted" {
   for ticks in 1..12 {

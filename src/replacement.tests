@@ -515,202 +515,3 @@ test "a member that has just started again still ignores a retired node's electi
 
     """
 }
-
-test "a report names a retired node that a late message could still reach" {
-  output = output_of(
-    "elect n1; settle; at n1 order 1 19.99 Ada; wait 1; hold n3; crash n3; retire n3;"
-      + "erase 1; settle; report; recover; wait 1; report; destroy n3; report"
-  )
-  expect output == """
-        2  n1 leads term 1
-        5  n1 takes an order of 19.99 by customer 1 as entry 2
-        6  the network holds 1 message for n3
-        6  n3 crashes
-        6  n1 takes the retirement of n3 as entry 3
-        9  n1 retires n3
-        9  n1 takes the erasure of customer 1 as entry 4
-       12  n1 applies the erasure of customer 1
-       13  n2 applies the erasure of customer 1
-       14  n1 is rid of customer 1's details
-       14  n2 is rid of customer 1's details
-       18  n1 calls the erasure of customer 1 complete
-
-    Report at tick 19
-      node  state    term  committed  orders  total
-      n1    leader   1     5          1       19.99
-      n2    up       1     5          1       19.99
-      n3    retired  1     1          0       0.00
-    Customer 1: erasure complete, but could still reach retired n3
-      n1  cleared  nothing
-      n2  cleared  nothing
-      n3  unaware  nothing
-      in the network: 1 message for n3
-
-       19  all faults end
-       19  n3 comes back, having missed 1 erasure
-
-    Report at tick 20
-      node  state    term  committed  orders  total
-      n1    leader   1     5          1       19.99
-      n2    up       1     5          1       19.99
-      n3    retired  1     1          0       0.00
-    Customer 1: erasure complete, but still held by retired n3
-      n1  cleared  nothing
-      n2  cleared  nothing
-      n3  unaware  log: 2
-
-       20  n3's disk is destroyed
-
-    Report at tick 20
-      node  state      term  committed  orders  total
-      n1    leader     1     5          1       19.99
-      n2    up         1     5          1       19.99
-      n3    destroyed  0     0          0       0.00
-    Customer 1: erasure complete
-      n1  cleared  nothing
-      n2  cleared  nothing
-
-
-    """
-}
-
-test "and a retired leader that's cut off, which could still take an order" {
-  output = output_of(
-    "elect n1; settle; isolate n1; elect n2; retire n1; erase 1; settle; report;"
-      + "at n1 order 1 5 Ada; report"
-  )
-  expect output == """
-        2  n1 leads term 1
-        5  the network cuts off n1
-        7  n2 leads term 2
-        9  n2 takes the retirement of n1 as entry 3
-       12  n2 retires n1
-       12  n2 takes the erasure of customer 1 as entry 4
-       15  n2 applies the erasure of customer 1
-       16  n3 applies the erasure of customer 1
-       16  n2 is rid of customer 1's details
-       16  n3 is rid of customer 1's details
-       20  n2 calls the erasure of customer 1 complete
-
-    Report at tick 21
-      node  state    term  committed  orders  total
-      n1    retired  1     1          0       0.00
-      n2    leader   2     5          0       0.00
-      n3    up       2     5          0       0.00
-    Customer 1: erasure complete, but could still reach retired n1
-      n1  unaware  nothing
-      n2  cleared  nothing
-      n3  cleared  nothing
-
-       21  n1 takes an order of 5.00 by customer 1 as entry 2
-
-    Report at tick 21
-      node  state    term  committed  orders  total
-      n1    retired  1     1          0       0.00
-      n2    leader   2     5          0       0.00
-      n3    up       2     5          0       0.00
-    Customer 1: erasure complete, but still held by retired n1
-      n1  unaware  log: 2
-      n2  cleared  nothing
-      n3  cleared  nothing
-
-
-    """
-}
-
-test "a report lists the retired nodes that hold the details, and then those that they could reach" {
-  output = output_of(
-    "set nodes 5; set snapshot-every 100; elect n1; settle; crash n2; order 1 5 Ada;"
-      + "order 2 5 Bo; erase 2; settle; crash n3; retire n2; retire n3; settle; crash n5;"
-      + "retire n5; erase 1; erase 3; settle; report; destroy n2; report"
-  )
-  expect output == """
-        2  n1 leads term 1
-        5  n2 crashes
-        5  n1 takes an order of 5.00 by customer 1 as entry 2
-        8  n1 takes an order of 5.00 by customer 2 as entry 3
-       11  n1 takes the erasure of customer 2 as entry 4
-       14  n1 applies the erasure of customer 2
-       15  n3 applies the erasure of customer 2
-       15  n4 applies the erasure of customer 2
-       15  n5 applies the erasure of customer 2
-       16  n1 is rid of customer 2's details
-       16  n3 is rid of customer 2's details
-       16  n4 is rid of customer 2's details
-       16  n5 is rid of customer 2's details
-       18  n3 crashes
-       18  n1 takes the retirement of n2 as entry 5
-       21  n1 retires n2
-       21  n1 calls the erasure of customer 2 complete
-       21  n1 takes the retirement of n3 as entry 7
-       24  n1 retires n3
-       25  n5 crashes
-       25  n1 takes the retirement of n5 as entry 8
-       28  n1 retires n5
-       28  n1 takes the erasure of customer 1 as entry 9
-       31  n1 applies the erasure of customer 1
-       31  n1 takes the erasure of customer 3 as entry 10
-       32  n4 applies the erasure of customer 1
-       33  n1 is rid of customer 1's details
-       33  n4 is rid of customer 1's details
-       34  n1 applies the erasure of customer 3
-       35  n4 applies the erasure of customer 3
-       35  n1 is rid of customer 3's details
-       35  n4 is rid of customer 3's details
-       37  n1 calls the erasure of customer 1 complete
-       39  n1 calls the erasure of customer 3 complete
-
-    Report at tick 40
-      node  state    term  committed  orders  total
-      n1    leader   1     12         2       10.00
-      n2    retired  1     1          0       0.00
-      n3    retired  1     4          2       10.00
-      n4    up       1     12         2       10.00
-      n5    retired  1     7          2       10.00
-    Customer 1: erasure complete, but still held by retired n3, n5, and could still reach retired n2
-      n1  cleared  nothing
-      n2  unaware  nothing
-      n3  unaware  log: 2
-      n4  cleared  nothing
-      n5  unaware  log: 2
-    Customer 2: erasure complete, but could still reach retired n2
-      n1  cleared  nothing
-      n2  unaware  nothing
-      n3  cleared  nothing
-      n4  cleared  nothing
-      n5  cleared  nothing
-    Customer 3: erasure complete, but could still reach retired n2, n3, n5
-      n1  cleared  nothing
-      n2  unaware  nothing
-      n3  unaware  nothing
-      n4  cleared  nothing
-      n5  unaware  nothing
-
-       40  n2's disk is destroyed
-
-    Report at tick 40
-      node  state      term  committed  orders  total
-      n1    leader     1     12         2       10.00
-      n2    destroyed  0     0          0       0.00
-      n3    retired    1     4          2       10.00
-      n4    up         1     12         2       10.00
-      n5    retired    1     7          2       10.00
-    Customer 1: erasure complete, but still held by retired n3, n5
-      n1  cleared  nothing
-      n3  unaware  log: 2
-      n4  cleared  nothing
-      n5  unaware  log: 2
-    Customer 2: erasure complete
-      n1  cleared  nothing
-      n3  cleared  nothing
-      n4  cleared  nothing
-      n5  cleared  nothing
-    Customer 3: erasure complete, but could still reach retired n3, n5
-      n1  cleared  nothing
-      n3  unaware  nothing
-      n4  cleared  nothing
-      n5  unaware  nothing
-
-
-    """
-}

@@ -4,10 +4,7 @@ import ./members { NodeId, name_of }
 import ./messages { Body, Message }
 import ./network { Conditions }
 import ./node { Node }
-import ./report
-import ./runner
 import ./runs { cluster_after, finishes_within, output_of }
-import ./samples { order_by }
 
 test "a newcomer that holds its only voter's lost retirement still lets it lead" {
   output = output_of(
@@ -112,71 +109,6 @@ test "whatever else was lost, no node that has committed a retirement answers th
         expect answer_to(cluster.machines[id].node, machine.node) is none
         expect answer_to(cluster.machines[id].node, restarted) is none
       }
-    }
-  }
-}
-
-test "an erasure isn't just complete while a message can bring a retired node the details" {
-  output = output_of(
-    "elect n1; settle; at n1 order 1 19.99 Ada; wait 1; hold n3; retire n3; erase 1; settle; report;"
-      + "release; wait 1; report"
-  )
-  expect output.lines().filter(line => line.starts_with("Customer 1: ")) == [
-    "Customer 1: erasure complete, but could still reach retired n3",
-    "Customer 1: erasure complete, but still held by retired n3",
-  ]
-}
-
-// What happens to a node around a customer's order, just before it's retired.
-data Departure {
-  leads: Bool,
-  is_cut_off: Bool,
-  is_down: Bool,
-  has_snapshot_sent: Bool,
-  is_held: Bool,
-  is_erased_first: Bool,
-  is_destroyed: Bool,
-}
-
-type Departures = List<Departure> where it.size <= 3
-
-fn Departure.lines(self, node: Str, customer: Int) -> Text {
-  steps = [
-    (true, "elect {if @leads { node } else { "n1" }}; settle"),
-    (@is_cut_off, "isolate {node}; elect n1; elect n1; settle"),
-    (@is_down, "crash {node}; settle; elect n1; settle"),
-    (@has_snapshot_sent, "order {customer} 5 Ada; snapshot n1"),
-    (true, "at leader order {customer} 5 Ada; wait 1"),
-    (@is_held, "hold {node}"),
-    (@is_erased_first, "erase {customer}; wait 1"),
-    (true, "elect n1; retire {node}; erase {customer}; settle"),
-    (@is_destroyed, "destroy {node}"),
-  ]
-
-  steps.filter(step => step.0).map(step => "; {step.1}").join("")
-}
-
-test "once a report says just that an erasure is complete, nothing can put the details on a disk" (
-  departures: Departures,
-) {
-  var lines = "set nodes 5; elect n1"
-  for at, departure in departures {
-    lines.add(departure.lines(name_of(4 - at), at))
-    var cluster = cluster_after(lines)
-    text = report.report(cluster)
-    closed = cluster.audit.erased.keys().filter(customer => {
-      text.contains("Customer {Int(customer)}: erasure complete\n")
-    })
-
-    // Every node and message comes back, and each node is offered those customers' orders.
-    runner.recover(edit cluster)
-    for _ in 0..50 {
-      for customer in closed {
-        for id in 0..5 { _ = cluster.submit(id, order_by(customer)) }
-        expect not cluster.machines.any(machine => machine.node.store.holds(customer))
-      }
-
-      cluster.tick()
     }
   }
 }

@@ -20,7 +20,7 @@ pub fn run(script: Script) -> Outcome {
   Outcome { cluster, violation: none }
 }
 
-fn perform(edit cluster: Cluster, step: Step) {
+pub fn perform(edit cluster: Cluster, step: Step) {
   match step {
     :request(request) => request_and_wait(edit cluster, request)
     :request_at(id, request) => _ = submit(edit cluster, id, request)

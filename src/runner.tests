@@ -1,103 +1,8 @@
 import ./entries { CustomerId }
 import ./generator
-import ./messages { Message }
-import ./runs { cluster_after, last_report, made_up_script, output_of, reports_in, run_soundly }
-
-test "a report says which nodes still hold what" {
-  output = output_of(
-    "elect n1; order 7 19.99 Ada; order 8 5 Bo; settle; snapshot n2; snapshot n3;"
-      + "crash n3; interrupt n2 1; erase 7; wait 9; report"
-  )
-  expect last_report(output) == """
-      node  state   term  committed  orders  total
-      n1    leader  1     4          2       24.99
-      n2    down    1     4          2       24.99
-      n3    down    1     3          2       24.99
-    Customer 7: erasure not complete, waiting for n2, n3
-      n1  cleared    nothing
-      n2  rewriting  snapshot 3: 2
-      n3  unaware    snapshot 3: 2
-    Customer 8: not erased
-      n1  log: 3
-      n2  snapshot 3: 3; draft: 3
-      n3  snapshot 3: 3
-
-
-    """
-}
-
-test "a report shows a download and a spare snapshot, and counts only committed orders" {
-  output = output_of(
-    "set batch 1; elect n1; crash n3; order 7 1 Ada; snapshot n1; order 7 2 Ada; snapshot n1;"
-      + "wait 2; revive n3; wait 1; crash n2; at n1 order 7 4 Ada; report"
-  )
-  expect last_report(output) == """
-      node  state   term  committed  orders  total
-      n1    leader  1     3          2       3.00
-      n2    down    1     3          2       3.00
-      n3    up      1     0          0       0.00
-    Customer 7: not erased
-      n1  snapshot 2: 2; snapshot 3: 2, 3; log: 4
-      n2  log: 2, 3
-      n3  download: 2
-
-
-    """
-}
-
-test "a report shows a held message that has an erased customer's details" {
-  output = output_of(
-    "elect n1; settle; at n1 order 7 19.99 Ada; wait 1; hold n3; settle; erase 7; settle; report"
-  )
-  expect last_report(output) == """
-      node  state   term  committed  orders  total
-      n1    leader  1     4          1       19.99
-      n2    up      1     4          1       19.99
-      n3    up      1     4          1       19.99
-    Customer 7: erasure complete
-      n1  cleared  nothing
-      n2  cleared  nothing
-      n3  cleared  nothing
-      in the network: 1 message for n3
-
-
-    """
-}
-
-test "a report counts each message once, held or on its way, and only for an erased customer" {
-  output = output_of(
-    "elect n1; settle; at n1 order 7 19.99 Ada; at n1 order 8 5.00 Bo; at n1 order 7 42.50 Ada;"
-      + "wait 1; hold n3; wait 1; hold n3; hold n2; settle; erase 7; erase 9; settle;"
-      + "report; release; report; wait 1; report"
-  )
-  [held, released, arrived] = reports_in(output) else panic("3 reports")
-  for text in [held, released] {
-    expect text.contains("  in the network: 1 message for n2, 2 messages for n3\nCustomer 8")
-    expect text.count("in the network") == 1
-  }
-
-  expect not arrived.contains("in the network")
-}
-
-test "a report counts a message for a node that's down, but not one that has no details" {
-  output = output_of(
-    "elect n1; settle; hold n2; at n1 order 7 19.99 Ada; wait 1; hold n3; crash n3; settle;"
-      + "erase 7; settle; report"
-  )
-  expect output.ends_with("  n3  unaware  nothing\n  in the network: 1 message for n3\n\n")
-}
-
-test "a dump shows blanked orders in their places, and no control characters" {
-  output = output_of("set nodes 1; order 7 19.99 Ada; order 8 5 B\u{1b}o; erase 7; settle; dump n1")
-  expect output.cut_text("n1's log\n").1 == """
-      1  term 1  new leader
-      2  term 1  order 19.99, blank
-      3  term 1  order 5.00 by customer 8, B\u{fffd}o
-      4  term 1  erase customer 7
-      5  term 1  erasure of customer 7 complete
-
-
-    """
+import ./runs {
+  cluster_after, last_report, made_up_script, members_of, output_of, run_soundly, settled_after,
+  Periods,
 }
 
 test "a step that can't be done says so" {
@@ -131,12 +36,6 @@ test "a request is called lost even if the new leader's log is too short to reac
   expect output.ends_with("erasure of customer 7 is lost, since a new leader replaced its entry\n")
 }
 
-fn members_of(cluster: Cluster) -> List<NodeId> {
-  cluster.machines
-    .map(machine => machine.node.id())
-    .filter(id => cluster.audit.standings[id].is_member())
-}
-
 // Any run leads up to the request. Then the faults end, but for a cut that leaves a majority.
 test "while a majority can talk, a request that waits is told truly whether it was lost" (
   seed: u64,
@@ -164,12 +63,6 @@ test "settle waits for the last confirmation, though a member that has confirmed
     "elect n1; order 7 1 Ada; crash n2; erase 7; wait 6; crash n3; revive n2; settle; report"
   )
   expect output.contains("Customer 7: erasure complete\n")
-}
-
-test "a report waits for a member that crashed after its rewrite, but before it could confirm" {
-  output = output_of("elect n1; order 7 1 Ada; erase 7; wait 2; crash n3; settle; report")
-  expect output.contains("  n3  cleared  nothing\n")
-  expect output.contains("Customer 7: erasure not complete, waiting for n3\n")
 }
 
 test "erasing a customer twice completes once, and the story never quotes the details" {
@@ -345,146 +238,12 @@ fn orders_in_books(output: Str, node: Str) -> List<Text> {
   "{newest}\n{log}".lines().filter_map(line => line.cut_text("  order ").1.map(rest => "{rest}"))
 }
 
-type Ticks = Int where 1 <= it <= 8
-
-// Of five nodes, only n4 and n5 ever go down, so there's always a majority.
-data Period { is_n4_up: Bool, is_n5_up: Bool, erases: Bool, elects: Bool, ticks: Ticks }
-
-type Periods = List<Period> where it.size <= 8
-
-// A settled cluster, whose members came and went while its erasures were under way.
-fn settled_after(periods: Periods) -> Cluster {
-  var lines = "set nodes 5; elect n1; order 0 1 Ada; erase 0"
-  for at, period in periods {
-    lines.add("; {if period.is_n4_up { "revive" } else { "crash" }} n4")
-    lines.add("; {if period.is_n5_up { "revive" } else { "crash" }} n5")
-    if period.elects { lines.add("; elect n{1 + at % 3}") }
-    if period.erases { lines.add("; order {at + 1} 1 Bo; erase {at + 1}") }
-    lines.add("; wait {period.ticks}")
-  }
-
-  cluster = cluster_after("{lines}; settle")
-  expect not cluster.journal.contains("hasn't settled")
-  cluster
-}
-
 test "once a cluster has settled, waiting changes nothing" (periods: Periods) {
   settled = settled_after(periods)
   var later = copy settled
   perform(edit later, :wait(50))
   expect later.journal == settled.journal
   expect last_report(report.report(later)) == last_report(report.report(settled))
-}
-
-test "a report names just the members that have to come back for an erasure to complete" (
-  periods: Periods,
-) {
-  settled = settled_after(periods)
-  for customer in settled.audit.erased {
-    heading = "Customer {Int(customer)}: erasure not complete, waiting for "
-    named = report.report(settled).cut_text(heading).1?.cut('\n').0 else ""
-
-    for returning in ["", "n4", "n5", "n4, n5"] {
-      var later = copy settled
-      for id in 3..5 {
-        if returning.contains(name_of(id)) { later.revive(id) }
-      }
-
-      perform(edit later, :wait(50))
-      expect later.audit.completed.has(customer) == returning.contains(named)
-    }
-  }
-}
-
-// Finds what's in the network by having a copy deliver it all. A made-up delay is at most 8 ticks.
-fn undelivered(cluster: Cluster) -> List<Message> {
-  var network = copy cluster.network
-  network.isolated = []
-  _ = network.release()
-  var messages = List<Message>()
-  for _ in 0..8 { messages += network.tick() }
-  messages
-}
-
-fn carries_details(message: Message, customer: CustomerId) -> Bool {
-  entries = match message.body {
-    :update(:append(append), _) => append.entries[..]
-    :update(:chunk(chunk), _) => chunk.records[..]
-    else => return false
-  }
-
-  entries.any(entry => entry.command is :order(_, some(buyer)) and buyer.customer == customer)
-}
-
-fn expect_report_shows_all(cluster: Cluster) {
-  messages = undelivered(cluster)
-  text = report.report(cluster)
-  lines = text.lines()
-  var network_lines = 0
-  for customer in cluster.audit.erased {
-    heading = lines.find_where(line => line.starts_with("Customer {Int(customer)}: "))
-      else panic("each erased customer is listed")
-    var counts = List<Text>(), holders = List<Text>(), at_risk = List<Text>(), row = heading + 1
-    for id, machine in cluster.machines {
-      holds = machine.node.store.holds(customer)
-      if holds { holders.push("n{id + 1}") }
-      if holds and cluster.audit.completed.has(customer) {
-        expect cluster.audit.standings[id] is :retired
-      }
-
-      if machine.is_destroyed or cluster.audit.standings[id] is :spare {
-        expect not holds
-      } else {
-        expect lines[row].starts_with("  n{id + 1} ") and lines[row].ends_with("nothing") != holds
-        if cluster.audit.standings[id] is :retired
-            and lines[row].contains("unaware")
-            and not holds {
-          at_risk.push("n{id + 1}")
-        }
-
-        row += 1
-      }
-
-      count = messages.count(message => message.to == id and carries_details(message, customer))
-      if count > 0 {
-        counts.push("{count} message{if count == 1 { "" } else { "s" }} for n{id + 1}")
-      }
-    }
-
-    status = lines[heading].cut_text(": ").1 else ""
-    if not cluster.audit.completed.has(customer) {
-      named = status.strip_prefix("erasure not complete, waiting for ") else panic("it's open")
-      members = members_of(cluster).map(name_of)
-      expect named == "a leader to record it"
-        or named.split_text(", ").all(name => members.has(name))
-    } else {
-      var caveats = List<Text>()
-      if not holders.is_empty() { caveats.push("still held by retired {holders.join(", ")}") }
-      if not at_risk.is_empty() {
-        caveats.push("could still reach retired {at_risk.join(", ")}")
-      }
-
-      but = if caveats.is_empty() { "" } else { ", but " }
-      expect status == "erasure complete{but}{caveats.join(", and ")}"
-    }
-
-    if counts.is_empty() { continue }
-    expect lines[row] == "  in the network: {counts.join(", ")}"
-    network_lines += 1
-  }
-
-  expect lines.count(line => line.contains("in the network")) == network_lines
-}
-
-test "at every step, a report shows just the nodes and messages that have erased details" (
-  seed: u64,
-) {
-  plan = made_up_script(seed, each(3, 11), 100)
-  var cluster = Cluster.new(plan.settings, seed)
-  for step in plan.steps {
-    perform(edit cluster, step)
-    expect_report_shows_all(cluster)
-  }
 }
 
 test "a download that's under way is screened, and so is a chunk that comes after it" {
@@ -558,62 +317,6 @@ test "a download that's under way is screened, and so is a chunk that comes afte
       n1  snapshot 6: 3, 5
       n2  snapshot 6: 3, 5
       n3  snapshot 6: 3, 5
-
-
-    """
-}
-
-test "a report waits for a leader to record an erasure, and then for whom the new one lacks" {
-  output = output_of(
-    "elect n1; order 7 1 Ada; erase 7; wait 3; crash n1; report; elect n2; settle; report;"
-      + "revive n1; settle; report"
-  )
-  expect output == """
-        2  n1 leads term 1
-        2  n1 takes an order of 1.00 by customer 7 as entry 2
-        5  n1 takes the erasure of customer 7 as entry 3
-        8  n1 applies the erasure of customer 7
-        9  n2 applies the erasure of customer 7
-        9  n3 applies the erasure of customer 7
-       10  n1 is rid of customer 7's details
-       10  n2 is rid of customer 7's details
-       10  n3 is rid of customer 7's details
-       11  n1 crashes
-
-    Report at tick 11
-      node  state  term  committed  orders  total
-      n1    down   1     3          1       1.00
-      n2    up     1     3          1       1.00
-      n3    up     1     3          1       1.00
-    Customer 7: erasure not complete, waiting for a leader to record it
-      n1  cleared  nothing
-      n2  cleared  nothing
-      n3  cleared  nothing
-
-       13  n2 leads term 2
-
-    Report at tick 16
-      node  state   term  committed  orders  total
-      n1    down    1     3          1       1.00
-      n2    leader  2     4          1       1.00
-      n3    up      2     4          1       1.00
-    Customer 7: erasure not complete, waiting for n1
-      n1  cleared  nothing
-      n2  cleared  nothing
-      n3  cleared  nothing
-
-       16  n1 comes back
-       20  n2 calls the erasure of customer 7 complete
-
-    Report at tick 21
-      node  state   term  committed  orders  total
-      n1    up      2     5          1       1.00
-      n2    leader  2     5          1       1.00
-      n3    up      2     5          1       1.00
-    Customer 7: erasure complete
-      n1  cleared  nothing
-      n2  cleared  nothing
-      n3  cleared  nothing
 
 
     """

@@ -1,7 +1,7 @@
 // Helpers that run scripts, and read what they print.
 import ./cluster { Cluster }
 import ./generator
-import ./members { MemberCount }
+import ./members { MemberCount, NodeId }
 import ./runner
 import ./script { Script }
 import ./stress
@@ -43,3 +43,32 @@ pub fn reports_in(output: Str) -> List<Text> {
 }
 
 pub fn last_report(output: Str) -> Text { reports_in(output).last() else panic("it has a report") }
+
+pub fn members_of(cluster: Cluster) -> List<NodeId> {
+  cluster.machines
+    .map(machine => machine.node.id())
+    .filter(id => cluster.audit.standings[id].is_member())
+}
+
+pub type Ticks = Int where 1 <= it <= 8
+
+// Of five nodes, only n4 and n5 ever go down, so there's always a majority.
+pub data Period { is_n4_up: Bool, is_n5_up: Bool, erases: Bool, elects: Bool, ticks: Ticks }
+
+pub type Periods = List<Period> where it.size <= 8
+
+// A settled cluster, whose members came and went while its erasures were under way.
+pub fn settled_after(periods: Periods) -> Cluster {
+  var lines = "set nodes 5; elect n1; order 0 1 Ada; erase 0"
+  for at, period in periods {
+    lines.add("; {if period.is_n4_up { "revive" } else { "crash" }} n4")
+    lines.add("; {if period.is_n5_up { "revive" } else { "crash" }} n5")
+    if period.elects { lines.add("; elect n{1 + at % 3}") }
+    if period.erases { lines.add("; order {at + 1} 1 Bo; erase {at + 1}") }
+    lines.add("; wait {period.ticks}")
+  }
+
+  cluster = cluster_after("{lines}; settle")
+  expect not cluster.journal.contains("hasn't settled")
+  cluster
+}
