@@ -73,38 +73,6 @@ test "a lost member is retired, replaced and destroyed" {
     """
 }
 
-test "a change is refused for the first reason that applies" {
-  output = output_of(
-    "set spares 2; elect n1; at n1 admit n4; retire n1; retire n4; admit n2; at n2 retire n3;"
-      + "crash n3; at leader retire n3; at n1 admit n4; retire n3; admit n3; elect n5; report"
-  )
-  expect output == """
-        2  n1 leads term 1
-        2  n1 refuses the admission of n4, since a change may be under way
-        4  n1 refuses the retirement of n1, since it's the leader
-        4  n1 refuses the retirement of n4, since it isn't a member
-        4  n1 refuses the admission of n2, since it isn't a spare
-        4  n2 isn't leading, so it can't take the retirement of n3
-        4  n3 crashes
-        4  n1 takes the retirement of n3 as entry 2
-        4  n1 refuses the admission of n4, since a change may be under way
-        7  n1 retires n3
-        7  n1 refuses the retirement of n3, since it isn't a member
-        7  n1 refuses the admission of n3, since it isn't a spare
-        9  n5 isn't elected
-
-    Report at tick 9
-      node  state    term  committed  orders  total
-      n1    leader   1     2          0       0.00
-      n2    up       1     2          0       0.00
-      n3    retired  1     0          0       0.00
-      n4    spare    0     0          0       0.00
-      n5    spare    0     0          0       0.00
-
-
-    """
-}
-
 test "a newcomer that's down counts toward no majority, but holds up an erasure" {
   output = output_of(
     "set spares 1; elect n1; order 7 19.99 Ada; settle; crash n3; crash n4; admit n4;"

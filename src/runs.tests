@@ -72,3 +72,11 @@ pub fn settled_after(periods: Periods) -> Cluster {
   expect not cluster.journal.contains("hasn't settled")
   cluster
 }
+
+// The orders that a dump shows in the node's newest snapshot and its log.
+pub fn orders_in_books(output: Str, node: Str) -> List<Text> {
+  files = output.split_text("\n{node}'s ").list()
+  newest = files.last_where(file => file.starts_with("snapshot")) else ""
+  log = files[files.size - 1]
+  "{newest}\n{log}".lines().filter_map(line => line.cut_text("  order ").1.map(rest => "{rest}"))
+}
