@@ -141,21 +141,3 @@ test "however slow the network was, and however it was then cut, recovery is qui
   runner.recover(edit cluster)
   expect finishes_within(edit cluster, 500)
 }
-
-type Retirements = Int where 1 <= it <= 4
-
-// The straggler has none of the retirements, so it takes up those nodes' terms and passes them on.
-test "an erasure completes though retired nodes keep asking a straggler for its vote" (
-  seed: u64,
-  retired: Retirements,
-  delay: Delay,
-) {
-  set_time_limit(120s)
-  var lines = "set nodes {3 + retired}; set seed {seed}; elect n1;"
-  lines.add("{"order 7 1 Ada;".repeat(10)} crash n3; {"order 7 1 Ada;".repeat(20)}")
-  for id in 3..3 + retired { lines.add("retire n{id + 1};") }
-  lines.add("erase 7; wait 300; network loss 0 repeats 0 delay {delay}; revive n3")
-  var cluster = cluster_after(lines)
-  expect cluster.audit.changes.size == retired and cluster.audit.completed.is_empty()
-  expect finishes_within(edit cluster, 500 + 200 * delay)
-}

@@ -1,3 +1,6 @@
+import ./members { name_of }
+import ./runs { cluster_after }
+
 fn Timer.ticks_to_election(self) -> Int {
   var timer = copy self
   timer.reset()
@@ -39,4 +42,19 @@ test "a node probes only from when it has timed out until there's a leader" (see
   expect timer.is_measurement_due()
   if each(true, false) { timer.note_leader() } else { timer.tick(is_leading: true) }
   expect timer.overdue == 0
+}
+
+test "election timeouts shrink with the cluster" (seed: u64) {
+  var lines = "set nodes 20; set seed {seed}; elect n1"
+  for id in 2..20 { lines.add("; retire {name_of(id)}; crash {name_of(id)}") }
+  expect cluster_after("{lines}; crash n1; wait 26").machines[1].node.store.term == 2
+
+  // So does the time between probes, even after a restart.
+  var cluster = cluster_after("{lines}; crash n2; crash n1; revive n1; wait 200")
+  for _ in 0..300 {
+    cluster.tick()
+    _ = cluster.hold(1)
+  }
+
+  expect cluster.network.messages().size == 300 / 25
 }
