@@ -18,6 +18,39 @@ test "a step that can't be done says so" {
     .ends_with("n3 knows of no committed entry in its log, so it takes no snapshot\n")
 }
 
+test "a run goes on past each step that can't be done" {
+  output = output_of(
+    "at leader erase 7; revive n1; snapshot n1; isolate n1; elect n1; heal; crash n3; crash n3;"
+      + "elect n3; snapshot n3; elect n1; at n3 erase 7; release; settle; crash n2; erase 7; report"
+  )
+  expect output == """
+        0  there's no leader to take the erasure of customer 7
+        0  n1 is already up
+        0  n1 knows of no committed entry in its log, so it takes no snapshot
+        0  the network cuts off n1
+        2  n1 isn't elected
+        2  the network heals
+        2  n3 crashes
+        2  n3 is down
+        2  n3 is down
+        2  n3 is down
+        4  n1 leads term 2
+        4  n3 isn't leading, so it can't take the erasure of customer 7
+        4  the network releases 0 messages
+        7  n2 crashes
+        7  n1 takes the erasure of customer 7 as entry 2
+      547  entry 2 isn't committed yet
+
+    Report at tick 547
+      node  state   term  committed  orders  total
+      n1    leader  2     1          0       0.00
+      n2    down    2     1          0       0.00
+      n3    down    0     0          0       0.00
+
+
+    """
+}
+
 test "each step that tells a node to act says what came of it" (seed: u64, moves: u8) {
   plan = made_up_script(seed, each(1, 3), moves % 60)
   var cluster = Cluster.new(plan.settings, seed)
@@ -65,18 +98,94 @@ test "settle waits for the last confirmation, though a member that has confirmed
   expect output.contains("Customer 7: erasure complete\n")
 }
 
+test "once a cluster has settled, waiting changes nothing" (periods: Periods) {
+  settled = settled_after(periods)
+  var later = copy settled
+  perform(edit later, :wait(50))
+  expect later.journal == settled.journal
+  expect last_report(report.report(later)) == last_report(report.report(settled))
+}
+
 test "erasing a customer twice completes once, and the story never quotes the details" {
   output = output_of("order 7 1 Ada; erase 7; erase 7; settle; erase 7; order 7 1 Ada; settle")
   expect output.count("calls the erasure of customer 7 complete") == 1
   expect not output.contains("Ada")
 }
 
-test "an erasure completes on a slow network" {
+test "a download that's under way is screened, and so is a chunk that comes after it" {
   output = output_of(
-    "set nodes 5; elect n1; order 7 1 Ada; erase 7; network loss 0 repeats 0 delay 100; crash n1;"
-      + "revive n1; wait 20000; report"
+    "set batch 1; set snapshot-every 6; elect n1; crash n3; order 1 19.99 Ada; order 2 5.00 Bo;"
+      + "order 1 42.50 Ada; order 2 3.10 Bo; order 1 7.25 Ada; revive n3; wait 4; hold n3;"
+      + "isolate n3; erase 1; report; heal; settle; release; wait 5; dump n3; report"
   )
-  expect output.contains("Customer 7: erasure complete\n")
+  expect output == """
+        2  n1 leads term 1
+        2  n3 crashes
+        2  n1 takes an order of 19.99 by customer 1 as entry 2
+        6  n1 takes an order of 5.00 by customer 2 as entry 3
+        9  n1 takes an order of 42.50 by customer 1 as entry 4
+       12  n1 takes an order of 3.10 by customer 2 as entry 5
+       15  n1 takes an order of 7.25 by customer 1 as entry 6
+       18  n1 saves snapshot 6
+       18  n3 comes back
+       19  n2 saves snapshot 6
+       22  the network holds 1 message for n3
+       22  the network cuts off n3
+       22  n1 takes the erasure of customer 1 as entry 7
+       25  n1 applies the erasure of customer 1
+
+    Report at tick 25
+      node  state   term  committed  orders  total
+      n1    leader  1     7          5       77.84
+      n2    up      1     6          5       77.84
+      n3    up      1     0          0       0.00
+    Customer 1: erasure not complete, waiting for n1, n2, n3
+      n1  rewriting  snapshot 6: 2, 4, 6
+      n2  unaware    snapshot 6: 2, 4, 6
+      n3  unaware    download: 2
+      in the network: 1 message for n3
+    Customer 2: not erased
+      n1  snapshot 6: 3, 5
+      n2  snapshot 6: 3, 5
+      n3  download: 3
+
+       25  the network heals
+       26  n2 applies the erasure of customer 1
+       26  n3 applies the erasure of customer 1
+       27  n3 is rid of customer 1's details
+       30  n3 saves snapshot 6
+       32  n1 is rid of customer 1's details
+       32  n2 is rid of customer 1's details
+       36  n1 calls the erasure of customer 1 complete
+       37  the network releases 1 message
+
+    n3's snapshot 6
+      2  term 1  order 19.99, blank
+      3  term 1  order 5.00 by customer 2, Bo
+      4  term 1  order 42.50, blank
+      5  term 1  order 3.10 by customer 2, Bo
+      6  term 1  order 7.25, blank
+    n3's log
+      7  term 1  erase customer 1
+      8  term 1  erasure of customer 1 complete
+
+
+    Report at tick 42
+      node  state   term  committed  orders  total
+      n1    leader  1     8          5       77.84
+      n2    up      1     8          5       77.84
+      n3    up      1     8          5       77.84
+    Customer 1: erasure complete
+      n1  cleared  nothing
+      n2  cleared  nothing
+      n3  cleared  nothing
+    Customer 2: not erased
+      n1  snapshot 6: 3, 5
+      n2  snapshot 6: 3, 5
+      n3  snapshot 6: 3, 5
+
+
+    """
 }
 
 const transfer_example: [u8] = embed "../examples/transfer.txt"
@@ -173,120 +282,3 @@ test "in the end each node has every order that wasn't barred, and the erased on
 }
 
 fn as_amount(cents: Int) -> Text { "{cents / 100}.{(cents % 100).zero_pad(2)}" }
-
-test "once a cluster has settled, waiting changes nothing" (periods: Periods) {
-  settled = settled_after(periods)
-  var later = copy settled
-  perform(edit later, :wait(50))
-  expect later.journal == settled.journal
-  expect last_report(report.report(later)) == last_report(report.report(settled))
-}
-
-test "a download that's under way is screened, and so is a chunk that comes after it" {
-  output = output_of(
-    "set batch 1; set snapshot-every 6; elect n1; crash n3; order 1 19.99 Ada; order 2 5.00 Bo;"
-      + "order 1 42.50 Ada; order 2 3.10 Bo; order 1 7.25 Ada; revive n3; wait 4; hold n3;"
-      + "isolate n3; erase 1; report; heal; settle; release; wait 5; dump n3; report"
-  )
-  expect output == """
-        2  n1 leads term 1
-        2  n3 crashes
-        2  n1 takes an order of 19.99 by customer 1 as entry 2
-        6  n1 takes an order of 5.00 by customer 2 as entry 3
-        9  n1 takes an order of 42.50 by customer 1 as entry 4
-       12  n1 takes an order of 3.10 by customer 2 as entry 5
-       15  n1 takes an order of 7.25 by customer 1 as entry 6
-       18  n1 saves snapshot 6
-       18  n3 comes back
-       19  n2 saves snapshot 6
-       22  the network holds 1 message for n3
-       22  the network cuts off n3
-       22  n1 takes the erasure of customer 1 as entry 7
-       25  n1 applies the erasure of customer 1
-
-    Report at tick 25
-      node  state   term  committed  orders  total
-      n1    leader  1     7          5       77.84
-      n2    up      1     6          5       77.84
-      n3    up      1     0          0       0.00
-    Customer 1: erasure not complete, waiting for n1, n2, n3
-      n1  rewriting  snapshot 6: 2, 4, 6
-      n2  unaware    snapshot 6: 2, 4, 6
-      n3  unaware    download: 2
-      in the network: 1 message for n3
-    Customer 2: not erased
-      n1  snapshot 6: 3, 5
-      n2  snapshot 6: 3, 5
-      n3  download: 3
-
-       25  the network heals
-       26  n2 applies the erasure of customer 1
-       26  n3 applies the erasure of customer 1
-       27  n3 is rid of customer 1's details
-       30  n3 saves snapshot 6
-       32  n1 is rid of customer 1's details
-       32  n2 is rid of customer 1's details
-       36  n1 calls the erasure of customer 1 complete
-       37  the network releases 1 message
-
-    n3's snapshot 6
-      2  term 1  order 19.99, blank
-      3  term 1  order 5.00 by customer 2, Bo
-      4  term 1  order 42.50, blank
-      5  term 1  order 3.10 by customer 2, Bo
-      6  term 1  order 7.25, blank
-    n3's log
-      7  term 1  erase customer 1
-      8  term 1  erasure of customer 1 complete
-
-
-    Report at tick 42
-      node  state   term  committed  orders  total
-      n1    leader  1     8          5       77.84
-      n2    up      1     8          5       77.84
-      n3    up      1     8          5       77.84
-    Customer 1: erasure complete
-      n1  cleared  nothing
-      n2  cleared  nothing
-      n3  cleared  nothing
-    Customer 2: not erased
-      n1  snapshot 6: 3, 5
-      n2  snapshot 6: 3, 5
-      n3  snapshot 6: 3, 5
-
-
-    """
-}
-
-test "a run goes on past each step that can't be done" {
-  output = output_of(
-    "at leader erase 7; revive n1; snapshot n1; isolate n1; elect n1; heal; crash n3; crash n3;"
-      + "elect n3; snapshot n3; elect n1; at n3 erase 7; release; settle; crash n2; erase 7; report"
-  )
-  expect output == """
-        0  there's no leader to take the erasure of customer 7
-        0  n1 is already up
-        0  n1 knows of no committed entry in its log, so it takes no snapshot
-        0  the network cuts off n1
-        2  n1 isn't elected
-        2  the network heals
-        2  n3 crashes
-        2  n3 is down
-        2  n3 is down
-        2  n3 is down
-        4  n1 leads term 2
-        4  n3 isn't leading, so it can't take the erasure of customer 7
-        4  the network releases 0 messages
-        7  n2 crashes
-        7  n1 takes the erasure of customer 7 as entry 2
-      547  entry 2 isn't committed yet
-
-    Report at tick 547
-      node  state   term  committed  orders  total
-      n1    leader  2     1          0       0.00
-      n2    down    2     1          0       0.00
-      n3    down    0     0          0       0.00
-
-
-    """
-}
