@@ -10,12 +10,14 @@ test "made-up runs meet every hazard" {
   var summary = Summary {}
   for seed in 0..40 { summary.add_run(u64(seed), 5, 300) }
   hazards = summary.hazards
-  expect summary.erasures >= 50 and hazards.stale_revivals >= 10
-  expect hazards.interrupted_rewrites >= 10 and hazards.late_messages >= 10
-  expect hazards.screened_transfers >= 3 and hazards.split_actions >= 10
-  expect hazards.screened_entries >= 5 and hazards.screened_drafts >= 5
-  expect summary.retirements >= 10 and summary.admissions >= 10
-  expect summary.lost_changes >= 5 and summary.destroyed_disks >= 3
+  expect summary.erasures >= 100 and hazards.stale_revivals >= 20
+  expect hazards.interrupted_rewrites >= 20 and hazards.late_messages >= 20
+  expect hazards.screened_transfers >= 6 and hazards.split_actions >= 20
+  expect hazards.screened_entries >= 10 and summary.lost_changes >= 10
+  expect summary.retirements >= 20 and summary.admissions >= 20
+
+  // These two are rare. The runs meet them only 6 and 5 times.
+  expect hazards.screened_drafts >= 5 and summary.destroyed_disks >= 3
 }
 
 test "a run that leaves an erasure unfinished is caught" {
