@@ -1,9 +1,10 @@
-// Checks the rules in NOTES.md from outside, each time that a node has acted. It keeps its own
-// record of what clients submitted and what was committed. It's the model that the nodes are
-// checked against, so it mustn't share their code for screening or for membership.
+// Checks the rules in NOTES.md from outside, each time that a node has acted. It compares the node
+// with the run's History, and with how the node was before. It mustn't share the nodes' code for
+// screening or for membership.
 import ./entries { Command, CustomerId, Entry, Position }
+import ./history { History, make_change }
 import ./inventory { File, FileName, Inventory }
-import ./members { Change, MemberCount, NodeId, SpareCount, Standing, name_of }
+import ./members { Change, NodeId, Standing, name_of }
 import ./messages { Message }
 
 pub table Rule     | wording: Str {
@@ -37,61 +38,28 @@ type Seen {
 pub type Audit {
   seen: List<Seen>,
   first_standings: List<Standing>,
-  pub readonly standings: List<Standing>,          // by the committed changes
-  pub readonly changes: Map<Change, Int> = Map(),  // those changes, with their entries' numbers
-  leaders: Map<Int, NodeId> = Map(),               // by term
-  originals: Map<Position, Command> = Map(),
-  pub readonly history: List<Position> = [],        // the committed entries
-  books: List<Position> = [],                       // those of them that belong in a snapshot
-  pub readonly erased: Set<CustomerId> = Set(),     // the committed erasures
-  pub readonly completed: Set<CustomerId> = Set(),  // the committed completions
-  to_apply: List<(Int, Command)> = [],              // both of those, with their entries' numbers
+  leaders: Map<Int, NodeId> = Map(),    // by term
+  books: List<Position> = [],           // the committed entries that belong in a snapshot
+  to_apply: List<(Int, Command)> = [],  // the committed erasures and completions, by number
 }
 
-pub fn Audit.new(members: MemberCount, spares: SpareCount = 0) -> Audit {
-  standings = List.filled(members, Standing.voter) + List.filled(spares, Standing.spare)
-  Audit {
-    seen: List.filled(standings.size, Seen { standings }),
-    first_standings: standings,
-    standings,
-  }
+pub fn Audit.new(take first_standings: List<Standing>) -> Audit {
+  seen = List.filled(first_standings.size, Seen { standings: first_standings })
+  Audit { seen, first_standings }
 }
 
-pub fn Audit.note_submitted(edit self, position: Position, take command: Command) {
-  @originals[position] = command
-}
-
-pub fn Audit.is_committed(self, position: Position) -> Bool {
-  @history.get(position.number - 1) == position
-}
-
-// Whether the entry is committed, or never can be. Terms never go down along a log, so nothing can
-// follow a committed entry from a later term.
-pub fn Audit.is_decided(self, position: Position) -> Bool {
-  last = @history.last() else return false
-  last.number >= position.number or last.term > position.term
-}
-
-// How many changes a leader took that can never be committed.
-pub fn Audit.lost_changes(self) -> Size {
-  @originals.count((position, command) => {
-    command is :change(_) and @is_decided(position) and not @is_committed(position)
-  })
-}
-
-// Fails with a Violation if the node's last action broke a rule.
-pub fn Audit.inspect(edit self, now: Inventory) {
+// Fails with a Violation if the node's last action broke a rule. What that action did first, in
+// writing a leader's own entry or in committing one, is added to the history once it has passed.
+pub fn Audit.inspect(edit self, edit history: History, now: Inventory) {
   @check_leader(now)
-  committed = @history.size
-  @extend_history(now)
-  if @history.size > committed { @check_cannot_be_lost(now.node, @history[@history.size - 1]) }
-  @check_erasures(now)
+  @accept_commits(edit history, now)
+  @check_erasures(history, now)
   @check_applied(now)
 
   was = @seen[now.node]
   changed = now.files.filter(file => was.files.get(file.name) != file.entries)
   for file in now.files {
-    if file.name is :log { @check_log(now, file.entries) }
+    if file.name is :log { check_log(history, now, file.entries) }
   }
 
   // This comes first, since a leader can confirm an erasure and propose its completion in one tick.
@@ -101,28 +69,28 @@ pub fn Audit.inspect(edit self, now: Inventory) {
 
   for file in changed {
     @check_records(now.node, file)
-    for entry in file.entries { @check_entry(now, entry) }
+    for entry in file.entries { @check_entry(edit history, now, entry) }
     @check_nothing_restored(now.node, file)
   }
 
   @seen[now.node].update(now, changed)
   if not changed.is_empty() {
-    @seen[now.node].standings = @standings_through(now, now.last.number)
+    @seen[now.node].standings = @standings_through(history, now, now.last.number)
   }
 }
 
 // Who is what as of this entry of a node's log.
-fn Audit.standings_through(self, now: Inventory, last: Int) -> List<Standing> {
+fn Audit.standings_through(self, history: History, now: Inventory, last: Int) -> List<Standing> {
   var standings = copy @first_standings
-  for change, number in @changes {
-    if number <= now.base { _ = make(edit standings, change) }
+  for change, number in history.changes {
+    if number <= now.base { make_change(edit standings, change) }
   }
 
   for file in now.files {
     if file.name is not :log { continue }
     for entry in file.entries {
       if entry.command is :change(change) and entry.position.number <= last {
-        _ = make(edit standings, change)
+        make_change(edit standings, change)
       }
     }
   }
@@ -130,19 +98,10 @@ fn Audit.standings_through(self, now: Inventory, last: Int) -> List<Standing> {
   standings
 }
 
-// Makes a change, and returns whether the node was one that it can be made to.
-fn make(edit standings: List<Standing>, change: Change) -> Bool {
-  match change {
-    :retire(id) => replace(edit standings[id], :retired) is :joining | :voter
-    :admit(id) => replace(edit standings[id], :joining) is :spare
-    :promote(id) => replace(edit standings[id], :voter) is :joining
-  }
-}
-
 // Call this after `inspect`, for each message that the node's action sent.
-pub fn Audit.inspect_sent(self, message: Message) {
+pub fn Audit.inspect_sent(self, history: History, message: Message) {
   is_dropped = @seen[message.from].standings[message.to] is :retired
-  if @standings[message.to] is :spare or (is_dropped and message.body is :update(_, _)) {
+  if history.standings[message.to] is :spare or (is_dropped and message.body is :update(_, _)) {
     what = "sent {name_of(message.to)} a message"
     fail Violation { rule: :members_only, node: message.from, what }
   }
@@ -178,38 +137,41 @@ fn Audit.check_leader(edit self, now: Inventory) {
   }
 }
 
-// The first node to commit an entry is a leader, which had it in its log before this action.
-fn Audit.extend_history(edit self, now: Inventory) {
-  while @history.size < now.commit {
-    number = @history.size + 1
+// Checks each entry that this node is the first to commit, and adds it to the history. Such a node
+// is a leader, which had the entry in its log before this action.
+fn Audit.accept_commits(edit self, edit history: History, now: Inventory) {
+  for number in history.committed.size + 1..=now.commit {
     position = @seen[now.node].files.get(:log)
         ?.first_where(each => each.position.number == number)?.position
       else fail Violation { rule: :one_log, node: now.node, what: "committed a missing entry" }
-    command = @originals.get(position) else panic("each entry that was seen has its original")
-    if command is :order(_, some(buyer)) and @erased.has(buyer.customer) {
-      what = "committed an erased customer's order as entry {number}"
-      fail Violation { rule: :number_barred, node: now.node, what }
-    }
-
-    @history.push(position)
+    command = history.original(position)
+    check_comes_next(history, now.node, command)
     if command is not :begin_term { @books.push(position) }
     if command is :erase(_) | :complete(_) { @to_apply.push((number, command)) }
-    match command {
-      :erase(customer) => @erased.add(customer)
-      :complete(completion) => @completed.add(completion.customer)
-      :change(change) => {
-        @changes[change] = number
-        if change is :admit(id) { @seen[id].predates = @completed }
-        if not make(edit @standings, change) {
-          fail Violation {
-            rule: :one_change,
-            node: now.node,
-            what: "skipped a step in entry {number}",
-          }
-        }
-      }
-      :order(_, _) | :begin_term => {}
-    }
+    if command is :change(:admit(id)) { @seen[id].predates = history.completed }
+
+    history.note_committed(position)
+    if number == now.commit { @check_cannot_be_lost(now.node, position) }
+  }
+}
+
+fn check_comes_next(history: History, node: NodeId, command: Command) {
+  number = history.committed.size + 1
+  if command is :order(_, some(buyer)) and history.erased.has(buyer.customer) {
+    what = "committed an erased customer's order as entry {number}"
+    fail Violation { rule: :number_barred, node, what }
+  }
+
+  if command is :change(change) and not is_next_step(history.standings, change) {
+    fail Violation { rule: :one_change, node, what: "skipped a step in entry {number}" }
+  }
+}
+
+fn is_next_step(standings: [Standing], change: Change) -> Bool {
+  match change {
+    :retire(id) => standings[id] is :joining | :voter
+    :admit(id) => standings[id] is :spare
+    :promote(id) => standings[id] is :joining
   }
 }
 
@@ -233,13 +195,13 @@ fn Audit.check_cannot_be_lost(self, node: NodeId, entry: Position) {
   }
 }
 
-fn Audit.check_erasures(self, now: Inventory) {
+fn Audit.check_erasures(self, history: History, now: Inventory) {
   node = now.node
   if not now.erased.has_all(@seen[node].erased) or not now.cleared.has_all(@seen[node].cleared) {
     fail Violation { rule: :never_again, node, what: "forgot an erasure" }
   }
 
-  if not @erased.has_all(now.erased) {
+  if not history.erased.has_all(now.erased) {
     fail Violation { rule: :erasure_agreed, node, what: "applied an erasure that isn't committed" }
   }
 
@@ -247,7 +209,7 @@ fn Audit.check_erasures(self, now: Inventory) {
     fail Violation { rule: :confirmed_by_all, node, what: "confirmed an erasure it hasn't applied" }
   }
 
-  if not @completed.has_all(now.completed) {
+  if not history.completed.has_all(now.completed) {
     fail Violation { rule: :confirmed_by_all, node, what: "called an erasure complete by itself" }
   }
 }
@@ -264,8 +226,9 @@ fn Audit.check_applied(self, now: Inventory) {
   }
 }
 
-fn Audit.check_log(self, now: Inventory, log: [Entry]) {
-  if log.count(entry => entry.command is :change(_) and not @is_committed(entry.position)) > 1 {
+fn check_log(history: History, now: Inventory, log: [Entry]) {
+  if log.count(entry => entry.command is :change(_) and not history.is_committed(entry.position))
+      > 1 {
     fail Violation { rule: :one_change, node: now.node, what: "has two changes under way" }
   }
 
@@ -275,7 +238,7 @@ fn Audit.check_log(self, now: Inventory, log: [Entry]) {
       fail Violation { rule: :records_intact, node: now.node, what: "renumbered entry {number}" }
     }
 
-    if number <= now.commit and not @is_committed(entry.position) {
+    if number <= now.commit and not history.is_committed(entry.position) {
       fail Violation { rule: :one_log, node: now.node, what: "committed another entry {number}" }
     }
   }
@@ -295,19 +258,23 @@ fn Audit.check_records(self, node: NodeId, file: File) {
   }
 }
 
-fn Audit.check_entry(edit self, now: Inventory, entry: Entry) {
+fn Audit.check_entry(self, edit history: History, now: Inventory, entry: Entry) {
   node = now.node
   number = entry.position.number
   if has_details(entry, @seen[node].predates) {
     fail Violation { rule: :joins_clean, node, what: "has the details in entry {number}" }
   }
 
-  if not @originals.has(entry.position) { @note_leaders_own(now, entry) }
-  original = @originals.get(entry.position) else panic("it was there, or has just been added")
+  if not history.originals.has(entry.position) {
+    @check_leaders_own(history, now, entry)
+    history.note_taken(entry.position, entry.command)
+  }
+
+  original = history.original(entry.position)
   if entry.command == original { return }
 
   if original is :order(amount, some(buyer)) and entry.command == :order(amount, none) {
-    if @erased.has(buyer.customer) { return }
+    if history.erased.has(buyer.customer) { return }
     fail Violation { rule: :erasure_agreed, node, what: "blanked entry {number}" }
   }
 
@@ -315,12 +282,12 @@ fn Audit.check_entry(edit self, now: Inventory, entry: Entry) {
 }
 
 // An entry that no client submitted. A completion is checked here, as soon as it's proposed.
-fn Audit.note_leaders_own(edit self, now: Inventory, entry: Entry) {
+fn Audit.check_leaders_own(self, history: History, now: Inventory, entry: Entry) {
   node = now.node
   match entry.command {
     :begin_term | :change(:promote(_)) => {}
     :complete(completion) => {
-      for id, standing in @standings_through(now, entry.position.number) {
+      for id, standing in @standings_through(history, now, entry.position.number) {
         if standing is :joining | :voter and not @seen[id].cleared.has(completion.customer) {
           what = "called an erasure complete without {name_of(id)}"
           fail Violation { rule: :confirmed_by_all, node, what }
@@ -331,8 +298,6 @@ fn Audit.note_leaders_own(edit self, now: Inventory, entry: Entry) {
       fail Violation { rule: :records_intact, node, what: "made up entry {entry.position.number}" }
     }
   }
-
-  @originals[entry.position] = entry.command
 }
 
 // Erased details may only be where they already were, waiting for the rewrite. A snapshot is

@@ -1,10 +1,11 @@
 // The real nodes don't break the rules, so these tests show the auditor forged inventories.
 import ./completion { Completion }
+import ./members { MemberCount, SpareCount }
 import ./messages { Append, Body }
 import ./samples { ada, blank_order, bo, entry, order_by }
 import ./store { Store }
 
-const history: List<Entry> = [
+const opening: List<Entry> = [
   entry(1, order_by(ada)),
   entry(2, order_by(bo)),
   entry(3, :erase(ada)),
@@ -14,17 +15,27 @@ data Forged {
   node: NodeId = 0,
   leads_term: Int? = none,
   commit: Int = 3,
-  log: List<Entry> = history,
+  log: List<Entry> = opening,
   other: (FileName, List<Entry>)? = none,
   erased: Set<CustomerId> = Set.of([ada]),
   cleared: Set<CustomerId> = Set(),
   completed: Set<CustomerId> = Set(),
 }
 
-fn Audit.show(edit self, forged: Forged) {
+// An audit, with the history that a cluster would keep for it.
+type Bench { history: History, audit: Audit }
+
+fn Bench.new(members: MemberCount, spares: SpareCount = 0) -> Bench {
+  history = History.new(members, spares)
+  Bench { audit: Audit.new(history.standings), history }
+}
+
+fn Bench.show_sent(self, message: Message) { @audit.inspect_sent(@history, message) }
+
+fn Bench.show(edit self, forged: Forged) {
   var files: List<File> = [File { name: :log, entries: forged.log }]
   if forged.other is some((name, entries)) { files.push(File { name, entries }) }
-  @inspect(Inventory {
+  @audit.inspect(edit @history, Inventory {
     node: forged.node,
     leads_term: forged.leads_term,
     base: 0,
@@ -38,7 +49,7 @@ fn Audit.show(edit self, forged: Forged) {
 }
 
 // Shows a node that has this log, and has committed and applied nothing.
-fn Audit.show_uncommitted(edit self, log: [Entry], node: NodeId = 0) {
+fn Bench.show_uncommitted(edit self, log: [Entry], node: NodeId = 0) {
   @show(Forged { node, log: copy log, commit: 0, erased: Set() })
 }
 
@@ -48,17 +59,17 @@ fn audit_of(
   members: MemberCount = 2,
   spares: SpareCount = 0,
   holders: Int = 1,
-) -> Audit {
-  var audit = Audit.new(members, spares)
-  for each in log { audit.note_submitted(each.position, each.command) }
+) -> Bench {
+  var audit = Bench.new(members, spares)
+  for each in log { audit.history.note_taken(each.position, each.command) }
   for node in 0..holders { audit.show_uncommitted(log, node) }
   audit
 }
 
 // An audit of two nodes. The first leads, and has applied the erasure but not yet rewritten its
 // log.
-fn audit_after_erasure() -> Audit {
-  var audit = audit_of(history)
+fn audit_after_erasure() -> Bench {
+  var audit = audit_of(opening)
   audit.show(Forged { leads_term: 1 })
   audit
 }
@@ -74,7 +85,7 @@ fn broken_by(steps: [Forged]) -> Rule? {
 }
 
 fn log_with(changed: Entry) -> List<Entry> {
-  history.map(each => if each.position.number == changed.position.number { changed } else { each })
+  opening.map(each => if each.position.number == changed.position.number { changed } else { each })
 }
 
 const blanked = log_with(entry(1, blank_order()))
@@ -103,21 +114,21 @@ test "confirming or completing too soon is caught" {
 
 test "restoring, copying or sending erased details is caught" {
   expect broken_by([Forged { log: blanked }, Forged {}]) == :never_again
-  expect broken_by([Forged { other: (each(:snapshot(3), :draft, :download), history) }])
+  expect broken_by([Forged { other: (each(:snapshot(3), :draft, :download), opening) }])
     == :never_again
   expect broken_by([Forged { erased: Set() }]) == :never_again
 
-  append = Append { previous: Position {}, entries: history, commit: 3 }
+  append = Append { previous: Position {}, entries: opening, commit: 3 }
   message = Message { from: 0, to: 1, term: 1, body: :update(:append(append), []) }
-  expect audit_after_erasure().inspect_sent(message) fails Violation { rule: :never_again, .. }
+  expect audit_after_erasure().show_sent(message) fails Violation { rule: :never_again, .. }
 }
 
 test "a snapshot's new copy that keeps erased details is caught, though the old one had them" {
   name: FileName = each(:snapshot(3), :draft)
-  log = history + [entry(4, :erase(bo))]
+  log = opening + [entry(4, :erase(bo))]
   var audit = audit_of(log)
 
-  stale = Forged { log, commit: 4, other: (name, history), erased: Set.of([ada, bo]) }
+  stale = Forged { log, commit: 4, other: (name, opening), erased: Set.of([ada, bo]) }
   audit.show(stale)
   expect audit.show(Forged { ..stale, other: (name, blanked) }) fails Violation {
     rule: :never_again,
@@ -126,7 +137,7 @@ test "a snapshot's new copy that keeps erased details is caught, though the old 
 }
 
 test "a draft may keep details from before their erasure, but not add them or pass them on" {
-  log = history + [entry(4, :erase(bo))]
+  log = opening + [entry(4, :erase(bo))]
   var audit = audit_of(log)
 
   copied = each(1, 2)  // The second record is Bo's.
@@ -144,8 +155,8 @@ test "a draft may keep details from before their erasure, but not add them or pa
 test "a changed total, number or record is caught" {
   expect broken_by([Forged { log: log_with(entry(1, blank_order(0))) }]) == :records_intact
   expect broken_by([Forged { log: log_with(entry(2, order_by(CustomerId(9)))) }]) == :records_intact
-  expect broken_by([Forged { log: copy history[1..] }]) == :records_intact
-  expect broken_by([Forged { log: history + [entry(4, order_by(bo))] }]) == :records_intact
+  expect broken_by([Forged { log: copy opening[1..] }]) == :records_intact
+  expect broken_by([Forged { log: opening + [entry(4, order_by(bo))] }]) == :records_intact
   expect broken_by([Forged { other: (:snapshot(3), copy blanked[..2]) }]) == :records_intact
 }
 
@@ -156,9 +167,9 @@ test "erasing the wrong customer is caught" {
 
 test "committing an order after its customer's erasure is caught, even if it's blank" {
   var audit = audit_after_erasure()
-  audit.note_submitted(Position { number: 4, term: 1 }, order_by(bo))
-  audit.note_submitted(Position { number: 5, term: 1 }, order_by(ada))
-  log = history + [entry(4, order_by(bo)), entry(5, blank_order())]
+  audit.history.note_taken(Position { number: 4, term: 1 }, order_by(bo))
+  audit.history.note_taken(Position { number: 5, term: 1 }, order_by(ada))
+  log = opening + [entry(4, order_by(bo)), entry(5, blank_order())]
   audit.show(Forged { log })
   expect audit.show(Forged { log, commit: 4 }) succeeds
   expect audit.show(Forged { log, commit: 5 }) fails Violation { rule: :number_barred, .. }
@@ -176,8 +187,8 @@ test "disagreement is caught" {
 }
 
 // An audit of three nodes, which have these logs and have committed nothing.
-fn audit_of_logs(logs: [List<Entry>]) -> Audit {
-  var audit = Audit.new(3)
+fn audit_of_logs(logs: [List<Entry>]) -> Bench {
+  var audit = Bench.new(3)
   for node, log in logs { audit.show_uncommitted(log, node) }
   audit
 }
@@ -194,15 +205,15 @@ test "committing an entry that a later leader could replace is caught" {
 }
 
 test "a message for a spare is caught" {
-  audit = Audit.new(2, spares: 1)
+  audit = Bench.new(2, spares: 1)
   probe = Message { from: 0, to: 1, term: 1, body: :probe(0, Position {}) }
-  expect audit.inspect_sent(probe) succeeds
-  expect audit.inspect_sent(Message { ..probe, to: 2 }) fails Violation { rule: :members_only, .. }
+  expect audit.show_sent(probe) succeeds
+  expect audit.show_sent(Message { ..probe, to: 2 }) fails Violation { rule: :members_only, .. }
 }
 
 fn change(number: Int, made: Change) -> Entry { entry(number, :change(made)) }
 
-fn audit_of_changes(log: [Entry], holders: Int = 3) -> Audit {
+fn audit_of_changes(log: [Entry], holders: Int = 3) -> Bench {
   audit_of(log, members: 3, spares: 1, holders: holders)
 }
 
@@ -223,8 +234,8 @@ test "two changes at once, or one that skips a step, is caught" {
 test "an update for a node whose retirement its sender has is caught" {
   audit = audit_of_changes([change(1, :retire(2))], holders: 1)
   body = Body.update(:append(Append { previous: Position {}, entries: [], commit: 0 }), [])
-  expect audit.inspect_sent(Message { from: 1, to: 2, term: 1, body }) succeeds
-  expect audit.inspect_sent(Message { from: 0, to: 2, term: 1, body }) fails Violation {
+  expect audit.show_sent(Message { from: 1, to: 2, term: 1, body }) succeeds
+  expect audit.show_sent(Message { from: 0, to: 2, term: 1, body }) fails Violation {
     rule: :members_only,
     ..,
   }
@@ -243,7 +254,7 @@ test "a spare or a newcomer that stands is caught" {
   var audit = audit_of_changes(log)
   if each(false, true) { audit.show_uncommitted(log, node: 3) }
 
-  expect audit.inspect_sent(Message {
+  expect audit.show_sent(Message {
     from: 3,
     to: 0,
     term: 2,
@@ -252,13 +263,13 @@ test "a spare or a newcomer that stands is caught" {
 }
 
 // An audit of one member, which is rid of the details, and a spare. Its log goes on with these.
-fn audit_of_lone_member(commands: [Command]) -> Audit {
-  var audit = audit_of(history, members: 1, spares: 1), log = copy blanked
+fn audit_of_lone_member(commands: [Command]) -> Bench {
+  var audit = audit_of(opening, members: 1, spares: 1), log = copy blanked
   cleared = Set.of([ada])
   audit.show(Forged { log, cleared })
   for command in commands {
     next = entry(log.size + 1, command)
-    if command is :change(_) { audit.note_submitted(next.position, command) }
+    if command is :change(_) { audit.history.note_taken(next.position, command) }
     log.push(next)
     audit.show(Forged { log, cleared })
   }
@@ -274,5 +285,5 @@ test "a completion needs a newcomer that comes before it, and one after it may h
 
   var audit = audit_of_lone_member([done, admission])
   expect audit.show_uncommitted(blanked, node: 1) succeeds
-  expect audit.show_uncommitted(history, node: 1) fails Violation { rule: :joins_clean, .. }
+  expect audit.show_uncommitted(opening, node: 1) fails Violation { rule: :joins_clean, .. }
 }

@@ -6,6 +6,7 @@ import random
 import ./audit { Audit }
 import ./entries { Command, CustomerId, Entry }
 import ./facts { Fact }
+import ./history { History }
 import ./inventory { Inventory }
 import ./members { Change, NodeId, Standing, name_of }
 import ./messages { Message }
@@ -26,7 +27,8 @@ pub type Cluster {
   rng: random.Rng,
   pub readonly machines: List<Machine>,
   pub readonly network: Network,
-  pub readonly audit: Audit,
+  pub readonly history: History,
+  audit: Audit,
   pub readonly now: Int = 0,
   pub readonly journal: Text = "",
   pub readonly hazards: Hazards = Hazards {},
@@ -159,7 +161,8 @@ pub fn Cluster.new(settings: Settings, seed: u64) -> Cluster {
   }
 
   network = Network.new(rng.next())
-  Cluster { settings, rng, machines, network, audit: Audit.new(settings.members, settings.spares) }
+  history = History.new(settings.members, settings.spares)
+  Cluster { settings, rng, machines, network, audit: Audit.new(history.standings), history }
 }
 
 pub fn Cluster.tick(edit self) {
@@ -204,7 +207,7 @@ fn Cluster.act(edit self, id: NodeId, action: Action) {
   before = Glance.of(@machines[id].node)
   outcome: List<Message>? = perform(edit @machines[id].node, action) catch _ { none }
   @log_changes(id, before)
-  @audit.inspect(Inventory.of(@machines[id].node))
+  @audit.inspect(edit @history, Inventory.of(@machines[id].node))
   sent = outcome else {
     if before.power != @machines[id].node.store.power { @hazards.split_actions += 1 }
     @lose_power(id)
@@ -212,7 +215,7 @@ fn Cluster.act(edit self, id: NodeId, action: Action) {
   }
 
   for message in sent {
-    @audit.inspect_sent(message)
+    @audit.inspect_sent(@history, message)
     @network.send(message)
   }
 }
@@ -260,7 +263,7 @@ pub fn Cluster.release(edit self) -> Size { @network.release() }
 pub fn Cluster.leader(self) -> NodeId? {
   leaders = @machines.filter_map(machine => {
     node = machine.node
-    is_leading = machine.is_up and node.is_leader() and @audit.standings[node.id()].is_member()
+    is_leading = machine.is_up and node.is_leader() and @history.standings[node.id()].is_member()
     if is_leading { (node.store.term, node.id()) } else { none }
   })
 
@@ -280,8 +283,8 @@ pub fn Cluster.submit(edit self, id: NodeId, command: Command) -> Answer {
   }
 
   if answer is :taken(position) {
-    @audit.note_submitted(position, command)
-    @audit.inspect(Inventory.of(@machines[id].node))
+    @history.note_taken(position, command)
+    @audit.inspect(edit @history, Inventory.of(@machines[id].node))
   }
 
   answer
@@ -334,7 +337,7 @@ pub fn Cluster.revive(edit self, id: NodeId) {
     return
   }
 
-  missed = @audit.erased.difference(@machines[id].node.store.erased).size
+  missed = @history.erased.difference(@machines[id].node.store.erased).size
   if missed > 0 {
     @hazards.stale_revivals += 1
     @log("{name_of(id)} comes back, having missed {missed.with_noun("erasure", "erasures")}")
@@ -344,13 +347,13 @@ pub fn Cluster.revive(edit self, id: NodeId) {
 
   @machines[id].is_up = true
   @machines[id].node = Node.start(copy @machines[id].node.store, @settings, @rng.next())
-  @audit.inspect(Inventory.of(@machines[id].node))
+  @audit.inspect(edit @history, Inventory.of(@machines[id].node))
 }
 
 // Stops a node for good and removes its files, if its retirement is committed.
 pub fn Cluster.destroy(edit self, id: NodeId) {
   claim every other in 0..@machines.size {
-    if other == id and (old @audit).standings.get(id) == Standing.retired {
+    if other == id and (old @history).standings.get(id) == Standing.retired {
       @machines[id].is_destroyed
     } else {
       identical(@machines[other], (old @machines)[other])
@@ -358,7 +361,7 @@ pub fn Cluster.destroy(edit self, id: NodeId) {
   }
 
   if @is_gone_and_say(id) { return }
-  if @audit.standings[id] is not :retired {
+  if @history.standings[id] is not :retired {
     @log("{name_of(id)} isn't retired, so its disk is kept")
     return
   }
@@ -384,12 +387,12 @@ pub fn Cluster.is_settled(self) -> Bool {
   store = @machines[leader].node.store
   var reached = Set<NodeId>()
   for id, machine in @machines {
-    if not machine.is_up or not @audit.standings[id].is_member() { continue }
+    if not machine.is_up or not @history.standings[id].is_member() { continue }
     if machine.node.store.is_rewriting() { return false }
     if not @network.connects(leader, id) { continue }
     if machine.node.store.term != store.term { return false }
     if machine.node.commit != store.last().number { return false }
-    if @audit.standings[id] is :joining { return false }
+    if @history.standings[id] is :joining { return false }
     reached.add(id)
   }
 

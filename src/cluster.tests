@@ -6,7 +6,7 @@ fn Cluster.commit(edit self, command: Command) {
     expect @run_until(cluster => cluster.leader() is not none)
     leader = @leader() else panic("there's a leader")
     :taken(position) = @submit(leader, command) else panic("a leader takes commands")
-    if @run_until(cluster => cluster.audit.is_committed(position)) { return }
+    if @run_until(cluster => cluster.history.is_committed(position)) { return }
   }
 
   panic("the command was never committed")
@@ -26,16 +26,16 @@ test "on a bad network, an erasure waits for a stale replica and then completes"
   cluster.crash(4)
   cluster.commit(:erase(ada))
   cluster.settle()
-  expect cluster.holders(ada) == [4] and cluster.audit.completed.is_empty()
+  expect cluster.holders(ada) == [4] and cluster.history.completed.is_empty()
 
   cluster.revive(4)
   cluster.interrupt(4, 1)
   expect cluster.run_until(now => not now.machines[4].is_up)
-  expect cluster.holders(ada) == [4] and cluster.audit.completed.is_empty()
+  expect cluster.holders(ada) == [4] and cluster.history.completed.is_empty()
 
   cluster.revive(4)
   cluster.settle()
-  expect cluster.holders(ada).is_empty() and cluster.audit.completed.keys() == [ada]
+  expect cluster.holders(ada).is_empty() and cluster.history.completed.keys() == [ada]
   expect cluster.holders(bo) == [0, 1, 2, 3, 4]
   expect cluster.hazards.stale_revivals == 1 and cluster.hazards.interrupted_rewrites == 1
 }
@@ -45,7 +45,7 @@ test "a cluster of any size completes an erasure" {
   cluster.commit(order_by(ada))
   cluster.commit(:erase(ada))
   cluster.settle()
-  expect cluster.holders(ada).is_empty() and cluster.audit.completed.keys() == [ada]
+  expect cluster.holders(ada).is_empty() and cluster.history.completed.keys() == [ada]
 }
 
 test "a leader in a minority commits no erasure, and blanks nothing" {
@@ -59,7 +59,7 @@ test "a leader in a minority commits no erasure, and blanks nothing" {
 
   cluster.isolate([])
   cluster.settle()
-  expect cluster.audit.erased.is_empty() and cluster.holders(ada) == [0, 1, 2]
+  expect cluster.history.erased.is_empty() and cluster.holders(ada) == [0, 1, 2]
 }
 
 test "a node whose power runs out is down, and sends nothing that it didn't save" {

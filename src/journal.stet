@@ -71,14 +71,16 @@ fn Cluster.log_changes(edit self, id: NodeId, before: Glance) {
     events.push("is rid of customer {Int(customer)}'s details")
   }
 
-  if node.commit > @audit.history.size {
+  if node.commit > @history.committed.size {
     for change in store.changes {
-      if not @audit.changes.has(change) and node.is_committed(change) { events.push(told(change)) }
+      if not @history.changes.has(change) and node.is_committed(change) {
+        events.push(told(change))
+      }
     }
   }
 
   for customer in added(store.completed, before.completed) {
-    if not @audit.completed.has(customer) {
+    if not @history.completed.has(customer) {
       events.push("calls the erasure of customer {Int(customer)} complete")
     }
   }

@@ -89,7 +89,7 @@ fn slowed_after_erasure(seed: u64, members: Members, delay: Delay) -> Cluster {
   leader = cluster.leader() else panic("a made-up run ends settled")
   cluster.crash(leader)
   cluster.revive(leader)
-  expect cluster.audit.erased.has(CustomerId(99))
+  expect cluster.history.erased.has(CustomerId(99))
   cluster
 }
 

@@ -13,15 +13,15 @@ pub fn report(cluster: Cluster) -> Text {
   holdings = cluster.machines.map(machine => holdings_of(Inventory.of(machine.node)))
   awaited = cluster.leader().map(id => cluster.machines[id].node.awaited()) else Map()
   receivers = receivers_of_erased(cluster)
-  var customers = copy cluster.audit.erased
+  var customers = copy cluster.history.erased
   for held in holdings { customers.extend(held.keys()) }
 
   for customer in customers.into_list().sorted_by(each => Int(each)) {
     var rows = List<List<Text>>()
     for id, machine in cluster.machines {
-      if cluster.audit.standings[id] is :spare or machine.is_destroyed { continue }
+      if cluster.history.standings[id] is :spare or machine.is_destroyed { continue }
       var row: List<Text> = [name_of(id)]
-      if cluster.audit.erased.has(customer) { row.push(stage_of(machine.node.store, customer)) }
+      if cluster.history.erased.has(customer) { row.push(stage_of(machine.node.store, customer)) }
       row.push(holdings[id].get(customer)?.join("; ") else "nothing")
       rows.push(row)
     }
@@ -41,7 +41,7 @@ fn node_table(cluster: Cluster) -> List<List<Text>> {
     totals = node.store.totals(node.commit)
     rows.push([
       name_of(id),
-      state_of(machine, cluster.audit.standings[id]),
+      state_of(machine, cluster.history.standings[id]),
       "{node.store.term}",
       "{node.commit}",
       "{totals.orders}",
@@ -83,7 +83,7 @@ fn receivers_of_erased(cluster: Cluster) -> Map<CustomerId, List<NodeId>> {
   var receivers = Map<CustomerId, List<NodeId>>()
   for message in cluster.network.messages() {
     for customer in Set.of(message.entries().filter_map(entry => entry.customer())) {
-      if cluster.audit.erased.has(customer) {
+      if cluster.history.erased.has(customer) {
         receivers.get_or_insert(customer, []).push(message.to)
       }
     }
@@ -109,13 +109,13 @@ fn status_of(cluster: Cluster, customer: CustomerId, awaited: [NodeId]) -> Text 
   // Nobody will tell a retired node of the erasure later, so by then each has to screen for it.
   claim if result == "erasure complete" {
     every id, machine in cluster.machines {
-      if cluster.audit.standings.get(id) == Standing.retired {
+      if cluster.history.standings.get(id) == Standing.retired {
         machine.is_destroyed or machine.node.store.erased.has(customer)
       }
     }
   }
 
-  if cluster.audit.completed.has(customer) {
+  if cluster.history.completed.has(customer) {
     holders = holders_of(cluster, customer)
     at_risk = at_risk_of(cluster, customer)
     held = "still held by retired {holders.map(name_of).join(", ")}"
@@ -128,11 +128,11 @@ fn status_of(cluster: Cluster, customer: CustomerId, awaited: [NodeId]) -> Text 
     }
   }
 
-  if not cluster.audit.erased.has(customer) { return "not erased" }
+  if not cluster.history.erased.has(customer) { return "not erased" }
   late = cluster.machines.filter_map(machine => {
     id = machine.node.id()
     is_late = awaited.has(id) or not machine.node.store.cleared.has(customer)
-    if is_late and cluster.audit.standings[id].is_member() { name_of(id) } else { none }
+    if is_late and cluster.history.standings[id].is_member() { name_of(id) } else { none }
   })
 
   if late.is_empty() {
@@ -161,7 +161,7 @@ fn holders_of(cluster: Cluster, customer: CustomerId) -> List<NodeId> {
 fn at_risk_of(cluster: Cluster, customer: CustomerId) -> List<NodeId> {
   var at_risk = List<NodeId>()
   for id, machine in cluster.machines {
-    if cluster.audit.standings[id] is not :retired or machine.is_destroyed { continue }
+    if cluster.history.standings[id] is not :retired or machine.is_destroyed { continue }
     store = machine.node.store
     if not store.erased.has(customer) and not store.holds(customer) { at_risk.push(id) }
   }

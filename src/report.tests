@@ -134,7 +134,7 @@ test "a report names just the members that have to come back for an erasure to c
   periods: Periods,
 ) {
   settled = settled_after(periods)
-  for customer in settled.audit.erased {
+  for customer in settled.history.erased {
     heading = "Customer {Int(customer)}: erasure not complete, waiting for "
     named = report(settled).cut_text(heading).1?.cut('\n').0 else ""
 
@@ -145,7 +145,7 @@ test "a report names just the members that have to come back for an erasure to c
       }
 
       runner.perform(edit later, :wait(50))
-      expect later.audit.completed.has(customer) == returning.contains(named)
+      expect later.history.completed.has(customer) == returning.contains(named)
     }
   }
 }
@@ -443,7 +443,7 @@ test "once a report says just that an erasure is complete, nothing can put the d
     lines.add(departure.lines(name_of(4 - at), at))
     var cluster = cluster_after(lines)
     text = report(cluster)
-    closed = cluster.audit.erased.keys().filter(customer => {
+    closed = cluster.history.erased.keys().filter(customer => {
       text.contains("Customer {Int(customer)}: erasure complete\n")
     })
 
@@ -487,22 +487,22 @@ fn expect_report_shows_all(cluster: Cluster) {
   text = report(cluster)
   lines = text.lines()
   var network_lines = 0
-  for customer in cluster.audit.erased {
+  for customer in cluster.history.erased {
     heading = lines.find_where(line => line.starts_with("Customer {Int(customer)}: "))
       else panic("each erased customer is listed")
     var counts = List<Text>(), holders = List<Text>(), at_risk = List<Text>(), row = heading + 1
     for id, machine in cluster.machines {
       holds = machine.node.store.holds(customer)
       if holds { holders.push("n{id + 1}") }
-      if holds and cluster.audit.completed.has(customer) {
-        expect cluster.audit.standings[id] is :retired
+      if holds and cluster.history.completed.has(customer) {
+        expect cluster.history.standings[id] is :retired
       }
 
-      if machine.is_destroyed or cluster.audit.standings[id] is :spare {
+      if machine.is_destroyed or cluster.history.standings[id] is :spare {
         expect not holds
       } else {
         expect lines[row].starts_with("  n{id + 1} ") and lines[row].ends_with("nothing") != holds
-        if cluster.audit.standings[id] is :retired
+        if cluster.history.standings[id] is :retired
             and lines[row].contains("unaware")
             and not holds {
           at_risk.push("n{id + 1}")
@@ -518,7 +518,7 @@ fn expect_report_shows_all(cluster: Cluster) {
     }
 
     status = lines[heading].cut_text(": ").1 else ""
-    if not cluster.audit.completed.has(customer) {
+    if not cluster.history.completed.has(customer) {
       named = status.strip_prefix("erasure not complete, waiting for ") else panic("it's open")
       members = members_of(cluster).map(name_of)
       expect named == "a leader to record it"

@@ -637,7 +637,7 @@ test "no node that has committed a retirement answers the retired node, whatever
   cluster = cluster_after("{contested(each(3, 4, 5), contests)}; heal; wait {5 * ticks}")
   for machine in cluster.machines {
     restarted = Node.start(copy machine.node.store, machine.node.settings, 0)
-    for change, number in cluster.audit.changes {
+    for change, number in cluster.history.changes {
       if change is :retire(id) and number <= machine.node.commit {
         expect answer_to(cluster.machines[id].node, machine.node) is none
         expect answer_to(cluster.machines[id].node, restarted) is none
@@ -668,7 +668,7 @@ fn expect_terms_come_to_rest(take cluster: Cluster, delay: Delay) {
   for _ in 0..delay + 300 { cluster.tick() }
   term = latest_term(cluster)
   for _ in 0..500 { cluster.tick() }
-  expect latest_term(cluster) <= term + cluster.audit.standings.count(each => each is :retired)
+  expect latest_term(cluster) <= term + cluster.history.standings.count(each => each is :retired)
 }
 
 fn latest_term(cluster: Cluster) -> Int {
@@ -691,7 +691,7 @@ test "a straggler's erasure completes, whoever was replaced meanwhile and is lef
   }
 
   var cluster = cluster_after("{lines}; erase 1; recover; network loss 0 repeats 0 delay {delay}")
-  expect cluster.audit.changes.size == 3 * replacements and cluster.audit.erased.size == 1
+  expect cluster.history.changes.size == 3 * replacements and cluster.history.erased.size == 1
   expect finishes_within(edit cluster, 500 + 100 * delay)
   expect_terms_come_to_rest(cluster, delay)
 }
@@ -729,6 +729,6 @@ test "an erasure completes though retired nodes keep asking a straggler for its 
   for id in 3..3 + retired { lines.add("retire n{id + 1};") }
   lines.add("erase 7; wait 300; network loss 0 repeats 0 delay {delay}; revive n3")
   var cluster = cluster_after(lines)
-  expect cluster.audit.changes.size == retired and cluster.audit.completed.is_empty()
+  expect cluster.history.changes.size == retired and cluster.history.completed.is_empty()
   expect finishes_within(edit cluster, 500 + 200 * delay)
 }

@@ -63,9 +63,9 @@ pub fn perform(edit cluster: Cluster, step: Step) {
 fn request_and_wait(edit cluster: Cluster, request: Request) {
   _ = cluster.run_until(now => is_ready_for(now, request))
   position = submit_to_leader(edit cluster, request) else return
-  if not cluster.run_until(now => now.audit.is_decided(position)) {
+  if not cluster.run_until(now => now.history.is_decided(position)) {
     cluster.log("entry {position.number} isn't committed yet")
-  } else if not cluster.audit.is_committed(position) {
+  } else if not cluster.history.is_committed(position) {
     cluster.log("{describe(request)} is lost, since a new leader replaced its entry")
   }
 }

@@ -47,7 +47,7 @@ pub fn last_report(output: Str) -> Text { reports_in(output).last() else panic("
 pub fn members_of(cluster: Cluster) -> List<NodeId> {
   cluster.machines
     .map(machine => machine.node.id())
-    .filter(id => cluster.audit.standings[id].is_member())
+    .filter(id => cluster.history.standings[id].is_member())
 }
 
 pub type Ticks = Int where 1 <= it <= 8

@@ -27,13 +27,13 @@ pub fn Summary.add_run(edit self, seed: u64, members: MemberCount, moves: Size) 
   if outcome.violation is some(violation) { fail violation }
   check_finished(outcome.cluster)
 
-  audit = outcome.cluster.audit
+  history = outcome.cluster.history
   @runs += 1
-  @entries += audit.history.size
-  @erasures += audit.completed.size
-  @retirements += audit.changes.count((change, _) => change is :retire(_))
-  @admissions += audit.changes.count((change, _) => change is :admit(_))
-  @lost_changes += audit.lost_changes()
+  @entries += history.committed.size
+  @erasures += history.completed.size
+  @retirements += history.changes.count((change, _) => change is :retire(_))
+  @admissions += history.changes.count((change, _) => change is :admit(_))
+  @lost_changes += history.lost_changes()
   @destroyed_disks += outcome.cluster.machines.count(machine => machine.is_destroyed)
   @hazards.add(outcome.cluster.hazards)
 }
@@ -41,16 +41,16 @@ pub fn Summary.add_run(edit self, seed: u64, members: MemberCount, moves: Size) 
 // What must be true of a cluster that has had time to settle with no faults.
 pub fn check_finished(cluster: Cluster) {
   for id, machine in cluster.machines {
-    if not cluster.audit.standings[id].is_member() { continue }
-    if cluster.audit.standings[id] is :joining {
+    if not cluster.history.standings[id].is_member() { continue }
+    if cluster.history.standings[id] is :joining {
       fail Violation { rule: :finishes, node: id, what: "was never promoted" }
     }
 
-    if machine.node.commit != cluster.audit.history.size {
+    if machine.node.commit != cluster.history.committed.size {
       fail Violation { rule: :finishes, node: id, what: "never caught up" }
     }
 
-    for customer in cluster.audit.erased {
+    for customer in cluster.history.erased {
       if not machine.node.store.completed.has(customer) {
         what = "never completed the erasure of customer {Int(customer)}"
         fail Violation { rule: :finishes, node: id, what }
