@@ -6,6 +6,7 @@ import random
 import ./audit { Audit }
 import ./entries { Command, CustomerId, Entry }
 import ./facts { Fact }
+import ./hazards { Hazards, LateArrival }
 import ./history { History }
 import ./inventory { Inventory }
 import ./members { Change, NodeId, Standing, name_of }
@@ -175,14 +176,11 @@ fn Cluster.deliver(edit self, message: Message) {
   proved require is_honest(message, @machines, @requested)
 
   if not @machines[message.to].is_up { return }
-  store = @machines[message.to].node.store
-  late = message.entries().filter(entry => entry.exposes(store.erased))
-  if not late.is_empty() { @hazards.late_messages += 1 }
-  missing = late.map(entry => entry.position).filter(position => not store.has(position))
+  arrival = LateArrival.of(message, @machines[message.to].node.store)
   @act(message.to, :receive(message))
-  @hazards.screened_entries += missing.count(position => {
-    @machines[message.to].node.store.log.any(entry => entry.position == position)
-  })
+  if arrival is some(late) {
+    @hazards.count_arrival(late, @machines[message.to].node.store)
+  }
 }
 
 fn Cluster.tick_machine(edit self, id: NodeId) {
@@ -207,6 +205,10 @@ fn Cluster.act(edit self, id: NodeId, action: Action) {
   before = Glance.of(@machines[id].node)
   outcome: List<Message>? = perform(edit @machines[id].node, action) catch _ { none }
   @log_changes(id, before)
+  for customer in added(@machines[id].node.store.erased, before.erased) {
+    @hazards.count_erasure(@machines[id].node.store, customer)
+  }
+
   @audit.inspect(edit @history, Inventory.of(@machines[id].node))
   sent = outcome else {
     if before.power != @machines[id].node.store.power { @hazards.split_actions += 1 }

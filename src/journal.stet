@@ -1,27 +1,6 @@
 // The story of a run. It's told from how each node changes, and never quotes a customer's details.
 part of cluster
 
-// How often a run met the cases that make erasure hard. A run that met none has shown little.
-pub data Hazards {
-  stale_revivals: Int = 0,  // A node came back without an erasure that was committed.
-  interrupted_rewrites: Int = 0,
-  screened_transfers: Int = 0,  // A node applied an erasure while its download held the details.
-  screened_drafts: Int = 0,     // The same, while its draft held them.
-  late_messages: Int = 0,       // Details reached a node that had already erased them.
-  screened_entries: Int = 0,    // It had yet to log such an order, and so had to blank it.
-  split_actions: Int = 0,       // A node crashed between two writes of one action.
-}
-
-pub fn Hazards.add(edit self, other: Hazards) {
-  @stale_revivals += other.stale_revivals
-  @interrupted_rewrites += other.interrupted_rewrites
-  @screened_transfers += other.screened_transfers
-  @screened_drafts += other.screened_drafts
-  @late_messages += other.late_messages
-  @screened_entries += other.screened_entries
-  @split_actions += other.split_actions
-}
-
 // Enough of a node to tell what an action changed. Its sets only grow, and keep their order.
 type Glance {
   is_leader: Bool,
@@ -58,13 +37,6 @@ fn Cluster.log_changes(edit self, id: NodeId, before: Glance) {
   if node.is_leader() and not was_leading_this_term { events.push("leads term {store.term}") }
   for customer in added(store.erased, before.erased) {
     events.push("applies the erasure of customer {Int(customer)}")
-    if store.download.any(record => record.customer() == customer) {
-      @hazards.screened_transfers += 1
-    }
-
-    if store.draft is some(draft) and draft.records.any(record => record.customer() == customer) {
-      @hazards.screened_drafts += 1
-    }
   }
 
   for customer in added(store.cleared, before.cleared) {

@@ -1,7 +1,8 @@
 // Runs many made-up scripts, and adds up what they met.
 import ./audit { Violation }
-import ./cluster { Cluster, Hazards }
+import ./cluster { Cluster }
 import ./generator
+import ./hazards { Hazards }
 import ./members { MemberCount }
 import ./runner
 import ./script
