@@ -202,7 +202,7 @@ fn Cluster.act(edit self, id: NodeId, action: Action) {
   // No message gets past the audit.
   claim before Network.send(_, outgoing) { Audit.inspect_sent(message: outgoing) returned _ }
 
-  before = Glance.of(@machines[id].node)
+  before = Glance.of(@machines[id].node, @history)
   outcome: List<Message>? = perform(edit @machines[id].node, action) catch _ { none }
   @log_changes(id, before)
   for customer in added(@machines[id].node.store.erased, before.erased) {

@@ -8,19 +8,19 @@ type Glance {
   base: Int,
   erased: Size,
   cleared: Size,
-  completed: Size,
   power: Power,
+  committed: Size,  // how many entries any node had committed
 }
 
-fn Glance.of(node: Node) -> Glance {
+fn Glance.of(node: Node, history: History) -> Glance {
   Glance {
     is_leader: node.is_leader(),
     term: node.store.term,
     base: node.store.base().number,
     erased: node.store.erased.size,
     cleared: node.store.cleared.size,
-    completed: node.store.completed.size,
     power: node.store.power,
+    committed: history.committed.size,
   }
 }
 
@@ -43,22 +43,28 @@ fn Cluster.log_changes(edit self, id: NodeId, before: Glance) {
     events.push("is rid of customer {Int(customer)}'s details")
   }
 
-  if node.commit > @history.committed.size {
-    for change in store.changes {
-      if not @history.changes.has(change) and node.is_committed(change) {
-        events.push(told(change))
+  if node.commit > before.committed { events += first_commits(node, before.committed) }
+  if store.base().number != before.base { events.push("saves snapshot {store.base().number}") }
+  for event in events { @log("{name_of(id)} {event}") }
+}
+
+// A change or a completion is told once, of the first node to commit it. That node may have moved
+// the entry to a snapshot in the same action.
+fn first_commits(node: Node, committed: Size) -> List<Text> {
+  var changes = List<Text>(), completions = List<Text>()
+  for file in [node.store.records(), node.store.log[..]] {
+    for entry in file[file.partition_point(each => each.position.number <= committed)..] {
+      if entry.position.number > node.commit { break }
+      match entry.command {
+        :change(change) => changes.push(told(change))
+        :complete(done) =>
+          completions.push("calls the erasure of customer {Int(done.customer)} complete")
+        :order(_, _) | :erase(_) | :begin_term => {}
       }
     }
   }
 
-  for customer in added(store.completed, before.completed) {
-    if not @history.completed.has(customer) {
-      events.push("calls the erasure of customer {Int(customer)} complete")
-    }
-  }
-
-  if store.base().number != before.base { events.push("saves snapshot {store.base().number}") }
-  for event in events { @log("{name_of(id)} {event}") }
+  changes + completions
 }
 
 fn told(change: Change) -> Text {

@@ -222,7 +222,7 @@ fn Node.nodes_where(self, is_wanted: fn(Standing) -> Bool) -> List<NodeId> {
 }
 
 // Whether this node knows one of its own changes to be committed.
-pub fn Node.is_committed(self, change: Change) -> Bool { @store.number_of(change) <= @commit }
+fn Node.is_committed(self, change: Change) -> Bool { @store.number_of(change) <= @commit }
 
 pub fn Node.tick(edit self) -> List<Message> {
   claim if @commit > old @commit { (old self).may_commit(@commit) }
