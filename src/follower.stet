@@ -177,7 +177,7 @@ fn Node.accept_chunk(edit self, chunk: Chunk) -> Progress {
       (old @store).erased.has(customer) or has_erasure(@store.download[..at], customer)
     }
 
-    @apply(@store.download[at].command)
+    @apply(@store.download[at].command, :snapshot)
   }
 
   @store.install_download(chunk.last, size)

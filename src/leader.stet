@@ -201,7 +201,7 @@ fn Node.sends_to(self, peer: NodeId) -> Bool {
 
   match @standing_of(peer) {
     :voter => true
-    :joining => @is_committed(:admit(peer))
+    :joining => @store.number_of(:admit(peer)) <= @commit
     :spare | :retired => false
   }
 }

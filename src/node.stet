@@ -1,7 +1,7 @@
 // The rules that each node follows, which are Raft's. A node uses no ports: it's given ticks and
 // messages, and returns the messages to send. It has saved what it needs to before it returns them.
 // Whatever writes can fail with a PowerCut, and the node must then be started again.
-part election, follower, leader
+part election, follower, leader, retirement
 
 import ./completion { Completion }
 import ./entries {
@@ -181,11 +181,6 @@ spec fn Node.has(self, change: Change) -> Bool {
   has_change(@store.records(), change) or has_change(@store.log, change)
 }
 
-// Whether this node's disk says that that one's retirement is committed.
-spec fn Node.knows_retired(self, id: NodeId) -> Bool {
-  has_change(@store.records(), :retire(id)) or @store.retired.has(id)
-}
-
 // The nodes that count toward a majority, each once.
 fn Node.voters(self) -> List<NodeId> {
   claim every id: NodeId {
@@ -220,9 +215,6 @@ fn Node.nodes_where(self, is_wanted: fn(Standing) -> Bool) -> List<NodeId> {
 
   nodes
 }
-
-// Whether this node knows one of its own changes to be committed.
-fn Node.is_committed(self, change: Change) -> Bool { @store.number_of(change) <= @commit }
 
 pub fn Node.tick(edit self) -> List<Message> {
   claim if @commit > old @commit { (old self).may_commit(@commit) }
@@ -388,19 +380,6 @@ pub fn Node.receive(edit self, message: Message) -> Message? {
   none
 }
 
-// A retired node is heeded where its retirement may have been lost. It may have been elected by a
-// majority that lacks it, or have an entry from a later leader who did. This goes by the disk
-// alone, so a restart changes nothing.
-fn Node.ignores(self, message: Message) -> Bool {
-  if not @store.changes.has(:retire(message.from)) { return false }
-  match message.body {
-    :update(_, _) => false
-    :vote_request(last) | :probe(_, last) =>
-      last.term <= @store.last().term or @store.is_retired_for_good(message.from)
-    :vote | :progress(_, _) | :newer_term | :echo(_, _) => true
-  }
-}
-
 // Applies the entries through this number, which are now known to be committed.
 fn Node.commit_through(edit self, number: Int) {
   claim @commit <= max(old @commit, number)
@@ -412,17 +391,20 @@ fn Node.commit_through(edit self, number: Int) {
         or has_erasure(@store.log[..@commit - @store.base().number], customer)
     }
 
-    @apply(@store.entry(@commit + 1).command)
-    @keep_retirement(@store.entry(@commit + 1).command)
+    @apply(@store.entry(@commit + 1).command, :log)
     @commit += 1
   }
 
   if @commit - @store.base().number >= @settings.snapshot_every { @take_snapshot() }
 }
 
-// An order needs no applying, since the committed entries are the books, and a change counts from
-// when it's written. After a crash, a command may be applied again.
-fn Node.apply(edit self, command: Command) {
+// Where a committed command is kept.
+type Source = log | snapshot
+
+// An order needs no applying, since the committed entries are the books. A change counts from when
+// it's written, but a retirement's commit has to be remembered too, which a snapshot does by
+// itself. After a crash, a command may be applied again.
+fn Node.apply(edit self, command: Command, source: Source) {
   claim if succeeds { @store.has_applied(command) }
   claim every fact: Fact {
     if @asserts(fact) { (old self).asserts(fact) or asserts(command, fact) }
@@ -431,15 +413,8 @@ fn Node.apply(edit self, command: Command) {
   match command {
     :erase(customer) => @store.apply_erasure(customer)
     :complete(completion) => @store.apply_completion(completion)
-    :order(_, _) | :change(_) | :begin_term => {}
-  }
-}
-
-// A restart forgets what's committed. That's harmless once the log has an entry from this leader,
-// since the retired node can have none that's later. Until then, a retirement needs a note.
-fn Node.keep_retirement(edit self, committed: Command) {
-  if committed is :change(:retire(id)) and @store.last().term < @store.term {
-    @store.note_retired(id)
+    :change(:retire(id)) => if source is :log { @apply_retirement(id) }
+    :order(_, _) | :change(:admit(_) | :promote(_)) | :begin_term => {}
   }
 }
 

@@ -251,6 +251,14 @@ test "wherever the power goes, a downloaded snapshot isn't saved before its eras
   expect (node.store.base().number == 3) == (writes == 4) and (reply is not none) == (writes == 4)
 }
 
+test "a retirement that comes in a snapshot needs no note, and so no write of its own" {
+  var node = Node.start(Store.new(1), Settings {}, 0)
+  records = [entry(2, :change(:retire(2)))]
+  chunk = Chunk { last: records[0].position, offset: 0, records, is_final: true }
+  _ = node.receive(Message { from: 0, to: 1, term: 1, body: :update(:chunk(chunk), []) })
+  expect node.is_saved_as_committed(2) and node.store.retirement_notes.is_empty()
+}
+
 test "a vote or an acknowledgement from an earlier term counts for nothing" {
   var nodes = trio()
   vote = nodes[1].receive(nodes[0].campaign()[0]) else panic("its log is as good as the voter's")

@@ -30,7 +30,7 @@ pub type Store {
   pub readonly cleared: Set<CustomerId> = Set(),  // those of them whose details are all gone
   pub readonly completed: Set<CustomerId> = Set(),  // those that every member has confirmed
   pub readonly changes: Set<Change> = Set(),  // an index, which saves reading the files for them
-  pub readonly retired: Set<NodeId> = Set(),  // some of those whose retirement is committed
+  pub readonly retirement_notes: Set<NodeId> = Set(),  // retirement.stet says which it needs
   pub readonly draft: Draft? = none,
   pub readonly power: Power = Power {},
 }
@@ -135,7 +135,9 @@ pub type Store {
   }
 
   // No note of a retirement is made up or forgotten.
-  claim every method except [note_retired] { identical(@retired, old @retired) }
+  claim every method except [save_retirement_note] {
+    identical(@retirement_notes, old @retirement_notes)
+  }
 
   // Only a Completion makes an erasure complete.
   claim every method except [apply_completion] { identical(@completed, old @completed) }
@@ -264,20 +266,16 @@ pub fn Store.apply_completion(edit self, completion: Completion) {
   @completed.add(completion.customer)
 }
 
-// Records that this node's retirement is committed.
-pub fn Store.note_retired(edit self, id: NodeId) {
+// Saves a note that this node's retirement is committed.
+pub fn Store.save_retirement_note(edit self, id: NodeId) {
   claim every other: NodeId {
-    @retired.has(other) == ((other == id and succeeds) or (old @retired).has(other))
+    @retirement_notes.has(other)
+      == ((other == id and succeeds) or (old @retirement_notes).has(other))
   }
 
-  if @retired.has(id) { return }
+  if @retirement_notes.has(id) { return }
   @power.spend()
-  @retired.add(id)
-}
-
-// Whether a note or the newest snapshot shows that this node's retirement is committed.
-pub fn Store.is_retired_for_good(self, id: NodeId) -> Bool {
-  @retired.has(id) or @records().any(record => record.command == :change(:retire(id)))
+  @retirement_notes.add(id)
 }
 
 // The position just before the log's first entry.
