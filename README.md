@@ -227,7 +227,7 @@ proportion to all the orders so far, and erasures share one only if they overlap
 customers at once takes under a second, and waiting for each to complete in turn takes about 30 s.
 
 The disks are simulated. Each write is whole and durable, and what it replaces is gone. Saving a
-snapshot is one write, which also drops the entries, download, draft and spare that it replaces.
+snapshot is one write, which also drops the entries, download, draft and older snapshot that it replaces.
 
 ## The code
 

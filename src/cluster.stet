@@ -1,6 +1,6 @@
 // Runs the nodes on a simulated network, crashes and revives them, and has each action audited.
 // Whatever makes a node act fails with an audit.Violation if that breaks a rule.
-part journal
+part story
 
 import random
 import ./audit { Audit }
@@ -31,7 +31,7 @@ pub type Cluster {
   pub readonly history: History,
   audit: Audit,
   pub readonly now: Int = 0,
-  pub readonly journal: Text = "",
+  pub readonly story: Text = "",
   pub readonly hazards: Hazards = Hazards {},
   requested: ProofOnly<List<Command>> = proof_only([]),  // all that clients asked for
 }
@@ -77,8 +77,8 @@ pub type Cluster {
 spec fn is_true(fact: Fact, machines: [Machine], requested: [Command]) -> Bool {
   match fact {
     :requested(customer) => requested.has(:erase(customer))
-    :confirmed(id, customer) => id < machines.size and machines[id].is_rid_of(customer)
-    :cleared(id, customer) => id >= machines.size
+    :cleared(id, customer) => id < machines.size and machines[id].is_rid_of(customer)
+    :accounted_for(id, customer) => id >= machines.size
       or id >= machines[id].node.settings.members
       or requested.has(:change(:retire(id)))
       or machines[id].is_rid_of(customer)
@@ -107,7 +107,7 @@ pub proof fn complete_means_gone(cluster: Cluster, customer: CustomerId) {
   }
 
   prove every id in 0..cluster.machines.size {
-    is_true(:cleared(id, customer), cluster.machines, cluster.requested)
+    is_true(:accounted_for(id, customer), cluster.machines, cluster.requested)
   }
 }
 
@@ -125,8 +125,8 @@ pub proof fn listed_means_gone(cluster: Cluster, store: Store, entry: Entry) {
 
   if entry.command is :complete(done) {
     prove every id in done.members {
-      store.asserts(:confirmed(id, done.customer))
-        and is_true(:confirmed(id, done.customer), cluster.machines, cluster.requested)
+      store.asserts(:cleared(id, done.customer))
+        and is_true(:cleared(id, done.customer), cluster.machines, cluster.requested)
     }
   }
 }
@@ -194,7 +194,8 @@ fn Cluster.tick_machine(edit self, id: NodeId) {
   }
 }
 
-// Every change to a node goes through here.
+// Has a node act, and sends its messages once they've been audited. `submit`, `revive` and
+// `destroy` change a node too, but send nothing.
 fn Cluster.act(edit self, id: NodeId, action: Action) {
   proved require @machines[id].is_up
   proved require if action is :receive(message) { is_honest(message, @machines, @requested) }
@@ -204,7 +205,7 @@ fn Cluster.act(edit self, id: NodeId, action: Action) {
 
   before = Glance.of(@machines[id].node, @history)
   outcome: List<Message>? = perform(edit @machines[id].node, action) catch _ { none }
-  @log_changes(id, before)
+  @tell_changes(id, before)
   for customer in added(@machines[id].node.store.erased, before.erased) {
     @hazards.count_erasure(@machines[id].node.store, customer)
   }
@@ -301,7 +302,7 @@ pub fn Cluster.take_snapshot(edit self, id: NodeId) {
   if @machines[id].node.can_take_snapshot() {
     @act(id, :take_snapshot)
   } else {
-    @log("{name_of(id)} knows of no committed entry in its log, so it takes no snapshot")
+    @tell("{name_of(id)} knows of no committed entry in its log, so it takes no snapshot")
   }
 }
 
@@ -310,9 +311,9 @@ pub fn Cluster.crash(edit self, id: NodeId) {
   @machines[id].is_up = false
   if @machines[id].node.store.is_rewriting() {
     @hazards.interrupted_rewrites += 1
-    @log("{name_of(id)} crashes in the middle of a rewrite")
+    @tell("{name_of(id)} crashes in the middle of a rewrite")
   } else {
-    @log("{name_of(id)} crashes")
+    @tell("{name_of(id)} crashes")
   }
 }
 
@@ -335,16 +336,16 @@ fn Cluster.lose_power(edit self, id: NodeId) {
 pub fn Cluster.revive(edit self, id: NodeId) {
   if @is_gone_and_say(id) { return }
   if @machines[id].is_up {
-    @log("{name_of(id)} is already up")
+    @tell("{name_of(id)} is already up")
     return
   }
 
   missed = @history.erased.difference(@machines[id].node.store.erased).size
   if missed > 0 {
     @hazards.stale_revivals += 1
-    @log("{name_of(id)} comes back, having missed {missed.with_noun("erasure", "erasures")}")
+    @tell("{name_of(id)} comes back, having missed {missed.with_noun("erasure", "erasures")}")
   } else {
-    @log("{name_of(id)} comes back")
+    @tell("{name_of(id)} comes back")
   }
 
   @machines[id].is_up = true
@@ -364,22 +365,22 @@ pub fn Cluster.destroy(edit self, id: NodeId) {
 
   if @is_gone_and_say(id) { return }
   if @history.standings[id] is not :retired {
-    @log("{name_of(id)} isn't retired, so its disk is kept")
+    @tell("{name_of(id)} isn't retired, so its disk is kept")
     return
   }
 
   node = Node.start(Store.new(id), @settings, 0)
   @machines[id] = Machine { node, is_up: false, is_destroyed: true }
-  @log("{name_of(id)}'s disk is destroyed")
+  @tell("{name_of(id)}'s disk is destroyed")
 }
 
 fn Cluster.is_gone_and_say(edit self, id: NodeId) -> Bool {
-  if @machines[id].is_destroyed { @log("{name_of(id)} is gone for good") }
+  if @machines[id].is_destroyed { @tell("{name_of(id)} is gone for good") }
   @machines[id].is_destroyed
 }
 
 fn Cluster.is_up_or_say(edit self, id: NodeId) -> Bool {
-  if not @machines[id].is_up { @log("{name_of(id)} is down") }
+  if not @machines[id].is_up { @tell("{name_of(id)} is down") }
   @machines[id].is_up
 }
 

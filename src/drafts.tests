@@ -203,7 +203,7 @@ test "erasures of customers who never ordered each cost a draft one tick" {
     """
 }
 
-test "a draft of the spare carries on, though only the newest snapshot has the next customer" {
+test "a draft of the older snapshot carries on, though only the newest has the next customer" {
   output = output_of(
     "set batch 1; set snapshot-every 100; elect n1; order 1 1.50 Ada; order 2 2.50 Bo;"
       + "order 2 2.50 Bo; order 2 2.50 Bo; order 2 2.50 Bo; order 2 2.50 Bo; settle; snapshot n1;"

@@ -5,19 +5,20 @@ import ./entries { Command, CustomerId, Entry }
 import ./members { NodeId }
 
 pub type Fact =
-  | requested(CustomerId)          // A client asked for this customer's erasure.
-  | confirmed(NodeId, CustomerId)  // This node is rid of the customer's details.
-  // The same, if it's one of the first members, and no client has asked for its retirement.
-  | cleared(NodeId, CustomerId)
+  | requested(CustomerId)        // A client asked for this customer's erasure.
+  | cleared(NodeId, CustomerId)  // This node is rid of the details, as `Store.cleared` records.
+  // This node is cleared, or a completion may not have needed it to be: it isn't one of the first
+  // members, or a client has asked for its retirement.
+  | accounted_for(NodeId, CustomerId)
 
 // A completion speaks for the members that it lists, and for all of the first members who are left.
 pub spec fn asserts(command: Command, fact: Fact) -> Bool {
   match fact {
     :requested(customer) => command is :erase(named) and named == customer
-    :confirmed(node, customer) => command is :complete(completion)
+    :cleared(node, customer) => command is :complete(completion)
       and completion.customer == customer
       and completion.members.has(node)
-    :cleared(node, customer) => (command is :complete(completion)
+    :accounted_for(node, customer) => (command is :complete(completion)
         and completion.customer == customer)
       or (command is :change(:retire(retired)) and retired == node)
   }

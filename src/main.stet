@@ -11,8 +11,8 @@ import ./script
 import ./store
 import ./stress
 
-// A completion is made only by a leader, for the cluster's own size, and takes effect only as an
-// entry.
+// A completion is made only by a leader, for the members at its place in the log, and takes effect
+// only as an entry.
 claim never uses completion.Completion.of except [node.Node.completion_of]
 claim never uses store.Store.apply_completion except [node.Node.apply]
 
@@ -55,7 +55,7 @@ fn run_script(options: Run) {
 
   if options.seed is some(seed) { plan.seed = seed }
   outcome = runner.run(plan)
-  print(outcome.cluster.journal)
+  print(outcome.cluster.story)
   if outcome.violation is some(violation) { fail Failure.rule_broken(violation.describe()) }
 }
 

@@ -138,8 +138,8 @@ pub spec fn Node.asserts(self, fact: Fact) -> Bool {
 pub spec fn Node.knows(self, fact: Fact) -> Bool {
   match fact {
     :requested(_) => false
-    :confirmed(node, customer) => node == @id() and @store.cleared.has(customer)
-    :cleared(node, customer) =>
+    :cleared(node, customer) => node == @id() and @store.cleared.has(customer)
+    :accounted_for(node, customer) =>
       node >= @settings.members or (node == @id() and @store.cleared.has(customer))
   }
 }

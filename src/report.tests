@@ -29,7 +29,7 @@ test "a report says which nodes still hold what" {
     """
 }
 
-test "a report shows a download and a spare snapshot, and counts only committed orders" {
+test "a report shows a download and an older snapshot, and counts only committed orders" {
   output = output_of(
     "set batch 1; elect n1; crash n3; order 7 1 Ada; snapshot n1; order 7 2 Ada; snapshot n1;"
       + "wait 2; revive n3; wait 1; crash n2; at n1 order 7 4 Ada; report"

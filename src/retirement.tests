@@ -476,7 +476,7 @@ test "a retired node that believes that it leads is given no request, and isn't 
 test "a retired node is sent nothing, and its elections and probes don't unseat the leader" {
   cluster = cluster_after("elect n1; retire n3; {"elect n3; wait 60;".repeat(5)} order 7 1 Ada")
   expect cluster.machines[2].node.store.term > 5 and cluster.machines[2].node.store.log.size == 1
-  expect cluster.machines[0].node.store.term == 1 and cluster.journal.count(" leads ") == 1
+  expect cluster.machines[0].node.store.term == 1 and cluster.story.count(" leads ") == 1
 }
 
 test "a retired node's answer to a late update doesn't unseat the leader" {

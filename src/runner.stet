@@ -34,25 +34,25 @@ pub fn perform(edit cluster: Cluster, step: Step) {
     :destroy(id) => cluster.destroy(id)
     :isolate(ids) => {
       cluster.isolate(ids)
-      cluster.log("the network cuts off {ids.map(name_of).join(", ")}")
+      cluster.tell("the network cuts off {ids.map(name_of).join(", ")}")
     }
     :heal => {
       cluster.isolate([])
-      cluster.log("the network heals")
+      cluster.tell("the network heals")
     }
     :network(conditions) => cluster.set_conditions(conditions)
     :hold(id) => {
       count = cluster.hold(id)
-      cluster.log("the network holds {count.with_noun("message", "messages")} for {name_of(id)}")
+      cluster.tell("the network holds {count.with_noun("message", "messages")} for {name_of(id)}")
     }
     :release => {
       count = cluster.release()
-      cluster.log("the network releases {count.with_noun("message", "messages")}")
+      cluster.tell("the network releases {count.with_noun("message", "messages")}")
     }
     :recover => recover(edit cluster)
     :wait(ticks) => for _ in 0..ticks { cluster.tick() }
     :settle => if not cluster.run_until(now => now.is_settled()) {
-      cluster.log("the cluster hasn't settled")
+      cluster.tell("the cluster hasn't settled")
     }
     :report => cluster.print(report.report(cluster))
     :dump(id) => cluster.print(report.dump(cluster, id))
@@ -64,9 +64,9 @@ fn request_and_wait(edit cluster: Cluster, request: Request) {
   _ = cluster.run_until(now => is_ready_for(now, request))
   position = submit_to_leader(edit cluster, request) else return
   if not cluster.run_until(now => now.history.is_decided(position)) {
-    cluster.log("entry {position.number} isn't committed yet")
+    cluster.tell("entry {position.number} isn't committed yet")
   } else if not cluster.history.is_committed(position) {
-    cluster.log("{describe(request)} is lost, since a new leader replaced its entry")
+    cluster.tell("{describe(request)} is lost, since a new leader replaced its entry")
   }
 }
 
@@ -77,7 +77,7 @@ fn is_ready_for(cluster: Cluster, request: Request) -> Bool {
 
 fn submit_to_leader(edit cluster: Cluster, request: Request) -> Position? {
   if cluster.leader() is some(leader) { return submit(edit cluster, leader, request) }
-  cluster.log("there's no leader to take {describe(request)}")
+  cluster.tell("there's no leader to take {describe(request)}")
   none
 }
 
@@ -90,7 +90,7 @@ fn submit(edit cluster: Cluster, id: NodeId, request: Request) -> Position? {
   }
 
   answer = cluster.submit(id, command)
-  cluster.log(match answer {
+  cluster.tell(match answer {
     :taken(position) => "{name_of(id)} takes {describe(request)} as entry {position.number}"
     :barred => "{name_of(id)} refuses {describe(request)}, whose number an erasure bars"
     :refused(why) => "{name_of(id)} refuses {describe(request)}, since {why.reason}"
@@ -115,12 +115,12 @@ fn elect(edit cluster: Cluster, id: NodeId) {
   if not cluster.machines[id].is_up { return }
   start = cluster.now
   _ = cluster.run_until(now => (now.now - start) / 2 >= now.network.conditions.delay)
-  if not cluster.machines[id].node.is_leader() { cluster.log("{name_of(id)} isn't elected") }
+  if not cluster.machines[id].node.is_leader() { cluster.tell("{name_of(id)} isn't elected") }
 }
 
 // Ends every fault.
 pub fn recover(edit cluster: Cluster) {
-  cluster.log("all faults end")
+  cluster.tell("all faults end")
   cluster.isolate([])
   cluster.set_conditions(Conditions {})
   _ = cluster.release()

@@ -59,7 +59,7 @@ test "each step that tells a node to act says what came of it" (seed: u64, moves
     for probe in [Step.elect(0), :snapshot(0), :crash(0), :revive(0)] {
       var probed = copy cluster
       perform(edit probed, probe)
-      expect probed.journal[cluster.journal.size..].contains("  n1 ")
+      expect probed.story[cluster.story.size..].contains("  n1 ")
     }
   }
 }
@@ -82,9 +82,9 @@ test "while a majority can talk, a request that waits is told truly whether it w
     perform(edit cluster, :request_at_leader(:erase(CustomerId(98))))
   }
 
-  start = cluster.journal.size
+  start = cluster.story.size
   perform(edit cluster, :request(:erase(CustomerId(99))))
-  answer = copy cluster.journal[start..]
+  answer = copy cluster.story[start..]
   for step in [Step.recover, :wait(5), :settle] { perform(edit cluster, step) }
   expect not answer.contains("isn't committed yet")
   expect answer.contains("is lost")
@@ -102,7 +102,7 @@ test "once a cluster has settled, waiting changes nothing" (periods: Periods) {
   settled = settled_after(periods)
   var later = copy settled
   perform(edit later, :wait(50))
-  expect later.journal == settled.journal
+  expect later.story == settled.story
   expect last_report(report.report(later)) == last_report(report.report(settled))
 }
 
@@ -194,7 +194,7 @@ test "the transfer example meets the hazards that its comments describe" {
   cluster = cluster_after(transfer_example.utf8_lossy())
   expect cluster.hazards.screened_transfers == 1
   expect cluster.hazards.late_messages == 1
-  expect cluster.journal.count("  in the network: 1 message for n3\n") == 1
+  expect cluster.story.count("  in the network: 1 message for n3\n") == 1
 }
 
 test "a crash that's set for a write waits for it, unless the faults end first" {

@@ -22,7 +22,7 @@ pub fn run_soundly(plan: Script) -> Cluster {
 
 pub fn cluster_after(lines: Str) -> Cluster { run_soundly(script_of(lines)) }
 
-pub fn output_of(lines: Str) -> Text { cluster_after(lines).journal }
+pub fn output_of(lines: Str) -> Text { cluster_after(lines).story }
 
 // Whether the cluster settles, or reaches this many ticks, with every erasure complete.
 pub fn finishes_within(edit cluster: Cluster, ticks: Int) -> Bool {
@@ -69,7 +69,7 @@ pub fn settled_after(periods: Periods) -> Cluster {
   }
 
   cluster = cluster_after("{lines}; settle")
-  expect not cluster.journal.contains("hasn't settled")
+  expect not cluster.story.contains("hasn't settled")
   cluster
 }
 

@@ -16,7 +16,7 @@ import ./power { Power }
 // term. So each snapshot's records begin with those of any earlier one, on any node.
 pub data Snapshot { last: Position, records: List<Entry> }
 
-// The newest snapshot, and the one before it as a spare.
+// The newest snapshot, and the one before it.
 const snapshots_kept = 2
 
 pub type Store {
@@ -188,12 +188,12 @@ pub spec fn Store.has_applied_all(self, entries: [Entry]) -> Bool {
   every entry in entries { @has_applied(entry.command) }
 }
 
-// This leaves out the spare snapshot and the draft, which nothing is ever taken from.
+// This leaves out the older snapshot and the draft, which nothing is ever taken from.
 pub spec fn Store.asserts(self, fact: Fact) -> Bool {
   is_recorded = match fact {
     :requested(customer) => @erased.has(customer)
-    :confirmed(_, _) => false
-    :cleared(_, customer) => @completed.has(customer)
+    :cleared(_, _) => false
+    :accounted_for(_, customer) => @completed.has(customer)
   }
 
   is_recorded
@@ -241,7 +241,7 @@ pub fn Store.apply_erasure(edit self, customer: CustomerId) {
 pub type Confirmation { pub readonly node: NodeId, pub readonly customer: CustomerId }
 
 pub spec fn Confirmation.asserts(self, fact: Fact) -> Bool {
-  fact is :confirmed(member, customer) | :cleared(member, customer)
+  fact is :cleared(member, customer) | :accounted_for(member, customer)
     and member == @node
     and customer == @customer
 }
@@ -413,7 +413,7 @@ pub fn Store.take_snapshot(edit self, through: Int) {
   }
 
   claim if succeeds { @log == (old @log)[through - (old self).base().number..] }
-  claim if succeeds { keeps_spare(old @snapshots, @snapshots) }
+  claim if succeeds { keeps_older(old @snapshots, @snapshots) }
 
   @power.spend()
   snapshot = Snapshot { last: @position(through), records: screen(@books(through), @erased) }
@@ -459,7 +459,7 @@ pub fn Store.install_download(edit self, last: Position, size: Size) {
   }
 
   claim if succeeds { @base() == last and @log.is_empty() }
-  claim if succeeds { keeps_spare(old @snapshots, @snapshots) }
+  claim if succeeds { keeps_older(old @snapshots, @snapshots) }
 
   @power.spend()
   snapshot = Snapshot { last, records: screen(@download[..size], @erased) }
@@ -476,7 +476,7 @@ fn add_snapshot(edit snapshots: List<Snapshot>, take snapshot: Snapshot) {
 }
 
 // Whether the snapshot that was the newest is still there as it was, just before the new one.
-spec fn keeps_spare(before: [Snapshot], after: [Snapshot]) -> Bool {
+spec fn keeps_older(before: [Snapshot], after: [Snapshot]) -> Bool {
   before.is_empty() or after.get(after.size - 2) == before.last()
 }
 

@@ -24,12 +24,13 @@ fn Glance.of(node: Node, history: History) -> Glance {
   }
 }
 
-pub fn Cluster.log(edit self, event: Str) { @print("{"{@now}".pad_start(5)}  {event}\n") }
+// Adds an event to the story, with its tick.
+pub fn Cluster.tell(edit self, event: Str) { @print("{"{@now}".pad_start(5)}  {event}\n") }
 
 // Adds lines that aren't events, such as a report.
-pub fn Cluster.print(edit self, lines: Str) { @journal.add(lines) }
+pub fn Cluster.print(edit self, lines: Str) { @story.add(lines) }
 
-fn Cluster.log_changes(edit self, id: NodeId, before: Glance) {
+fn Cluster.tell_changes(edit self, id: NodeId, before: Glance) {
   node = @machines[id].node
   store = node.store
   var events = List<Text>()
@@ -45,7 +46,7 @@ fn Cluster.log_changes(edit self, id: NodeId, before: Glance) {
 
   if node.commit > before.committed { events += first_commits(node, before.committed) }
   if store.base().number != before.base { events.push("saves snapshot {store.base().number}") }
-  for event in events { @log("{name_of(id)} {event}") }
+  for event in events { @tell("{name_of(id)} {event}") }
 }
 
 // A change or a completion is told once, of the first node to commit it. That node may have moved
