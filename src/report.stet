@@ -100,7 +100,7 @@ fn network_line(receivers: [NodeId]) -> Text {
   "  in the network: {counts.join(", ")}\n"
 }
 
-// A member that's rid of the details still holds up the erasure until the leader has its word.
+// `awaited` has the members whose confirmations the leader lacks.
 fn status_of(cluster: Cluster, customer: CustomerId, awaited: [NodeId]) -> Text {
   claim if result == "erasure complete" {
     every machine in cluster.machines { not machine.node.store.holds(customer) }
@@ -115,31 +115,38 @@ fn status_of(cluster: Cluster, customer: CustomerId, awaited: [NodeId]) -> Text 
     }
   }
 
-  if cluster.history.completed.has(customer) {
-    holders = holders_of(cluster, customer)
-    at_risk = at_risk_of(cluster, customer)
-    held = "still held by retired {holders.map(name_of).join(", ")}"
-    reach = "could still reach retired {at_risk.map(name_of).join(", ")}"
-    return match (holders.is_empty(), at_risk.is_empty()) {
-      (true, true) => "erasure complete"
-      (false, true) => "erasure complete, but {held}"
-      (true, false) => "erasure complete, but {reach}"
-      (false, false) => "erasure complete, but {held}, and {reach}"
-    }
-  }
-
+  if cluster.history.completed.has(customer) { return complete_status(cluster, customer) }
   if not cluster.history.erased.has(customer) { return "not erased" }
-  late = cluster.machines.filter_map(machine => {
-    id = machine.node.id()
-    is_late = awaited.has(id) or not machine.node.store.cleared.has(customer)
-    if is_late and cluster.history.standings[id].is_member() { name_of(id) } else { none }
-  })
-
+  late = late_members(cluster, customer, awaited)
   if late.is_empty() {
     return "erasure not complete, waiting for a leader to record it"
   }
 
-  "erasure not complete, waiting for {late.join(", ")}"
+  "erasure not complete, waiting for {names_of(late)}"
+}
+
+fn complete_status(cluster: Cluster, customer: CustomerId) -> Text {
+  holders = holders_of(cluster, customer)
+  at_risk = at_risk_of(cluster, customer)
+  var caveats = List<Text>()
+  if not holders.is_empty() { caveats.push("still held by retired {names_of(holders)}") }
+  if not at_risk.is_empty() {
+    caveats.push("could still reach retired {names_of(at_risk)}")
+  }
+
+  if caveats.is_empty() { return "erasure complete" }
+  "erasure complete, but {caveats.join(", and ")}"
+}
+
+fn names_of(ids: [NodeId]) -> Text { ids.map(name_of).join(", ") }
+
+// A member that's rid of the details still holds up the erasure until the leader has its word.
+fn late_members(cluster: Cluster, customer: CustomerId, awaited: [NodeId]) -> List<NodeId> {
+  cluster.machines.filter_map(machine => {
+    id = machine.node.id()
+    is_late = awaited.has(id) or not machine.node.store.cleared.has(customer)
+    if is_late and cluster.history.standings[id].is_member() { id } else { none }
+  })
 }
 
 // The machines whose files hold the details, whatever their standing.
@@ -150,6 +157,7 @@ fn holders_of(cluster: Cluster, customer: CustomerId) -> List<NodeId> {
 
   var holders = List<NodeId>()
   for id, machine in cluster.machines {
+    // A store that's cleared is proved to hold nothing, so skipping it saves reading all its files.
     store = machine.node.store
     if not store.cleared.has(customer) and store.holds(customer) { holders.push(id) }
   }
