@@ -167,6 +167,14 @@ fn holders_of(cluster: Cluster, customer: CustomerId) -> List<NodeId> {
 
 // The retired nodes that don't hold the details, but would store them if they came.
 fn at_risk_of(cluster: Cluster, customer: CustomerId) -> List<NodeId> {
+  claim every id, machine in cluster.machines {
+    result.has(id)
+      == (cluster.history.standings.get(id) == Standing.retired
+        and not machine.is_destroyed
+        and not machine.node.store.erased.has(customer)
+        and not machine.node.store.holds(customer))
+  }
+
   var at_risk = List<NodeId>()
   for id, machine in cluster.machines {
     if cluster.history.standings[id] is not :retired or machine.is_destroyed { continue }
