@@ -66,8 +66,6 @@ fn Node.follow(edit self, update: Update, announced: [CustomerId]) -> Body {
   }
 
   for customer in announced {
-    invariant every each in @store.erased { (old @store).erased.has(each) or announced.has(each) }
-
     // The search finds this by itself, but only just.
     invariant remembers(old @store, @store)
 
