@@ -48,8 +48,8 @@ pub fn Audit.new(take first_standings: List<Standing>) -> Audit {
   Audit { seen, first_standings }
 }
 
-// Fails with a Violation if the node's last action broke a rule. What that action did first, in
-// writing a leader's own entry or in committing one, is added to the history once it has passed.
+// Fails with a Violation if the node's last action broke a rule. Otherwise it adds to the history
+// each entry that the node has just written of its own accord, or is the first to commit.
 pub fn Audit.inspect(edit self, edit history: History, now: Inventory) {
   @check_leader(now)
   @accept_commits(edit history, now)
