@@ -50,8 +50,9 @@
 ### Elections
 - A timeout is 15 ticks and up to 5 more for each member, times the number of whole 8 ticks in the node's round
   trip, if that's more than one. A node that has timed out and still has no leader measures the round trip by
-  probes, and forgets it in a crash. Cuts and loss don't make a timeout grow, since a node can't tell them apart.
-  So five nodes that lose 90% of their messages can leave an erasure open for as long as that goes on.
+  probes, which `hold` counts too, and forgets it in a crash. A cut doesn't make a timeout grow, and nor does
+  loss, which a node can't tell from a cut. So five nodes that lose 90% of their messages can leave an erasure
+  open for as long as that goes on.
 - A node that times out stands at once if its log has an entry from its current term, or that term is 0.
   Otherwise it probes on each tick for 15 ticks, and then now and again. It stands once a majority of its
   voters, counting itself, have answered that its log isn't behind theirs. `elect` has it stand at once. A node

@@ -3,6 +3,7 @@ import server/scenarios { CommandResult, run_command, write_file }
 import ./runs { reports_in }
 
 const examples = embed "../examples/"
+const readme: [u8] = embed "../README.md"
 
 fn with_tool(scene: fn()) { scenarios.run(main, autostart: false, scene) }
 
@@ -17,6 +18,19 @@ test "in each example, the erasure has to wait, and then leaves nothing behind" 
     expect last.contains("Customer 1: erasure complete\n  n1  cleared  nothing\n")
     expect last.count("nothing") == last.count("cleared")
     expect not last.contains("unaware") and not last.contains("rewriting")
+  })
+}
+
+fn between(text: Str, start: Str, end: Str) -> Str {
+  rest = text.cut_text(start).1 else panic("the text has the start")
+  rest.cut_text(end).0
+}
+
+test "the README's script prints what the README shows" with scenarios {
+  page = readme.utf8_lossy()
+  with_tool(() => {
+    expect run_command("run", input: between(page, "run <<END\n", "END\n"))
+      == CommandResult { stdout: "{between(page, "```text\n", "```")}\n" }
   })
 }
 
