@@ -197,8 +197,8 @@ The disks are simulated. Each write is whole and durable, and what it replaces i
 one write, which also drops the entries, download, draft and older snapshot that it replaces.
 
 Long scripts are slow, since a run's time grows with its ticks times its entries. 300 made-up steps take
-about 5 ms, and 40,000 take about 70 s. Erasures share a rewrite only if they overlap. So erasing 500
-customers at once takes under a second, and waiting for each to complete in turn takes about 30 s.
+under 10 ms, and 40,000 take one to three minutes. Erasures share a rewrite only if they overlap. So erasing 500
+customers at once takes under a second, and waiting for each to complete in turn takes 30 to 60 s.
 
 ## What's proved, and what's only tested
 
